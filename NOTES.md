@@ -1,0 +1,15 @@
+# Notes
+
+## Open questions
+- **Who may end a conflict?** The spec says "until someone resolves it", and has supervisors settle conflicts. Here only a supervisor can discard another device's side of one. An enumerator can still correct their own answer, and the conflict ends if everyone then agrees.
+- **Can a person be taken out of the census?** The spec has no way to, so nothing does. Leaving someone off a roster doesn't remove them, and one human who is entered under two ids is counted as two people.
+- **Should a tablet see only its own area?** The spec has no assignments, so any device that has signed in may read and edit any form.
+
+## Rules that must always hold
+1. Everyone who has been listed is counted in exactly one household, and an old roster never moves anyone back.
+2. A split moves all of the people I chose, or none of them, and nobody else.
+3. My answer is never overwritten by someone who hadn't seen it. If we differ, both answers show as a conflict until it's resolved.
+4. My answer to one question never disturbs another question.
+5. A change that was acknowledged is never lost, whatever happens to the server.
+6. Sending a change again does nothing more, and gets the same acknowledgment.
+7. A transfer that drops carries on where it stopped, with no change skipped or repeated.
