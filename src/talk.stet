@@ -1,0 +1,75 @@
+// Handles one connection: the device signs in, and then gets one reply to each request, in order.
+import net
+import tasks
+import server/listener
+import ./devices { Device, Registry }
+import ./protocol { Refusal, Reply, Request, Welcome }
+import ./state { database }
+
+pub const options: listener.Options = listener.Options {
+  idle_timeout: 5m,
+  read_timeout: 60s,
+  shutdown_timeout: 4s,
+  files_per_connection: 0,
+  memory_per_connection: 256 << 10,
+  limits: tasks.Limits { cpu: :per_slice(10s), memory: 64 << 20 },
+}
+
+pub fn handle_connection(edit connection: listener.Connection, registry: Registry) {
+  device = sign_in(edit connection, registry) catch Refusal(refusal) {
+    return connection.send(Reply.error(refusal).frame())
+  }
+
+  connection.send(welcome(device).frame())
+  loop {
+    reply = respond(
+      read_request(edit connection, protocol.max_request_size)
+    ) catch Refusal(refusal) {
+      Reply.error(refusal)
+    }
+
+    connection.send(reply.frame())
+    if reply is :error(refusal) and refusal.code.ends_connection { return }
+  }
+}
+
+fn read_request(edit connection: listener.Connection, max_size: Int) -> Request {
+  connection.mark_idle()  // A shutdown doesn't wait for a connection that is between requests.
+  size = connection.read_exact(protocol.header_size).be32(0) else panic("a header has four bytes")
+  if size > max_size {
+    fail Refusal { code: :too_large, detail: "this frame may have at most {max_size} bytes" }
+  }
+
+  protocol.parse(connection.read_exact(size))
+}
+
+fn sign_in(edit connection: listener.Connection, registry: Registry) -> Device {
+  :hello(hello) = read_request(edit connection, protocol.max_hello_size)
+
+  match registry.sign_in(connection.socket, hello.token) {
+    :valid(device) => device
+    :invalid => fail Refusal { code: :bad_token, detail: "no device has this token" }
+    :try_later => fail Refusal { code: :try_later, detail: "too many wrong tokens" }
+  }
+}
+
+fn welcome(device: Device) -> Reply {
+  acked = database.state().journal.last_seq(device.name)
+  :welcome(Welcome { device: device.name, role: device.role, acked })
+}
+
+fn respond(request: Request) -> Reply {
+  match request {
+    :hello(_) => fail Refusal { code: :bad_request, detail: "this connection is already signed in" }
+  }
+}
+
+pub fn send_goodbye(socket: net.Conn, reason: listener.EndReason) {
+  match reason {
+    :full => {
+      refusal = Refusal { code: :try_later, detail: "the server is busy" }
+      _ = Net.write(socket, Reply.error(refusal).frame())
+    }
+    :draining | :idle | :too_long | :stopped(_) | :closed | :aborted => {}
+  }
+}
