@@ -1,0 +1,56 @@
+fn household(id: ids.Id) -> HouseholdId { HouseholdId(id) }
+
+fn people(names: [ids.Id]) -> List<PersonId> { names.map(name => PersonId(name)) }
+
+fn roster(id: ids.Id, names: [ids.Id]) -> Roster {
+  Roster { household: household(id), people: Set.of(people(names)) }
+}
+
+fn crowd(size: Size) -> List<ids.Id> { List.filled_by<ids.Id>(size, i => "p{i}") }
+
+test "rosters of one household merge, and leaving someone out doesn't remove them" {
+  var all = Households()
+  expect all.list(roster("h1", ["al", "bea"])).added == people(["al", "bea"])
+  expect all.list(roster("h1", ["bea", "cy"])) == Listed { added: people(["cy"]), elsewhere: [] }
+  expect all.occupants(household("h1")) == people(["al", "bea", "cy"])
+}
+
+test "someone who is listed at two addresses stays at the first" {
+  var all = Households()
+  _ = all.list(roster("h1", ["al"]))
+  listed = all.list(roster("h2", ["al", "bea"]))
+  expect listed.elsewhere == [Residence { person: PersonId("al"), household: household("h1") }]
+  expect all.occupants(household("h1")) == people(["al"])
+  expect all.occupants(household("h2")) == people(["bea"])
+}
+
+test "an empty roster records a vacant household" {
+  var all = Households()
+  _ = all.list(roster("h1", []))
+  expect all.has(household("h1")) and not all.has(household("h2"))
+}
+
+test "a roster that would overfill a household adds nobody" {
+  var all = Households()
+  _ = all.list(roster("h1", crowd(max_occupants - 1)))
+  expect all.list(roster("h1", ["al", "bea"])) fails Rejection { reason: :household_full }
+  expect all.home_of(PersonId("al")) is none
+  expect all.list(roster("h1", ["p0", "al"])).added == people(["al"])
+}
+
+test "the store refuses a change that would leave someone uncounted" {
+  var before = Households()
+  _ = before.list(roster("h1", ["al"]))
+
+  var after = copy before
+  _ = after.list(roster("h2", ["bea"]))
+  expect after.keeps_everyone(before)
+
+  match each(0..3) {
+    0 => after.people.remove(PersonId("al"))
+    1 => after.households.remove(household("h1"))
+    else => after.people.put(PersonId("al"), Person { home: household("nowhere") })
+  }
+
+  expect not after.keeps_everyone(before)
+}

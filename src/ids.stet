@@ -1,0 +1,20 @@
+// Tablets make up ids while they're offline, so the server only checks their form.
+
+const max_id_size = 64
+
+pub type Id = Text where is_id(it), "must be 1 to 64 of a-z, 0-9, '-', '_', '.' and '/'"
+
+// There's no upper case, so that one id can't be spelled in two ways and counted twice.
+fn is_id(text: Str) -> Bool {
+  1 <= text.size <= max_id_size
+    and text.bytes.all(c => c is 'a'..='z' | '0'..='9' | '-' | '_' | '.' | '/')
+}
+
+pub type HouseholdId = distinct Id
+pub type PersonId = distinct Id
+
+// A version is a position in the journal. It counts the changes that the server had received.
+pub type Version = Int where it >= 0, "can't be negative"
+
+// A device numbers its own changes 1, 2, 3 and so on.
+pub type Seq = Int where it >= 1, "must be at least 1"
