@@ -1,12 +1,48 @@
-// The record of what each device has sent.
+// Every change that the server has received, in order, with what came of it. An entry is saved
+// together with its effect on the census, and never changes.
 import server/store
+import ./changes { Change, Outcome }
+import ./ids { Seq, Version }
 
-// A device numbers its changes 1, 2, 3 and so on. `last_seq` is the last one that was saved.
-data Progress { last_seq: Int = 0 }
+pub data Entry { device: Text, seq: Seq, received_at: Moment, change: Change, outcome: Outcome }
 
-pub type Journal { progress: store.Table<Text, Progress> = store.Table() }
+data EntryIndexes { origin: store.Index<(Text, Seq)> }
+
+EntryIndexes is store.Indexes<Version, Entry> {
+  fn add_keys(edit self, _version: Version, entry: Entry) {
+    @origin.add_unique((entry.device, entry.seq))
+  }
+}
+
+data Progress { last_seq: Seq }
+
+pub type Journal {
+  entries: store.Table<Version, Entry, store.InMemory, EntryIndexes> = store.Table(),
+  progress: store.Table<Text, Progress> = store.Table(),
+}
+
 pub Journal is store.Tables
 
 pub fn Journal.new() -> Journal { Journal {} }
 
+pub fn Journal.version(self) -> Version { @entries.size() }
+
+// The number of the last change that's saved from this device, or 0 if there's none.
 pub fn Journal.last_seq(self, device: Str) -> Int { @progress.get(device)?.last_seq else 0 }
+
+pub fn Journal.find(self, device: Str, seq: Seq) -> (Version, Entry)? {
+  @entries.find(it => it.origin, (device, seq))
+}
+
+pub fn Journal.append(edit self, take entry: Entry) -> Version {
+  require entry.seq - 1 == @last_seq(entry.device)
+
+  version = @version() + 1
+  @progress.put(entry.device, Progress { last_seq: entry.seq })
+  @entries.insert(version, entry)
+  version
+}
+
+pub fn Journal.only_grew_since(self, before: Journal) -> Bool {
+  @entries.all_old_rows(before.entries, _ => false)
+}

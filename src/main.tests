@@ -1,5 +1,9 @@
 // These tests run the real main on a simulated network, disk and clock.
-import server/scenarios { checkpoint, send_sigterm, write_bytes }
+import json
+import tasks
+import server/scenarios {
+  checkpoint, close, power_loss, send_sigterm, set_disk_fault, start, write_bytes,
+}
 import ./protocol
 
 with scenarios
@@ -48,6 +52,24 @@ fn is_error(reply: Str, code: Str) -> Bool {
   reply.starts_with(`{"type":"error","code":"` + code + `"`)
 }
 
+// Opens a new connection that's named after the device, and returns its last acknowledged change.
+fn connect(device: Str) -> Int { json.parse(send(device, hello(device))).at("acked").int() }
+
+fn push(seq: Int, change: Str) -> Text {
+  `{"type":"push","seq":` + "{seq}" + `,"change":` + change + "}"
+}
+
+fn roster(household: Str, people: List<Text>) -> Text {
+  json.object().put("type", "roster").put("household", household).put("people", people).finish()
+}
+
+fn is_ack(reply: Str) -> Bool { reply.starts_with(`{"type":"ack"`) }
+
+fn restart_after_power_loss() {
+  power_loss()
+  start([])
+}
+
 // ## Signing in
 
 test "a device is known by its token" {
@@ -63,13 +85,14 @@ test "a stranger is told why, and nothing more that it sent is read" {
   with_server(() => {
     for (first, code) in [
       (frame(hello("eve")), "bad_token"),
+      (frame(push(1, roster("h1", ["al"]))), "bad_request"),
       (frame(""), "bad_request"),
       (frame(`{"type":"hello"}`), "bad_request"),
       (frame(" ".repeat(protocol.max_hello_size + 1)), "too_large"),
     ] {
       replies = last_words("stranger", first + frame(hello("ann")))
       expect replies.size == 1 and is_error(replies[0], code)
-      scenarios.close("stranger")
+      close("stranger")
     }
   })
 }
@@ -95,7 +118,7 @@ test "the server doesn't start unless each device has one role" {
     each("ann 3 ann-0123456789abcdef\n", "ann 1 ann-0123456789abcdef\nann 2 two-0123456789abcdef\n")
   scenarios.run(main, autostart: false, settings: arguments, files: [("devices.txt", list)], () => {
     since = checkpoint()
-    scenarios.start([])
+    start([])
     expect since.exit_codes() == [2]
   })
 }
@@ -107,5 +130,95 @@ test "a shutdown doesn't wait for an idle device" {
     send_sigterm()
     expect since.exit_codes() == [0]
     expect checkpoint().at - since.at < 1000
+  })
+}
+
+// ## Pushing
+
+test "a change is acknowledged once, and the same way after a power failure" {
+  with_server(() => {
+    expect connect("ann") == 0
+    request = push(1, roster("h1", ["al", "bea"]))
+    ack = `{"type":"ack","seq":1,"version":1,"outcome":{"type":"listed","added":["al","bea"],"elsewhere":[]}}`
+    expect send("ann", request) == ack
+    expect send("ann", request) == ack
+
+    restart_after_power_loss()
+    close("ann")
+    expect connect("ann") == 1
+    expect send("ann", request) == ack
+    expect send("ann", push(2, roster("h2", []))).contains(`"version":2,`)
+  })
+}
+
+test "an upload that drops partway through a frame resumes after the last whole change" {
+  with_server(() => {
+    frames = List.filled_by(3, i => frame(push(i + 1, roster("h1", ["p{i}"]))))
+    cut = each(0, 2, 4, 20, frames[1].size - 1)
+    _ = connect("ann")
+    _ = write_bytes("ann", frames[0] + frames[1][..cut], 1s)
+    close("ann")
+
+    expect connect("ann") == 1
+    acks = bodies(write_bytes("ann", frames[1] + frames[2], 1s).bytes())
+    expect acks.size == 2
+    expect acks[0].contains(`"version":2,"outcome":{"type":"listed","added":["p1"]`)
+    expect acks[1].contains(`"version":3,"outcome":{"type":"listed","added":["p2"]`)
+  })
+}
+
+test "a push that's refused saves nothing, and nor do those behind it" {
+  with_server(() => {
+    _ = connect("ann")
+    expect is_ack(send("ann", push(1, roster("h1", ["al"]))))
+    for (request, code) in [
+      (push(3, roster("h1", ["bea"])), "seq_gap"),
+      (push(Int.max_value(), roster("h1", ["bea"])), "seq_gap"),
+      (push(1, roster("h1", ["bea"])), "seq_reused"),
+      (push(0, roster("h1", ["bea"])), "bad_request"),
+      (push(2, roster("h1", ["Bea"])), "bad_request"),
+      (push(2, roster("h1", ["bea", "bea"])), "bad_request"),
+      (push(2, roster("", ["bea"])), "bad_request"),
+      (push(2, roster("h".repeat(65), ["bea"])), "bad_request"),
+      (hello("bo"), "bad_request"),
+    ] {
+      replies = last_words("ann", frame(request) + frame(push(2, roster("h2", ["cy"]))))
+      expect replies.size == 1 and is_error(replies[0], code)
+      close("ann")
+      expect connect("ann") == 1
+    }
+  })
+}
+
+test "a change that can't be saved isn't acknowledged" {
+  with_server(() => {
+    _ = connect("ann")
+    set_disk_fault(:full)
+    expect is_error(last_words("ann", frame(push(1, roster("h1", ["al"]))))[0], "try_later")
+
+    set_disk_fault(:ok)
+    close("ann")
+    expect connect("ann") == 0
+    expect is_ack(send("ann", push(1, roster("h1", ["al"]))))
+  })
+}
+
+test "a change that arrives on an old and a new connection at once is applied once" {
+  with_server(() => {
+    for name in ["old", "new"] { _ = send(name, hello("ann")) }
+    request = push(1, roster("h1", ["al"]))
+    acks = simulate(only: [], () => tasks.map(["old", "new"], name => send(name, request)))
+    expect acks[0].contains(`"version":1,"outcome":{"type":"listed","added":["al"]`)
+    expect acks[1] == acks[0]
+  })
+}
+
+test "a repeat isn't acknowledged while the first copy is still on its way to the disk" {
+  with_server(() => {
+    for name in ["old", "new"] { _ = send(name, hello("ann")) }
+    set_disk_fault(:slow(5s))
+    request = frame(push(1, roster("h1", ["al"])))
+    for name in ["old", "new"] { expect write_bytes(name, request, 500ms).bytes().is_empty() }
+    expect connect("ann") == 0
   })
 }

@@ -1,6 +1,8 @@
 // The messages, and the frames that carry them. PROTOCOL.md describes both.
 import json { Json }
+import ./changes { Change, Outcome }
 import ./devices { Role }
+import ./ids { Seq, Version }
 
 pub const header_size = 4
 pub const max_hello_size = 1_024  // A stranger can't make the server read more than this.
@@ -8,25 +10,30 @@ pub const max_request_size = 1 << 20
 
 // ## From a device
 
-pub type Request = hello(Hello)
+pub type Request = hello(Hello) | push(Push)
 pub Request is Json { tag = :member("type") }
 
 pub data Hello { token: Text }
+pub data Push { seq: Seq, change: Change }
 
 // ## From the server
 
-pub type Reply = welcome(Welcome) | error(Refusal)
+pub type Reply = welcome(Welcome) | ack(Ack) | error(Refusal)
 pub Reply is Json { tag = :member("type") }
 
 pub data Welcome { device: Text, role: Role, acked: Int }
+pub data Ack { seq: Seq, version: Version, outcome: Outcome }
 
 // Why a request wasn't carried out. Nothing was saved, except perhaps after `try_later`.
 pub data Refusal { code: Code, detail: Text }
 
+// A push that's refused always ends the connection, so that those sent after it can't overtake it.
 pub table Code | ends_connection: Bool {
   bad_request  | true
   too_large    | true
   bad_token    | true
+  seq_gap      | true
+  seq_reused   | true
   try_later    | true
 }
 

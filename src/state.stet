@@ -1,8 +1,11 @@
-// All that's stored, and the rules that every change to it has to follow.
+// All that's stored, and the one path by which a device's change reaches it.
 import server/saved_state
 import server/store
+import ./changes { Change, Outcome }
+import ./devices { Device }
 import ./households { Households }
-import ./journal { Journal }
+import ./journal { Entry, Journal }
+import ./protocol { Ack, Push, Refusal }
 
 pub type State {
   pub readonly households: Households = Households(),
@@ -17,5 +20,46 @@ pub State is saved_state.Stored {
   // This runs after every change, and nothing is saved if a rule is broken.
   fn rules(before: State, after: State, edit tx: saved_state.Tx) {
     tx.guard_rule("everyone stays counted", after.households.keeps_everyone(before.households))
+    tx.guard_rule("history is never rewritten", after.journal.only_grew_since(before.journal))
+  }
+}
+
+// Applies a device's next change, or repeats the acknowledgment of an earlier one.
+pub fn State.receive(edit self, device: Device, push: Push, now: Moment) -> Ack fails Refusal {
+  last_seq = @journal.last_seq(device.name)
+  if push.seq <= last_seq { return @repeat_ack(device, push) }
+  if push.seq - 1 > last_seq {
+    fail Refusal { code: :seq_gap, detail: "the next change is {last_seq + 1}" }
+  }
+
+  // A rejection is saved and acknowledged too. Otherwise it would block the device's later changes,
+  // and a second try could have another outcome.
+  outcome = @apply(push.change) catch rejection { Outcome.rejected(rejection) }
+  version = @journal.append(Entry {
+    device: device.name,
+    seq: push.seq,
+    received_at: now,
+    change: push.change,
+    outcome,
+  })
+
+  Ack { seq: push.seq, version, outcome }
+}
+
+fn State.repeat_ack(self, device: Device, push: Push) -> Ack fails Refusal {
+  (version, entry) = @journal.find(device.name, push.seq)
+    else panic("the journal has each change up to a device's last")
+
+  // A tablet that was wiped counts from 1 again. It mustn't be told that its new work is saved.
+  if entry.change != push.change {
+    fail Refusal { code: :seq_reused, detail: "change {push.seq} was a different one" }
+  }
+
+  Ack { seq: push.seq, version, outcome: entry.outcome }
+}
+
+fn State.apply(edit self, change: Change) -> Outcome fails changes.Rejection {
+  match change {
+    :roster(roster) => :listed(@households.list(roster))
   }
 }

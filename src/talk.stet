@@ -1,9 +1,11 @@
 // Handles one connection: the device signs in, and then gets one reply to each request, in order.
+import error
 import net
 import tasks
 import server/listener
+import server/rules
 import ./devices { Device, Registry }
-import ./protocol { Refusal, Reply, Request, Welcome }
+import ./protocol { Ack, Push, Refusal, Reply, Request, Welcome }
 import ./state { database }
 
 pub const options: listener.Options = listener.Options {
@@ -22,13 +24,15 @@ pub fn handle_connection(edit connection: listener.Connection, registry: Registr
 
   connection.send(welcome(device).frame())
   loop {
-    reply = respond(
-      read_request(edit connection, protocol.max_request_size)
-    ) catch Refusal(refusal) {
+    reply = {
+      request = read_request(edit connection, protocol.max_request_size)
+      respond(device, request)
+    } catch Refusal(refusal) {
       Reply.error(refusal)
     }
 
     connection.send(reply.frame())
+    connection.flush()  // The signal may not last until the requests behind this one are done.
     if reply is :error(refusal) and refusal.code.ends_connection { return }
   }
 }
@@ -45,6 +49,7 @@ fn read_request(edit connection: listener.Connection, max_size: Int) -> Request 
 
 fn sign_in(edit connection: listener.Connection, registry: Registry) -> Device {
   :hello(hello) = read_request(edit connection, protocol.max_hello_size)
+    else fail Refusal { code: :bad_request, detail: "the first request must be hello" }
 
   match registry.sign_in(connection.socket, hello.token) {
     :valid(device) => device
@@ -58,9 +63,21 @@ fn welcome(device: Device) -> Reply {
   :welcome(Welcome { device: device.name, role: device.role, acked })
 }
 
-fn respond(request: Request) -> Reply {
+fn respond(device: Device, request: Request) -> Reply {
   match request {
     :hello(_) => fail Refusal { code: :bad_request, detail: "this connection is already signed in" }
+    :push(push) => :ack(save(device, push))
+  }
+}
+
+// Returns once the change is safely on disk.
+fn save(device: Device, push: Push) -> Ack {
+  database.change(
+    rules.no_caller(),
+    (state, tx) => state.receive(device, push, tx.now),
+  ) catch error.Error(failure) {
+    Log.line("can't save a change: {failure}")
+    fail Refusal { code: :try_later, detail: "the change may not have been saved" }
   }
 }
 
