@@ -4,13 +4,19 @@ import ./ids { HouseholdId, PersonId }
 
 pub const max_occupants = 10_000  // That's room for a prison or a barracks.
 
-pub type Change = roster(Roster)
+pub type Change = roster(Roster) | split(Split)
 pub Change is Json { tag = :member("type") }
 
 // The people whom a device believes to live in a household, which is created if it's new.
 pub data Roster { household: HouseholdId, people: Set<PersonId> }
 
-pub type Outcome = listed(Listed) | rejected(Rejection)
+// Moves some of a household's occupants. `into` is usually new, but it may exist already, so that
+// a mistaken split can be undone.
+pub data Split { from: HouseholdId, into: HouseholdId, people: Set<PersonId> }
+  where not people.is_empty(), "a split needs someone to move",
+    from != into, "a split needs two households"
+
+pub type Outcome = listed(Listed) | moved | rejected(Rejection)
 pub Outcome is Json { tag = :member("type") }
 
 // `elsewhere` has those on the roster who stay in another household.
@@ -21,4 +27,5 @@ pub data Residence { person: PersonId, household: HouseholdId }
 pub data Rejection { reason: Reason }
 
 pub type Reason =
-  | household_full  // The household would have more than `max_occupants` people.
+  | household_full   // The household would have more than `max_occupants` people.
+  | not_an_occupant  // Someone in a split doesn't live in the household that's being split.

@@ -1,7 +1,7 @@
 // Who lives where. A person has one row, which names one household, and a household's occupants are
 // only an index of those rows. So there's no second list that could count someone again.
 import server/store
-import ./changes { Listed, Rejection, Residence, Roster, max_occupants }
+import ./changes { Listed, Rejection, Residence, Roster, Split, max_occupants }
 import ./ids { HouseholdId, PersonId }
 
 data Household {}
@@ -51,6 +51,15 @@ pub fn Households.list(edit self, roster: Roster) -> Listed fails Rejection {
   @check_room(roster.household, added.size)
   @settle(added, roster.household)
   Listed { added, elsewhere }
+}
+
+pub fn Households.split(edit self, split: Split) fails Rejection {
+  if split.people.any(person => @home_of(person) != split.from) {
+    fail Rejection { reason: :not_an_occupant }
+  }
+
+  @check_room(split.into, split.people.size)
+  @settle(split.people.keys(), split.into)
 }
 
 fn Households.settle(edit self, people: [PersonId], home: HouseholdId) {

@@ -6,6 +6,10 @@ fn roster(id: ids.Id, names: [ids.Id]) -> Roster {
   Roster { household: household(id), people: Set.of(people(names)) }
 }
 
+fn split(from: ids.Id, into: ids.Id, names: [ids.Id]) -> Split {
+  Split { from: household(from), into: household(into), people: Set.of(people(names)) }
+}
+
 fn crowd(size: Size) -> List<ids.Id> { List.filled_by<ids.Id>(size, i => "p{i}") }
 
 test "rosters of one household merge, and leaving someone out doesn't remove them" {
@@ -36,6 +40,46 @@ test "a roster that would overfill a household adds nobody" {
   expect all.list(roster("h1", ["al", "bea"])) fails Rejection { reason: :household_full }
   expect all.home_of(PersonId("al")) is none
   expect all.list(roster("h1", ["p0", "al"])).added == people(["al"])
+}
+
+test "an old roster doesn't undo a split" {
+  var all = Households()
+  _ = all.list(roster("h1", ["al", "bea", "cy"]))
+  all.split(split("h1", "h2", ["bea", "cy"]))
+
+  listed = all.list(roster("h1", ["al", "bea", "cy", "dot"]))
+  expect listed.elsewhere.map(residence => residence.person) == people(["bea", "cy"])
+  expect all.occupants(household("h1")) == people(["al", "dot"])
+  expect all.occupants(household("h2")) == people(["bea", "cy"])
+}
+
+test "a split moves nobody if one of its people has left or was never there" {
+  var all = Households()
+  _ = all.list(roster("h1", ["al", "bea", "cy"]))
+  all.split(split("h1", "h2", ["cy"]))
+
+  missing: ids.Id = each("cy", "nobody")
+  expect all.split(split("h1", "h3", ["bea", missing])) fails Rejection { reason: :not_an_occupant }
+  expect all.occupants(household("h1")) == people(["al", "bea"])
+  expect not all.has(household("h3"))
+}
+
+test "a split can be undone, which leaves a vacant household" {
+  var all = Households()
+  _ = all.list(roster("h1", ["al", "bea"]))
+  all.split(split("h1", "h2", ["bea"]))
+  all.split(split("h2", "h1", ["bea"]))
+  expect all.occupants(household("h1")) == people(["al", "bea"])
+  expect all.has(household("h2")) and all.occupants(household("h2")).is_empty()
+}
+
+test "a split that would overfill a household moves nobody" {
+  var all = Households()
+  _ = all.list(roster("h1", ["al", "bea"]))
+  _ = all.list(roster("h2", crowd(max_occupants - 1)))
+  expect all.split(split("h1", "h2", ["al", "bea"])) fails Rejection { reason: :household_full }
+  expect all.occupants(household("h1")) == people(["al", "bea"])
+  all.split(split("h1", "h2", ["al"]))
 }
 
 test "the store refuses a change that would leave someone uncounted" {

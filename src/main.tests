@@ -63,6 +63,20 @@ fn roster(household: Str, people: List<Text>) -> Text {
   json.object().put("type", "roster").put("household", household).put("people", people).finish()
 }
 
+fn split(from: Str, into: Str, people: List<Text>) -> Text {
+  json.object()
+    .put("type", "split")
+    .put("from", from)
+    .put("into", into)
+    .put("people", people)
+    .finish()
+}
+
+// The JSON of what came of a change.
+fn outcome(ack: Str) -> Text { json.parse(ack).at("outcome").json() }
+
+fn rejected(reason: Str) -> Text { `{"type":"rejected","reason":"` + reason + `"}` }
+
 fn is_ack(reply: Str) -> Bool { reply.starts_with(`{"type":"ack"`) }
 
 fn restart_after_power_loss() {
@@ -180,6 +194,8 @@ test "a push that's refused saves nothing, and nor do those behind it" {
       (push(2, roster("h1", ["bea", "bea"])), "bad_request"),
       (push(2, roster("", ["bea"])), "bad_request"),
       (push(2, roster("h".repeat(65), ["bea"])), "bad_request"),
+      (push(2, split("h1", "h1", ["al"])), "bad_request"),
+      (push(2, split("h1", "h2", [])), "bad_request"),
       (hello("bo"), "bad_request"),
     ] {
       replies = last_words("ann", frame(request) + frame(push(2, roster("h2", ["cy"]))))
@@ -220,5 +236,34 @@ test "a repeat isn't acknowledged while the first copy is still on its way to th
     request = frame(push(1, roster("h1", ["al"])))
     for name in ["old", "new"] { expect write_bytes(name, request, 500ms).bytes().is_empty() }
     expect connect("ann") == 0
+  })
+}
+
+// ## Splitting
+
+test "of two splits that take the same person at once, one happens and the other is rejected" {
+  with_server(() => {
+    for device in ["ann", "bo", "sue"] { _ = connect(device) }
+    _ = send("sue", push(1, roster("h1", ["al", "bea", "cy"])))
+    acks = simulate(
+      only: [],
+      () => tasks.all(
+        () => send("ann", push(1, split("h1", "h2", ["al", "bea"]))),
+        () => send("bo", push(1, split("h1", "h3", ["cy", "bea"]))),
+      ),
+    )
+    expect [outcome(acks.0), outcome(acks.1)].sorted()
+      == [`{"type":"moved"}`, rejected("not_an_occupant")]
+  })
+}
+
+test "a rejected change stays rejected when it's sent again, and doesn't block the next" {
+  with_server(() => {
+    _ = connect("ann")
+    early = push(1, split("h1", "h2", ["al"]))
+    ack = send("ann", early)
+    expect outcome(ack) == rejected("not_an_occupant")
+    expect is_ack(send("ann", push(2, roster("h1", ["al"]))))
+    expect send("ann", early) == ack
   })
 }

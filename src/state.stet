@@ -61,5 +61,9 @@ fn State.repeat_ack(self, device: Device, push: Push) -> Ack fails Refusal {
 fn State.apply(edit self, change: Change) -> Outcome fails changes.Rejection {
   match change {
     :roster(roster) => :listed(@households.list(roster))
+    :split(split) => {
+      @households.split(split)
+      :moved
+    }
   }
 }
