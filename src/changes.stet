@@ -1,10 +1,12 @@
 // What a device can ask for, and what may come of it. Both are saved, and both are sent as JSON.
 import json { Json }
-import ./ids { HouseholdId, PersonId }
+import ./ids { FormId, HouseholdId, PersonId, QuestionId, Version }
+import ./question { Value }
 
 pub const max_occupants = 10_000  // That's room for a prison or a barracks.
+const max_answers = 200           // in one change
 
-pub type Change = roster(Roster) | split(Split)
+pub type Change = roster(Roster) | split(Split) | answer(Edit)
 pub Change is Json { tag = :member("type") }
 
 // The people whom a device believes to live in a household, which is created if it's new.
@@ -16,12 +18,21 @@ pub data Split { from: HouseholdId, into: HouseholdId, people: Set<PersonId> }
   where not people.is_empty(), "a split needs someone to move",
     from != into, "a split needs two households"
 
-pub type Outcome = listed(Listed) | moved | rejected(Rejection)
+// New answers to some of a form's questions. `base` is the version that the device had pulled that
+// form through when they were given.
+pub data Edit { form: FormId, base: Version, answers: Map<QuestionId, Value> }
+  where 1 <= answers.size <= max_answers, "a change needs 1 to 200 answers"
+
+pub type Outcome = listed(Listed) | moved | answered(Answered) | rejected(Rejection)
 pub Outcome is Json { tag = :member("type") }
 
 // `elsewhere` has those on the roster who stay in another household.
 pub data Listed { added: List<PersonId>, elsewhere: List<Residence> }
 pub data Residence { person: PersonId, household: HouseholdId }
+
+// `replaced` has the versions of the answers that are gone, for each question that lost any.
+// `conflicts` has the edit's questions that it left in conflict.
+pub data Answered { replaced: Map<QuestionId, List<Version>>, conflicts: List<QuestionId> }
 
 // A change that's rejected leaves the census as it was.
 pub data Rejection { reason: Reason }
@@ -29,3 +40,5 @@ pub data Rejection { reason: Reason }
 pub type Reason =
   | household_full   // The household would have more than `max_occupants` people.
   | not_an_occupant  // Someone in a split doesn't live in the household that's being split.
+  | unknown_form     // No roster or split has named that household or person.
+  | future_base      // The base is a version that the server hasn't reached.

@@ -12,6 +12,23 @@ fn is_id(text: Str) -> Bool {
 
 pub type HouseholdId = distinct Id
 pub type PersonId = distinct Id
+pub type QuestionId = distinct Id
+
+// Each household has a form, such as "household:h1", and so has each person, as in "person:al". A
+// person's form isn't named by their household, so it follows them through a split.
+pub type FormId = Text where subject_of(it) is not none, "must be household:ID or person:ID"
+
+pub type Subject = household(HouseholdId) | person(PersonId)
+
+pub fn subject_of(form: Str) -> Subject? {
+  (kind, rest) = form.cut(':')
+  id = try Id.of(try rest)
+  match kind {
+    "household" => :household(HouseholdId(id))
+    "person" => :person(PersonId(id))
+    else => none
+  }
+}
 
 // A version is a position in the journal. It counts the changes that the server had received.
 pub type Version = Int where it >= 0, "can't be negative"

@@ -27,6 +27,8 @@ pub fn Journal.new() -> Journal { Journal {} }
 
 pub fn Journal.version(self) -> Version { @entries.size() }
 
+pub fn Journal.next_version(self) -> Version { @version() + 1 }
+
 // The number of the last change that's saved from this device, or 0 if there's none.
 pub fn Journal.last_seq(self, device: Str) -> Int { @progress.get(device)?.last_seq else 0 }
 
@@ -37,7 +39,7 @@ pub fn Journal.find(self, device: Str, seq: Seq) -> (Version, Entry)? {
 pub fn Journal.append(edit self, take entry: Entry) -> Version {
   require entry.seq - 1 == @last_seq(entry.device)
 
-  version = @version() + 1
+  version = @next_version()
   @progress.put(entry.device, Progress { last_seq: entry.seq })
   @entries.insert(version, entry)
   version

@@ -72,6 +72,15 @@ fn split(from: Str, into: Str, people: List<Text>) -> Text {
     .finish()
 }
 
+fn answer(form: Str, base: Int, answers: [(Text, Text)]) -> Text {
+  json.object()
+    .put("type", "answer")
+    .put("form", form)
+    .put("base", base)
+    .put("answers", Map.of_pairs(answers))
+    .finish()
+}
+
 // The JSON of what came of a change.
 fn outcome(ack: Str) -> Text { json.parse(ack).at("outcome").json() }
 
@@ -196,6 +205,11 @@ test "a push that's refused saves nothing, and nor do those behind it" {
       (push(2, roster("h".repeat(65), ["bea"])), "bad_request"),
       (push(2, split("h1", "h1", ["al"])), "bad_request"),
       (push(2, split("h1", "h2", [])), "bad_request"),
+      (push(2, answer("h1", 1, [("rooms", "3")])), "bad_request"),
+      (push(2, answer("household:h1", -1, [("rooms", "3")])), "bad_request"),
+      (push(2, answer("household:h1", 1, [])), "bad_request"),
+      (push(2, answer("household:h1", 1, [("Rooms", "3")])), "bad_request"),
+      (push(2, answer("household:h1", 1, [("rooms", "3".repeat(1_025))])), "bad_request"),
       (hello("bo"), "bad_request"),
     ] {
       replies = last_words("ann", frame(request) + frame(push(2, roster("h2", ["cy"]))))
@@ -265,5 +279,56 @@ test "a rejected change stays rejected when it's sent again, and doesn't block t
     expect outcome(ack) == rejected("not_an_occupant")
     expect is_ack(send("ann", push(2, roster("h1", ["al"]))))
     expect send("ann", early) == ack
+  })
+}
+
+// ## Answering
+
+// Connects all three devices, and has Sue list a household, which is version 1.
+fn with_household(scenario: fn()) {
+  with_server(() => {
+    for device in ["ann", "bo", "sue"] { _ = connect(device) }
+    expect is_ack(send("sue", push(1, roster("h1", ["al", "bea"]))))
+    scenario()
+  })
+}
+
+test "edits from one version merge, apart from a question that they answer differently" {
+  with_household(() => {
+    first = answer("household:h1", 1, [("rooms", "3"), ("water", "well"), ("roof", "tin")])
+    second = answer("household:h1", 1, [("rooms", "4"), ("water", "well"), ("floor", "earth")])
+    expect outcome(send("ann", push(1, first)))
+      == `{"type":"answered","replaced":{},"conflicts":[]}`
+    expect outcome(send("bo", push(1, second)))
+      == `{"type":"answered","replaced":{},"conflicts":["rooms"]}`
+    expect outcome(send("sue", push(2, answer("household:h1", 3, [("water", "tap")]))))
+      == `{"type":"answered","replaced":{"water":[2,3]},"conflicts":[]}`
+  })
+}
+
+test "when two answers arrive at once, whichever is second reports the conflict" {
+  with_household(() => {
+    acks = simulate(only: [], () => tasks.map(["ann", "bo"], device => {
+      send(device, push(1, answer("person:al", 1, [("job", copy device)])))
+    }))
+
+    for ack in acks {
+      expect ack.contains(`"conflicts":["job"]`) == ack.contains(`"version":3,`)
+    }
+
+    expect acks.count(ack => ack.contains(`"version":3,`)) == 1
+  })
+}
+
+test "an edit needs a form that exists, and a base that the server has reached" {
+  with_household(() => {
+    for i, (form, base, reason) in [
+      ("household:h1", 2, "future_base"),
+      ("household:al", 1, "unknown_form"),
+      ("person:h1", 1, "unknown_form"),
+    ] {
+      expect outcome(send("ann", push(i + 1, answer(form, base, [("age", "9")]))))
+        == rejected(reason)
+    }
   })
 }

@@ -1,14 +1,17 @@
 // All that's stored, and the one path by which a device's change reaches it.
 import server/saved_state
 import server/store
-import ./changes { Change, Outcome }
+import ./changes { Change, Outcome, Rejection }
 import ./devices { Device }
+import ./forms { Forms }
 import ./households { Households }
+import ./ids { FormId, Version }
 import ./journal { Entry, Journal }
 import ./protocol { Ack, Push, Refusal }
 
 pub type State {
   pub readonly households: Households = Households(),
+  pub readonly forms: Forms = Forms(),
   pub readonly journal: Journal = Journal(),
 }
 
@@ -34,7 +37,7 @@ pub fn State.receive(edit self, device: Device, push: Push, now: Moment) -> Ack 
 
   // A rejection is saved and acknowledged too. Otherwise it would block the device's later changes,
   // and a second try could have another outcome.
-  outcome = @apply(push.change) catch rejection { Outcome.rejected(rejection) }
+  outcome = @apply(device, push.change) catch rejection { Outcome.rejected(rejection) }
   version = @journal.append(Entry {
     device: device.name,
     seq: push.seq,
@@ -58,12 +61,30 @@ fn State.repeat_ack(self, device: Device, push: Push) -> Ack fails Refusal {
   Ack { seq: push.seq, version, outcome: entry.outcome }
 }
 
-fn State.apply(edit self, change: Change) -> Outcome fails changes.Rejection {
+fn State.apply(edit self, device: Device, change: Change) -> Outcome fails Rejection {
   match change {
     :roster(roster) => :listed(@households.list(roster))
     :split(split) => {
       @households.split(split)
       :moved
     }
+    :answer(answers) => {
+      @check_form(answers.form, answers.base)
+      :answered(@forms.answer(answers, device.name, @journal.next_version()))
+    }
   }
+}
+
+pub fn State.has_form(self, form: FormId) -> Bool {
+  match ids.subject_of(form) else panic("a FormId has a subject") {
+    :household(id) => @households.has(id)
+    :person(id) => @households.home_of(id) is not none
+  }
+}
+
+fn State.check_form(self, form: FormId, base: Version) fails Rejection {
+  if not @has_form(form) { fail Rejection { reason: :unknown_form } }
+
+  // Such a base would count answers as seen that the device can't have pulled.
+  if base > @journal.version() { fail Rejection { reason: :future_base } }
 }

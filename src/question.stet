@@ -1,0 +1,46 @@
+// One question on one form, and how answers to it merge.
+import server/store
+import ./ids { Version }
+
+const max_value_size = 1_024
+
+pub type Value = Text where it.size <= max_value_size, "may have at most 1024 bytes"
+
+// `version` is that of the change which gave this answer.
+pub data Answer { value: Value, device: Text, version: Version }
+
+// The answers that nobody has replaced, oldest first. Two that agree are both kept, since either
+// device may yet change its mind without knowing of the other.
+pub type Question { pub readonly answers: List<Answer> = [] }
+pub Question is store.Row
+
+pub fn Question.new() -> Question { Question {} }
+
+pub fn Question.is_conflict(self) -> Bool {
+  first = @answers.first() else return false
+  @answers.any(answer => answer.value != first.value)
+}
+
+// A device has seen all that it had pulled, which is up to `base`, and all that it wrote itself.
+fn Answer.was_seen_by(self, device: Str, base: Version) -> Bool {
+  @version <= base or @device == device
+}
+
+// Records an answer from a device that had pulled up to `base`, and returns the versions of those
+// that it replaces. In a conflict, a device can only replace its own.
+pub fn Question.answer(edit self, take new: Answer, base: Version) -> List<Version> {
+  is_conflict = @is_conflict()
+  var kept = List<Answer>(), replaced = List<Version>()
+  for answer in @answers {
+    is_replaced = if is_conflict {
+      answer.device == new.device
+    } else {
+      answer.was_seen_by(new.device, base)
+    }
+
+    if is_replaced { replaced.push(answer.version) } else { kept.push(answer) }
+  }
+
+  @answers = kept + [new]
+  replaced
+}
