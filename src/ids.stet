@@ -20,6 +20,9 @@ pub type FormId = Text where subject_of(it) is not none, "must be household:ID o
 
 pub type Subject = household(HouseholdId) | person(PersonId)
 
+pub fn HouseholdId.form(self) -> FormId { "household:{self}" }
+pub fn PersonId.form(self) -> FormId { "person:{self}" }
+
 pub fn subject_of(form: Str) -> Subject? {
   (kind, rest) = form.cut(':')
   id = try Id.of(try rest)

@@ -2,15 +2,34 @@
 // together with its effect on the census, and never changes.
 import server/store
 import ./changes { Change, Outcome }
-import ./ids { Seq, Version }
+import ./ids { FormId, Seq, Version }
 
 pub data Entry { device: Text, seq: Seq, received_at: Moment, change: Change, outcome: Outcome }
 
-data EntryIndexes { origin: store.Index<(Text, Seq)> }
+// The forms in whose history this belongs.
+fn Entry.forms(self) -> List<FormId> {
+  var forms = List<FormId>()
+  match @change {
+    :roster(roster) => {
+      forms.push(roster.household.form())
+      if @outcome is :listed(listed) { forms += listed.added.map(person => person.form()) }
+    }
+    :split(split) => {
+      forms += [split.from.form(), split.into.form()]
+      if @outcome is :moved { forms += split.people.map(person => person.form()) }
+    }
+    :answer(answers) => forms.push(answers.form)
+  }
+
+  forms
+}
+
+data EntryIndexes { origin: store.Index<(Text, Seq)>, form: store.Index<FormId> }
 
 EntryIndexes is store.Indexes<Version, Entry> {
   fn add_keys(edit self, _version: Version, entry: Entry) {
     @origin.add_unique((entry.device, entry.seq))
+    for form in entry.forms() { @form.add(form) }
   }
 }
 
@@ -34,6 +53,15 @@ pub fn Journal.last_seq(self, device: Str) -> Int { @progress.get(device)?.last_
 
 pub fn Journal.find(self, device: Str, seq: Seq) -> (Version, Entry)? {
   @entries.find(it => it.origin, (device, seq))
+}
+
+pub fn Journal.all(self) -> store.Iter<Version, Entry> { @entries.all() }
+
+pub fn Journal.history_of(
+  self,
+  form: FormId,
+) -> store.Iter<Version, Entry, store.InMemory, store.ByIndex<Version>> {
+  @entries.all_with_key(it => it.form, form)
 }
 
 pub fn Journal.append(edit self, take entry: Entry) -> Version {

@@ -4,6 +4,7 @@ import tasks
 import server/scenarios {
   checkpoint, close, power_loss, send_sigterm, set_disk_fault, start, write_bytes,
 }
+import ./ids
 import ./protocol
 
 with scenarios
@@ -79,6 +80,14 @@ fn answer(form: Str, base: Int, answers: [(Text, Text)]) -> Text {
     .put("base", base)
     .put("answers", Map.of_pairs(answers))
     .finish()
+}
+
+fn pull(since: Int, form: Text? = none) -> Text {
+  json.encode(protocol.Request.pull(protocol.Pull { since, form: form.map(id => ids.FormId(id)) }))
+}
+
+fn versions(deltas: Str) -> List<Int> {
+  json.parse(deltas).at("deltas").items().map(delta => delta.at("version").int())
 }
 
 // The JSON of what came of a change.
@@ -330,5 +339,72 @@ test "an edit needs a form that exists, and a base that the server has reached" 
       expect outcome(send("ann", push(i + 1, answer(form, base, [("age", "9")]))))
         == rejected(reason)
     }
+  })
+}
+
+// ## Pulling
+
+test "a delta says who changed what, and what came of it" {
+  with_household(() => {
+    _ = send("ann", push(1, answer("person:al", 1, [("age", "9")])))
+    reply = send("bo", pull(1))
+    time = json.parse(reply).at("deltas").item(0).at("received_at").json()
+    expect reply
+      == `{"type":"deltas","deltas":[{"version":2,"device":"ann","seq":1,"received_at":`
+        + time
+        + `,"change":{"type":"answer","form":"person:al","base":1,"answers":{"age":"9"}},`
+        + `"outcome":{"type":"answered","replaced":{},"conflicts":[]}}],"through":2,"more":false}`
+    expect send("bo", pull(2)) == `{"type":"deltas","deltas":[],"through":2,"more":false}`
+    expect is_error(send("bo", pull(3)), "future_version")
+    expect versions(send("bo", pull(0))) == [1, 2]
+  })
+}
+
+test "a form's history has the changes that concern it, and follows a person through a split" {
+  with_household(() => {
+    for i, change in [
+      answer("household:h1", 1, [("rooms", "3")]),
+      split("h1", "h2", ["bea"]),
+      answer("person:bea", 1, [("age", "30")]),
+      roster("h1", ["al", "bea", "cy"]),
+      split("h1", "h3", ["al", "bea"]),
+    ] {
+      expect is_ack(send("ann", push(i + 1, change)))
+    }
+
+    expect versions(send("bo", pull(0, "household:h1"))) == [1, 2, 3, 5, 6]
+    expect versions(send("bo", pull(2, "household:h1"))) == [3, 5, 6]
+    expect versions(send("bo", pull(0, "household:h2"))) == [3]
+    expect versions(send("bo", pull(0, "person:al"))) == [1]
+    expect versions(send("bo", pull(0, "person:bea"))) == [1, 3, 4]
+    expect send("bo", pull(4, "person:bea"))
+      == `{"type":"deltas","deltas":[],"through":6,"more":false}`
+  })
+}
+
+test "a download that drops resumes from the last page that arrived" {
+  with_household(() => {
+    // These are large enough to need several pages.
+    answers = List.filled_by<(Text, Text)>(30, i => ("q{i}", "x".repeat(1_000)))
+    for seq in 1..=12 {
+      expect is_ack(send("ann", push(seq, answer("person:al", 1, answers))))
+    }
+
+    form = each<Text?>(none, "person:al")
+    var received = List<Int>(), since = 0, pages = 0
+    loop {
+      reply = send("bo", pull(since, form))
+      received += versions(reply)
+      pages += 1
+      page = json.parse(reply)
+      since = page.at("through").int()
+      if not page.at("more").bool() { break }
+
+      _ = send("bo", pull(since, form))  // This reply is lost.
+      close("bo")
+      _ = connect("bo")
+    }
+
+    expect pages > 2 and received == List.filled_by(13, i => i + 1)
   })
 }

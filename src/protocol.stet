@@ -2,7 +2,7 @@
 import json { Json }
 import ./changes { Change, Outcome }
 import ./devices { Role }
-import ./ids { Seq, Version }
+import ./ids { FormId, Seq, Version }
 
 pub const header_size = 4
 pub const max_hello_size = 1_024  // A stranger can't make the server read more than this.
@@ -10,31 +10,45 @@ pub const max_request_size = 1 << 20
 
 // ## From a device
 
-pub type Request = hello(Hello) | push(Push)
+pub type Request = hello(Hello) | push(Push) | pull(Pull)
 pub Request is Json { tag = :member("type") }
 
 pub data Hello { token: Text }
 pub data Push { seq: Seq, change: Change }
+pub data Pull { since: Version, form: FormId? }
 
 // ## From the server
 
-pub type Reply = welcome(Welcome) | ack(Ack) | error(Refusal)
+pub type Reply = welcome(Welcome) | ack(Ack) | deltas(Deltas) | error(Refusal)
 pub Reply is Json { tag = :member("type") }
 
 pub data Welcome { device: Text, role: Role, acked: Int }
 pub data Ack { seq: Seq, version: Version, outcome: Outcome }
 
+// Nothing is left out up to `through`, which is the next pull's `since` and the next edit's `base`.
+pub data Deltas { deltas: List<Delta>, through: Version, more: Bool }
+
+pub data Delta {
+  version: Version,
+  device: Text,
+  seq: Seq,
+  received_at: Moment,
+  change: Change,
+  outcome: Outcome,
+}
+
 // Why a request wasn't carried out. Nothing was saved, except perhaps after `try_later`.
 pub data Refusal { code: Code, detail: Text }
 
 // A push that's refused always ends the connection, so that those sent after it can't overtake it.
-pub table Code | ends_connection: Bool {
-  bad_request  | true
-  too_large    | true
-  bad_token    | true
-  seq_gap      | true
-  seq_reused   | true
-  try_later    | true
+pub table Code   | ends_connection: Bool {
+  bad_request    | true
+  too_large      | true
+  bad_token      | true
+  seq_gap        | true
+  seq_reused     | true
+  future_version | false
+  try_later      | true
 }
 
 pub fn parse(body: [u8]) -> Request fails Refusal {

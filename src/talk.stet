@@ -6,6 +6,7 @@ import server/listener
 import server/rules
 import ./devices { Device, Registry }
 import ./protocol { Ack, Push, Refusal, Reply, Request, Welcome }
+import ./queries
 import ./state { database }
 
 pub const options: listener.Options = listener.Options {
@@ -67,6 +68,7 @@ fn respond(device: Device, request: Request) -> Reply {
   match request {
     :hello(_) => fail Refusal { code: :bad_request, detail: "this connection is already signed in" }
     :push(push) => :ack(save(device, push))
+    :pull(pull) => :deltas(queries.pull(database.state(), pull))
   }
 }
 

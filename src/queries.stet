@@ -1,0 +1,33 @@
+// The requests that only read. Each reply comes from one version of the census.
+import ./ids { Version }
+import ./journal { Entry }
+import ./protocol { Delta, Deltas, Pull, Refusal }
+import ./state { State }
+
+// A page ends at whichever of these comes first, but always has room for one item.
+const max_page_items = 200
+const max_page_bytes = 128 << 10
+
+pub fn pull(state: State, request: Pull) -> Deltas fails Refusal {
+  latest = state.journal.version()
+  if request.since > latest {
+    fail Refusal { code: :future_version, detail: "the latest version is {latest}" }
+  }
+
+  page = match request.form {
+    none => state.journal.all().after(request.since).page("", max_page_items, delta, max_page_bytes)
+    some(form) => state.journal.history_of(form)
+      .after(request.since)
+      .page("", max_page_items, delta, max_page_bytes)
+  }
+
+  deltas = page.items
+  more = page.next is not none
+  through = if more { deltas[deltas.size - 1].version } else { latest }
+  Deltas { deltas, through, more }
+}
+
+fn delta(version: Version, entry: Entry) -> Delta? {
+  Entry { device, seq, received_at, change, outcome } = entry
+  Delta { version, device, seq, received_at, change, outcome }
+}
