@@ -6,7 +6,7 @@ import ./question { Value }
 pub const max_occupants = 10_000  // That's room for a prison or a barracks.
 const max_answers = 200           // in one change
 
-pub type Change = roster(Roster) | split(Split) | answer(Edit)
+pub type Change = roster(Roster) | split(Split) | answer(Edit) | resolve(Resolution)
 pub Change is Json { tag = :member("type") }
 
 // The people whom a device believes to live in a household, which is created if it's new.
@@ -23,7 +23,16 @@ pub data Split { from: HouseholdId, into: HouseholdId, people: Set<PersonId> }
 pub data Edit { form: FormId, base: Version, answers: Map<QuestionId, Value> }
   where 1 <= answers.size <= max_answers, "a change needs 1 to 200 answers"
 
-pub type Outcome = listed(Listed) | moved | answered(Answered) | rejected(Rejection)
+// A supervisor's answer to a question that's in conflict.
+pub data Resolution { form: FormId, base: Version, question: QuestionId, value: Value }
+
+pub type Outcome =
+  | listed(Listed)
+  | moved
+  | answered(Answered)
+  | resolved(Resolved)
+  | rejected(Rejection)
+
 pub Outcome is Json { tag = :member("type") }
 
 // `elsewhere` has those on the roster who stay in another household.
@@ -34,11 +43,16 @@ pub data Residence { person: PersonId, household: HouseholdId }
 // `conflicts` has the edit's questions that it left in conflict.
 pub data Answered { replaced: Map<QuestionId, List<Version>>, conflicts: List<QuestionId> }
 
+pub data Resolved { replaced: List<Version> }
+
 // A change that's rejected leaves the census as it was.
 pub data Rejection { reason: Reason }
 
 pub type Reason =
-  | household_full   // The household would have more than `max_occupants` people.
-  | not_an_occupant  // Someone in a split doesn't live in the household that's being split.
-  | unknown_form     // No roster or split has named that household or person.
-  | future_base      // The base is a version that the server hasn't reached.
+  | household_full    // The household would have more than `max_occupants` people.
+  | not_an_occupant   // Someone in a split doesn't live in the household that's being split.
+  | unknown_form      // No roster or split has named that household or person.
+  | future_base       // The base is a version that the server hasn't reached.
+  | not_a_supervisor  // An enumerator tried to resolve a conflict.
+  | no_conflict       // The question isn't in conflict, perhaps because it was just resolved.
+  | unseen_answer     // The conflict has an answer from after the resolution's base.

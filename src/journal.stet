@@ -19,6 +19,7 @@ fn Entry.forms(self) -> List<FormId> {
       if @outcome is :moved { forms += split.people.map(person => person.form()) }
     }
     :answer(answers) => forms.push(answers.form)
+    :resolve(resolution) => forms.push(resolution.form)
   }
 
   forms

@@ -82,6 +82,18 @@ fn answer(form: Str, base: Int, answers: [(Text, Text)]) -> Text {
     .finish()
 }
 
+fn resolve(form: Str, base: Int, question: Str, value: Str) -> Text {
+  json.object()
+    .put("type", "resolve")
+    .put("form", form)
+    .put("base", base)
+    .put("question", question)
+    .put("value", value)
+    .finish()
+}
+
+const conflicts = `{"type":"conflicts"}`
+
 fn pull(since: Int, form: Text? = none) -> Text {
   json.encode(protocol.Request.pull(protocol.Pull { since, form: form.map(id => ids.FormId(id)) }))
 }
@@ -406,5 +418,80 @@ test "a download that drops resumes from the last page that arrived" {
     }
 
     expect pages > 2 and received == List.filled_by(13, i => i + 1)
+  })
+}
+
+// ## Resolving
+
+// Ann and Bo give Al different ages, in versions 2 and 3.
+fn with_conflict(scenario: fn()) {
+  with_household(() => {
+    _ = send("ann", push(1, answer("person:al", 1, [("age", "41"), ("job", "cook")])))
+    _ = send("bo", push(1, answer("person:al", 1, [("age", "14")])))
+    scenario()
+  })
+}
+
+test "a conflict is listed, even after a restart, until a supervisor resolves it" {
+  with_conflict(() => {
+    restart_after_power_loss()
+    close("sue")
+    _ = connect("sue")
+    expect send("sue", conflicts)
+      == `{"type":"conflicts","version":3,"conflicts":[{"form":"person:al","question":"age",`
+        + `"answers":[{"value":"41","device":"ann","version":2},{"value":"14","device":"bo","version":3}]}]}`
+
+    expect outcome(send("sue", push(2, resolve("person:al", 2, "age", "41"))))
+      == rejected("unseen_answer")
+    expect outcome(send("sue", push(3, resolve("person:al", 3, "job", "41"))))
+      == rejected("no_conflict")
+    expect outcome(send("sue", push(4, resolve("person:al", 9, "age", "41"))))
+      == rejected("future_base")
+    expect outcome(send("sue", push(5, resolve("person:al", 3, "age", "41"))))
+      == `{"type":"resolved","replaced":[2,3]}`
+    expect send("sue", conflicts) == `{"type":"conflicts","version":7,"conflicts":[]}`
+    expect versions(send("sue", pull(6, "person:al"))) == [7]
+  })
+}
+
+test "an enumerator can't list or resolve conflicts" {
+  with_conflict(() => {
+    expect is_error(send("ann", conflicts), "forbidden")
+    expect outcome(send("ann", push(2, resolve("person:al", 3, "age", "41"))))
+      == rejected("not_a_supervisor")
+  })
+}
+
+test "an answer that races with a resolution is never lost" {
+  with_conflict(() => {
+    _ = simulate(
+      only: [],
+      () => tasks.all(
+        () => send("sue", push(2, resolve("person:al", 3, "age", "41"))),
+        () => send("bo", push(2, answer("person:al", 3, [("age", "15")]))),
+      ),
+    )
+    listing = send("sue", conflicts)
+    expect listing.contains(`"value":"15"`) and listing.contains(`"value":"41"`)
+  })
+}
+
+test "conflicts come in pages" {
+  with_household(() => {
+    for device in ["ann", "bo"] {
+      for i, form in ["person:al", "person:bea"] {
+        answers = List.filled_by<(Text, Text)>(150, n => ("q{n}", copy device))
+        expect is_ack(send(device, push(i + 1, answer(form, 1, answers))))
+      }
+    }
+
+    first = json.parse(send("sue", conflicts))
+    rest = json.parse(send("sue", `{"type":"conflicts","cursor":` + first.at("next").json() + "}"))
+    expect rest.at("next").opt_text() is none
+
+    var listed = List<Text>()
+    for item in first.at("conflicts").items() { listed.push(item.json()) }
+    for item in rest.at("conflicts").items() { listed.push(item.json()) }
+    expect listed.size == 300 and Set.of(listed).size == 300
   })
 }

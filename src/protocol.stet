@@ -2,7 +2,8 @@
 import json { Json }
 import ./changes { Change, Outcome }
 import ./devices { Role }
-import ./ids { FormId, Seq, Version }
+import ./ids { FormId, QuestionId, Seq, Version }
+import ./question { Answer }
 
 pub const header_size = 4
 pub const max_hello_size = 1_024  // A stranger can't make the server read more than this.
@@ -10,16 +11,23 @@ pub const max_request_size = 1 << 20
 
 // ## From a device
 
-pub type Request = hello(Hello) | push(Push) | pull(Pull)
+pub type Request = hello(Hello) | push(Push) | pull(Pull) | conflicts(ListConflicts)
 pub Request is Json { tag = :member("type") }
 
 pub data Hello { token: Text }
 pub data Push { seq: Seq, change: Change }
 pub data Pull { since: Version, form: FormId? }
+pub data ListConflicts { cursor: Text = "" }
 
 // ## From the server
 
-pub type Reply = welcome(Welcome) | ack(Ack) | deltas(Deltas) | error(Refusal)
+pub type Reply =
+  | welcome(Welcome)
+  | ack(Ack)
+  | deltas(Deltas)
+  | conflicts(Conflicts)
+  | error(Refusal)
+
 pub Reply is Json { tag = :member("type") }
 
 pub data Welcome { device: Text, role: Role, acked: Int }
@@ -37,6 +45,10 @@ pub data Delta {
   outcome: Outcome,
 }
 
+// `next` is the cursor of the following page, if there is one.
+pub data Conflicts { version: Version, conflicts: List<Conflict>, next: Text? }
+pub data Conflict { form: FormId, question: QuestionId, answers: List<Answer> }
+
 // Why a request wasn't carried out. Nothing was saved, except perhaps after `try_later`.
 pub data Refusal { code: Code, detail: Text }
 
@@ -48,6 +60,7 @@ pub table Code   | ends_connection: Bool {
   seq_gap        | true
   seq_reused     | true
   future_version | false
+  forbidden      | false
   try_later      | true
 }
 

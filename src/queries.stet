@@ -1,7 +1,8 @@
 // The requests that only read. Each reply comes from one version of the census.
+import ./devices { Device }
 import ./ids { Version }
 import ./journal { Entry }
-import ./protocol { Delta, Deltas, Pull, Refusal }
+import ./protocol { Conflict, Conflicts, Delta, Deltas, ListConflicts, Pull, Refusal }
 import ./state { State }
 
 // A page ends at whichever of these comes first, but always has room for one item.
@@ -30,4 +31,21 @@ pub fn pull(state: State, request: Pull) -> Deltas fails Refusal {
 fn delta(version: Version, entry: Entry) -> Delta? {
   Entry { device, seq, received_at, change, outcome } = entry
   Delta { version, device, seq, received_at, change, outcome }
+}
+
+fn check_supervisor(device: Device) fails Refusal {
+  if device.role is not :supervisor {
+    fail Refusal { code: :forbidden, detail: "this is for supervisors" }
+  }
+}
+
+pub fn conflicts(state: State, device: Device, request: ListConflicts) -> Conflicts fails Refusal {
+  check_supervisor(device)
+  page = state.forms.conflicts().page(
+    request.cursor,
+    max_page_items,
+    ((form, id), question) => Conflict { form, question: id, answers: question.answers },
+    max_page_bytes,
+  )
+  Conflicts { version: state.journal.version(), conflicts: page.items, next: page.next }
 }

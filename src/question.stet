@@ -44,3 +44,19 @@ pub fn Question.answer(edit self, take new: Answer, base: Version) -> List<Versi
   @answers = kept + [new]
   replaced
 }
+
+pub type Unresolvable = no_conflict | unseen_answer
+
+// Replaces all sides of a conflict with one answer, and returns their versions. It fails if one of
+// them arrived after the supervisor last looked.
+pub fn Question.resolve(edit self, take new: Answer, base: Version) -> List<Version>
+    fails Unresolvable {
+  if not @is_conflict() { fail Unresolvable.no_conflict }
+  if not @answers.all(answer => answer.was_seen_by(new.device, base)) {
+    fail Unresolvable.unseen_answer
+  }
+
+  replaced = @answers.map(answer => answer.version)
+  @answers = [new]
+  replaced
+}

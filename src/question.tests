@@ -42,3 +42,25 @@ test "seeing a conflict doesn't let a device overwrite it" {
 test "a conflict ends if a device comes to agree" {
   expect not after([("ann", 0, "3"), ("bo", 0, "4"), ("ann", 2, "4")]).is_conflict()
 }
+
+fn ruling(value: Value, version: Version) -> Answer { Answer { value, device: "sue", version } }
+
+test "a resolution replaces every side, and may be a value that neither gave" {
+  var question = after([("ann", 0, "3"), ("bo", 0, "4")])
+  expect question.resolve(ruling("5", 3), 2) == [1, 2]
+  expect question.shown() == "sue=5"
+  expect question.resolve(ruling("3", 4), 3) fails :no_conflict
+}
+
+test "a resolution can't discard an answer that the supervisor hasn't seen" {
+  var question = after([("ann", 0, "3"), ("bo", 0, "4"), ("cy", 0, "5")])
+  expect question.resolve(ruling("3", 4), 2) fails :unseen_answer
+  expect question.shown() == "ann=3 bo=4 cy=5"
+}
+
+test "a stale answer reopens a conflict, and doesn't overwrite its resolution" {
+  var question = after([("ann", 0, "3"), ("bo", 0, "4")])
+  _ = question.resolve(ruling("3", 3), 2)
+  _ = question.answer(Answer { value: "6", device: "bo", version: 4 }, 2)
+  expect question.shown() == "sue=3 bo=6" and question.is_conflict()
+}

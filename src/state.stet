@@ -72,6 +72,11 @@ fn State.apply(edit self, device: Device, change: Change) -> Outcome fails Rejec
       @check_form(answers.form, answers.base)
       :answered(@forms.answer(answers, device.name, @journal.next_version()))
     }
+    :resolve(resolution) => {
+      if device.role is not :supervisor { fail Rejection { reason: :not_a_supervisor } }
+      @check_form(resolution.form, resolution.base)
+      :resolved(@forms.resolve(resolution, device.name, @journal.next_version()))
+    }
   }
 }
 

@@ -69,6 +69,7 @@ fn respond(device: Device, request: Request) -> Reply {
     :hello(_) => fail Refusal { code: :bad_request, detail: "this connection is already signed in" }
     :push(push) => :ack(save(device, push))
     :pull(pull) => :deltas(queries.pull(database.state(), pull))
+    :conflicts(list) => :conflicts(queries.conflicts(database.state(), device, list))
   }
 }
 
