@@ -27,6 +27,10 @@ pub fn Forms.question(self, form: FormId, id: QuestionId) -> Question {
   @questions.get((form, id)) else Question()
 }
 
+pub fn Forms.questions_of(self, form: FormId) -> store.Iter<Key, Question> {
+  @questions.all().under(form)
+}
+
 pub fn Forms.conflicts(self) -> store.Iter<Key, Question, store.InMemory, store.ByIndex<Key>> {
   @questions.all_with_key(it => it.is_conflict, true)
 }

@@ -29,6 +29,17 @@ pub fn Households.occupants(self, household: HouseholdId) -> List<PersonId> {
   @people.all_with_key(it => it.home, household).keys()
 }
 
+pub data Count { households: Size, people: Size }
+
+// Counts the households whose ids begin with `prefix`, or else all of them, and their occupants.
+pub fn Households.count(self, prefix: HouseholdId?) -> Count {
+  start = prefix else return Count { households: @households.size(), people: @people.size() }
+  Count {
+    households: @households.all().with_prefix(start).count(),
+    people: @people.all_by(it => it.home).with_prefix(start).count(),
+  }
+}
+
 fn Households.check_room(self, household: HouseholdId, arrivals: Size) fails Rejection {
   if arrivals > max_occupants - @people.count_by(it => it.home, household) {
     fail Rejection { reason: :household_full }

@@ -16,14 +16,16 @@ pub type QuestionId = distinct Id
 
 // Each household has a form, such as "household:h1", and so has each person, as in "person:al". A
 // person's form isn't named by their household, so it follows them through a split.
-pub type FormId = Text where subject_of(it) is not none, "must be household:ID or person:ID"
+pub type FormId = Text where parse_subject(it) is not none, "must be household:ID or person:ID"
 
 pub type Subject = household(HouseholdId) | person(PersonId)
 
 pub fn HouseholdId.form(self) -> FormId { "household:{self}" }
 pub fn PersonId.form(self) -> FormId { "person:{self}" }
 
-pub fn subject_of(form: Str) -> Subject? {
+pub fn subject(form: FormId) -> Subject { parse_subject(form) else panic("a FormId has a subject") }
+
+fn parse_subject(form: Str) -> Subject? {
   (kind, rest) = form.cut(':')
   id = try Id.of(try rest)
   match kind {

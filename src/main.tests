@@ -94,6 +94,15 @@ fn resolve(form: Str, base: Int, question: Str, value: Str) -> Text {
 
 const conflicts = `{"type":"conflicts"}`
 
+fn read_form(id: Str) -> Text { json.object().put("type", "form").put("form", id).finish() }
+
+// Returns the numbers of households and of people, as Sue is told them.
+fn totals(prefix: Text? = none) -> (Int, Int) {
+  reply =
+    json.parse(send("sue", json.object().put("type", "totals").put("prefix", prefix).finish()))
+  (reply.at("households").int(), reply.at("people").int())
+}
+
 fn pull(since: Int, form: Text? = none) -> Text {
   json.encode(protocol.Request.pull(protocol.Pull { since, form: form.map(id => ids.FormId(id)) }))
 }
@@ -289,6 +298,7 @@ test "of two splits that take the same person at once, one happens and the other
     )
     expect [outcome(acks.0), outcome(acks.1)].sorted()
       == [`{"type":"moved"}`, rejected("not_an_occupant")]
+    expect [totals(), totals("h1")] == [(2, 3), (1, 1)]
   })
 }
 
@@ -493,5 +503,66 @@ test "conflicts come in pages" {
     for item in first.at("conflicts").items() { listed.push(item.json()) }
     for item in rest.at("conflicts").items() { listed.push(item.json()) }
     expect listed.size == 300 and Set.of(listed).size == 300
+  })
+}
+
+// ## Forms and totals
+
+test "a form shows its answers, and where its people live" {
+  with_conflict(() => {
+    _ = send("ann", push(2, split("h1", "h2", ["al"])))
+    expect send("bo", read_form("household:h1"))
+      == `{"type":"form","version":4,"occupants":["bea"],"questions":[]}`
+    expect send("bo", read_form("person:al"))
+      == `{"type":"form","version":4,"household":"h2","questions":[`
+        + `{"question":"age","is_conflict":true,"answers":[{"value":"41","device":"ann","version":2},`
+        + `{"value":"14","device":"bo","version":3}]},`
+        + `{"question":"job","is_conflict":false,"answers":[{"value":"cook","device":"ann","version":2}]}]}`
+    expect is_error(send("bo", read_form("person:a")), "unknown_form")
+  })
+}
+
+test "a long form comes in pages, without the questions of a form whose id begins the same" {
+  with_household(() => {
+    _ = send("ann", push(1, roster("h10", [])))
+    _ = send("ann", push(2, answer("household:h10", 2, [("other", "x")])))
+    for part in 0..2 {
+      answers = List.filled_by<(Text, Text)>(150, n => ("q{part}-{n}", "x"))
+      expect is_ack(send("ann", push(3 + part, answer("household:h1", 1, answers))))
+    }
+
+    first = json.parse(send("bo", read_form("household:h1")))
+    rest = json.parse(
+      send("bo", `{"type":"form","form":"household:h1","cursor":` + first.at("next").json() + "}")
+    )
+    expect first.at("questions").items().count() == 200
+    expect rest.at("questions").items().count() == 100 and rest.at("next").opt_text() is none
+  })
+}
+
+test "a stale roster counts nobody twice, in the census or in any area" {
+  with_server(() => {
+    for device in ["ann", "bo", "sue"] { _ = connect(device) }
+    expect send("sue", `{"type":"totals"}`)
+      == `{"type":"totals","version":0,"households":0,"people":0}`
+    expect is_error(send("ann", `{"type":"totals"}`), "forbidden")
+
+    _ = send("ann", push(1, roster("north/1", ["al", "bea", "cy"])))
+    _ = send("ann", push(2, split("north/1", "south/1", ["bea", "cy"])))
+    expect outcome(send("bo", push(1, roster("north/1", ["al", "bea", "cy", "dot"]))))
+      == `{"type":"listed","added":["dot"],"elsewhere":[{"person":"bea","household":"south/1"},`
+        + `{"person":"cy","household":"south/1"}]}`
+    expect [totals(), totals("north/"), totals("south/1"), totals("west/")]
+      == [(2, 4), (1, 2), (1, 2), (0, 0)]
+  })
+}
+
+test "totals that are read during a split count everyone once" {
+  with_household(() => {
+    (_, seen) = simulate(
+      only: [],
+      () => tasks.all(() => send("ann", push(1, split("h1", "h2", ["al", "bea"]))), () => totals()),
+    )
+    expect seen is (1, 2) | (2, 2)
   })
 }

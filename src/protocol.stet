@@ -2,7 +2,7 @@
 import json { Json }
 import ./changes { Change, Outcome }
 import ./devices { Role }
-import ./ids { FormId, QuestionId, Seq, Version }
+import ./ids { FormId, HouseholdId, PersonId, QuestionId, Seq, Version }
 import ./question { Answer }
 
 pub const header_size = 4
@@ -11,13 +11,22 @@ pub const max_request_size = 1 << 20
 
 // ## From a device
 
-pub type Request = hello(Hello) | push(Push) | pull(Pull) | conflicts(ListConflicts)
+pub type Request =
+  | hello(Hello)
+  | push(Push)
+  | pull(Pull)
+  | form(ReadForm)
+  | conflicts(ListConflicts)
+  | totals(ReadTotals)
+
 pub Request is Json { tag = :member("type") }
 
 pub data Hello { token: Text }
 pub data Push { seq: Seq, change: Change }
 pub data Pull { since: Version, form: FormId? }
+pub data ReadForm { form: FormId, cursor: Text = "" }
 pub data ListConflicts { cursor: Text = "" }
+pub data ReadTotals { prefix: HouseholdId? }
 
 // ## From the server
 
@@ -25,7 +34,9 @@ pub type Reply =
   | welcome(Welcome)
   | ack(Ack)
   | deltas(Deltas)
+  | form(Form)
   | conflicts(Conflicts)
+  | totals(Totals)
   | error(Refusal)
 
 pub Reply is Json { tag = :member("type") }
@@ -45,9 +56,22 @@ pub data Delta {
   outcome: Outcome,
 }
 
-// `next` is the cursor of the following page, if there is one.
+// A household's form has `occupants`, and a person's has `household`. Here and in Conflicts, `next`
+// is the cursor of the following page, if there is one.
+pub data Form {
+  version: Version,
+  occupants: List<PersonId>? = none,
+  household: HouseholdId? = none,
+  questions: List<FormQuestion>,
+  next: Text?,
+}
+
+pub data FormQuestion { question: QuestionId, is_conflict: Bool, answers: List<Answer> }
+
 pub data Conflicts { version: Version, conflicts: List<Conflict>, next: Text? }
 pub data Conflict { form: FormId, question: QuestionId, answers: List<Answer> }
+
+pub data Totals { version: Version, households: Size, people: Size }
 
 // Why a request wasn't carried out. Nothing was saved, except perhaps after `try_later`.
 pub data Refusal { code: Code, detail: Text }
@@ -60,6 +84,7 @@ pub table Code   | ends_connection: Bool {
   seq_gap        | true
   seq_reused     | true
   future_version | false
+  unknown_form   | false
   forbidden      | false
   try_later      | true
 }

@@ -2,7 +2,10 @@
 import ./devices { Device }
 import ./ids { Version }
 import ./journal { Entry }
-import ./protocol { Conflict, Conflicts, Delta, Deltas, ListConflicts, Pull, Refusal }
+import ./protocol {
+  Conflict, Conflicts, Delta, Deltas, Form, FormQuestion, ListConflicts, Pull, ReadForm, ReadTotals,
+  Refusal, Totals,
+}
 import ./state { State }
 
 // A page ends at whichever of these comes first, but always has room for one item.
@@ -33,6 +36,32 @@ fn delta(version: Version, entry: Entry) -> Delta? {
   Delta { version, device, seq, received_at, change, outcome }
 }
 
+pub fn form(state: State, request: ReadForm) -> Form fails Refusal {
+  if not state.has_form(request.form) {
+    fail Refusal { code: :unknown_form, detail: "there's no {request.form}" }
+  }
+
+  page = state.forms.questions_of(request.form).page(
+    request.cursor,
+    max_page_items,
+    ((_, id), question) => FormQuestion {
+      question: id,
+      is_conflict: question.is_conflict(),
+      answers: question.answers,
+    },
+    max_page_bytes,
+  )
+  var reply = Form { version: state.journal.version(), questions: page.items, next: page.next }
+  match ids.subject(request.form) {
+    :household(id) => reply.occupants = state.households.occupants(id)
+    :person(id) => reply.household = state.households.home_of(id)
+  }
+
+  reply
+}
+
+// ## For supervisors
+
 fn check_supervisor(device: Device) fails Refusal {
   if device.role is not :supervisor {
     fail Refusal { code: :forbidden, detail: "this is for supervisors" }
@@ -48,4 +77,10 @@ pub fn conflicts(state: State, device: Device, request: ListConflicts) -> Confli
     max_page_bytes,
   )
   Conflicts { version: state.journal.version(), conflicts: page.items, next: page.next }
+}
+
+pub fn totals(state: State, device: Device, request: ReadTotals) -> Totals fails Refusal {
+  check_supervisor(device)
+  count = state.households.count(request.prefix)
+  Totals { version: state.journal.version(), households: count.households, people: count.people }
 }

@@ -81,7 +81,7 @@ fn State.apply(edit self, device: Device, change: Change) -> Outcome fails Rejec
 }
 
 pub fn State.has_form(self, form: FormId) -> Bool {
-  match ids.subject_of(form) else panic("a FormId has a subject") {
+  match ids.subject(form) {
     :household(id) => @households.has(id)
     :person(id) => @households.home_of(id) is not none
   }

@@ -69,7 +69,9 @@ fn respond(device: Device, request: Request) -> Reply {
     :hello(_) => fail Refusal { code: :bad_request, detail: "this connection is already signed in" }
     :push(push) => :ack(save(device, push))
     :pull(pull) => :deltas(queries.pull(database.state(), pull))
+    :form(form) => :form(queries.form(database.state(), form))
     :conflicts(list) => :conflicts(queries.conflicts(database.state(), device, list))
+    :totals(totals) => :totals(queries.totals(database.state(), device, totals))
   }
 }
 
