@@ -9,11 +9,12 @@ pub table Role | code: Int {
   supervisor   | 2
 }
 
-pub data Device { name: Text, role: Role }
+// A device that has stored `quota` bytes can't add more, so that one can't fill the server for all.
+pub data Device { name: Text, role: Role, quota: Int }
 
-pub type Registry { tokens: config.Tokens, roles: Map<Text, Role> }
+pub type Registry { tokens: config.Tokens, roles: Map<Text, Role>, quota: Int }
 
-pub fn load(file: Path) -> Registry {
+pub fn load(file: Path, quota: Int) -> Registry {
   tokens = config.tokens_from_file(file)
   var roles = Map<Text, Role>()
   for role in Role.all {
@@ -30,14 +31,14 @@ pub fn load(file: Path) -> Registry {
     }
   }
 
-  Registry { tokens, roles }
+  Registry { tokens, roles, quota }
 }
 
 pub fn Registry.sign_in(self, socket: net.Conn, token: Str) -> auth_throttle.Outcome<Device> {
   match auth_throttle.verify_token_text(socket, token, @tokens) {
     :valid(name) => {
       role = @roles.get(name) else panic("load gave every device a role")
-      :valid(Device { name, role })
+      :valid(Device { name, role, quota: @quota })
     }
     :invalid => :invalid
     :try_later => :try_later

@@ -1,5 +1,6 @@
 // Every change that the server has received, in order, with what came of it. An entry is saved
 // together with its effect on the census, and never changes.
+import json
 import server/store
 import ./changes { Change, Outcome }
 import ./ids { FormId, Seq, Version }
@@ -34,7 +35,7 @@ EntryIndexes is store.Indexes<Version, Entry> {
   }
 }
 
-data Progress { last_seq: Seq }
+data Progress { last_seq: Seq, stored_bytes: Int }
 
 pub type Journal {
   entries: store.Table<Version, Entry, store.InMemory, EntryIndexes> = store.Table(),
@@ -51,6 +52,9 @@ pub fn Journal.next_version(self) -> Version { @version() + 1 }
 
 // The number of the last change that's saved from this device, or 0 if there's none.
 pub fn Journal.last_seq(self, device: Str) -> Int { @progress.get(device)?.last_seq else 0 }
+
+// The size of a device's changes and their outcomes, as JSON.
+pub fn Journal.stored_bytes(self, device: Str) -> Int { @progress.get(device)?.stored_bytes else 0 }
 
 pub fn Journal.find(self, device: Str, seq: Seq) -> (Version, Entry)? {
   @entries.find(it => it.origin, (device, seq))
@@ -69,7 +73,9 @@ pub fn Journal.append(edit self, take entry: Entry) -> Version {
   require entry.seq - 1 == @last_seq(entry.device)
 
   version = @next_version()
-  @progress.put(entry.device, Progress { last_seq: entry.seq })
+  size = json.encode(entry.change).size + json.encode(entry.outcome).size
+  stored_bytes = @stored_bytes(entry.device) + size
+  @progress.put(entry.device, Progress { last_seq: entry.seq, stored_bytes })
   @entries.insert(version, entry)
   version
 }

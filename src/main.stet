@@ -1,4 +1,4 @@
-// census-sync --listen HOST:PORT --devices FILE [--data DIR]
+// census-sync --listen HOST:PORT --devices FILE [--data DIR] [--quota-mb N]
 //
 // Synchronizes census forms with enumerators' tablets. PROTOCOL.md says what they send.
 import cli
@@ -11,10 +11,13 @@ import ./devices
 import ./state { database }
 import ./talk
 
+type Megabytes = Int where 1 <= it <= 1_000_000
+
 data Options is cli.Cli {
-  listen: net.Address,  // where tablets and supervisors connect
-  devices: cli.File,    // the file that lists each device's name, role and token
-  data: cli.File?,      // the folder that holds the census (data by default)
+  listen: net.Address,       // where tablets and supervisors connect
+  devices: cli.File,         // the file that lists each device's name, role and token
+  data: cli.File?,           // the folder that holds the census (data by default)
+  quota_mb: Megabytes = 64,  // how much each device may store
 }
 
 fn serve(address: net.Address, registry: devices.Registry) {
@@ -32,7 +35,7 @@ fn serve(address: net.Address, registry: devices.Registry) {
 fn main() {
   system.private_file_modes()  // so that this machine's other users can't read the census
   options = cli.read<Options>("census-sync")
-  registry = devices.load(options.devices.path())
+  registry = devices.load(options.devices.path(), quota: options.quota_mb << 20)
   folder: Path = options.data?.path() else "data"
   with saved_state.Store = database.open_in(folder) {
     database.upkeep().run(() => serve(options.listen, registry))

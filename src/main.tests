@@ -283,6 +283,22 @@ test "a repeat isn't acknowledged while the first copy is still on its way to th
   })
 }
 
+test "a device that's over its quota can still repeat a change, and others can still work" {
+  settings = arguments + ["--quota-mb", "1"]
+  scenarios.run(main, settings: settings, files: [("devices.txt", device_list)], () => {
+    for device in ["ann", "bo"] { _ = connect(device) }
+    large =
+      answer("person:al", 0, List.filled_by<(Text, Text)>(200, i => ("q{i}", "x".repeat(1_000))))
+    for seq in 1..=6 { expect is_ack(send("ann", push(seq, large))) }
+    expect is_error(last_words("ann", frame(push(7, roster("h1", []))))[0], "over_quota")
+
+    close("ann")
+    expect connect("ann") == 6
+    expect is_ack(send("ann", push(6, large)))
+    expect is_ack(send("bo", push(1, roster("h1", []))))
+  })
+}
+
 // ## Splitting
 
 test "of two splits that take the same person at once, one happens and the other is rejected" {

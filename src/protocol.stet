@@ -86,6 +86,7 @@ pub table Code   | ends_connection: Bool {
   future_version | false
   unknown_form   | false
   forbidden      | false
+  over_quota     | true
   try_later      | true
 }
 

@@ -35,6 +35,10 @@ pub fn State.receive(edit self, device: Device, push: Push, now: Moment) -> Ack 
     fail Refusal { code: :seq_gap, detail: "the next change is {last_seq + 1}" }
   }
 
+  if @journal.stored_bytes(device.name) >= device.quota {
+    fail Refusal { code: :over_quota, detail: "this device has stored all that it may" }
+  }
+
   // A rejection is saved and acknowledged too. Otherwise it would block the device's later changes,
   // and a second try could have another outcome.
   outcome = @apply(device, push.change) catch rejection { Outcome.rejected(rejection) }
