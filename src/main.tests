@@ -2,7 +2,8 @@
 import json
 import tasks
 import server/scenarios {
-  checkpoint, close, power_loss, send_sigterm, set_disk_fault, start, write_bytes,
+  checkpoint, close, power_loss, send_sigterm, set_disk_fault, start, wait, write_bytes,
+  write_bytes_until,
 }
 import ./ids
 import ./protocol
@@ -44,7 +45,7 @@ fn hello(device: Str) -> Text { `{"type":"hello","token":"` + device + `-0123456
 
 // Sends bytes that should end the connection, and returns the replies that came first.
 fn last_words(connection: Str, bytes: [u8]) -> List<Text> {
-  reply = scenarios.write_bytes_until(connection, bytes, 10s, _ => false)
+  reply = write_bytes_until(connection, bytes, 10s, _ => false)
   expect reply.is_closed()
   bodies(reply.bytes())
 }
@@ -580,5 +581,57 @@ test "totals that are read during a split count everyone once" {
       () => tasks.all(() => send("ann", push(1, split("h1", "h2", ["al", "bea"]))), () => totals()),
     )
     expect seen is (1, 2) | (2, 2)
+  })
+}
+
+// ## Failures
+
+// This runs many times, each with a different fault inside `simulate`: a crash, a power loss, a
+// full disk or a failed sync, at each write and sync in turn.
+test "whatever fails, a split is whole, what's acknowledged is kept, and a resend finishes the job" {
+  with_household(() => {
+    requests = [
+      push(1, split("h1", "h2", ["al", "bea"])),
+      push(2, answer("household:h2", 1, [("rooms", "3")])),
+    ]
+    replies = simulate(
+      () => bodies(
+        write_bytes_until(
+          "ann",
+          frame(requests[0]) + frame(requests[1]),
+          1m,
+          reply => bodies(reply.bytes()).size == 2,
+        ).bytes()
+      )
+    )
+    acks = replies.filter(reply => is_ack(reply))
+
+    restart_after_power_loss()
+    acked = json.parse(send("again", hello("ann"))).at("acked").int()
+    close("sue")
+    _ = connect("sue")
+    expect acks.size <= acked
+    expect [totals("h1"), totals("h2")]
+      == if acked == 0 { [(1, 2), (0, 0)] } else { [(1, 0), (1, 2)] }
+
+    resent = requests.map(request => send("again", request))
+    expect resent[..acks.size] == acks
+    expect resent.map(ack => outcome(ack))
+      == [`{"type":"moved"}`, `{"type":"answered","replaced":{},"conflicts":[]}`]
+    expect versions(send("sue", pull(0))) == [1, 2, 3]
+  })
+}
+
+test "a shutdown waits for a change that has begun" {
+  with_household(() => {
+    set_disk_fault(:slow(1s))
+    (reply, _) = tasks.all(
+      () => send("ann", push(1, split("h1", "h2", ["al"]))),
+      () => {
+        wait(100ms)
+        send_sigterm()
+      },
+    )
+    expect is_ack(reply)
   })
 }

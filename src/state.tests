@@ -1,0 +1,221 @@
+// Tablets edit offline, upload, lose acknowledgments and download, in a random order. After each
+// step the server has to agree with a plain model, and so does a tablet that has just downloaded.
+import random
+import ./changes { Edit, Resolution, Roster, Split }
+import ./ids { HouseholdId, PersonId, QuestionId }
+import ./protocol { Delta, ListConflicts, Pull, ReadForm, ReadTotals }
+import ./queries
+import ./question { Value }
+
+// With so few of each, steps often collide.
+const houses: List<HouseholdId> = [HouseholdId("h1"), HouseholdId("h2"), HouseholdId("h3")]
+const people: List<PersonId> = [PersonId("al"), PersonId("bea"), PersonId("cy"), PersonId("dot")]
+const some_forms: List<FormId> = ["household:h1", "person:al"]
+const questions: List<QuestionId> = [QuestionId("a"), QuestionId("b")]
+const values: List<Value> = ["", "yes", "no"]
+
+// ## The model
+// It knows nothing of bases. Each change comes with the set of those that its author had seen.
+
+type Label = (Text, Int)  // A device, and its number for a change.
+
+data Given { form: FormId, question: QuestionId, value: Text, label: Label }
+
+data Census {
+  houses: Set<HouseholdId> = Set(),
+  homes: Map<PersonId, HouseholdId> = Map(),
+  answers: List<Given> = [],
+}
+
+fn Census.given(self, form: FormId, question: QuestionId) -> List<Given> {
+  @answers.filter(given => given.form == form and given.question == question)
+}
+
+fn Census.disagrees(self, form: FormId, question: QuestionId) -> Bool {
+  Set.of(@given(form, question).map(given => given.value)).size > 1
+}
+
+fn Census.knows(self, form: FormId) -> Bool {
+  @houses.any(id => form == "household:{id}") or @homes.any((id, _) => form == "person:{id}")
+}
+
+// Returns whether the change is accepted.
+fn Census.apply(edit self, change: Change, label: Label, seen: Set<Label>) -> Bool {
+  match change {
+    :roster(roster) => {
+      @houses.add(roster.household)
+      for person in roster.people { _ = @homes.get_or_insert(person, roster.household) }
+    }
+    :split(split) => {
+      if not split.people.all(person => @homes.get(person) == split.from) { return false }
+      @houses.add(split.into)
+      for person in split.people { @homes[person] = split.into }
+    }
+    :answer(Edit { form, answers, .. }) => {
+      if not @knows(form) { return false }
+      for question, value in answers {
+        is_disputed = @disagrees(form, question)
+        gone = @given(form, question).filter(given => if is_disputed {
+          given.label.0 == label.0
+        } else {
+          seen.has(given.label)
+        })
+
+        @answers.retain(given => not gone.has(given))
+        @answers.push(Given { form, question, value, label })
+      }
+    }
+    :resolve(Resolution { form, question, value, .. }) => {
+      sides = @given(form, question)
+      if label.0 != "sue" or not @disagrees(form, question) { return false }
+      if not sides.all(given => seen.has(given.label)) { return false }
+      @answers.retain(given => not sides.has(given))
+      @answers.push(Given { form, question, value, label })
+    }
+  }
+
+  true
+}
+
+// ## A tablet
+
+data Unsent { push: Push, seen: Set<Label> }
+
+data Tablet {
+  device: Device,
+  outbox: List<Unsent> = [],
+  made: Int = 0,
+  seen: Set<Label> = Set(),
+  through: Version = 0,
+  replica: Census = Census {},
+  labels: Map<Int, Label> = Map(),  // Which change each version was.
+}
+
+fn pick<T: Copy>(edit rng: random.Rng, choices: [T]) -> T { choices[rng.below(choices.size)] }
+
+fn Tablet.make_change(edit self, edit rng: random.Rng) {
+  chosen = Set.of(List.filled_by(1 + rng.below(2), _ => pick(edit rng, people)))
+  at = rng.below(3)
+  (form, question) = (pick(edit rng, some_forms), pick(edit rng, questions))
+  change: Change = match rng.below(6) {
+    0 => :roster(Roster { household: houses[at], people: chosen })
+    1 => :split(Split {
+      from: houses[at],
+      into: houses[(at + 1 + rng.below(2)) % 3],
+      people: chosen,
+    })
+    2 => :resolve(Resolution { form, base: @through, question, value: pick(edit rng, values) })
+    else => {
+      var answers = Map<QuestionId, Value>()
+      for id in [question, pick(edit rng, questions)] { answers[id] = pick(edit rng, values) }
+      :answer(Edit { form, base: @through, answers })
+    }
+  }
+
+  @made += 1
+  @outbox.push(Unsent { push: Push { seq: @made, change }, seen: @seen })
+  @seen.add((@device.name, @made))
+}
+
+// Follows a delta as PROTOCOL.md says to, with no merging of its own.
+fn Tablet.follow(edit self, delta: Delta) {
+  label = (delta.device, Int(delta.seq))
+  @labels[delta.version] = label
+  @seen.add(label)
+  match (delta.change, delta.outcome) {
+    (:roster(roster), :listed(listed)) => @place(listed.added, roster.household)
+    (:split(split), :moved) => @place(split.people.keys(), split.into)
+    (:answer(Edit { form, answers, .. }), :answered(answered)) => for question, value in answers {
+      @replace(answered.replaced.get(question) else [], Given { form, question, value, label })
+    }
+    (:resolve(Resolution { form, question, value, .. }), :resolved(resolved)) =>
+      @replace(resolved.replaced, Given { form, question, value, label })
+    else => expect delta.outcome is :rejected(_)
+  }
+}
+
+fn Tablet.place(edit self, arrivals: [PersonId], home: HouseholdId) {
+  @replica.houses.add(home)
+  for person in arrivals { @replica.homes[person] = home }
+}
+
+fn Tablet.replace(edit self, versions: [Version], new: Given) {
+  labels = versions.map(version => @labels[version])
+  gone = @replica.given(new.form, new.question).filter(given => labels.has(given.label))
+  @replica.answers.retain(given => not gone.has(given))
+  @replica.answers.push(new)
+}
+
+// ## Running them together
+
+fn device(name: Str) -> Device {
+  Device { name, role: if name == "sue" { :supervisor } else { :enumerator }, quota: 1 << 30 }
+}
+
+fn expect_agreement(state: State, model: Census) {
+  totals = queries.totals(state, device("sue"), ReadTotals { prefix: none })
+  expect (totals.households, totals.people) == (model.houses.size, model.homes.size)
+  for house in model.houses {
+    shown = queries.form(state, ReadForm { form: "household:{house}" }).occupants
+    expect shown == people.filter(person => model.homes.get(person) == house)
+  }
+
+  var disputed = List<(Text, QuestionId)>()
+  for form in some_forms.filter(form => model.knows(form)) {
+    shown = queries.form(state, ReadForm { form }).questions
+    for question in questions {
+      answers = shown.first_where(row => row.question == question)?.answers else []
+      expect answers.map(answer => "{answer.device}={answer.value}")
+        == model.given(form, question).map(given => "{given.label.0}={given.value}")
+      if model.disagrees(form, question) { disputed.push((form, question)) }
+    }
+  }
+
+  listed = queries.conflicts(state, device("sue"), ListConflicts {}).conflicts
+  expect listed.map(conflict => (Text(conflict.form), conflict.question)) == disputed
+}
+
+// Returns the outcome of each change that was uploaded.
+fn run_field_work(seed: u64) -> List<Outcome> {
+  var rng = random.new(seed), state = State {}, model = Census {}, acks = Map<Label, Ack>()
+  var tablets = ["ann", "bo", "sue"].map(name => Tablet { device: device(name) })
+  for _ in 0..200 {
+    edit tablet = tablets[rng.below(tablets.size)]
+    match rng.below(6) {
+      0 | 1 => tablet.make_change(edit rng)
+      2 => {
+        page = queries.pull(state, Pull { since: tablet.through, form: none })
+        for delta in page.deltas { tablet.follow(delta) }
+        tablet.through = page.through
+        expect tablet.replica == model
+      }
+      else => if tablet.outbox.first() is some(unsent) {
+        label = (tablet.device.name, Int(unsent.push.seq))
+        ack = state.receive(tablet.device, unsent.push, Moment.epoch())
+        if not acks.has(label) {
+          expect model.apply(unsent.push.change, label, unsent.seen)
+            == (ack.outcome is not :rejected(_))
+          acks[label] = ack
+        }
+
+        expect ack == acks[label] and state.journal.version() == acks.size
+        if rng.below(4) > 0 { tablet.outbox.remove(0) }  // Otherwise the acknowledgment is lost.
+        expect_agreement(state, model)
+      }
+    }
+  }
+
+  acks.map((_, ack) => ack.outcome)
+}
+
+test "the server and each tablet agree with a plain model" (seed: u64) { _ = run_field_work(seed) }
+
+test "random field work reaches the outcomes that matter" {
+  outcomes = List.filled_by(20, seed => run_field_work(u64(seed))).flat_map(run => run)
+  expect outcomes.any(outcome => outcome is :moved)
+  expect outcomes.any(outcome => outcome is :resolved(_))
+  expect outcomes.any(outcome => outcome is :listed(listed) and not listed.elsewhere.is_empty())
+  for reason in [changes.Reason.not_an_occupant, :no_conflict, :unseen_answer] {
+    expect outcomes.has(:rejected(Rejection { reason }))
+  }
+}
