@@ -35,8 +35,32 @@ pub fn Forms.conflicts(self) -> store.Iter<Key, Question, store.InMemory, store.
   @questions.all_with_key(it => it.is_conflict, true)
 }
 
+// Whether every answer that a device hadn't pulled, and didn't give itself, is still there.
+pub spec fn Forms.keeps_unseen(self, before: Forms, device: Str, base: Int) -> Bool {
+  every form: FormId, id: QuestionId {
+    every answer in before.question(form, id).answers {
+      if answer.device != device and answer.version > base {
+        @question(form, id).answers.has(answer)
+      }
+    }
+  }
+}
+
 // `version` is the one that this change is being given.
 pub fn Forms.answer(edit self, change: Edit, device: Str, version: Version) -> Answered {
+  // Each question that's answered has its new answer, and every other question is left alone.
+  claim every id, value in change.answers {
+    @question(change.form, id).answers.has(Answer { value, device, version })
+  }
+
+  claim every form: FormId, id: QuestionId {
+    if form != change.form or not change.answers.has(id) {
+      @question(form, id) == (old self).question(form, id)
+    }
+  }
+
+  claim @keeps_unseen(old self, device, change.base)
+
   var replaced = Map<QuestionId, List<Version>>(), conflicts = List<QuestionId>()
   for id, value in change.answers {
     var question = @question(change.form, id)
@@ -51,6 +75,15 @@ pub fn Forms.answer(edit self, change: Edit, device: Str, version: Version) -> A
 
 pub fn Forms.resolve(edit self, change: Resolution, device: Str, version: Version) -> Resolved
     fails Rejection {
+  claim if fails { identical(self, old self) }
+  claim every form: FormId, id: QuestionId {
+    if form != change.form or id != change.question {
+      @question(form, id) == (old self).question(form, id)
+    }
+  }
+
+  claim @keeps_unseen(old self, device, change.base)
+
   var question = @question(change.form, change.question)
   replaced = question.resolve(
     Answer { value: change.value, device, version },

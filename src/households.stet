@@ -26,6 +26,9 @@ pub fn Households.has(self, household: HouseholdId) -> Bool { @households.has(ho
 pub fn Households.home_of(self, person: PersonId) -> HouseholdId? { @people.get(person)?.home }
 
 pub fn Households.occupants(self, household: HouseholdId) -> List<PersonId> {
+  // So nobody is an occupant of two households.
+  claim every person: PersonId { result.has(person) == (@home_of(person) == household) }
+
   @people.all_with_key(it => it.home, household).keys()
 }
 
@@ -49,15 +52,27 @@ fn Households.check_room(self, household: HouseholdId, arrivals: Size) fails Rej
 // A roster may be old, so it only adds people who are new to the census. It moves nobody, and it
 // doesn't remove those whom it leaves out.
 pub fn Households.list(edit self, roster: Roster) -> Listed fails Rejection {
-  var added = List<PersonId>(), elsewhere = List<Residence>()
-  for person in roster.people {
-    match @home_of(person) {
-      none => added.push(person)
-      some(home) => if home != roster.household {
-        elsewhere.push(Residence { person, household: home })
-      }
+  spec room = max_occupants - (old @people).count_by(it => it.home, roster.household)
+
+  claim if roster.people.size <= room { succeeds }
+  claim if fails { identical(self, old self) }
+  claim if succeeds {
+    every person: PersonId {
+      @home_of(person)
+        == if (old self).home_of(person) is none and roster.people.has(person) {
+          some(roster.household)
+        } else {
+          (old self).home_of(person)
+        }
     }
   }
+
+  people = roster.people.keys()
+  added = people.filter(person => @home_of(person) is none)
+  elsewhere = people.filter_map(person => {
+    home = try @home_of(person)
+    if home == roster.household { none } else { Residence { person, household: home } }
+  })
 
   @check_room(roster.household, added.size)
   @settle(added, roster.household)
@@ -65,6 +80,21 @@ pub fn Households.list(edit self, roster: Roster) -> Listed fails Rejection {
 }
 
 pub fn Households.split(edit self, split: Split) fails Rejection {
+  // Everyone who was chosen moves and nobody else does, or else nothing happens.
+  claim if fails { identical(self, old self) }
+  claim if succeeds {
+    every person: PersonId {
+      @home_of(person)
+        == if split.people.has(person) { some(split.into) } else { (old self).home_of(person) }
+    }
+  }
+
+  // It happens exactly when they all live there and there's room, and the population is unchanged.
+  claim succeeds
+    == (split.people.all(person => (old self).home_of(person) == split.from)
+      and (old @people).count_by(it => it.home, split.into) + split.people.size <= max_occupants)
+  claim @people.size() == old @people.size()
+
   if split.people.any(person => @home_of(person) != split.from) {
     fail Rejection { reason: :not_an_occupant }
   }
@@ -74,8 +104,19 @@ pub fn Households.split(edit self, split: Split) fails Rejection {
 }
 
 fn Households.settle(edit self, people: [PersonId], home: HouseholdId) {
+  claim every person: PersonId {
+    @home_of(person) == if people.has(person) { some(home) } else { (old self).home_of(person) }
+  }
+
   @households.put(home, Household {})
-  for person in people { @people.put(person, Person { home }) }
+  for done, arrival in people {
+    invariant every person: PersonId {
+      @home_of(person)
+        == if people[..done].has(person) { some(home) } else { (old self).home_of(person) }
+    }
+
+    @people.put(arrival, Person { home })
+  }
 }
 
 // Returns whether everyone who was counted before is still counted, in a household that exists.

@@ -17,6 +17,10 @@ pub Question is store.Row
 pub fn Question.new() -> Question { Question {} }
 
 pub fn Question.is_conflict(self) -> Bool {
+  claim result == any one in @answers {
+    any other in @answers { one.value != other.value }
+  }
+
   first = @answers.first() else return false
   @answers.any(answer => answer.value != first.value)
 }
@@ -29,6 +33,28 @@ fn Answer.was_seen_by(self, device: Str, base: Version) -> Bool {
 // Records an answer from a device that had pulled up to `base`, and returns the versions of those
 // that it replaces. In a conflict, a device can only replace its own.
 pub fn Question.answer(edit self, take new: Answer, base: Version) -> List<Version> {
+  claim @answers.has(new)
+
+  // Another device's answer stays if this one hadn't seen it, or if it's one side of a conflict.
+  claim every earlier in old @answers {
+    if earlier.device != new.device and (earlier.version > base or old @is_conflict()) {
+      @answers.has(earlier)
+    }
+  }
+
+  // So a disagreement is never hidden.
+  claim every earlier in old @answers {
+    if earlier.device != new.device and earlier.version > base and earlier.value != new.value {
+      @is_conflict()
+    }
+  }
+
+  // Nor does a device that's up to date start a conflict.
+  claim if not old @is_conflict()
+      and (old @answers).all(earlier => earlier.version <= base or earlier.device == new.device) {
+    @answers == [new]
+  }
+
   is_conflict = @is_conflict()
   var kept = List<Answer>(), replaced = List<Version>()
   for answer in @answers {
@@ -51,6 +77,11 @@ pub type Unresolvable = no_conflict | unseen_answer
 // them arrived after the supervisor last looked.
 pub fn Question.resolve(edit self, take new: Answer, base: Version) -> List<Version>
     fails Unresolvable {
+  claim succeeds
+    == (old @is_conflict()
+      and (old @answers).all(side => side.version <= base or side.device == new.device))
+  claim @answers == if succeeds { [new] } else { old @answers }
+
   if not @is_conflict() { fail Unresolvable.no_conflict }
   if not @answers.all(answer => answer.was_seen_by(new.device, base)) {
     fail Unresolvable.unseen_answer

@@ -5,7 +5,7 @@ import ./changes { Change, Outcome, Rejection }
 import ./devices { Device }
 import ./forms { Forms }
 import ./households { Households }
-import ./ids { FormId, Version }
+import ./ids { FormId, PersonId, Version }
 import ./journal { Entry, Journal }
 import ./protocol { Ack, Push, Refusal }
 
@@ -29,6 +29,46 @@ pub State is saved_state.Stored {
 
 // Applies a device's next change, or repeats the acknowledgment of an earlier one.
 pub fn State.receive(edit self, device: Device, push: Push, now: Moment) -> Ack fails Refusal {
+  spec before = old self
+  spec acked = before.journal.last_seq(device.name)
+
+  // A device's changes are taken in order, with none skipped. The next one always is, given room.
+  claim if succeeds {
+    push.seq <= acked + 1 and @journal.last_seq(device.name) == max(acked, push.seq)
+  }
+
+  claim if push.seq == acked + 1 and before.journal.stored_bytes(device.name) < device.quota {
+    succeeds
+  }
+
+  // A resend or a refusal changes nothing, and a rejection only adds to the journal.
+  claim if push.seq <= acked or fails { identical(self, before) }
+  claim if succeeds and result.outcome is :rejected(_) {
+    identical(@households, before.households) and identical(@forms, before.forms)
+  }
+
+  // Nobody leaves a household, except by a split that names them.
+  claim every person: PersonId {
+    if before.households.home_of(person) is some(home) and @households.home_of(person) != home {
+      push.change is :split(split)
+        and split.people.has(person)
+        and split.from == home
+        and @households.home_of(person) == split.into
+    }
+  }
+
+  // No answer is overwritten by a device that hadn't seen it.
+  claim match push.change {
+    :answer(answers) => @forms.keeps_unseen(before.forms, device.name, answers.base)
+    :resolve(resolution) => @forms.keeps_unseen(before.forms, device.name, resolution.base)
+    :roster(_) | :split(_) => identical(@forms, before.forms)
+  }
+
+  // Only a supervisor can resolve a conflict.
+  claim if push.change is :resolve(_) and device.role is not :supervisor {
+    identical(@forms, before.forms)
+  }
+
   last_seq = @journal.last_seq(device.name)
   if push.seq <= last_seq { return @repeat_ack(device, push) }
   if push.seq - 1 > last_seq {
