@@ -4,6 +4,7 @@
 // This starts in an empty folder, with the program's path in PROGRAM and a free port in PORT.
 import exec
 import io
+import json
 import net
 import settings
 
@@ -15,8 +16,7 @@ fn token(device: Str) -> Text { "{device}-0123456789abcdef" }
 
 fn Client.new(port: net.Port, device: Str) -> Client {
   var client = Client { socket: net.connect("127.0.0.1", port) }
-  client.send(`{"type":"hello","token":"` + token(device) + `"}`)
-  client.receive_with(`"type":"welcome"`)
+  client.ask(`{"type":"hello","token":"` + token(device) + `"}`, `"type":"welcome"`)
   client
 }
 
@@ -34,7 +34,9 @@ fn Client.receive(edit self) -> Text {
   }
 }
 
-fn Client.receive_with(edit self, expected: Str) {
+// Sends a request, and checks that its reply contains `expected`.
+fn Client.ask(edit self, request: Str, expected: Str) {
+  @send(request)
   reply = @receive()
   if not reply.contains(expected) { panic("expected {expected} in {reply.first_bytes(300)}") }
 }
@@ -48,14 +50,97 @@ fn start_server(port: net.Port) -> exec.Child {
   server
 }
 
+fn push(seq: Int, change: Str) -> Text {
+  `{"type":"push","seq":` + "{seq}" + `,"change":` + change + "}"
+}
+
+fn roster(household: Str, people: List<Text>) -> Text {
+  json.object().put("type", "roster").put("household", household).put("people", people).finish()
+}
+
+fn split(from: Str, into: Str, people: List<Text>) -> Text {
+  json.object()
+    .put("type", "split")
+    .put("from", from)
+    .put("into", into)
+    .put("people", people)
+    .finish()
+}
+
+fn answer(form: Str, answers: Map<Text, Text>) -> Text {
+  json.object()
+    .put("type", "answer")
+    .put("form", form)
+    .put("base", 0)
+    .put("answers", answers)
+    .finish()
+}
+
+// Every tablet uploads the same old roster, the same split and an answer of its own, all at once.
+fn upload_together(port: net.Port, tablets: [Text]) -> List<Text> {
+  var clients = List<Client>(), acks = List<Text>()
+  for name in tablets { clients.push(Client(port, name)) }
+  for i, client in clients {
+    client.send(push(1, roster("h1", ["al", "bea", "cy"])))
+    client.send(push(2, split("h1", "h1/{i}", ["bea", "cy"])))
+    client.send(push(3, answer("person:al", Map.of_pairs<Text, Text>([("age", "{i}")]))))
+  }
+
+  for edit client in clients {
+    for _ in 0..3 { acks.push(client.receive()) }
+  }
+
+  acks
+}
+
+// Sends the largest change of each kind, and reads it back in every way.
+fn try_largest(edit supervisor: Client, edit tablet: Client) {
+  crowd = List.filled_by(10_000, i => "{i}".pad_start(64, 'p'))
+  (first, second) = ("a".repeat(64), "b".repeat(64))
+  supervisor.ask(push(1, roster(first, crowd)), `"listed"`)
+  supervisor.ask(push(2, split(first, second, crowd)), `"moved"`)
+  supervisor.ask(push(3, roster(first, crowd)), `"added":[]`)
+  supervisor.ask(push(4, roster(second, ["one-more"])), "household_full")
+
+  // Quotes double in size as JSON, and the spaces fill the frame.
+  form = "household:{second}"
+  for_supervisor = Map.of(crowd[..200], id => (id, `"`.repeat(1_024)))
+  supervisor.ask(push(5, answer(form, for_supervisor)).pad_end(1 << 20), `"answered"`)
+  tablet.ask(push(4, answer(form, Map.of(crowd[..200], id => (id, "x".repeat(1_024))))), crowd[199])
+
+  supervisor.ask(json.object().put("type", "form").put("form", form).finish(), crowd[9_999])
+  supervisor.ask(`{"type":"conflicts"}`, `"next":`)
+  var since = 0, received = 0
+  loop {
+    supervisor.send(json.object().put("type", "pull").put("since", since).finish())
+    page = json.parse(supervisor.receive())
+    received += page.at("deltas").items().count()
+    since = page.at("through").int()
+    if not page.at("more").bool() { break }
+  }
+
+  if received != 3 * tablet_count + 6 { panic("{received} deltas arrived") }
+}
+
 fn main() {
   port = settings.port("PORT") else panic("PORT isn't set")
   tablets = List.filled_by(tablet_count, i => "tablet-{i}")
-  io.save("devices.txt", tablets.map(name => "{name} 1 {token(name)}\n").join(""))
+  lines = tablets.map(name => "{name} 1 {token(name)}\n") + ["sue 2 {token("sue")}\n"]
+  io.save("devices.txt", lines.join(""))
+
+  first_run = start_server(port)
+  acks = upload_together(port, tablets)
+  if acks.count(ack => ack.contains(`"moved"`)) != 1 { panic("exactly one split should happen") }
+  if exec.stop(first_run, :kill, 10s) is not :killed(_) { panic("the server wasn't killed") }
+
   server = start_server(port)
+  if upload_together(port, tablets) != acks { panic("a resend got another acknowledgment") }
+  var supervisor = Client(port, "sue"), tablet = Client(port, tablets[0])
+  supervisor.ask(`{"type":"totals"}`, `"households":2,"people":3}`)
+  supervisor.send(`{"type":"conflicts"}`)
+  if supervisor.receive().count(`"value"`) != tablet_count { panic("an answer was lost") }
 
-  var clients = List<Client>()
-  for name in tablets { clients.push(Client(port, name)) }
-
+  try_largest(edit supervisor, edit tablet)
+  supervisor.ask(`{"type":"totals"}`, `"households":4,"people":10003}`)
   if exec.stop(server, :term, 10s) is not :exited(0) { panic("the server didn't stop cleanly") }
 }
