@@ -70,7 +70,7 @@ pub fn Journal.history_of(
 }
 
 pub fn Journal.append(edit self, take entry: Entry) -> Version {
-  require entry.seq - 1 == @last_seq(entry.device)
+  proved require entry.seq - 1 == @last_seq(entry.device)
 
   version = @next_version()
   size = json.encode(entry.change).size + json.encode(entry.outcome).size
