@@ -13,3 +13,13 @@
 5. A change that was acknowledged is never lost, whatever happens to the server.
 6. Sending a change again does nothing more, and gets the same acknowledgment.
 7. A transfer that drops carries on where it stopped, with no change skipped or repeated.
+
+## Other rules
+- Neither time nor arrival order settles a conflict. A stale answer that differs from a resolution opens the conflict again.
+- Of two splits that take the same person, the first to arrive happens and the other is rejected whole. Answers for the household that it would have created are rejected too, and stay in that form's history.
+- A household that a split creates starts with a blank form.
+- A person who is listed in two households, with no split, stays in the first that the server heard of.
+- A device's name is its identity, so give each tablet its own, and a new one after it's wiped. Changing its token keeps its place.
+- The device file is read at startup, so adding or revoking a device takes a restart. The server won't start if a device has two roles, or a role other than 1 or 2.
+- A quota counts a device's changes and their outcomes as JSON, rejected ones included. The change that crosses it is still saved.
+- Restoring an older backup gives out versions again, so every tablet then has to start afresh under a new name.

@@ -1,0 +1,94 @@
+# The protocol
+
+A frame is a four-byte big-endian length, and then that many bytes of JSON. A device sends requests and gets one reply to each, in order. It may send several before it reads a reply, as long as it keeps reading. A request has at most 1 MiB, and the first at most 1 KiB. A reply can be larger. An unknown field is an error. The server closes a connection after five minutes of silence, or one minute in the middle of a frame.
+
+## Terms
+- An **id** names a household, a person or a question. It's 1 to 64 of `a-z 0-9 - _ . /`. Tablets make up the ids of new households and people, so these should include the tablet's name or a UUID. The same id always means the same household or person.
+- A **form** is `household:ID` or `person:ID`. A person's form follows them from one household to another. A form may have any questions, and an answer is a text of at most 1,024 bytes. An empty text is a blank answer.
+- A **seq** is a device's own number for a change: 1, 2, 3 and so on.
+- A **version** is the server's number for a change, counted over all devices.
+
+## A sync
+1. Send `hello`. The reply's `acked` is the last of your changes that the server has saved.
+2. `push` each later change, in order. Keep a change until it's acknowledged. To learn the outcome of one whose `ack` was lost, push it again.
+3. `pull` from your last `through`, until `more` is false. Save each page's deltas together with its `through`.
+
+If the connection drops at any point, begin again at step 1.
+
+    > {"type":"hello","token":"…"}
+    < {"type":"welcome","device":"ann","role":"enumerator","acked":0}
+    > {"type":"push","seq":1,"change":{"type":"roster","household":"h1","people":["al"]}}
+    < {"type":"ack","seq":1,"version":1,"outcome":{"type":"listed","added":["al"],"elsewhere":[]}}
+    > {"type":"pull","since":0}
+    < {"type":"deltas","deltas":[…],"through":1,"more":false}
+
+An `ack` is sent once the change is on disk. The same push always gets the same `ack`, and has no further effect.
+
+## Changes
+| `type` | Fields | Outcome |
+|-|-|-|
+| `roster` | `household`, `people` | `listed`, with `added` and `elsewhere` |
+| `split` | `from`, `into`, `people` | `moved` |
+| `answer` | `form`, `base`, `answers` | `answered`, with `replaced` and `conflicts` |
+| `resolve` | `form`, `base`, `question`, `value` | `resolved`, with `replaced` |
+
+**roster** creates the household if it's new, and adds those of `people` who are new to the census. Anyone who lives in another household stays there, and is listed in `elsewhere` as `{"person":…,"household":…}`. Anyone who is left out stays too.
+
+**split** moves all of `people` from `from` to `into`, or else none of them. `into` is created if it's new. To undo a split, move the people back.
+
+**answer** sets 1 to 200 questions, as in `"answers":{"age":"41"}`. Send only those that were changed. `base` is the `through` that you had pulled that form to when the answers were given, or 0. Never use an `ack`'s version as a base, since there may be changes before it that you haven't seen.
+- An answer replaces those that you had seen, which are your own and those up to `base`. Any others are kept beside it.
+- A question whose answers differ is in **conflict**. While it is, an answer replaces only your own.
+- `replaced` has the versions of the answers that each question lost, and `conflicts` has the change's questions that are left in conflict.
+
+**resolve**, which is for supervisors, replaces all of a conflict's answers with `value`. Its `base` is the `version` of the reply in which the supervisor saw the conflict.
+
+Any change may instead have the outcome `{"type":"rejected","reason":…}`. It then leaves the census as it was, but it's acknowledged, uses up its seq and stays in the history. Show it to the enumerator, and carry on with the next.
+
+| `reason` | Meaning |
+|-|-|
+| `household_full` | The household would have over 10,000 people |
+| `not_an_occupant` | One of a split's people doesn't live in `from` |
+| `unknown_form` | There's no such household or person |
+| `future_base` | The server hasn't reached `base` |
+| `not_a_supervisor` | An enumerator sent `resolve` |
+| `no_conflict` | The question isn't in conflict |
+| `unseen_answer` | The conflict gained an answer after `base`, so look at it again |
+
+## Reading
+| `type` | Fields | Reply |
+|-|-|-|
+| `pull` | `since`, and optionally `form` | `deltas`, with `deltas`, `through` and `more` |
+| `form` | `form`, and optionally `cursor` | `form`, with `version`, `questions`, `next`, and `occupants` or `household` |
+| `conflicts` | optionally `cursor` | `conflicts`, with `version`, `conflicts` and `next` |
+| `totals` | optionally `prefix` | `totals`, with `version`, `households` and `people` |
+
+**pull** returns a page of the changes after `since`, your own included. With `form` it returns only that form's history, and its `through` is then a base for that form alone. A delta has `version`, `device`, `seq`, `received_at`, `change` and `outcome`. A tablet needs no merging of its own, and follows the outcome:
+- `listed`: create the household, and put the `added` people in it.
+- `moved`: create `into`, and put the split's people in it.
+- `answered` or `resolved`: for each question, drop the answers whose versions are in `replaced`, and add the new one with the delta's version.
+- `rejected`: do nothing.
+
+**form** shows a form as it stands. Each question has `question`, `is_conflict` and `answers`, and each answer has `value`, `device` and `version`.
+
+**conflicts**, which is for supervisors, lists each conflict's `form`, `question` and `answers`.
+
+If either reply has a `next`, pass that as `cursor` for the following page. Each page has its own `version`, which is a base for the questions on that page.
+
+**totals**, which is for supervisors, counts the households whose ids begin with `prefix`, or else all of them, and the people in those. So ids such as `north/12/ann-7` give totals by area. A vacant household counts as a household.
+
+## Errors
+An error is `{"type":"error","code":…,"detail":…}`. It uses up no seq.
+
+| `code` | Meaning | Closes the connection |
+|-|-|-|
+| `bad_request` | The request is malformed, or `hello` is missing or repeated | yes |
+| `too_large` | The frame is over the limit | yes |
+| `bad_token` | No device has that token | yes |
+| `seq_gap` | An earlier change is missing | yes |
+| `seq_reused` | That seq was used for a different change, as when a tablet has been wiped | yes |
+| `over_quota` | The device has stored all that it may | yes |
+| `try_later` | The server is busy, or couldn't confirm a save. Sync again | yes |
+| `future_version` | The server hasn't reached `since` | no |
+| `unknown_form` | There's no such household or person | no |
+| `forbidden` | The request is for supervisors | no |
