@@ -35,6 +35,10 @@ pub type Outcome =
 
 pub Outcome is Json { tag = :member("type") }
 
+pub spec fn Outcome.is_rejected_as(self, reason: Reason) -> Bool {
+  self is :rejected(rejection) and rejection.reason == reason
+}
+
 // `elsewhere` has those on the roster who stay in another household.
 pub data Listed { added: List<PersonId>, elsewhere: List<Residence> }
 pub data Residence { person: PersonId, household: HouseholdId }

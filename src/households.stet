@@ -1,7 +1,7 @@
 // Who lives where. A person has one row, which names one household, and a household's occupants are
 // only an index of those rows. So there's no second list that could count someone again.
 import server/store
-import ./changes { Listed, Rejection, Residence, Roster, Split, max_occupants }
+import ./changes { Listed, Reason, Rejection, Residence, Roster, Split, max_occupants }
 import ./ids { HouseholdId, PersonId }
 
 data Household {}
@@ -49,20 +49,66 @@ fn Households.check_room(self, household: HouseholdId, arrivals: Size) fails Rej
   }
 }
 
+// Whether a household has room for that many more people.
+pub spec fn Households.has_room(self, household: HouseholdId, arrivals: Int) -> Bool {
+  @people.rows_with(it => it.home, household).size() + arrivals <= max_occupants
+}
+
+// Those on a roster who are new to the census, in the roster's order.
+pub spec fn Households.newcomers(self, roster: Roster) -> [PersonId] {
+  roster.people.keys().filter(person => @home_of(person) is none)
+}
+
+// Whether this is `before` with `home` added if it's new, and with just `arrivals` put in it.
+pub spec fn Households.has_settled(
+  self,
+  before: Households,
+  arrivals: [PersonId],
+  home: HouseholdId,
+) -> Bool {
+  (every household: HouseholdId {
+    @has(household) == (household == home or before.has(household))
+  })
+    and every person: PersonId {
+      @home_of(person) == if arrivals.has(person) { some(home) } else { before.home_of(person) }
+    }
+}
+
+// Whether `elsewhere` has just those on the roster who live in another household, and where.
+pub spec fn Households.are_elsewhere(self, roster: Roster, elsewhere: [Residence]) -> Bool {
+  every residence: Residence {
+    elsewhere.has(residence)
+      == (roster.people.has(residence.person)
+        and @home_of(residence.person) == residence.household
+        and residence.household != roster.household)
+  }
+}
+
 // A roster may be old, so it only adds people who are new to the census. It moves nobody, and it
 // doesn't remove those whom it leaves out.
 pub fn Households.list(edit self, roster: Roster) -> Listed fails Rejection {
-  spec room = max_occupants - (old @people).count_by(it => it.home, roster.household)
+  spec before = old self
 
-  claim if roster.people.size <= room { succeeds }
-  claim if fails { identical(self, old self) }
+  claim if before.has_room(roster.household, before.newcomers(roster).size) {
+    succeeds
+  } else {
+    fails Rejection { reason: :household_full }
+  }
+
+  claim if fails { identical(self, before) }
+  claim if succeeds {
+    result.added == before.newcomers(roster)
+      and @has_settled(before, result.added, roster.household)
+      and @are_elsewhere(roster, result.elsewhere)
+  }
+
   claim if succeeds {
     every person: PersonId {
       @home_of(person)
-        == if (old self).home_of(person) is none and roster.people.has(person) {
+        == if before.home_of(person) is none and roster.people.has(person) {
           some(roster.household)
         } else {
-          (old self).home_of(person)
+          before.home_of(person)
         }
     }
   }
@@ -79,20 +125,24 @@ pub fn Households.list(edit self, roster: Roster) -> Listed fails Rejection {
   Listed { added, elsewhere }
 }
 
+// Why a split can't happen, or none if it can.
+pub spec fn Households.bar_to_split(self, split: Split) -> Reason? {
+  if any person in split.people { @home_of(person) != split.from } { return :not_an_occupant }
+  if not @has_room(split.into, split.people.size) { return :household_full }
+  none
+}
+
 pub fn Households.split(edit self, split: Split) fails Rejection {
   // Everyone who was chosen moves and nobody else does, or else nothing happens.
   claim if fails { identical(self, old self) }
-  claim if succeeds {
-    every person: PersonId {
-      @home_of(person)
-        == if split.people.has(person) { some(split.into) } else { (old self).home_of(person) }
-    }
-  }
+  claim if succeeds { @has_settled(old self, split.people.keys(), split.into) }
 
   // It happens exactly when they all live there and there's room, and the population is unchanged.
-  claim succeeds
-    == (split.people.all(person => (old self).home_of(person) == split.from)
-      and (old @people).count_by(it => it.home, split.into) + split.people.size <= max_occupants)
+  claim match (old self).bar_to_split(split) {
+    none => succeeds
+    some(bar) => fails Rejection(rejection) and rejection.reason == bar
+  }
+
   claim @people.size() == old @people.size()
 
   if split.people.any(person => @home_of(person) != split.from) {
@@ -104,9 +154,7 @@ pub fn Households.split(edit self, split: Split) fails Rejection {
 }
 
 fn Households.settle(edit self, people: [PersonId], home: HouseholdId) {
-  claim every person: PersonId {
-    @home_of(person) == if people.has(person) { some(home) } else { (old self).home_of(person) }
-  }
+  claim @has_settled(old self, people, home)
 
   @households.put(home, Household {})
   for done, arrival in people {

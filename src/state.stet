@@ -47,6 +47,28 @@ pub fn State.receive(edit self, device: Device, push: Push, now: Moment) -> Ack 
     identical(@households, before.households) and identical(@forms, before.forms)
   }
 
+  // A roster adds its newcomers if there's room, and its outcome says who they were.
+  claim if succeeds and push.seq > acked and push.change is :roster(roster) {
+    newcomers = before.households.newcomers(roster)
+    if before.households.has_room(roster.household, newcomers.size) {
+      result.outcome is :listed(listed)
+        and listed.added == newcomers
+        and @households.has_settled(before.households, listed.added, roster.household)
+        and @households.are_elsewhere(roster, listed.elsewhere)
+    } else {
+      result.outcome.is_rejected_as(:household_full)
+    }
+  }
+
+  // A split happens unless something bars it, and then moves all of its people and nobody else.
+  claim if succeeds and push.seq > acked and push.change is :split(split) {
+    match before.households.bar_to_split(split) {
+      none => result.outcome is :moved
+        and @households.has_settled(before.households, split.people.keys(), split.into)
+      some(reason) => result.outcome.is_rejected_as(reason)
+    }
+  }
+
   // Nobody leaves a household, except by a split that names them.
   claim every person: PersonId {
     if before.households.home_of(person) is some(home) and @households.home_of(person) != home {
