@@ -2,7 +2,7 @@
 import server/store
 import ./changes { Answered, Edit, Rejection, Resolution, Resolved }
 import ./ids { FormId, QuestionId, Version }
-import ./question { Answer, Question }
+import ./question { Answer, Question, disagree }
 
 pub type Key = (FormId, QuestionId)
 
@@ -46,23 +46,70 @@ pub spec fn Forms.keeps_unseen(self, before: Forms, device: Str, base: Int) -> B
   }
 }
 
+// Whether every question is as it was, apart from those of `changed_form` that are in `changed`.
+pub spec fn Forms.differs_only_at(
+  self,
+  before: Forms,
+  changed_form: FormId,
+  changed: [QuestionId],
+) -> Bool {
+  every form: FormId, id: QuestionId {
+    if form != changed_form or not changed.has(id) {
+      @question(form, id) == before.question(form, id)
+    }
+  }
+}
+
+// Whether this is `before` with each of an edit's answers merged in and nothing else changed, and
+// `outcome` says just which answers that replaced, and which questions it left in conflict.
+pub spec fn Forms.has_answered(
+  self,
+  before: Forms,
+  change: Edit,
+  device: Text,
+  version: Version,
+  outcome: Answered,
+) -> Bool {
+  @differs_only_at(before, change.form, change.answers.keys()) and every id: QuestionId {
+    question = @question(change.form, id)
+    if change.answers.get(id) is some(value) {
+      question.has_merged(
+        before.question(change.form, id),
+        Answer { value, device, version },
+        change.base,
+        outcome.replaced.get(id) else [],
+      ) and outcome.conflicts.has(id) == disagree(question.answers)
+    } else {
+      not outcome.replaced.has(id) and not outcome.conflicts.has(id)
+    }
+  }
+}
+
 // `version` is the one that this change is being given.
 pub fn Forms.answer(edit self, change: Edit, device: Str, version: Version) -> Answered {
-  // Each question that's answered has its new answer, and every other question is left alone.
+  claim @has_answered(old self, change, device, version, result)
+
+  // So each question that's answered has its new answer, and none loses one that wasn't seen.
   claim every id, value in change.answers {
     @question(change.form, id).answers.has(Answer { value, device, version })
-  }
-
-  claim every form: FormId, id: QuestionId {
-    if form != change.form or not change.answers.has(id) {
-      @question(form, id) == (old self).question(form, id)
-    }
   }
 
   claim @keeps_unseen(old self, device, change.base)
 
   var replaced = Map<QuestionId, List<Version>>(), conflicts = List<QuestionId>()
   for id, value in change.answers {
+    invariant every other: QuestionId {
+      now = @question(change.form, other)
+      was = (old self).question(change.form, other)
+      if change.answers.get(other) is some(given) and not _rest.has(other) {
+        new = Answer { value: given, device, version }
+        now.has_merged(was, new, change.base, replaced.get(other) else [])
+          and conflicts.has(other) == disagree(now.answers)
+      } else {
+        identical(now, was) and not replaced.has(other) and not conflicts.has(other)
+      }
+    }
+
     var question = @question(change.form, id)
     versions = question.answer(Answer { value, device, version }, change.base)
     if not versions.is_empty() { replaced[id] = versions }

@@ -23,7 +23,13 @@ pub type Subject = household(HouseholdId) | person(PersonId)
 pub fn HouseholdId.form(self) -> FormId { "household:{self}" }
 pub fn PersonId.form(self) -> FormId { "person:{self}" }
 
-pub fn subject(form: FormId) -> Subject { parse_subject(form) else panic("a FormId has a subject") }
+pub fn subject(form: FormId) -> Subject {
+  // So each household and each person has a form, and no two share one.
+  claim every id: HouseholdId { (result == :household(id)) == (form == id.form()) }
+  claim every id: PersonId { (result == :person(id)) == (form == id.form()) }
+
+  parse_subject(form) else panic("a FormId has a subject")
+}
 
 fn parse_subject(form: Str) -> Subject? {
   (kind, rest) = form.cut(':')

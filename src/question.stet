@@ -16,10 +16,15 @@ pub Question is store.Row
 
 pub fn Question.new() -> Question { Question {} }
 
-pub fn Question.is_conflict(self) -> Bool {
-  claim result == any one in @answers {
-    any other in @answers { one.value != other.value }
+// Whether the answers differ.
+pub spec fn disagree(answers: [Answer]) -> Bool {
+  any one in answers {
+    any other in answers { one.value != other.value }
   }
+}
+
+pub fn Question.is_conflict(self) -> Bool {
+  claim result == disagree(@answers)
 
   first = @answers.first() else return false
   @answers.any(answer => answer.value != first.value)
@@ -30,9 +35,29 @@ fn Answer.was_seen_by(self, device: Str, base: Version) -> Bool {
   @version <= base or @device == device
 }
 
+// Whether a new answer from `device` takes the place of `earlier`, which is one of this question's.
+pub spec fn Question.gives_up(self, earlier: Answer, device: Str, base: Int) -> Bool {
+  earlier.device == device or (earlier.version <= base and not disagree(@answers))
+}
+
+// Whether this is `before` with `new` merged in, and `replaced` has the versions that it lost.
+pub spec fn Question.has_merged(
+  self,
+  before: Question,
+  new: Answer,
+  base: Int,
+  replaced: [Version],
+) -> Bool {
+  opaque
+  kept = before.answers.filter(earlier => not before.gives_up(earlier, new.device, base))
+  lost = before.answers.filter(earlier => before.gives_up(earlier, new.device, base))
+  @answers == kept + [new] and replaced == lost.map(earlier => earlier.version)
+}
+
 // Records an answer from a device that had pulled up to `base`, and returns the versions of those
 // that it replaces. In a conflict, a device can only replace its own.
 pub fn Question.answer(edit self, take new: Answer, base: Version) -> List<Version> {
+  claim @has_merged(old self, new, base, result)
   claim @answers.has(new)
 
   // Another device's answer stays if this one hadn't seen it, or if it's one side of a conflict.

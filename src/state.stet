@@ -1,11 +1,11 @@
 // All that's stored, and the one path by which a device's change reaches it.
 import server/saved_state
 import server/store
-import ./changes { Change, Outcome, Rejection }
+import ./changes { Change, Outcome, Reason, Rejection }
 import ./devices { Device }
 import ./forms { Forms }
 import ./households { Households }
-import ./ids { FormId, PersonId, Version }
+import ./ids { FormId, HouseholdId, PersonId, Version }
 import ./journal { Entry, Journal }
 import ./protocol { Ack, Push, Refusal }
 
@@ -79,6 +79,20 @@ pub fn State.receive(edit self, device: Device, push: Push, now: Moment) -> Ack 
     }
   }
 
+  // An edit is accepted if its form exists and its base is real. It then records all of its answers
+  // and leaves every other question alone, and its outcome says what was replaced and what
+  // conflicts.
+  claim if succeeds and push.seq > acked and push.change is :answer(answers) {
+    match before.bar_to_edit(answers.form, answers.base) {
+      none => result.outcome is :answered(answered)
+        and @forms.has_answered(before.forms, answers, device.name, result.version, answered)
+      some(reason) => result.outcome.is_rejected_as(reason)
+    }
+  }
+
+  // Answers and resolutions move nobody.
+  claim if push.change is :answer(_) | :resolve(_) { identical(@households, before.households) }
+
   // No answer is overwritten by a device that hadn't seen it.
   claim match push.change {
     :answer(answers) => @forms.keeps_unseen(before.forms, device.name, answers.base)
@@ -147,10 +161,21 @@ fn State.apply(edit self, device: Device, change: Change) -> Outcome fails Rejec
 }
 
 pub fn State.has_form(self, form: FormId) -> Bool {
+  claim result
+    == ((any id: HouseholdId { form == id.form() and @households.has(id) })
+      or any id: PersonId { form == id.form() and @households.home_of(id) is not none })
+
   match ids.subject(form) {
     :household(id) => @households.has(id)
     :person(id) => @households.home_of(id) is not none
   }
+}
+
+// Why a form can't be edited from that base, or none if it can.
+spec fn State.bar_to_edit(self, form: FormId, base: Int) -> Reason? {
+  if not @has_form(form) { return :unknown_form }
+  if base > @journal.version() { return :future_base }
+  none
 }
 
 fn State.check_form(self, form: FormId, base: Version) fails Rejection {
