@@ -1,6 +1,6 @@
 // The answers on every form. Each question is a row of its own, so edits to separate ones merge.
 import server/store
-import ./changes { Answered, Edit, Rejection, Resolution, Resolved }
+import ./changes { Answered, Edit, Reason, Rejection, Resolution, Resolved }
 import ./ids { FormId, QuestionId, Version }
 import ./question { Answer, Question, disagree }
 
@@ -120,15 +120,42 @@ pub fn Forms.answer(edit self, change: Edit, device: Str, version: Version) -> A
   Answered { replaced, conflicts }
 }
 
-pub fn Forms.resolve(edit self, change: Resolution, device: Str, version: Version) -> Resolved
-    fails Rejection {
-  claim if fails { identical(self, old self) }
-  claim every form: FormId, id: QuestionId {
-    if form != change.form or id != change.question {
-      @question(form, id) == (old self).question(form, id)
-    }
+// Why a supervisor can't resolve a question, or none if they can.
+pub spec fn Forms.bar_to_resolve(self, change: Resolution, device: Str) -> Reason? {
+  sides = @question(change.form, change.question).answers
+  if not disagree(sides) { return :no_conflict }
+  if any side in sides { side.version > change.base and side.device != device } {
+    return :unseen_answer
   }
 
+  none
+}
+
+// Whether this is `before` with a resolution as its question's only answer and nothing else
+// changed, and `outcome` has the versions of all the answers that the question had.
+pub spec fn Forms.has_resolved(
+  self,
+  before: Forms,
+  change: Resolution,
+  device: Text,
+  version: Version,
+  outcome: Resolved,
+) -> Bool {
+  sides = before.question(change.form, change.question).answers
+  @differs_only_at(before, change.form, [change.question])
+    and @question(change.form, change.question).answers
+      == [Answer { value: change.value, device, version }]
+    and outcome.replaced == sides.map(side => side.version)
+}
+
+pub fn Forms.resolve(edit self, change: Resolution, device: Str, version: Version) -> Resolved
+    fails Rejection {
+  claim match (old self).bar_to_resolve(change, device) {
+    none => succeeds and @has_resolved(old self, change, device, version, result)
+    some(bar) => fails Rejection(rejection) and rejection.reason == bar
+  }
+
+  claim if fails { identical(self, old self) }
   claim @keeps_unseen(old self, device, change.base)
 
   var question = @question(change.form, change.question)

@@ -105,7 +105,9 @@ pub fn Question.resolve(edit self, take new: Answer, base: Version) -> List<Vers
   claim succeeds
     == (old @is_conflict()
       and (old @answers).all(side => side.version <= base or side.device == new.device))
+  claim (fails :no_conflict) == not old @is_conflict()
   claim @answers == if succeeds { [new] } else { old @answers }
+  claim if succeeds { result == (old @answers).map(side => side.version) }
 
   if not @is_conflict() { fail Unresolvable.no_conflict }
   if not @answers.all(answer => answer.was_seen_by(new.device, base)) {

@@ -1,11 +1,11 @@
 // All that's stored, and the one path by which a device's change reaches it.
 import server/saved_state
 import server/store
-import ./changes { Change, Outcome, Reason, Rejection }
+import ./changes { Change, Outcome, Reason, Rejection, Resolution }
 import ./devices { Device }
 import ./forms { Forms }
 import ./households { Households }
-import ./ids { FormId, HouseholdId, PersonId, Version }
+import ./ids { FormId, HouseholdId, PersonId, QuestionId, Version }
 import ./journal { Entry, Journal }
 import ./protocol { Ack, Push, Refusal }
 
@@ -90,6 +90,15 @@ pub fn State.receive(edit self, device: Device, push: Push, now: Moment) -> Ack 
     }
   }
 
+  // A resolution happens unless something bars it, and then the supervisor's value is the only one.
+  claim if succeeds and push.seq > acked and push.change is :resolve(resolution) {
+    match before.bar_to_resolve(device, resolution) {
+      none => result.outcome is :resolved(resolved)
+        and @forms.has_resolved(before.forms, resolution, device.name, result.version, resolved)
+      some(reason) => result.outcome.is_rejected_as(reason)
+    }
+  }
+
   // Answers and resolutions move nobody.
   claim if push.change is :answer(_) | :resolve(_) { identical(@households, before.households) }
 
@@ -98,6 +107,36 @@ pub fn State.receive(edit self, device: Device, push: Push, now: Moment) -> Ack 
     :answer(answers) => @forms.keeps_unseen(before.forms, device.name, answers.base)
     :resolve(resolution) => @forms.keeps_unseen(before.forms, device.name, resolution.base)
     :roster(_) | :split(_) => identical(@forms, before.forms)
+  }
+
+  // If it differs from one that the device hadn't seen, the question is left in conflict.
+  claim if succeeds
+      and push.seq > acked
+      and result.outcome is not :rejected(_)
+      and push.change is :answer(answers) {
+    every id, value in answers.answers {
+      every earlier in before.forms.question(answers.form, id).answers {
+        if earlier.device != device.name
+            and earlier.version > answers.base
+            and earlier.value != value {
+          @forms.question(answers.form, id).is_conflict()
+        }
+      }
+    }
+  }
+
+  // Nothing but a supervisor's resolution discards another device's side of a conflict.
+  claim every form: FormId, id: QuestionId {
+    question = before.forms.question(form, id)
+    every side in question.answers {
+      if question.is_conflict()
+          and side.device != device.name
+          and not @forms.question(form, id).answers.has(side) {
+        device.role is :supervisor
+          and push.change is :resolve(resolution)
+          and (resolution.form, resolution.question) == (form, id)
+      }
+    }
   }
 
   // Only a supervisor can resolve a conflict.
@@ -176,6 +215,11 @@ spec fn State.bar_to_edit(self, form: FormId, base: Int) -> Reason? {
   if not @has_form(form) { return :unknown_form }
   if base > @journal.version() { return :future_base }
   none
+}
+
+spec fn State.bar_to_resolve(self, device: Device, change: Resolution) -> Reason? {
+  if device.role is not :supervisor { return :not_a_supervisor }
+  @bar_to_edit(change.form, change.base) else @forms.bar_to_resolve(change, device.name)
 }
 
 fn State.check_form(self, form: FormId, base: Version) fails Rejection {
