@@ -30,6 +30,10 @@ data EntryIndexes { origin: store.Index<(Text, Seq)>, form: store.Index<FormId> 
 
 EntryIndexes is store.Indexes<Version, Entry> {
   fn add_keys(edit self, _version: Version, entry: Entry) {
+    claim every key: (Text, Seq) {
+      @origin.has(key) == ((old @origin).has(key) or key == (entry.device, entry.seq))
+    }
+
     @origin.add_unique((entry.device, entry.seq))
     for form in entry.forms() { @form.add(form) }
   }
@@ -46,6 +50,8 @@ pub Journal is store.Tables
 
 pub fn Journal.new() -> Journal { Journal {} }
 
+pub spec fn Journal.entry(self, version: Version) -> Entry? { @entries.row(version) }
+
 pub fn Journal.version(self) -> Version { @entries.size() }
 
 pub fn Journal.next_version(self) -> Version { @version() + 1 }
@@ -57,6 +63,16 @@ pub fn Journal.last_seq(self, device: Str) -> Int { @progress.get(device)?.last_
 pub fn Journal.stored_bytes(self, device: Str) -> Int { @progress.get(device)?.stored_bytes else 0 }
 
 pub fn Journal.find(self, device: Str, seq: Seq) -> (Version, Entry)? {
+  claim if result is some((version, entry)) {
+    identical(@entry(version), some(entry)) and entry.device == device and entry.seq == seq
+  }
+
+  claim every version: Version {
+    if @entry(version) is some(entry) and entry.device == device and entry.seq == seq {
+      result is some((found, _)) and found == version
+    }
+  }
+
   @entries.find(it => it.origin, (device, seq))
 }
 
@@ -69,8 +85,27 @@ pub fn Journal.history_of(
   @entries.all_with_key(it => it.form, form)
 }
 
+// Whether this is `before` with `entry` added as the next version, and nothing else changed.
+pub spec fn Journal.has_appended(self, before: Journal, version: Version, entry: Entry) -> Bool {
+  version == before.version() + 1
+    and @version() == version
+    and before.entry(version) is none
+    and identical(@entry(version), some(entry))
+    and (every other: Version {
+      other == version or identical(@entry(other), before.entry(other))
+    })
+    and @last_seq(entry.device) == entry.seq
+    and every device: Text {
+      device == entry.device
+        or (@last_seq(device) == before.last_seq(device)
+          and @stored_bytes(device) == before.stored_bytes(device))
+    }
+}
+
 pub fn Journal.append(edit self, take entry: Entry) -> Version {
   proved require entry.seq - 1 == @last_seq(entry.device)
+
+  claim @has_appended(old self, result, entry)
 
   version = @next_version()
   size = json.encode(entry.change).size + json.encode(entry.outcome).size

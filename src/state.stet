@@ -37,8 +37,38 @@ pub fn State.receive(edit self, device: Device, push: Push, now: Moment) -> Ack 
     push.seq <= acked + 1 and @journal.last_seq(device.name) == max(acked, push.seq)
   }
 
-  claim if push.seq == acked + 1 and before.journal.stored_bytes(device.name) < device.quota {
-    succeeds
+  claim if push.seq == acked + 1 {
+    succeeds == (before.journal.stored_bytes(device.name) < device.quota)
+  }
+
+  // A new change is added to the journal, with the very version and outcome that are acknowledged.
+  claim if succeeds and push.seq > acked {
+    @journal.has_appended(before.journal, result.version, Entry {
+      device: device.name,
+      seq: push.seq,
+      received_at: now,
+      change: push.change,
+      outcome: result.outcome,
+    })
+  }
+
+  // No acknowledgment is given, even for a resend, unless the journal has that change and outcome.
+  claim if succeeds {
+    result.seq == push.seq
+      and @journal.entry(result.version) is some(entry)
+      and (entry.device, entry.seq) == (device.name, push.seq)
+      and entry.change == push.change
+      and identical(entry.outcome, result.outcome)
+  }
+
+  // A change that's in the journal is always acknowledged again, even over the quota.
+  claim every version: Version {
+    if push.seq <= acked
+        and before.journal.entry(version) is some(entry)
+        and (entry.device, entry.seq) == (device.name, push.seq)
+        and entry.change == push.change {
+      succeeds and result.version == version
+    }
   }
 
   // A resend or a refusal changes nothing, and a rejection only adds to the journal.
