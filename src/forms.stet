@@ -27,6 +27,10 @@ pub fn Forms.question(self, form: FormId, id: QuestionId) -> Question {
   @questions.get((form, id)) else Question()
 }
 
+pub spec fn Forms.is_valid(self, latest: Int) -> Bool {
+  every form: FormId, id: QuestionId { @question(form, id).is_valid(latest) }
+}
+
 pub fn Forms.questions_of(self, form: FormId) -> store.Iter<Key, Question> {
   @questions.all().under(form)
 }
@@ -88,6 +92,7 @@ pub spec fn Forms.has_answered(
 // `version` is the one that this change is being given.
 pub fn Forms.answer(edit self, change: Edit, device: Str, version: Version) -> Answered {
   claim @has_answered(old self, change, device, version, result)
+  claim if (old self).is_valid(version - 1) { @is_valid(version) }
 
   // So each question that's answered has its new answer, and none loses one that wasn't seen.
   claim every id, value in change.answers {
@@ -156,6 +161,7 @@ pub fn Forms.resolve(edit self, change: Resolution, device: Str, version: Versio
   }
 
   claim if fails { identical(self, old self) }
+  claim if (old self).is_valid(version - 1) { @is_valid(version) }
   claim @keeps_unseen(old self, device, change.base)
 
   var question = @question(change.form, change.question)

@@ -25,6 +25,13 @@ pub fn Households.has(self, household: HouseholdId) -> Bool { @households.has(ho
 
 pub fn Households.home_of(self, person: PersonId) -> HouseholdId? { @people.get(person)?.home }
 
+// Whether everyone's household exists.
+pub spec fn Households.is_valid(self) -> Bool {
+  every person: PersonId {
+    if @home_of(person) is some(home) { @has(home) }
+  }
+}
+
 pub fn Households.occupants(self, household: HouseholdId) -> List<PersonId> {
   // So nobody is an occupant of two households.
   claim every person: PersonId { result.has(person) == (@home_of(person) == household) }

@@ -62,6 +62,29 @@ pub fn Journal.last_seq(self, device: Str) -> Int { @progress.get(device)?.last_
 // The size of a device's changes and their outcomes, as JSON.
 pub fn Journal.stored_bytes(self, device: Str) -> Int { @progress.get(device)?.stored_bytes else 0 }
 
+// Whether the versions run from 1 with no gap, and have each device's changes up to its last, once
+// each and in order.
+pub spec fn Journal.is_valid(self) -> Bool {
+  (every version: Version {
+    (@entry(version) is not none) == (1 <= version <= @version())
+  })
+    and (every version: Version {
+      if @entry(version) is some(entry) { entry.seq <= @last_seq(entry.device) }
+    })
+    and (every device: Text, seq: Seq {
+      if seq <= @last_seq(device) {
+        any version: Version {
+          @entry(version) is some(entry) and entry.device == device and entry.seq == seq
+        }
+      }
+    })
+    and every earlier: Version, later: Version {
+      if earlier < later and @entry(earlier) is some(first) and @entry(later) is some(second) {
+        first.device != second.device or first.seq < second.seq
+      }
+    }
+}
+
 pub fn Journal.find(self, device: Str, seq: Seq) -> (Version, Entry)? {
   claim if result is some((version, entry)) {
     identical(@entry(version), some(entry)) and entry.device == device and entry.seq == seq
@@ -106,6 +129,7 @@ pub fn Journal.append(edit self, take entry: Entry) -> Version {
   proved require entry.seq - 1 == @last_seq(entry.device)
 
   claim @has_appended(old self, result, entry)
+  claim if (old self).is_valid() { @is_valid() }
 
   version = @next_version()
   size = json.encode(entry.change).size + json.encode(entry.outcome).size

@@ -16,6 +16,13 @@ pub Question is store.Row
 
 pub fn Question.new() -> Question { Question {} }
 
+// Whether its answers are oldest first, with no version twice and none after `latest`.
+pub spec fn Question.is_valid(self, latest: Int) -> Bool {
+  (every answer in @answers { answer.version <= latest }) and every j in 0..@answers.size {
+    every i in 0..j { @answers[i].version < @answers[j].version }
+  }
+}
+
 // Whether the answers differ.
 pub spec fn disagree(answers: [Answer]) -> Bool {
   any one in answers {
@@ -59,6 +66,7 @@ pub spec fn Question.has_merged(
 pub fn Question.answer(edit self, take new: Answer, base: Version) -> List<Version> {
   claim @has_merged(old self, new, base, result)
   claim @answers.has(new)
+  claim if (old self).is_valid(new.version - 1) { @is_valid(new.version) }
 
   // Another device's answer stays if this one hadn't seen it, or if it's one side of a conflict.
   claim every earlier in old @answers {

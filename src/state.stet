@@ -22,15 +22,31 @@ pub const database = saved_state.Database<State>.new()
 pub State is saved_state.Stored {
   // This runs after every change, and nothing is saved if a rule is broken.
   fn rules(before: State, after: State, edit tx: saved_state.Tx) {
-    tx.guard_rule("everyone stays counted", after.households.keeps_everyone(before.households))
-    tx.guard_rule("history is never rewritten", after.journal.only_grew_since(before.journal))
+    kept_everyone =
+      tx.keeps_rule("everyone stays counted", after.households.keeps_everyone(before.households))
+    proved require kept_everyone
+
+    kept_history =
+      tx.keeps_rule("history is never rewritten", after.journal.only_grew_since(before.journal))
+    proved require kept_history
+
+    proved require if before.is_valid() { after.is_valid() }
   }
 }
+
+// What's true of every state that the server can reach. Nothing tests this as the server runs.
+pub spec fn State.is_valid(self) -> Bool {
+  @households.is_valid() and @journal.is_valid() and @forms.is_valid(@journal.version())
+}
+
+pub proof fn new_state_is_valid() { claim State {}.is_valid() }
 
 // Applies a device's next change, or repeats the acknowledgment of an earlier one.
 pub fn State.receive(edit self, device: Device, push: Push, now: Moment) -> Ack fails Refusal {
   spec before = old self
   spec acked = before.journal.last_seq(device.name)
+
+  claim if before.is_valid() { @is_valid() }
 
   // A device's changes are taken in order, with none skipped. The next one always is, given room.
   claim if succeeds {
@@ -117,6 +133,21 @@ pub fn State.receive(edit self, device: Device, push: Push, now: Moment) -> Ack 
       none => result.outcome is :answered(answered)
         and @forms.has_answered(before.forms, answers, device.name, result.version, answered)
       some(reason) => result.outcome.is_rejected_as(reason)
+    }
+  }
+
+  // So a tablet that drops the answers whose versions are in `replaced` drops just those that are
+  // gone.
+  claim if succeeds
+      and push.seq > acked
+      and before.is_valid()
+      and push.change is :answer(answers)
+      and result.outcome is :answered(answered) {
+    every id: QuestionId {
+      replaced = answered.replaced.get(id) else []
+      every earlier in before.forms.question(answers.form, id).answers {
+        replaced.has(earlier.version) != @forms.question(answers.form, id).answers.has(earlier)
+      }
     }
   }
 
@@ -211,6 +242,9 @@ fn State.repeat_ack(self, device: Device, push: Push) -> Ack fails Refusal {
 }
 
 fn State.apply(edit self, device: Device, change: Change) -> Outcome fails Rejection {
+  claim if (old @households).is_valid() { @households.is_valid() }
+  claim if (old @forms).is_valid(@journal.version()) { @forms.is_valid(@journal.version() + 1) }
+
   match change {
     :roster(roster) => :listed(@households.list(roster))
     :split(split) => {
