@@ -35,19 +35,93 @@ pub spec fn Households.is_valid(self) -> Bool {
 pub fn Households.occupants(self, household: HouseholdId) -> List<PersonId> {
   // So nobody is an occupant of two households.
   claim every person: PersonId { result.has(person) == (@home_of(person) == household) }
+  claim result.all_distinct(person => person)
 
   @people.all_with_key(it => it.home, household).keys()
 }
 
 pub data Count { households: Size, people: Size }
 
-// Counts the households whose ids begin with `prefix`, or else all of them, and their occupants.
-pub fn Households.count(self, prefix: HouseholdId?) -> Count {
-  start = prefix else return Count { households: @households.size(), people: @people.size() }
-  Count {
-    households: @households.all().with_prefix(start).count(),
-    people: @people.all_by(it => it.home).with_prefix(start).count(),
+// An area is the households whose ids begin with `prefix`, or all of them if that's none.
+pub spec fn is_in_area(household: HouseholdId, prefix: HouseholdId?) -> Bool {
+  if prefix is some(start) { household.value.starts_with(start.value) } else { true }
+}
+
+// Each of an area's households, once.
+pub spec fn Households.households_in(self, prefix: HouseholdId?) -> [HouseholdId] {
+  claim result.all_distinct(id => id)
+  claim every id: HouseholdId { result.has(id) == (@has(id) and is_in_area(id, prefix)) }
+
+  rows = @households.contents()
+  start = prefix else return rows.keys()
+  rows.filter((id, _) => is_in_area(id, start)).keys()
+}
+
+// Each of an area's people, once.
+pub spec fn Households.people_in(self, prefix: HouseholdId?) -> [PersonId] {
+  claim result.all_distinct(id => id)
+  claim every id: PersonId {
+    result.has(id) == (@home_of(id) is some(home) and is_in_area(home, prefix))
   }
+
+  rows = @people.contents()
+  start = prefix else return rows.keys()
+  rows.filter((_, person) => is_in_area(person.home, start)).keys()
+}
+
+// The population of an area is the sum of its households', so nobody is in two or in none.
+pub proof fn households_add_up(all: Households, prefix: HouseholdId?) {
+  require all.is_valid()
+
+  claim all.people_in(prefix).size == all.households_in(prefix)
+    .sum(id => all.people_in(prefix).count(person => all.home_of(person) == id))
+
+  sum_by_rows_or_columns(
+    all.people_in(prefix),
+    all.households_in(prefix),
+    (person, id) => if all.home_of(person) == id { 1 } else { 0 },
+    _ => 1,
+    id => all.people_in(prefix).count(person => all.home_of(person) == id),
+  )
+}
+
+// Whether these are the numbers of an area's households and people. The store tells a proof nothing
+// about its count of an index, so for a prefix this only says that it counted `residents`. No count
+// of the store's is over 2^50.
+pub spec fn Households.is_counted_by(
+  self,
+  prefix: HouseholdId?,
+  households: Int,
+  people: Int,
+) -> Bool {
+  match prefix {
+    none => households == @households_in(none).size and people == @people_in(none).size
+    some(start) =>
+      households == min(@households_in(start).size, 1 << 50) and people == @residents(start).count()
+  }
+}
+
+// Counts an area's households, and their occupants.
+pub fn Households.count(self, prefix: HouseholdId?) -> Count {
+  claim @is_counted_by(prefix, result.households, result.people)
+
+  start = prefix else return Count { households: @households.size(), people: @people.size() }
+  Count { households: @count_households(start), people: @residents(start).count() }
+}
+
+fn Households.count_households(self, start: HouseholdId) -> Size {
+  claim result == min(@households_in(start).size, 1 << 50)
+
+  @households.all().with_prefix(start).count()
+}
+
+fn Households.residents(
+  self,
+  start: HouseholdId,
+) -> store.Iter<PersonId, Person, store.InMemory, store.ByIndex<HouseholdId>> {
+  claim every id: PersonId { result.keys().has(id) == @people_in(start).has(id) }
+
+  @people.all_by(it => it.home).with_prefix(start)
 }
 
 fn Households.check_room(self, household: HouseholdId, arrivals: Size) fails Rejection {

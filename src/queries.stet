@@ -80,6 +80,12 @@ pub fn conflicts(state: State, device: Device, request: ListConflicts) -> Confli
 }
 
 pub fn totals(state: State, device: Device, request: ReadTotals) -> Totals fails Refusal {
+  claim succeeds == (device.role is :supervisor)
+  claim if succeeds {
+    result.version == state.journal.version()
+      and state.households.is_counted_by(request.prefix, result.households, result.people)
+  }
+
   check_supervisor(device)
   count = state.households.count(request.prefix)
   Totals { version: state.journal.version(), households: count.households, people: count.people }

@@ -8,7 +8,8 @@ import ./queries
 import ./question { Value }
 
 // With so few of each, steps often collide.
-const houses: List<HouseholdId> = [HouseholdId("h1"), HouseholdId("h2"), HouseholdId("h3")]
+const houses: List<HouseholdId> = [HouseholdId("h1"), HouseholdId("h10"), HouseholdId("h2")]
+const areas: List<ids.Id> = ["g", "h", "h1", "h10", "h100", "h2", "i"]
 const people: List<PersonId> = [PersonId("al"), PersonId("bea"), PersonId("cy"), PersonId("dot")]
 const some_forms: List<FormId> = ["household:h1", "person:al"]
 const questions: List<QuestionId> = [QuestionId("a"), QuestionId("b")]
@@ -155,6 +156,12 @@ fn device(name: Str) -> Device {
 fn expect_agreement(state: State, model: Census) {
   totals = queries.totals(state, device("sue"), ReadTotals { prefix: none })
   expect (totals.households, totals.people) == (model.houses.size, model.homes.size)
+  for area in areas {
+    part = queries.totals(state, device("sue"), ReadTotals { prefix: HouseholdId(area) })
+    expect part.households == model.houses.count(id => "{id}".starts_with(area))
+    expect part.people == model.homes.count((_, home) => "{home}".starts_with(area))
+  }
+
   for house in model.houses {
     shown = queries.form(state, ReadForm { form: "household:{house}" }).occupants
     expect shown == people.filter(person => model.homes.get(person) == house)
