@@ -20,8 +20,18 @@ pub type FormId = Text where parse_subject(it) is not none, "must be household:I
 
 pub type Subject = household(HouseholdId) | person(PersonId)
 
-pub fn HouseholdId.form(self) -> FormId { "household:{self}" }
-pub fn PersonId.form(self) -> FormId { "person:{self}" }
+// The journal's index calls these, where a panic would end the server.
+pub fn HouseholdId.form(self) -> FormId {
+  claim never panics
+
+  "household:{self}"
+}
+
+pub fn PersonId.form(self) -> FormId {
+  claim never panics
+
+  "person:{self}"
+}
 
 pub fn subject(form: FormId) -> Subject {
   // So each household and each person has a form, and no two share one.

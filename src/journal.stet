@@ -7,8 +7,23 @@ import ./ids { FormId, Seq, Version }
 
 pub data Entry { device: Text, seq: Seq, received_at: Moment, change: Change, outcome: Outcome }
 
-// The forms in whose history this belongs.
+// Whether this belongs in a form's history. A person's has a roster or a split only if it housed
+// them.
+pub spec fn Entry.concerns(self, form: FormId) -> Bool {
+  match @change {
+    :roster(roster) => form == roster.household.form()
+      or (@outcome is :listed(listed) and any person in listed.added { form == person.form() })
+    :split(split) => form == split.from.form()
+      or form == split.into.form()
+      or (@outcome is :moved and any person in split.people { form == person.form() })
+    :answer(answers) => form == answers.form
+    :resolve(resolution) => form == resolution.form
+  }
+}
+
 fn Entry.forms(self) -> List<FormId> {
+  claim every form: FormId { result.has(form) == @concerns(form) }
+
   var forms = List<FormId>()
   match @change {
     :roster(roster) => {
@@ -34,8 +49,19 @@ EntryIndexes is store.Indexes<Version, Entry> {
       @origin.has(key) == ((old @origin).has(key) or key == (entry.device, entry.seq))
     }
 
+    claim every key: FormId {
+      @form.has(key) == ((old @form).has(key) or entry.concerns(key))
+    }
+
     @origin.add_unique((entry.device, entry.seq))
-    for form in entry.forms() { @form.add(form) }
+    forms = entry.forms()
+    for done, form in forms {
+      invariant every key: FormId {
+        @form.has(key) == ((old @form).has(key) or forms[..done].has(key))
+      }
+
+      @form.add(form)
+    }
   }
 }
 
@@ -99,13 +125,46 @@ pub fn Journal.find(self, device: Str, seq: Seq) -> (Version, Entry)? {
   @entries.find(it => it.origin, (device, seq))
 }
 
-pub fn Journal.all(self) -> store.Iter<Version, Entry> { @entries.all() }
+pub fn Journal.get(self, version: Version) -> Entry? { @entries.get(version) }
 
-pub fn Journal.history_of(
+// Whether there's a change with that version, in the history of `form` or else of the whole census.
+pub spec fn Journal.has_in_history(self, form: FormId?, version: Version) -> Bool {
+  @entry(version) is some(entry) and if form is some(id) { entry.concerns(id) } else { true }
+}
+
+// The first `limit` versions after `since` in that history.
+pub fn Journal.versions_after(self, since: Version, form: FormId?, limit: u16) -> List<Version> {
+  claim result.size <= limit
+  claim every j in 0..result.size {
+    every i in 0..j { result[i] < result[j] }
+  }
+
+  claim every version: Version {
+    if result.has(version) { version > since and @has_in_history(form, version) }
+  }
+
+  claim every version: Version {
+    if version > since and @has_in_history(form, version) and not result.has(version) {
+      result.size == limit and every listed in result { listed < version }
+    }
+  }
+
+  match form {
+    none => @entries.all().after(since).limit(limit).keys()
+    some(id) => @history_after(since, id).limit(limit).keys()
+  }
+}
+
+fn Journal.history_after(
   self,
+  since: Version,
   form: FormId,
 ) -> store.Iter<Version, Entry, store.InMemory, store.ByIndex<Version>> {
-  @entries.all_with_key(it => it.form, form)
+  claim every version: Version {
+    result.plan.rows.has(version) == (version > since and @has_in_history(form, version))
+  }
+
+  @entries.all_with_key(it => it.form, form).after(since)
 }
 
 // Whether this is `before` with `entry` added as the next version, and nothing else changed.

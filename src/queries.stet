@@ -1,4 +1,5 @@
 // The requests that only read. Each reply comes from one version of the census.
+import bytes
 import ./devices { Device }
 import ./ids { Version }
 import ./journal { Entry }
@@ -13,27 +14,78 @@ const max_page_items = 200
 const max_page_bytes = 128 << 10
 
 pub fn pull(state: State, request: Pull) -> Deltas fails Refusal {
+  spec journal = state.journal
+
+  claim succeeds == (request.since <= journal.version())
+
+  // Each delta is a change as it was saved. They're in order, so none is repeated.
+  claim if succeeds {
+    every delta in result.deltas {
+      journal.has_in_history(request.form, delta.version)
+        and journal.entry(delta.version) is some(entry)
+        and shows(delta, entry)
+    }
+  }
+
+  claim if succeeds {
+    every j in 0..result.deltas.size {
+      every i in 0..j { result.deltas[i].version < result.deltas[j].version }
+    }
+  }
+
+  // Nothing is left out up to `through`, and nothing comes that the next pull would bring again.
+  claim if succeeds and journal.is_valid() {
+    every version: Version {
+      result.deltas.any(delta => delta.version == version)
+        == (request.since < version <= result.through
+          and journal.has_in_history(request.form, version))
+    }
+  }
+
+  // Each page gets further, and the last reaches the latest version. None goes past that, so no
+  // later change can fall behind a tablet's `through`.
+  claim if succeeds and journal.is_valid() {
+    if result.more {
+      request.since < result.through < journal.version()
+    } else {
+      result.through == journal.version()
+    }
+  }
+
   latest = state.journal.version()
   if request.since > latest {
     fail Refusal { code: :future_version, detail: "the latest version is {latest}" }
   }
 
-  page = match request.form {
-    none => state.journal.all().after(request.since).page("", max_page_items, delta, max_page_bytes)
-    some(form) => state.journal.history_of(form)
-      .after(request.since)
-      .page("", max_page_items, delta, max_page_bytes)
+  // This doesn't use the store's `page`, since a proof can't tell which rows that leaves out.
+  versions = state.journal.versions_after(request.since, request.form, max_page_items + 1)
+  var deltas = List<Delta>(), page_bytes = 0
+  for done, version in versions {
+    invariant deltas.size == done and done <= max_page_items and (done > 0 or page_bytes == 0)
+    invariant every i in 0..done {
+      deltas[i].version == versions[i]
+        and journal.entry(versions[i]) is some(entry)
+        and shows(deltas[i], entry)
+    }
+
+    if done == max_page_items or page_bytes >= max_page_bytes {
+      return Deltas { deltas, through: versions[done - 1], more: true }
+    }
+
+    Entry { device, seq, received_at, change, outcome } =
+      state.journal.get(version) else panic("the journal has each version that it lists")
+    delta = Delta { version, device, seq, received_at, change, outcome }
+    page_bytes += bytes.memory_size(delta) else panic("a delta can be measured")
+    deltas.push(delta)
   }
 
-  deltas = page.items
-  more = page.next is not none
-  through = if more { deltas[deltas.size - 1].version } else { latest }
-  Deltas { deltas, through, more }
+  Deltas { deltas, through: latest, more: false }
 }
 
-fn delta(version: Version, entry: Entry) -> Delta? {
-  Entry { device, seq, received_at, change, outcome } = entry
-  Delta { version, device, seq, received_at, change, outcome }
+spec fn shows(delta: Delta, entry: Entry) -> Bool {
+  (delta.device, delta.seq, delta.received_at) == (entry.device, entry.seq, entry.received_at)
+    and identical(delta.change, entry.change)
+    and identical(delta.outcome, entry.outcome)
 }
 
 pub fn form(state: State, request: ReadForm) -> Form fails Refusal {

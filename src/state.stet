@@ -205,6 +205,24 @@ pub fn State.receive(edit self, device: Device, push: Push, now: Moment) -> Ack 
     identical(@forms, before.forms)
   }
 
+  // Whatever changes a form is in its history, so a tablet that pulls only that form misses
+  // nothing.
+  claim every form: FormId, id: QuestionId {
+    if @forms.question(form, id) != before.forms.question(form, id) {
+      @journal.has_in_history(form, @journal.version())
+    }
+  }
+
+  claim every person: PersonId {
+    if @households.home_of(person) is some(home) and before.households.home_of(person) != home {
+      @journal.has_in_history(person.form(), @journal.version())
+        and @journal.has_in_history(home.form(), @journal.version())
+        and if before.households.home_of(person) is some(left) {
+          @journal.has_in_history(left.form(), @journal.version())
+        }
+    }
+  }
+
   last_seq = @journal.last_seq(device.name)
   if push.seq <= last_seq { return @repeat_ack(device, push) }
   if push.seq - 1 > last_seq {

@@ -226,3 +226,68 @@ test "random field work reaches the outcomes that matter" {
     expect outcomes.has(:rejected(Rejection { reason }))
   }
 }
+
+// ## Pages
+// Random field work is too short to fill one.
+
+fn upload(edit state: State, change: Change) {
+  push = Push { seq: state.journal.next_version(), change }
+  expect state.receive(device("ann"), push, Moment.epoch()).outcome is not :rejected(_)
+}
+
+fn with_people() -> State {
+  var state = State {}
+  upload(edit state, :roster(Roster { household: houses[0], people: Set.of(people) }))
+  state
+}
+
+fn answer(form: FormId, count: Size, value: Value) -> Change {
+  answers = Map.of_pairs(List.filled_by(count, i => (QuestionId("q{i}"), copy value)))
+  :answer(Edit { form, base: 0, answers })
+}
+
+// Pulls from the start until there's no more, and returns the versions on each page.
+fn pages(state: State, form: FormId?) -> List<List<Int>> {
+  var found = List<List<Int>>(), since: Version = 0
+  loop {
+    page = queries.pull(state, Pull { since, form })
+    found.push(page.deltas.map(delta => Int(delta.version)))
+    since = page.through
+    if not page.more { return found }
+  }
+}
+
+test "small deltas come 200 to a page, and a full last page has no empty one after it" {
+  (count, sizes) =
+    each<(Int, List<Int>)>((199, [199]), (200, [200]), (201, [200, 1]), (400, [200, 200]))
+  var state = with_people()
+  for _ in 1..count {
+    upload(edit state, :roster(Roster { household: houses[0], people: Set() }))
+  }
+
+  found = pages(state, each<FormId?>(none, "household:h1"))
+  expect found.map(page => page.size) == sizes
+  expect found.flat_map(page => page) == List.filled_by(count, i => i + 1)
+}
+
+test "a form's pages step over the changes to other forms" {
+  var state = with_people()
+  for _ in 0..250 {
+    upload(edit state, answer("person:al", 1, ""))
+    upload(edit state, answer("person:bea", 1, ""))
+  }
+
+  found = pages(state, "person:al")
+  expect found.size == 2
+  expect found.flat_map(page => page) == [1] + List.filled_by(250, i => 2 * i + 2)
+}
+
+test "a delta that's larger than a page ends one, and doesn't stop the download" {
+  var state = with_people()
+  for _ in 0..2 {
+    upload(edit state, answer("person:al", 200, "x".repeat(1_024)))
+  }
+
+  upload(edit state, answer("person:al", 1, ""))
+  expect pages(state, each<FormId?>(none, "person:al")) == [[1, 2], [3], [4]]
+}
