@@ -11,6 +11,9 @@ import ./devices
 import ./state { database }
 import ./talk
 
+// So the claims on `State.receive` cover every change to the census.
+claim never uses saved_state.Database.change except [talk.save]
+
 type Megabytes = Int where 1 <= it <= 1_000_000
 
 data Options is cli.Cli {

@@ -4,10 +4,11 @@ import net
 import tasks
 import server/listener
 import server/rules
+import server/saved_state
 import ./devices { Device, Registry }
 import ./protocol { Ack, Push, Refusal, Reply, Request, Welcome }
 import ./queries
-import ./state { database }
+import ./state { State, database }
 
 pub const options: listener.Options = listener.Options {
   idle_timeout: 5m,
@@ -19,6 +20,11 @@ pub const options: listener.Options = listener.Options {
 }
 
 pub fn handle_connection(edit connection: listener.Connection, registry: Registry) {
+  // The census isn't read or changed for a stranger, or in another device's name.
+  claim before saved_state.Database.state(_) { sign_in returned _ }
+  claim before welcome(asker) { last sign_in returned signed_in and signed_in == asker }
+  claim before respond(asker, _) { last sign_in returned signed_in and signed_in == asker }
+
   device = sign_in(edit connection, registry) catch Refusal(refusal) {
     return connection.send(Reply.error(refusal).frame())
   }
@@ -60,11 +66,28 @@ fn sign_in(edit connection: listener.Connection, registry: Registry) -> Device {
 }
 
 fn welcome(device: Device) -> Reply {
+  // An upload resumes after the device's last change that's on disk.
+  claim any saved_state.Database<State>.state(_) returned synced {
+    result is :welcome(reply) and reply.acked == synced.journal.last_seq(device.name)
+  }
+
   acked = database.state().journal.last_seq(device.name)
   :welcome(Welcome { device: device.name, role: device.role, acked })
 }
 
 fn respond(device: Device, request: Request) -> Reply {
+  // A push is answered with the acknowledgment from saving it, and nothing else is acknowledged.
+  claim if succeeds { (result is :ack(_)) == (request is :push(_)) }
+  claim if succeeds and result is :ack(ack) and request is :push(push) {
+    any save(sender, sent) returned saved {
+      sender == device and identical(sent, push) and identical(saved, ack)
+    }
+  }
+
+  claim before save(sender, sent) {
+    sender == device and request is :push(push) and identical(sent, push)
+  }
+
   match request {
     :hello(_) => fail Refusal { code: :bad_request, detail: "this connection is already signed in" }
     :push(push) => :ack(save(device, push))
@@ -77,6 +100,16 @@ fn respond(device: Device, request: Request) -> Reply {
 
 // Returns once the change is safely on disk.
 fn save(device: Device, push: Push) -> Ack {
+  // The acknowledgment is the one that `receive` gave for this push, in a change that was saved.
+  claim before State.receive(_, sender, sent, _) { sender == device and identical(sent, push) }
+  claim if succeeds {
+    any State.receive(_, _, _, _) returned ack { identical(ack, result) }
+  }
+
+  claim if succeeds {
+    any saved_state.Database<State>.change<Ack>(_, _) returned ack { identical(ack, result) }
+  }
+
   database.change(
     rules.no_caller(),
     (state, tx) => state.receive(device, push, tx.now),
