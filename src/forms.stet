@@ -36,6 +36,10 @@ pub fn Forms.questions_of(self, form: FormId) -> store.Iter<Key, Question> {
 }
 
 pub fn Forms.conflicts(self) -> store.Iter<Key, Question, store.InMemory, store.ByIndex<Key>> {
+  claim every form: FormId, id: QuestionId {
+    result.plan.rows.has((form, id)) == disagree(@question(form, id).answers)
+  }
+
   @questions.all_with_key(it => it.is_conflict, true)
 }
 

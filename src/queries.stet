@@ -7,6 +7,7 @@ import ./protocol {
   Conflict, Conflicts, Delta, Deltas, Form, FormQuestion, ListConflicts, Pull, ReadForm, ReadTotals,
   Refusal, Totals,
 }
+import ./question { disagree }
 import ./state { State }
 
 // A page ends at whichever of these comes first, but always has room for one item.
@@ -89,6 +90,25 @@ spec fn shows(delta: Delta, entry: Entry) -> Bool {
 }
 
 pub fn form(state: State, request: ReadForm) -> Form fails Refusal {
+  claim succeeds == state.has_form(request.form)
+  claim if succeeds { result.version == state.journal.version() }
+
+  // A question is shown with all of its answers, and as a conflict exactly when they differ.
+  claim if succeeds {
+    every shown in result.questions {
+      shown.answers == state.forms.question(request.form, shown.question).answers
+        and shown.is_conflict == disagree(shown.answers)
+    }
+  }
+
+  claim if succeeds {
+    match ids.subject(request.form) {
+      :household(id) =>
+        result.occupants is some(occupants) and occupants == state.households.occupants(id)
+      :person(id) => result.household == state.households.home_of(id)
+    }
+  }
+
   if not state.has_form(request.form) {
     fail Refusal { code: :unknown_form, detail: "there's no {request.form}" }
   }
@@ -121,6 +141,17 @@ fn check_supervisor(device: Device) fails Refusal {
 }
 
 pub fn conflicts(state: State, device: Device, request: ListConflicts) -> Conflicts fails Refusal {
+  claim succeeds == (device.role is :supervisor)
+  claim if succeeds { result.version == state.journal.version() }
+
+  // A supervisor is shown every side of a conflict, so a resolution discards none that was hidden.
+  claim if succeeds {
+    every shown in result.conflicts {
+      shown.answers == state.forms.question(shown.form, shown.question).answers
+        and disagree(shown.answers)
+    }
+  }
+
   check_supervisor(device)
   page = state.forms.conflicts().page(
     request.cursor,
