@@ -156,6 +156,68 @@ test "a stranger is told why, and nothing more that it sent is read" {
   })
 }
 
+// Returns the one reply that a new connection gets before it's closed.
+fn told_to_stranger(request: Str) -> Text {
+  replies = last_words("stranger", frame(request))
+  close("stranger")
+  expect replies.size == 1
+  replies[0]
+}
+
+test "only a whole token signs in, and no token is ever sent, logged or saved" {
+  with_conflict(() => {
+    since = checkpoint()
+    secret = "0123456789abcdef"
+    for guess in ["", "sue", "sue-", "sue-0123456789abcde", "sue-{secret}0", "SUE-{secret}"] {
+      request = json.object().put("type", "hello").put("token", guess).finish()
+      expect told_to_stranger(request)
+        == `{"type":"error","code":"bad_token","detail":"no device has this token"}`
+    }
+
+    for request in [pull(0), conflicts, read_form("person:al"), hello("sue")] {
+      expect not send("bo", request).contains(secret)
+    }
+
+    expect not since.was_logged(secret) and scenarios.count_writes_containing(secret) == 0
+  })
+}
+
+test "what a stranger is told doesn't depend on the census" {
+  with_server(() => {
+    requests = [
+      hello("eve"),
+      pull(0),
+      pull(1),
+      read_form("person:al"),
+      conflicts,
+      push(1, roster("h1", ["al"])),
+    ]
+    while_empty = requests.map(request => told_to_stranger(request))
+    _ = connect("ann")
+    expect is_ack(send("ann", push(1, roster("h1", ["al"]))))
+    expect requests.map(request => told_to_stranger(request)) == while_empty
+  })
+}
+
+test "a device keeps its place under a new token, and the old one stops working" {
+  with_household(() => {
+    scenarios.write_file("devices.txt", "sue 1 new-0123456789abcdef\n")
+    restart_after_power_loss()
+    expect is_error(last_words("old", frame(hello("sue")))[0], "bad_token")
+    expect send("new", hello("new"))
+      == `{"type":"welcome","device":"sue","role":"enumerator","acked":1}`
+  })
+}
+
+test "a connection is closed after five silent minutes, or one in the middle of a frame" {
+  with_server(() => {
+    (sent, limit) = each<(Size, Duration)>((0, 5m), (2, 1m), (6, 1m))
+    _ = connect("ann")
+    expect not write_bytes("ann", frame(pull(0))[..sent], limit - 5s).is_closed()
+    expect write_bytes("ann", [], 10s).is_closed()
+  })
+}
+
 test "a frame may arrive a byte at a time" {
   with_server(() => {
     var received = List<u8>()
@@ -302,6 +364,11 @@ test "a device that's over its quota can still repeat a change, and others can s
     expect connect("ann") == 6
     expect is_ack(send("ann", push(6, large)))
     expect is_ack(send("bo", push(1, roster("h1", []))))
+
+    restart_after_power_loss()
+    close("ann")
+    _ = connect("ann")
+    expect is_error(last_words("ann", frame(push(7, roster("h1", []))))[0], "over_quota")
   })
 }
 
@@ -332,6 +399,20 @@ test "a rejected change stays rejected when it's sent again, and doesn't block t
     expect outcome(ack) == rejected("not_an_occupant")
     expect is_ack(send("ann", push(2, roster("h1", ["al"]))))
     expect send("ann", early) == ack
+  })
+}
+
+test "a split's household starts blank, and answers for one that a split didn't make are rejected" {
+  with_household(() => {
+    _ = send("ann", push(1, answer("household:h1", 1, [("rooms", "3")])))
+    _ = send("ann", push(2, split("h1", "h2", ["al"])))
+    expect send("ann", read_form("household:h2"))
+      == `{"type":"form","version":3,"occupants":["al"],"questions":[]}`
+
+    expect outcome(send("bo", push(1, split("h1", "h3", ["al"])))) == rejected("not_an_occupant")
+    expect outcome(send("bo", push(2, answer("household:h3", 1, [("rooms", "1")]))))
+      == rejected("unknown_form")
+    expect versions(send("bo", pull(0, "household:h3"))) == [4, 5]
   })
 }
 
@@ -525,6 +606,33 @@ test "conflicts come in pages" {
     for item in first.at("conflicts").items() { listed.push(item.json()) }
     for item in rest.at("conflicts").items() { listed.push(item.json()) }
     expect listed.size == 300 and Set.of(listed).size == 300
+  })
+}
+
+test "a supervisor who resolves each page of conflicts before asking for the next misses none" {
+  with_household(() => {
+    // These are large enough that a page ends before its 200th item.
+    for device in ["ann", "bo"] {
+      answers = List.filled_by<(Text, Text)>(100, n => ("q{n}", device.pad_end(1_024)))
+      expect is_ack(send(device, push(1, answer("person:al", 1, answers))))
+    }
+
+    var cursor: Text = "", seq = 1, pages = 0
+    loop {
+      page = json.parse(
+        send("sue", json.object().put("type", "conflicts").put("cursor", cursor).finish())
+      )
+      pages += 1
+      for item in page.at("conflicts").items() {
+        seq += 1
+        change = resolve("person:al", page.at("version").int(), item.at("question").text(), "x")
+        expect outcome(send("sue", push(seq, change))) == `{"type":"resolved","replaced":[2,3]}`
+      }
+
+      cursor = page.at("next").opt_text() else break
+    }
+
+    expect pages > 1 and seq == 101 and items(send("sue", conflicts), "conflicts").is_empty()
   })
 }
 
