@@ -238,14 +238,7 @@ fn Households.settle(edit self, people: [PersonId], home: HouseholdId) {
   claim @has_settled(old self, people, home)
 
   @households.put(home, Household {})
-  for done, arrival in people {
-    invariant every person: PersonId {
-      @home_of(person)
-        == if people[..done].has(person) { some(home) } else { (old self).home_of(person) }
-    }
-
-    @people.put(arrival, Person { home })
-  }
+  for arrival in people { @people.put(arrival, Person { home }) }
 }
 
 // Returns whether everyone who was counted before is still counted, in a household that exists.
