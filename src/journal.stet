@@ -122,6 +122,8 @@ pub fn Journal.find(self, device: Str, seq: Seq) -> (Version, Entry)? {
     }
   }
 
+  claim if @is_valid() and seq <= @last_seq(device) { result is not none }
+
   @entries.find(it => it.origin, (device, seq))
 }
 

@@ -170,7 +170,7 @@ pub fn State.receive(edit self, device: Device, push: Push, now: Moment) -> Ack 
     :roster(_) | :split(_) => identical(@forms, before.forms)
   }
 
-  // If it differs from one that the device hadn't seen, the question is left in conflict.
+  // If an answer differs from one that its device hadn't seen, the question is left in conflict.
   claim if succeeds
       and push.seq > acked
       and result.outcome is not :rejected(_)
