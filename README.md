@@ -32,19 +32,43 @@ Once it prints `listening`, Ann lists a household and splits it. Bo, who was off
 The protocol isn't encrypted, so beyond one machine, run it behind a VPN or a TLS proxy. The whole census is held in memory as well as on disk. In one trial, 50,000 households of four, with eight answers on each form, took 420 MB, and 50 tablets uploaded them at 15,000 changes a second.
 
 ## What's proved
-These are about the code that applies a change, and they rely on the store's tables working as documented.
-- Nobody leaves a household except by a split that names them, so an old roster moves nobody. A person is an occupant of just one household.
-- A split moves all of its people and nobody else, or changes nothing. It happens exactly when they all live in the household that's being split and the other has room, and it leaves the number of people the same.
-- No answer is removed by another device whose base is older than it. If the two differ, the question is in conflict. While it is, an answer removes no other device's.
-- An edit records each of its answers, and leaves every other question alone.
-- Only a supervisor's resolution has any effect. On a question, one succeeds exactly when there's a conflict and the supervisor has seen all of it.
-- A device's changes are taken in order with none skipped, and one that's sent again changes nothing. A rejected change leaves the households and forms as they were.
+Of every change that's received (`State.receive`):
+- Each kind is accepted, or rejected with its reason, just when PROTOCOL.md says. A rejection leaves the households and forms as they were.
+- A roster adds those who are new to the census and moves nobody. `added` has just those, and `elsewhere` just those who live in another household.
+- A split that's reported as `moved` has moved all of its people and nobody else. Nobody leaves a household in any other way.
+- An edit records each of its answers, and leaves every other question alone. `replaced` has just the answers that are gone, and `conflicts` just its questions whose answers now differ.
+- No answer is removed by another device whose base is older than it, and an edit that differs from it leaves the question in conflict. Nothing but a supervisor's resolution of that question discards another device's side of a conflict.
+- A resolution leaves the supervisor's value as the only answer, and every other question alone.
+- A device's changes are taken in order with none skipped. Each goes in the journal with the version and outcome that are acknowledged, and in the history of each form whose answers, occupants or household it changes.
+- A resend changes nothing and gets that same acknowledgment, even over the quota. A different change under a used seq is never acknowledged.
+
+Of the replies to reads:
+- A pull has each change after `since` and up to `through`, once, in order and as it was saved, for the whole census or for one form. A page with `more` always gets further, and the last one reaches the latest version.
+- Totals count each household once, and the totals for the whole census count each person once. For an area, the people whom the store is asked to count are just those who live there. That its count of them is right is only tested.
+- A form shows each occupant once, or the person's household. Each question that's shown, on a form or in the list of conflicts, has all of its answers, and is called a conflict exactly when they differ.
+- Only supervisors get totals and the list of conflicts.
+
+Of the server as a whole:
+- Every write keeps each person in a household that exists, and leaves the journal's entries as they were. Versions have no gaps, and no device's seq is in the journal twice.
+- The census isn't read or changed for a connection that hasn't signed in, and a push is applied in the name of the device that did.
+- An `ack` is the one that `State.receive` gave, in a change that the store reported as saved. A welcome's `acked` comes from what the store has on disk.
+
+### Where the proofs stop
+- They take the store's word for what its tables do and for what's on disk, and they're about calls that return, so they don't rule out a panic or running out of memory.
+- They begin with a request that has been parsed, and end with a reply that has yet to be encoded. They take a device's `base` as the truth about what it has seen.
+- What's said of versions, of a pull's `through` and of dropping answers by `replaced` needs a valid state (`State.is_valid`). A new census is proved to be valid and every write to keep it so, but the data that's loaded at startup isn't checked.
+- The claims read the state by the code's own one-line lookups, such as `Forms.question` and `Households.home_of`, and use its limit on a household's size.
 
 ## What's checked on every change
-Nothing is saved that would remove a person or a household, put a person in a household that doesn't exist, or alter the history.
+Nothing is saved that would remove a person or a household, put a person in a household that doesn't exist, or alter the history. That's proved too, and the check stays as a second line of defense.
 
 ## What's only tested
-That acknowledged changes survive a crash, a power failure or a disk fault, and that a resend gets the same acknowledgment. Also framing, signing in, quotas, and the replies: the details of outcomes, deltas, histories, forms, the list of conflicts and totals. The tests compare the server with a plain model of offline tablets, race clients on a simulated network, and run the largest changes through the built server.
+- That acknowledged changes survive a crash, a power failure or a disk fault, that reads show nothing that isn't on disk yet, and that replies are the same after a restart.
+- The store's count of an area's people, and that the pages of a form or of the conflicts leave no question out.
+- That each read is answered by its own query, the size of a page, the codes of errors, and how much a change counts toward a quota.
+- Framing, JSON, timeouts, which device and role a token stands for, and that no token is sent, logged or saved.
+
+The tests compare the server with a plain model of offline tablets, race clients on a simulated network and a failing disk, and run the largest changes through the built server. Nothing tests the `try_later` that's sent when there are too many connections or too many wrong tokens.
 
 ## Where things are
 In src/, talk.stet handles a connection, protocol.stet and changes.stet have the messages, and queries.stet answers reads. state.stet applies a change to households.stet (who lives where) or forms.stet and question.stet (answers and conflicts), and records it in journal.stet.
