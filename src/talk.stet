@@ -88,6 +88,8 @@ fn respond(device: Device, request: Request) -> Reply {
     sender == device and request is :push(push) and identical(sent, push)
   }
 
+  claim if succeeds and result is :conflicts(_) | :totals(_) { device.role is :supervisor }
+
   match request {
     :hello(_) => fail Refusal { code: :bad_request, detail: "this connection is already signed in" }
     :push(push) => :ack(save(device, push))
@@ -120,6 +122,8 @@ fn save(device: Device, push: Push) -> Ack {
 }
 
 pub fn send_goodbye(socket: net.Conn, reason: listener.EndReason) {
+  claim saved_state.Database.state never called  // This may be sent to a stranger.
+
   match reason {
     :full => {
       refusal = Refusal { code: :try_later, detail: "the server is busy" }
