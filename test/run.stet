@@ -41,6 +41,20 @@ fn Client.ask(edit self, request: Str, expected: Str) {
   if not reply.contains(expected) { panic("expected {expected} in {reply.first_bytes(300)}") }
 }
 
+// Pulls the whole census, and checks how many deltas arrive.
+fn Client.pull_all(edit self, expected: Int) {
+  var since = 0, received = 0
+  loop {
+    @send(json.object().put("type", "pull").put("since", since).finish())
+    page = json.parse(@receive())
+    received += page.at("deltas").items().count()
+    since = page.at("through").int()
+    if not page.at("more").bool() { break }
+  }
+
+  if received != expected { panic("{received} deltas arrived") }
+}
+
 fn start_server(port: net.Port) -> exec.Child {
   program = Env.get("PROGRAM") else panic("PROGRAM isn't set")
   command = exec.any_program(program, ["--listen", "127.0.0.1:{port}", "--devices", "devices.txt"])
@@ -110,16 +124,22 @@ fn try_largest(edit supervisor: Client, edit tablet: Client) {
 
   supervisor.ask(json.object().put("type", "form").put("form", form).finish(), crowd[9_999])
   supervisor.ask(`{"type":"conflicts"}`, `"next":`)
-  var since = 0, received = 0
-  loop {
-    supervisor.send(json.object().put("type", "pull").put("since", since).finish())
-    page = json.parse(supervisor.receive())
-    received += page.at("deltas").items().count()
-    since = page.at("through").int()
-    if not page.at("more").bool() { break }
+  supervisor.pull_all(3 * tablet_count + 6)
+}
+
+// Short ids fit the most people in a frame, and a roster's outcome could say where each one lives.
+fn try_longest_lists(edit tablet: Client) {
+  crowd = List.filled_by(150_000, i => i.to_radix(36, 1))
+  var seq = 3
+  for people in crowd.chunks(10_000) {
+    seq += 1
+    tablet.ask(push(seq, roster("{seq}".pad_start(64, 'h'), people)), `"listed"`)
   }
 
-  if received != 3 * tablet_count + 6 { panic("{received} deltas arrived") }
+  for change in [roster("h1", crowd), split("h1", "h2", crowd)] {
+    seq += 1
+    for _ in 0..2 { tablet.ask(push(seq, change), `"rejected"`) }
+  }
 }
 
 fn main() {
@@ -142,5 +162,9 @@ fn main() {
 
   try_largest(edit supervisor, edit tablet)
   supervisor.ask(`{"type":"totals"}`, `"households":4,"people":10003}`)
+
+  var busy_tablet = Client(port, tablets[1])
+  try_longest_lists(edit busy_tablet)
+  supervisor.pull_all(3 * tablet_count + 6 + 17)
   if exec.stop(server, :term, 10s) is not :exited(0) { panic("the server didn't stop cleanly") }
 }
