@@ -1,7 +1,7 @@
 // All that's stored, and the one path by which a device's change reaches it.
 import server/saved_state
 import server/store
-import ./changes { Change, Outcome, Reason, Rejection, Resolution }
+import ./changes { Change, Outcome, Reason, Rejection, Resolution, max_occupants }
 import ./devices { Device }
 import ./forms { Forms }
 import ./households { Households }
@@ -104,6 +104,11 @@ pub fn State.receive(edit self, device: Device, push: Push, now: Moment) -> Ack 
     } else {
       result.outcome.is_rejected_as(:household_full)
     }
+  }
+
+  // However many ids fit in a request, its outcome stays small enough to save, send and pull.
+  claim if succeeds and push.seq > acked and result.outcome is :listed(listed) {
+    listed.added.size <= max_occupants and listed.elsewhere.size <= max_occupants
   }
 
   // A split happens unless something bars it, and then moves all of its people and nobody else.
