@@ -47,7 +47,7 @@ Any change may instead have the outcome `{"type":"rejected","reason":…}`. It t
 
 | `reason` | Meaning |
 |-|-|
-| `household_full` | The household would have over 10,000 people |
+| `household_full` | The household would have over 10,000 people, or the roster lists more than that |
 | `not_an_occupant` | One of a split's people doesn't live in `from` |
 | `unknown_form` | There's no such household or person |
 | `future_base` | The server hasn't reached `base` |

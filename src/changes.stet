@@ -53,7 +53,7 @@ pub data Resolved { replaced: List<Version> }
 pub data Rejection { reason: Reason }
 
 pub type Reason =
-  | household_full    // The household would have more than `max_occupants` people.
+  | household_full    // The household or the roster would have over `max_occupants` people.
   | not_an_occupant   // Someone in a split doesn't live in the household that's being split.
   | unknown_form      // No roster or split has named that household or person.
   | future_base       // The base is a version that the server hasn't reached.

@@ -140,6 +140,11 @@ pub spec fn Households.newcomers(self, roster: Roster) -> [PersonId] {
   roster.people.keys().filter(person => @home_of(person) is none)
 }
 
+// Whether one household could hold everyone on a roster, and this one has room for the newcomers.
+pub spec fn Households.can_list(self, roster: Roster) -> Bool {
+  roster.people.size <= max_occupants and @has_room(roster.household, @newcomers(roster).size)
+}
+
 // Whether this is `before` with `home` added if it's new, and with just `arrivals` put in it.
 pub spec fn Households.has_settled(
   self,
@@ -170,13 +175,13 @@ pub spec fn Households.are_elsewhere(self, roster: Roster, elsewhere: [Residence
 pub fn Households.list(edit self, roster: Roster) -> Listed fails Rejection {
   spec before = old self
 
-  claim if before.has_room(roster.household, before.newcomers(roster).size) {
-    succeeds
-  } else {
-    fails Rejection { reason: :household_full }
-  }
+  claim if before.can_list(roster) { succeeds } else { fails Rejection { reason: :household_full } }
 
   claim if fails { identical(self, before) }
+  claim if succeeds {
+    result.added.size <= max_occupants and result.elsewhere.size <= max_occupants
+  }
+
   claim if succeeds {
     result.added == before.newcomers(roster)
       and @has_settled(before, result.added, roster.household)
@@ -193,6 +198,9 @@ pub fn Households.list(edit self, roster: Roster) -> Listed fails Rejection {
         }
     }
   }
+
+  // Those who live elsewhere need no room, but the outcome has an address for each of them.
+  if roster.people.size > max_occupants { fail Rejection { reason: :household_full } }
 
   people = roster.people.keys()
   added = people.filter(person => @home_of(person) is none)

@@ -42,6 +42,17 @@ test "a roster that would overfill a household adds nobody" {
   expect all.list(roster("h1", ["p0", "al"])).added == people(["al"])
 }
 
+test "a roster may list as many people as a household holds, wherever they live, and no more" {
+  var all = Households()
+  _ = all.list(roster("h1", crowd(max_occupants)))
+  expect all.list(roster("h2", crowd(max_occupants + 1))) fails Rejection {
+    reason: :household_full,
+  }
+
+  expect not all.has(household("h2"))
+  expect all.list(roster("h2", crowd(max_occupants))).elsewhere.size == max_occupants
+}
+
 test "an old roster doesn't undo a split" {
   var all = Households()
   _ = all.list(roster("h1", ["al", "bea", "cy"]))

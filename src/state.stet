@@ -95,10 +95,9 @@ pub fn State.receive(edit self, device: Device, push: Push, now: Moment) -> Ack 
 
   // A roster adds its newcomers if there's room, and its outcome says who they were.
   claim if succeeds and push.seq > acked and push.change is :roster(roster) {
-    newcomers = before.households.newcomers(roster)
-    if before.households.has_room(roster.household, newcomers.size) {
+    if before.households.can_list(roster) {
       result.outcome is :listed(listed)
-        and listed.added == newcomers
+        and listed.added == before.households.newcomers(roster)
         and @households.has_settled(before.households, listed.added, roster.household)
         and @households.are_elsewhere(roster, listed.elsewhere)
     } else {
