@@ -254,6 +254,61 @@ test "a shutdown doesn't wait for an idle device" {
   })
 }
 
+// ## A full server
+
+const slot_count = 4
+
+// The real main has room for thousands of connections.
+fn small_main() {
+  registry = devices.load("devices.txt", quota: 1 << 20)
+  with saved_state.Store = database.open_in("data") {
+    database.upkeep().run(() => {
+      _ = listener.serve(
+        "127.0.0.1",
+        scenarios.port,
+        listener.Options { ..talk.options, max_connections: slot_count },
+        _ => {},
+        connection => talk.handle_connection(edit connection, registry),
+        talk.send_goodbye,
+      )
+    })
+  }
+}
+
+fn with_small_server(scenario: fn()) {
+  scenarios.run(
+    () => {
+      small_main() catch _ { return 1 }
+      0
+    },
+    files: [("devices.txt", device_list)],
+    scenario,
+  )
+}
+
+test "a full server tells a newcomer to try later, and keeps the devices that have signed in" {
+  with_small_server(() => {
+    for i in 0..slot_count { _ = send("tablet-{i}", hello("bo")) }
+    wait(30s)
+    expect is_error(told_to_stranger(hello("ann")), "try_later")
+    for i in 0..slot_count { expect versions(send("tablet-{i}", pull(0))).is_empty() }
+
+    close("tablet-0")
+    expect connect("ann") == 0
+  })
+}
+
+test "strangers who send only a frame's header don't keep a tablet out" {
+  with_small_server(() => {
+    for i in 0..slot_count {
+      _ = write_bytes("stranger-{i}", frame(hello("eve"))[..4], 100ms)
+    }
+
+    wait(6s)
+    expect send("ann", hello("ann")).contains(`"welcome"`)
+  })
+}
+
 // ## Pushing
 
 test "a change is acknowledged once, and the same way after a power failure" {
