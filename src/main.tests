@@ -309,6 +309,23 @@ test "strangers who send only a frame's header don't keep a tablet out" {
   })
 }
 
+test "wherever strangers stop, and however slowly they go on, a tablet soon gets in" {
+  with_small_server(() => {
+    greeting = frame(hello("eve").pad_end(100))
+    sent = each(0, 1, 3, 4, 5, greeting.size - 11, greeting.size)
+    bytes_per_second = each(0, 1)
+    for i in 0..slot_count { _ = write_bytes("stranger-{i}", greeting[..sent], 10ms) }
+    for _ in 0..10 {
+      wait(1s)
+      for i in 0..slot_count {
+        _ = write_bytes("stranger-{i}", " ".repeat(bytes_per_second), 10ms)
+      }
+    }
+
+    expect send("ann", hello("ann")).contains(`"welcome"`)
+  })
+}
+
 // ## Pushing
 
 test "a change is acknowledged once, and the same way after a power failure" {
