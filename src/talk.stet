@@ -14,6 +14,7 @@ pub const options: listener.Options = listener.Options {
   idle_timeout: 5m,
   read_timeout: 60s,
   shutdown_timeout: 4s,
+  evict_when_full: :any_idle,  // until it signs in, so that strangers can't keep tablets out
   files_per_connection: 0,
   memory_per_connection: 256 << 10,
   limits: tasks.Limits { cpu: :per_slice(10s), memory: 64 << 20 },
@@ -29,6 +30,7 @@ pub fn handle_connection(edit connection: listener.Connection, registry: Registr
     return connection.send(Reply.error(refusal).frame())
   }
 
+  connection.evict_when_full = :unused  // A tablet with a weak signal keeps its place.
   connection.send(welcome(device).frame())
   loop {
     reply = {
