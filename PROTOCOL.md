@@ -10,7 +10,7 @@ A frame is a four-byte big-endian length, and then that many bytes of JSON. A de
 
 ## A sync
 1. Send `hello`. The reply's `acked` is the last of your changes that the server has saved.
-2. `push` each later change, in order. Keep a change until it's acknowledged. To learn the outcome of one whose `ack` was lost, push it again.
+2. `push` each change that you have no `ack` for, in order, and keep it until you do. Don't skip those up to `acked`: only a resend tells you a change's outcome, or that its seq was used for a different change.
 3. `pull` from your last `through`, until `more` is false. Save each page's deltas together with its `through`.
 
 If the connection drops at any point, begin again at step 1.
