@@ -1,9 +1,12 @@
 # Notes
 
 ## Open questions
-- **Who may end a conflict?** The spec says "until someone resolves it", and has supervisors settle conflicts. Here only a supervisor can discard another device's side of one. An enumerator can still correct their own answer, and the conflict ends if everyone then agrees.
+- **Who may end a conflict?** The spec says "until someone resolves it", and has supervisors settle conflicts. Here only a supervisor can discard another device's side while a conflict lasts. But an enumerator can correct their own answer, and the conflict ends if everyone then agrees. So if Ann has pulled her conflict with Bo, takes his answer and then goes back to hers, his is left only in the history and no supervisor is asked. The alternative is to keep a conflict open, even once everyone agrees, until a supervisor resolves it.
 - **Can a person be taken out of the census?** The spec has no way to, so nothing does. Leaving someone off a roster doesn't remove them, and one human who is entered under two ids is counted as two people.
 - **Should a tablet see only its own area?** The spec has no assignments, so any device that has signed in may read and edit any form.
+- **Should the server notice that an older backup was restored?** It gives out versions again, so every tablet has to start afresh under a new name. One that carries on may get no error, and then misses changes and overwrites answers that it never saw. The alternative is to have tablets send a mark of the history that they pulled, which changes the protocol.
+- **Should a vacant household count?** It does, and nothing removes one. That includes the household of a split that was undone, or of one that was rejected if the tablet goes on to send its roster. The alternative is to give vacant households a total of their own.
+- **Must the server withstand a device that misbehaves?** One that has signed in may hold every connection, and the default quota of 64 MB can take about 1 GB of memory. Once memory is full, every device's new changes get `try_later`. The alternative is a limit on each device's connections, and a smaller quota.
 
 ## Rules that must always hold
 1. Everyone who has been listed is counted in exactly one household, and an old roster never moves anyone back.
@@ -22,4 +25,4 @@
 - A device's name is its identity, so give each tablet its own, and a new one after it's wiped. Changing its token keeps its place.
 - The device file is read at startup, so adding or revoking a device takes a restart. The server won't start if a device has two roles, or a role other than 1 or 2.
 - A quota counts a device's changes and their outcomes as JSON, rejected ones included. The change that crosses it is still saved.
-- Restoring an older backup gives out versions again, so every tablet then has to start afresh under a new name.
+- When every connection is taken, one that has spent five seconds without signing in gives way to a newcomer. If there's none, the newcomer is told to try later.

@@ -10,7 +10,7 @@ List each device in a file, with its name, its role (1 for an enumerator, 2 for 
     stet build
     tmp/main --listen 127.0.0.1:7000 --devices devices.txt &
 
-The census is saved in the folder that `--data` names, or else in `data`. `--quota-mb` sets how much each device may store, which is 64 MB by default.
+The census is saved in the folder that `--data` names, or else in `data`. `--quota-mb` sets how much each device may store, which is 64 MB by default. That counts its changes as JSON, and they can take over ten times as much memory.
 
 Once it prints `listening`, Ann lists a household and splits it. Bo, who was offline, sends the old roster and another age for Al. Sue sees the conflict, resolves it, and counts two people in two households:
 
@@ -29,15 +29,15 @@ Once it prints `listening`, Ann lists a household and splits it. Bo, who was off
     {"type":"totals"}
     END
 
-The protocol isn't encrypted, so beyond one machine, run it behind a VPN or a TLS proxy. The whole census is held in memory as well as on disk. In one trial, 50,000 households of four, with eight answers on each form, took 420 MB, and 50 tablets uploaded them at 15,000 changes a second.
+The protocol isn't encrypted, so beyond one machine, run it behind a VPN or a TLS proxy. Wrong tokens from a private address aren't limited, so make each token random, as above. The whole census is held in memory as well as on disk. In one trial, 50,000 households of four, with eight answers on each form, took 420 MB, and 50 tablets uploaded them at 15,000 changes a second.
 
 ## What's proved
 Of every change that's received (`State.receive`):
 - Each kind is accepted, or rejected with its reason, just when PROTOCOL.md says. A rejection leaves the households and forms as they were.
-- A roster adds those who are new to the census and moves nobody. `added` has just those, and `elsewhere` just those who live in another household.
+- A roster adds those who are new to the census and moves nobody. `added` has just those, and `elsewhere` just those who live in another household. Neither has over 10,000 people.
 - A split that's reported as `moved` has moved all of its people and nobody else. Nobody leaves a household in any other way.
 - An edit records each of its answers, and leaves every other question alone. `replaced` has just the answers that are gone, and `conflicts` just its questions whose answers now differ.
-- No answer is removed by another device whose base is older than it, and an edit that differs from it leaves the question in conflict. Nothing but a supervisor's resolution of that question discards another device's side of a conflict.
+- No answer is removed by another device whose base is older than it, and an edit that differs from it leaves the question in conflict. While a conflict lasts, nothing but a supervisor's resolution of that question discards another device's side. It also ends if its devices come to agree, and any edit that has seen their answers can then replace them.
 - A resolution leaves the supervisor's value as the only answer, and every other question alone.
 - A device's changes are taken in order with none skipped. Each goes in the journal with the version and outcome that are acknowledged, and in the history of each form whose answers, occupants or household it changes.
 - A resend changes nothing and gets that same acknowledgment, even over the quota. A different change under a used seq is never acknowledged.
@@ -66,9 +66,9 @@ Nothing is saved that would remove a person or a household, put a person in a ho
 - That acknowledged changes survive a crash, a power failure or a disk fault, that reads show nothing that isn't on disk yet, and that replies are the same after a restart.
 - The store's count of an area's people, and that the pages of a form or of the conflicts leave no question out.
 - That each read is answered by its own query, the size of a page, the codes of errors, and how much a change counts toward a quota.
-- Framing, JSON, timeouts, which device and role a token stands for, and that no token is sent, logged or saved.
+- Framing, JSON, timeouts, who gets into a full server, which device and role a token stands for, and that no token is sent, logged or saved.
 
-The tests compare the server with a plain model of offline tablets, race clients on a simulated network and a failing disk, and run the largest changes through the built server. Nothing tests the `try_later` that's sent when there are too many connections or too many wrong tokens.
+The tests compare the server with a plain model of offline tablets, race clients on a simulated network and a failing disk, and run the largest changes through the built server. Nothing tests the `try_later` that's sent after too many wrong tokens, which takes a public address.
 
 ## Where things are
 In src/, talk.stet handles a connection, protocol.stet and changes.stet have the messages, and queries.stet answers reads. state.stet applies a change to households.stet (who lives where) or forms.stet and question.stet (answers and conflicts), and records it in journal.stet.

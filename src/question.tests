@@ -43,6 +43,12 @@ test "a conflict ends if a device comes to agree" {
   expect not after([("ann", 0, "3"), ("bo", 0, "4"), ("ann", 2, "4")]).is_conflict()
 }
 
+// NOTES.md asks the owner about this.
+test "once a device has agreed, its next answer replaces the other side too" {
+  expect after([("ann", 0, "3"), ("bo", 0, "4"), ("ann", 2, "4"), ("ann", 2, "3")]).shown()
+    == "ann=3"
+}
+
 fn ruling(value: Value, version: Version) -> Answer { Answer { value, device: "sue", version } }
 
 test "a resolution replaces every side, and may be a value that neither gave" {
