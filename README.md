@@ -10,7 +10,7 @@ List each device in a file, with its name, its role (1 for an enumerator, 2 for 
     stet build
     tmp/main --listen 127.0.0.1:7000 --devices devices.txt &
 
-The census is saved in the folder that `--data` names, or else in `data`. `--quota-mb` sets how much each device may store, which is 64 MB by default. That counts its changes as JSON, and they can take over ten times as much memory.
+The census is saved in the folder that `--data` names, or else in `data`. `--quota-mb` sets how much each device may store, which is 64 MB by default. That counts its changes as JSON, and a device that fills the default quota can take about 1 GB of memory. Once memory is full, every device's new changes get `try_later`.
 
 Once it prints `listening`, Ann lists a household and splits it. Bo, who was offline, sends the old roster and another age for Al. Sue sees the conflict, resolves it, and counts two people in two households:
 
