@@ -896,3 +896,60 @@ test "a shutdown waits for a change that has begun" {
     expect is_ack(reply)
   })
 }
+
+// ## Restoring a backup
+
+data Backup { files: Map<Text, List<u8>> }
+
+// Stops the server, copies its files and starts it again.
+fn back_up() -> Backup {
+  send_sigterm()
+  files = scenarios.main_host().edit_disk(disk => copy disk.files)
+  start([])
+  Backup { files }
+}
+
+fn restore(backup: Backup) {
+  send_sigterm()
+  for path in scenarios.main_host().edit_disk(disk => disk.files.keys()) {
+    scenarios.remove_file(path)
+  }
+
+  for path, contents in backup.files { scenarios.write_file(path, contents) }
+  start([])
+}
+
+// Sends one request on a new connection.
+fn ask(device: Str, request: Str) -> Text {
+  _ = connect(device)
+  reply = send(device, request)
+  close(device)
+  reply
+}
+
+fn mark_of(reply: Str) -> Text? { json.parse(reply).at("mark").opt_text() }
+
+fn hello_with(device: Str, mark: Text?) -> Text {
+  given = mark else return hello(device)
+  json.object()
+    .put("type", "hello")
+    .put("token", "{device}-0123456789abcdef")
+    .put("mark", given)
+    .finish()
+}
+
+test "after a restore, a tablet that pulled what was lost can't overwrite an answer unseen" {
+  with_server(() => {
+    expect is_ack(ask("ann", push(1, roster("h1", ["al"]))))
+    backup = back_up()
+    expect is_ack(ask("ann", push(2, roster("h2", ["bea"]))))
+    mark = mark_of(ask("bo", pull(0)))
+
+    restore(backup)
+    expect is_ack(ask("sue", push(1, answer("person:al", 1, [("age", "41")]))))
+    stale = frame(hello_with("bo", mark)) + frame(push(1, answer("person:al", 2, [("age", "14")])))
+    replies = bodies(write_bytes("stale", stale, 10s).bytes())
+    expect ask("sue", read_form("person:al")).contains(`"value":"41"`)
+    expect replies.size == 1 and is_error(replies[0], "history_changed")
+  })
+}
