@@ -1,5 +1,6 @@
 // These tests run the real main on a simulated network, disk and clock.
 import json
+import random
 import tasks
 import server/scenarios {
   checkpoint, close, power_loss, send_sigterm, set_disk_fault, start, wait, write_bytes,
@@ -951,5 +952,47 @@ test "after a restore, a tablet that pulled what was lost can't overwrite an ans
     replies = bodies(write_bytes("stale", stale, 10s).bytes())
     expect ask("sue", read_form("person:al")).contains(`"value":"41"`)
     expect replies.size == 1 and is_error(replies[0], "history_changed")
+  })
+}
+
+// Returns whether the device is welcomed. If it isn't, it has to be told why, and no more.
+fn is_welcomed(device: Str, mark: Text?) -> Bool {
+  reply = write_bytes("marked", frame(hello_with(device, mark)) + frame(pull(0)), 10s)
+  replies = bodies(reply.bytes())
+  close("marked")
+  if replies[0].starts_with(`{"type":"welcome"`) { return true }
+  expect replies.size == 1 and is_error(replies[0], "history_changed") and reply.is_closed()
+  false
+}
+
+// A history is a list of the steps that made its changes, so no two changes are alike.
+data Held { mark: Text?, history: List<Int> }
+
+test "a tablet is welcomed just when the server has all of the history that it read" (seed: u64) {
+  with_server(() => {
+    expect is_ack(ask("ann", push(1, roster("h1", ["al"]))))
+    reads = [pull(0), pull(0, "person:al"), read_form("person:al"), conflicts]
+    var rng = random.new(seed), history: List<Int> = [0], held = List<Held>()
+    var backups: List<(Backup, List<Int>)> = [(back_up(), copy history)]
+    for step in 1..=12 {
+      match rng.below(6) {
+        0 => backups.push((back_up(), copy history))
+        1 => {
+          (backup, saved) = backups[rng.below(backups.size)]
+          restore(backup)
+          history = saved
+        }
+        2 => restart_after_power_loss()
+        else => {
+          history.push(step)
+          expect is_ack(ask("ann", push(history.size, roster("h{step}", []))))
+        }
+      }
+
+      held.push(Held { mark: mark_of(ask("sue", reads[rng.below(reads.size)])), history })
+      for tablet in held {
+        expect is_welcomed("bo", tablet.mark) == history.starts_with(tablet.history)
+      }
+    }
   })
 }
