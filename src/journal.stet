@@ -1,11 +1,13 @@
 // Every change that the server has received, in order, with what came of it. An entry is saved
 // together with its effect on the census, and never changes.
-import json
+import json { Json }
+import sha256
 import server/store
 import ./changes { Change, Outcome }
 import ./ids { FormId, Seq, Version }
 
 pub data Entry { device: Text, seq: Seq, received_at: Moment, change: Change, outcome: Outcome }
+Entry is Json
 
 // Whether this belongs in a form's history. A person's has a roster or a split only if it housed
 // them.
@@ -67,9 +69,19 @@ EntryIndexes is store.Indexes<Version, Entry> {
 
 data Progress { last_seq: Seq, stored_bytes: Int }
 
+// A version's digest covers its entry and the digest before it, and so the whole history up to it.
+type Digest = [u8; 32]
+
+const empty_digest: Digest = [0; 32]
+
+fn chain(previous: Digest, entry: Entry) -> Digest {
+  sha256.sha256(concat([previous, json.encode(entry)]))
+}
+
 pub type Journal {
   entries: store.Table<Version, Entry, store.InMemory, EntryIndexes> = store.Table(),
   progress: store.Table<Text, Progress> = store.Table(),
+  digests: store.Table<Version, Digest> = store.Table(),
 }
 
 pub Journal is store.Tables
@@ -197,9 +209,26 @@ pub fn Journal.append(edit self, take entry: Entry) -> Version {
   stored_bytes = @stored_bytes(entry.device) + size
   @progress.put(entry.device, Progress { last_seq: entry.seq, stored_bytes })
   @entries.insert(version, entry)
+  @add_digest()
   version
+}
+
+fn Journal.digest(self, version: Version) -> Digest? {
+  if version == 0 { empty_digest } else { @digests.get(version) }
+}
+
+// How many entries have no digest, because an older server saved them. They're the last ones.
+pub fn Journal.missing_digests(self) -> Int { @version() - @digests.size() }
+
+// Gives a digest to the first entry that has none.
+pub fn Journal.add_digest(edit self) {
+  last = @digests.size()
+  previous = @digest(last) else panic("digests are added in order")
+  entry = @get(last + 1) else panic("an entry is missing its digest")
+  @digests.insert(last + 1, chain(previous, entry))
 }
 
 pub fn Journal.only_grew_since(self, before: Journal) -> Bool {
   @entries.all_old_rows(before.entries, _ => false)
+    and @digests.all_old_rows(before.digests, _ => false)
 }

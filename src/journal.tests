@@ -19,6 +19,39 @@ test "the store refuses a change that would rewrite history" {
   _ = after.append(entry(2))
   expect after.only_grew_since(before)
 
-  if each(true, false) { after.entries.remove(1) } else { after.entries.put(1, entry(3)) }
+  match each(0..4) {
+    0 => after.entries.remove(1)
+    1 => after.entries.put(1, entry(3))
+    2 => after.digests.remove(1)
+    else => after.digests.put(1, empty_digest)
+  }
+
   expect not after.only_grew_since(before)
+}
+
+fn journal_of(entries: [Entry]) -> Journal {
+  var journal = Journal()
+  for next in entries { _ = journal.append(next) }
+  journal
+}
+
+test "a digest depends on every part of every entry up to it, and on none after it" {
+  first = entry(1)
+  other = each(
+    Entry { ..first, device: "bo" },
+    Entry { ..first, received_at: Moment.epoch() + 1ms },
+    Entry { ..first, change: :roster(Roster { household: HouseholdId("h2"), people: Set() }) },
+    Entry { ..first, outcome: :moved },
+  )
+  last = Entry { ..first, device: "cy" }
+  expect journal_of([first, last]).digest(2) != journal_of([other, last]).digest(2)
+  expect journal_of([last, first]).digest(1) == journal_of([last, other]).digest(1)
+}
+
+test "entries that were saved with no digests get the ones that they would have had" {
+  journal = journal_of([entry(1), entry(2), entry(3)])
+  var upgraded = copy journal
+  upgraded.digests.clear()
+  while upgraded.missing_digests() > 0 { upgraded.add_digest() }
+  expect upgraded.digests.all().to_list() == journal.digests.all().to_list()
 }

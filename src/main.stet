@@ -10,9 +10,10 @@ import server/saved_state
 import ./devices
 import ./state { database }
 import ./talk
+import ./upgrade
 
-// So the claims on `State.receive` cover every change to the census.
-claim never uses saved_state.Database.change except [talk.save]
+// So the claims on `State.receive` cover every change to the census. An upgrade makes none.
+claim never uses saved_state.Database.change except [talk.save, upgrade.run]
 
 type Megabytes = Int where 1 <= it <= 1_000_000
 
@@ -41,6 +42,7 @@ fn main() {
   registry = devices.load(options.devices.path(), quota: options.quota_mb << 20)
   folder: Path = options.data?.path() else "data"
   with saved_state.Store = database.open_in(folder) {
+    upgrade.run()
     database.upkeep().run(() => serve(options.listen, registry))
   }
 }

@@ -996,3 +996,25 @@ test "a tablet is welcomed just when the server has all of the history that it r
     }
   })
 }
+
+// ## Older data
+
+// The files of a server that had no marks and no count of vacant households. Ann listed Bea and Al
+// in h1, moved them both to h2, answered two questions about Al, and listed him again in h3.
+const old_data = embed "../test/old-data/"
+
+fn old_backup() -> Backup {
+  var files = Map.of(old_data, ((name, contents)) => ("data/{name}", copy contents))
+  files["devices.txt"] = copy device_list.bytes
+  Backup { files }
+}
+
+test "data from an older server opens, and takes new changes" {
+  with_server(() => {
+    restore(old_backup())
+    expect ask("ann", push(5, roster("h1", ["cy"])))
+      .starts_with(`{"type":"ack","seq":5,"version":5,`)
+    restart_after_power_loss()
+    expect versions(ask("bo", pull(0))) == [1, 2, 3, 4, 5]
+  })
+}

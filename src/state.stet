@@ -285,6 +285,11 @@ fn State.apply(edit self, device: Device, change: Change) -> Outcome fails Rejec
   }
 }
 
+// For data that an older server saved.
+pub fn State.add_digests(edit self, count: Int) {
+  for _ in 0..count { @journal.add_digest() }
+}
+
 pub fn State.has_form(self, form: FormId) -> Bool {
   claim result
     == ((any id: HouseholdId { form == id.form() and @households.has(id) })

@@ -1,0 +1,2 @@
+
+19440988 3401 8 2 2545
