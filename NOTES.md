@@ -1,7 +1,6 @@
 # Notes
 
 ## Open questions
-- **Should the server notice that an older backup was restored?** It gives out versions again, so every tablet has to start afresh under a new name. One that carries on may get no error, and then misses changes and overwrites answers that it never saw. The alternative is to have tablets send a mark of the history that they pulled, which changes the protocol.
 - **Must the server withstand a device that misbehaves?** One that has signed in may hold every connection. The alternative is a limit on each device's connections.
 
 ## Rules that must always hold
@@ -13,6 +12,7 @@
 6. Sending a change again does nothing more, and gets the same acknowledgment.
 7. A transfer that drops carries on where it stopped, with no change skipped or repeated.
 8. `vacant` counts exactly the households in those totals that nobody lives in.
+9. A device that gives its mark is welcomed only if the server's history includes all that the mark stands for, and is never turned away for its mark if it does.
 
 ## Other rules
 - Neither time nor arrival order settles a conflict. A stale answer that differs from a resolution opens the conflict again.
@@ -23,6 +23,8 @@
 - Of two splits that take the same person, the first to arrive happens and the other is rejected whole. Answers for the household that it would have created are rejected too, and stay in that form's history.
 - A household that a split creates starts with a blank form.
 - A person who is listed in two households, with no split, stays in the first that the server heard of.
+- A history includes when each change was received. So sending the same changes again after a restore doesn't make a lost mark good.
+- A `hello` with no mark is never checked, so a tablet that sends none can still overwrite answers unseen after a restore.
 - A device's name is its identity, so give each tablet its own, and a new one after it's wiped. Changing its token keeps its place.
 - The device file is read at startup, so adding or revoking a device takes a restart. The server won't start if a device has two roles, or a role other than 1 or 2.
 - A quota counts a device's changes and their outcomes as JSON, rejected ones included. The change that crosses it is still saved.

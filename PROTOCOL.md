@@ -7,11 +7,12 @@ A frame is a four-byte big-endian length, and then that many bytes of JSON. A de
 - A **form** is `household:ID` or `person:ID`. A person's form follows them from one household to another. A form may have any questions, and an answer is a text of at most 1,024 bytes. An empty text is a blank answer.
 - A **seq** is a device's own number for a change: 1, 2, 3 and so on.
 - A **version** is the server's number for a change, counted over all devices.
+- A **mark** is a text of at most 128 bytes that stands for the whole history up to a version. Each reply that gives a base has one, for its `through` or `version`. Keep it with that base, and don't look inside it.
 
 ## A sync
-1. Send `hello`. The reply's `acked` is the last of your changes that the server has saved.
+1. Send `hello`, with the `mark` of the highest version that you hold, if you have one. The reply's `acked` is the last of your changes that the server has saved.
 2. `push` each change that you have no `ack` for, in order, and keep it until you do. Don't skip those up to `acked`: only a resend tells you a change's outcome, or that its seq was used for a different change.
-3. `pull` from your last `through`, until `more` is false. Save each page's deltas together with its `through`.
+3. `pull` from your last `through`, until `more` is false. Save each page's deltas together with its `through` and `mark`.
 
 If the connection drops at any point, begin again at step 1.
 
@@ -20,9 +21,20 @@ If the connection drops at any point, begin again at step 1.
     > {"type":"push","seq":1,"change":{"type":"roster","household":"h1","people":["al"]}}
     < {"type":"ack","seq":1,"version":1,"outcome":{"type":"listed","added":["al"],"elsewhere":[]}}
     > {"type":"pull","since":0}
-    < {"type":"deltas","deltas":[…],"through":1,"more":false}
+    < {"type":"deltas","deltas":[…],"through":1,"mark":"…","more":false}
 
 An `ack` is sent once the change is on disk. The same push always gets the same `ack`, and has no further effect.
+
+## Starting afresh
+Restoring a backup loses the changes that came after it, and their versions are given out again. A `hello` whose mark stands for any of those, or isn't a mark, gets `history_changed`, and nothing that was sent behind it is carried out. The tablet's bases no longer say what it has seen, so it mustn't just leave the mark out. It keeps its name and token, and does this:
+1. In one save, set aside each change of yours that has no `ack`, along with any acknowledged ones that you still have, as your own deltas. Set the `base` of each to 0. Forget all else that you pulled, and every `through` and mark.
+2. Send `hello` with no mark, and `pull` from 0 until `more` is false. Push nothing yet.
+3. Drop each change that was set aside and that the server has. That's one for which a delta has your `device`, its `seq` and the same `change`, apart from `base`.
+4. In one save, number the rest from `acked` + 1, in their order and ahead of any newer work. Then sync as usual.
+
+Leave those bases at 0, since the answers were given without seeing what you've now pulled. One that differs from another device's then shows as a conflict. A `resolve` is rejected, so that its supervisor looks at the conflict again.
+
+Do the same if you're welcomed with an `acked` that's below a seq that you've had an `ack` for. The restore then lost changes of yours that you hadn't pulled yet.
 
 ## Changes
 | `type` | Fields | Outcome |
@@ -58,9 +70,9 @@ Any change may instead have the outcome `{"type":"rejected","reason":…}`. It t
 ## Reading
 | `type` | Fields | Reply |
 |-|-|-|
-| `pull` | `since`, and optionally `form` | `deltas`, with `deltas`, `through` and `more` |
-| `form` | `form`, and optionally `cursor` | `form`, with `version`, `questions`, `next`, and `occupants` or `household` |
-| `conflicts` | optionally `cursor` | `conflicts`, with `version`, `conflicts` and `next` |
+| `pull` | `since`, and optionally `form` | `deltas`, with `deltas`, `through`, `mark` and `more` |
+| `form` | `form`, and optionally `cursor` | `form`, with `version`, `mark`, `questions`, `next`, and `occupants` or `household` |
+| `conflicts` | optionally `cursor` | `conflicts`, with `version`, `mark`, `conflicts` and `next` |
 | `totals` | optionally `prefix` | `totals`, with `version`, `households` and `people` |
 
 **pull** returns a page of the changes after `since`, your own included. With `form` it returns only that form's history, and its `through` is then a base for that form alone. A delta has `version`, `device`, `seq`, `received_at`, `change` and `outcome`. A tablet needs no merging of its own, and follows the outcome:
@@ -85,6 +97,7 @@ An error is `{"type":"error","code":…,"detail":…}`. It uses up no seq.
 | `bad_request` | The request is malformed, or `hello` is missing or repeated | yes |
 | `too_large` | The frame is over the limit | yes |
 | `bad_token` | No device has that token | yes |
+| `history_changed` | The server doesn't have the history that the `mark` stands for. Start afresh | yes |
 | `seq_gap` | An earlier change is missing | yes |
 | `seq_reused` | That seq was used for a different change, as when a tablet has been wiped | yes |
 | `over_quota` | The device has stored all that it may | yes |

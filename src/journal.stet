@@ -1,5 +1,6 @@
 // Every change that the server has received, in order, with what came of it. An entry is saved
 // together with its effect on the census, and never changes.
+import codec
 import json { Json }
 import sha256
 import server/store
@@ -215,6 +216,19 @@ pub fn Journal.append(edit self, take entry: Entry) -> Version {
 
 fn Journal.digest(self, version: Version) -> Digest? {
   if version == 0 { empty_digest } else { @digests.get(version) }
+}
+
+// A text that stands for the whole history up to a version.
+pub fn Journal.mark(self, version: Version) -> Text {
+  digest = @digest(version) else panic("each version has a digest before any device connects")
+  "{version}-{codec.hex(digest)}"
+}
+
+// Whether this journal has the history that a mark stands for, as it was.
+pub fn Journal.includes(self, mark: Str) -> Bool {
+  mark.cut('-').0.to_int() is some(version)
+    and 0 <= version <= @version()
+    and @mark(version) == mark
 }
 
 // How many entries have no digest, because an older server saved them. They're the last ones.

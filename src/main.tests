@@ -14,6 +14,7 @@ with scenarios
 const device_list = """
   ann 1 ann-0123456789abcdef
   bo 1 bo-0123456789abcdef
+  cy 1 cy-0123456789abcdef
   sue 2 sue-0123456789abcdef
 
   """
@@ -113,6 +114,15 @@ fn versions(deltas: Str) -> List<Int> {
   json.parse(deltas).at("deltas").items().map(delta => delta.at("version").int())
 }
 
+fn mark_of(reply: Str) -> Text {
+  mark = json.parse(reply).at("mark").text()
+  expect mark.size <= 128
+  mark
+}
+
+// The rest of a reply that has a mark.
+fn unmarked(reply: Str) -> Text { reply.replace(`,"mark":"` + mark_of(reply) + `"`, "") }
+
 // The JSON of each item in one of a reply's lists.
 fn items(reply: Str, list: Str) -> List<Text> {
   json.parse(reply).at(list).items().map(item => item.json())
@@ -187,6 +197,7 @@ test "what a stranger is told doesn't depend on the census" {
   with_server(() => {
     requests = [
       hello("eve"),
+      hello_with("eve", "nonsense"),
       pull(0),
       pull(1),
       read_form("person:al"),
@@ -479,7 +490,7 @@ test "a split's household starts blank, and answers for one that a split didn't 
   with_household(() => {
     _ = send("ann", push(1, answer("household:h1", 1, [("rooms", "3")])))
     _ = send("ann", push(2, split("h1", "h2", ["al"])))
-    expect send("ann", read_form("household:h2"))
+    expect unmarked(send("ann", read_form("household:h2")))
       == `{"type":"form","version":3,"occupants":["al"],"questions":[]}`
 
     expect outcome(send("bo", push(1, split("h1", "h3", ["al"])))) == rejected("not_an_occupant")
@@ -547,12 +558,12 @@ test "a delta says who changed what, and what came of it" {
     _ = send("ann", push(1, answer("person:al", 1, [("age", "9")])))
     reply = send("bo", pull(1))
     time = json.parse(reply).at("deltas").item(0).at("received_at").json()
-    expect reply
+    expect unmarked(reply)
       == `{"type":"deltas","deltas":[{"version":2,"device":"ann","seq":1,"received_at":`
         + time
         + `,"change":{"type":"answer","form":"person:al","base":1,"answers":{"age":"9"}},`
         + `"outcome":{"type":"answered","replaced":{},"conflicts":[]}}],"through":2,"more":false}`
-    expect send("bo", pull(2)) == `{"type":"deltas","deltas":[],"through":2,"more":false}`
+    expect unmarked(send("bo", pull(2))) == `{"type":"deltas","deltas":[],"through":2,"more":false}`
     expect is_error(send("bo", pull(3)), "future_version")
     expect versions(send("bo", pull(0))) == [1, 2]
   })
@@ -575,7 +586,7 @@ test "a form's history has the changes that concern it, and follows a person thr
     expect versions(send("bo", pull(0, "household:h2"))) == [3]
     expect versions(send("bo", pull(0, "person:al"))) == [1]
     expect versions(send("bo", pull(0, "person:bea"))) == [1, 3, 4]
-    expect send("bo", pull(4, "person:bea"))
+    expect unmarked(send("bo", pull(4, "person:bea")))
       == `{"type":"deltas","deltas":[],"through":6,"more":false}`
   })
 }
@@ -623,7 +634,7 @@ test "a conflict is listed, even after a restart, until a supervisor resolves it
     restart_after_power_loss()
     close("sue")
     _ = connect("sue")
-    expect send("sue", conflicts)
+    expect unmarked(send("sue", conflicts))
       == `{"type":"conflicts","version":3,"conflicts":[{"form":"person:al","question":"age",`
         + `"answers":[{"value":"41","device":"ann","version":2},{"value":"14","device":"bo","version":3}]}]}`
 
@@ -635,7 +646,7 @@ test "a conflict is listed, even after a restart, until a supervisor resolves it
       == rejected("future_base")
     expect outcome(send("sue", push(5, resolve("person:al", 3, "age", "41"))))
       == `{"type":"resolved","replaced":[2,3]}`
-    expect send("sue", conflicts) == `{"type":"conflicts","version":7,"conflicts":[]}`
+    expect unmarked(send("sue", conflicts)) == `{"type":"conflicts","version":7,"conflicts":[]}`
     expect versions(send("sue", pull(6, "person:al"))) == [7]
   })
 }
@@ -714,9 +725,9 @@ test "a supervisor who resolves each page of conflicts before asking for the nex
 test "a form shows its answers, and where its people live" {
   with_conflict(() => {
     _ = send("ann", push(2, split("h1", "h2", ["al"])))
-    expect send("bo", read_form("household:h1"))
+    expect unmarked(send("bo", read_form("household:h1")))
       == `{"type":"form","version":4,"occupants":["bea"],"questions":[]}`
-    expect send("bo", read_form("person:al"))
+    expect unmarked(send("bo", read_form("person:al")))
       == `{"type":"form","version":4,"household":"h2","questions":[`
         + `{"question":"age","is_conflict":true,"answers":[{"value":"41","device":"ann","version":2},`
         + `{"value":"14","device":"bo","version":3}]},`
@@ -911,13 +922,18 @@ fn back_up() -> Backup {
 }
 
 fn restore(backup: Backup) {
+  put_back(backup)
+  start([])
+}
+
+// Stops the server, and replaces its files.
+fn put_back(backup: Backup) {
   send_sigterm()
   for path in scenarios.main_host().edit_disk(disk => disk.files.keys()) {
     scenarios.remove_file(path)
   }
 
   for path, contents in backup.files { scenarios.write_file(path, contents) }
-  start([])
 }
 
 // Sends one request on a new connection.
@@ -928,14 +944,11 @@ fn ask(device: Str, request: Str) -> Text {
   reply
 }
 
-fn mark_of(reply: Str) -> Text? { json.parse(reply).at("mark").opt_text() }
-
-fn hello_with(device: Str, mark: Text?) -> Text {
-  given = mark else return hello(device)
+fn hello_with(device: Str, mark: Str) -> Text {
   json.object()
     .put("type", "hello")
     .put("token", "{device}-0123456789abcdef")
-    .put("mark", given)
+    .put("mark", mark)
     .finish()
 }
 
@@ -956,7 +969,7 @@ test "after a restore, a tablet that pulled what was lost can't overwrite an ans
 }
 
 // Returns whether the device is welcomed. If it isn't, it has to be told why, and no more.
-fn is_welcomed(device: Str, mark: Text?) -> Bool {
+fn is_welcomed(device: Str, mark: Str) -> Bool {
   reply = write_bytes("marked", frame(hello_with(device, mark)) + frame(pull(0)), 10s)
   replies = bodies(reply.bytes())
   close("marked")
@@ -966,7 +979,7 @@ fn is_welcomed(device: Str, mark: Text?) -> Bool {
 }
 
 // A history is a list of the steps that made its changes, so no two changes are alike.
-data Held { mark: Text?, history: List<Int> }
+data Held { mark: Text, history: List<Int> }
 
 test "a tablet is welcomed just when the server has all of the history that it read" (seed: u64) {
   with_server(() => {
@@ -997,6 +1010,107 @@ test "a tablet is welcomed just when the server has all of the history that it r
   })
 }
 
+test "marks last through restarts, and a restore stops just those whose history it lost" {
+  with_server(() => {
+    expect is_ack(ask("ann", push(1, roster("h1", ["al"]))))
+    a = mark_of(ask("bo", pull(0)))
+    backup = back_up()
+    expect is_ack(ask("ann", push(2, roster("h2", ["bea"]))))
+    expect is_welcomed("bo", a)
+    (b, c) = (mark_of(ask("bo", pull(1))), mark_of(ask("sue", conflicts)))
+
+    scenarios.kill()
+    start([])
+    expect is_welcomed("bo", a) and is_welcomed("bo", b) and is_welcomed("sue", c)
+
+    restore(backup)
+    expect not is_welcomed("bo", b)
+    expect ask("cy", push(1, answer("person:al", 1, [("age", "41")]))).contains(`"version":2,`)
+    stale = frame(hello_with("bo", b)) + frame(push(1, answer("person:al", 2, [("age", "14")])))
+    replies = last_words("stale", stale)
+    expect replies.size == 1 and is_error(replies[0], "history_changed")
+    expect not is_welcomed("sue", c)
+    expect unmarked(ask("sue", read_form("person:al")))
+      == `{"type":"form","version":2,"household":"h1","questions":[{"question":"age",`
+        + `"is_conflict":false,"answers":[{"value":"41","device":"cy","version":2}]}]}`
+
+    restart_after_power_loss()
+    expect not is_welcomed("bo", b) and not is_welcomed("bo", "nonsense")
+    expect is_error(told_to_stranger(hello_with("eve", b)), "bad_token")
+    expect send("bo", hello_with("bo", a))
+      == `{"type":"welcome","device":"bo","role":"enumerator","acked":0}`
+    expect send("bo", push(1, answer("person:al", 0, [("age", "14")]))).contains(`"version":3,`)
+    expect items(send("bo", read_form("person:al")), "questions") == [
+      `{"question":"age","is_conflict":true,"answers":[{"value":"41","device":"cy","version":2},`
+        + `{"value":"14","device":"bo","version":3}]}`,
+    ]
+  })
+}
+
+test "the mark of an empty census is always good, and a text that's nearly a mark never is" {
+  with_server(() => {
+    empty = mark_of(ask("bo", pull(0)))
+    expect is_ack(ask("ann", push(1, roster("h1", ["al"]))))
+    mark = mark_of(ask("bo", pull(0)))
+    expect is_welcomed("bo", empty) and is_welcomed("bo", mark)
+
+    rest = mark[1..]
+    for text in [
+      "",
+      "0",
+      "1",
+      "1-",
+      "é",
+      "1".repeat(900),
+      mark[..mark.size - 1],
+      mark.upper_ascii(),
+    ] {
+      expect not is_welcomed("bo", text)
+    }
+
+    for version in ["", "0", "2", "01", "+1", "-1", " 1", "{Int.max_value()}", "9".repeat(20)] {
+      expect not is_welcomed("bo", version + rest)
+    }
+
+    expect not is_welcomed("bo", mark + "0")
+  })
+}
+
+test "a page's mark stands for the history up to its `through`, and no further" {
+  with_server(() => {
+    large = List.filled_by<(Text, Text)>(200, i => ("q{i}", "x".repeat(1_000)))
+    expect is_ack(ask("ann", push(1, answer("person:al", 0, large))))
+    backup = back_up()
+    expect is_ack(ask("ann", push(2, answer("person:al", 0, [("age", "9")]))))
+    page = ask("bo", pull(0, each<Text?>(none, "person:al")))
+    expect page.contains(`"through":1,`) and page.contains(`"more":true`)
+
+    restore(backup)
+    expect is_welcomed("bo", mark_of(page))
+  })
+}
+
+test "a tablet that starts afresh as PROTOCOL.md says loses no work, and overwrites no answer" {
+  with_server(() => {
+    expect is_ack(ask("bo", push(1, roster("h1", ["al"]))))
+    backup = back_up()
+    expect is_ack(ask("bo", push(2, roster("h2", ["bea"]))))
+    mark = mark_of(ask("bo", pull(0)))
+
+    restore(backup)
+    expect is_ack(ask("ann", push(1, answer("person:al", 1, [("age", "41")]))))
+    expect not is_welcomed("bo", mark)
+
+    // Bo's second change was lost, and his third, an age with base 2, was never sent.
+    expect connect("bo") == 1
+    expect versions(send("bo", pull(0))) == [1, 2]
+    expect is_ack(send("bo", push(2, roster("h2", ["bea"]))))
+    expect outcome(send("bo", push(3, answer("person:al", 0, [("age", "14")]))))
+      == `{"type":"answered","replaced":{},"conflicts":["age"]}`
+    expect is_welcomed("bo", mark_of(send("bo", pull(2))))
+  })
+}
+
 // ## Older data
 
 // The files of a server that had no marks and no count of vacant households. Ann listed Bea and Al
@@ -1016,5 +1130,23 @@ test "data from an older server opens, and takes new changes" {
       .starts_with(`{"type":"ack","seq":5,"version":5,`)
     restart_after_power_loss()
     expect versions(ask("bo", pull(0))) == [1, 2, 3, 4, 5]
+  })
+}
+
+test "older data gives the same marks however often it's restored, and whatever fails as it opens" {
+  with_server(() => {
+    restore(old_backup())
+    mark = mark_of(ask("bo", pull(0)))
+
+    // Tablets hold such marks, so the way that an entry is hashed must never change.
+    expect mark == "4-57ea64a943ea38353729f9f21892422e608f7986ec6c8ae7fe58f729702f3f37"
+    expect is_ack(ask("ann", push(5, roster("h1", ["cy"]))))
+    later = mark_of(ask("bo", pull(0)))
+    expect is_welcomed("bo", mark)
+
+    put_back(old_backup())
+    simulate(() => start([]))
+    restart_after_power_loss()
+    expect is_welcomed("bo", mark) and not is_welcomed("bo", later)
   })
 }

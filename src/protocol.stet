@@ -21,7 +21,7 @@ pub type Request =
 
 pub Request is Json { tag = :member("type") }
 
-pub data Hello { token: Text }
+pub data Hello { token: Text, mark: Text? }
 pub data Push { seq: Seq, change: Change }
 pub data Pull { since: Version, form: FormId? }
 pub data ReadForm { form: FormId, cursor: Text = "" }
@@ -45,7 +45,8 @@ pub data Welcome { device: Text, role: Role, acked: Int }
 pub data Ack { seq: Seq, version: Version, outcome: Outcome }
 
 // Nothing is left out up to `through`, which is the next pull's `since` and the next edit's `base`.
-pub data Deltas { deltas: List<Delta>, through: Version, more: Bool }
+// Here and in Form and Conflicts, `mark` stands for the whole history up to that base.
+pub data Deltas { deltas: List<Delta>, through: Version, mark: Text, more: Bool }
 
 pub data Delta {
   version: Version,
@@ -60,6 +61,7 @@ pub data Delta {
 // is the cursor of the following page, if there is one.
 pub data Form {
   version: Version,
+  mark: Text,
   occupants: List<PersonId>? = none,
   household: HouseholdId? = none,
   questions: List<FormQuestion>,
@@ -68,7 +70,7 @@ pub data Form {
 
 pub data FormQuestion { question: QuestionId, is_conflict: Bool, answers: List<Answer> }
 
-pub data Conflicts { version: Version, conflicts: List<Conflict>, next: Text? }
+pub data Conflicts { version: Version, mark: Text, conflicts: List<Conflict>, next: Text? }
 pub data Conflict { form: FormId, question: QuestionId, answers: List<Answer> }
 
 pub data Totals { version: Version, households: Size, people: Size }
@@ -77,17 +79,18 @@ pub data Totals { version: Version, households: Size, people: Size }
 pub data Refusal { code: Code, detail: Text }
 
 // A push that's refused always ends the connection, so that those sent after it can't overtake it.
-pub table Code   | ends_connection: Bool {
-  bad_request    | true
-  too_large      | true
-  bad_token      | true
-  seq_gap        | true
-  seq_reused     | true
-  future_version | false
-  unknown_form   | false
-  forbidden      | false
-  over_quota     | true
-  try_later      | true
+pub table Code    | ends_connection: Bool {
+  bad_request     | true
+  too_large       | true
+  bad_token       | true
+  history_changed | true
+  seq_gap         | true
+  seq_reused      | true
+  future_version  | false
+  unknown_form    | false
+  forbidden       | false
+  over_quota      | true
+  try_later       | true
 }
 
 pub fn parse(body: [u8]) -> Request fails Refusal {

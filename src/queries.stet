@@ -70,7 +70,8 @@ pub fn pull(state: State, request: Pull) -> Deltas fails Refusal {
     }
 
     if done == max_page_items or page_bytes >= max_page_bytes {
-      return Deltas { deltas, through: versions[done - 1], more: true }
+      through = versions[done - 1]
+      return Deltas { deltas, through, mark: state.journal.mark(through), more: true }
     }
 
     Entry { device, seq, received_at, change, outcome } =
@@ -80,7 +81,7 @@ pub fn pull(state: State, request: Pull) -> Deltas fails Refusal {
     deltas.push(delta)
   }
 
-  Deltas { deltas, through: latest, more: false }
+  Deltas { deltas, through: latest, mark: state.journal.mark(latest), more: false }
 }
 
 spec fn shows(delta: Delta, entry: Entry) -> Bool {
@@ -123,7 +124,14 @@ pub fn form(state: State, request: ReadForm) -> Form fails Refusal {
     },
     max_page_bytes,
   )
-  var reply = Form { version: state.journal.version(), questions: page.items, next: page.next }
+  version = state.journal.version()
+  var reply = Form {
+    version,
+    mark: state.journal.mark(version),
+    questions: page.items,
+    next: page.next,
+  }
+
   match ids.subject(request.form) {
     :household(id) => reply.occupants = state.households.occupants(id)
     :person(id) => reply.household = state.households.home_of(id)
@@ -159,7 +167,8 @@ pub fn conflicts(state: State, device: Device, request: ListConflicts) -> Confli
     ((form, id), question) => Conflict { form, question: id, answers: question.answers },
     max_page_bytes,
   )
-  Conflicts { version: state.journal.version(), conflicts: page.items, next: page.next }
+  version = state.journal.version()
+  Conflicts { version, mark: state.journal.mark(version), conflicts: page.items, next: page.next }
 }
 
 pub fn totals(state: State, device: Device, request: ReadTotals) -> Totals fails Refusal {

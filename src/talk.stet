@@ -24,14 +24,21 @@ pub fn handle_connection(edit connection: listener.Connection, registry: Registr
   // The census isn't read or changed for a stranger, or in another device's name.
   claim before saved_state.Database.state(_) { sign_in returned _ }
   claim before welcome(asker) { last sign_in returned signed_in and signed_in == asker }
-  claim before respond(asker, _) { last sign_in returned signed_in and signed_in == asker }
 
-  device = sign_in(edit connection, registry) catch Refusal(refusal) {
+  // No request is carried out for a device that was turned away for its mark.
+  claim before respond(asker, _) {
+    last sign_in returned signed_in and signed_in.device == asker and welcome returned _
+  }
+
+  (device, greeting) = {
+    caller = sign_in(edit connection, registry)
+    (caller.device, welcome(caller))
+  } catch Refusal(refusal) {
     return connection.send(Reply.error(refusal).frame())
   }
 
   connection.evict_when_full = :unused  // A tablet with a weak signal keeps its place.
-  connection.send(welcome(device).frame())
+  connection.send(greeting.frame())
   loop {
     reply = {
       request = read_request(edit connection, protocol.max_request_size)
@@ -56,25 +63,44 @@ fn read_request(edit connection: listener.Connection, max_size: Int) -> Request 
   protocol.parse(connection.read_exact(size))
 }
 
-fn sign_in(edit connection: listener.Connection, registry: Registry) -> Device {
+// A device that has given its token, and the mark that came with it.
+data Caller { device: Device, mark: Text? }
+
+fn sign_in(edit connection: listener.Connection, registry: Registry) -> Caller {
+  claim if succeeds {
+    last read_request returned :hello(sent) and result.mark == sent.mark
+  }
+
   :hello(hello) = read_request(edit connection, protocol.max_hello_size)
     else fail Refusal { code: :bad_request, detail: "the first request must be hello" }
 
   match registry.sign_in(connection.socket, hello.token) {
-    :valid(device) => device
+    :valid(device) => Caller { device, mark: hello.mark }
     :invalid => fail Refusal { code: :bad_token, detail: "no device has this token" }
     :try_later => fail Refusal { code: :try_later, detail: "too many wrong tokens" }
   }
 }
 
-fn welcome(device: Device) -> Reply {
-  // An upload resumes after the device's last change that's on disk.
+fn welcome(caller: Caller) -> Reply fails Refusal {
+  // A device is turned away just when it gives a mark whose history isn't on disk. Otherwise its
+  // upload resumes after its last change that is.
   claim any saved_state.Database<State>.state(_) returned synced {
-    result is :welcome(reply) and reply.acked == synced.journal.last_seq(device.name)
+    if caller.mark is some(mark) and not synced.journal.includes(mark) {
+      fails Refusal { code: :history_changed, .. }
+    } else {
+      succeeds
+        and result is :welcome(reply)
+        and reply.acked == synced.journal.last_seq(caller.device.name)
+    }
   }
 
-  acked = database.state().journal.last_seq(device.name)
-  :welcome(Welcome { device: device.name, role: device.role, acked })
+  saved = database.state()
+  if caller.mark is some(mark) and not saved.journal.includes(mark) {
+    fail Refusal { code: :history_changed, detail: "the server doesn't have that mark's history" }
+  }
+
+  Device { name, role, .. } = caller.device
+  :welcome(Welcome { device: name, role, acked: saved.journal.last_seq(name) })
 }
 
 fn respond(device: Device, request: Request) -> Reply {
