@@ -12,6 +12,8 @@ List each device in a file, with its name, its role (1 for an enumerator, 2 for 
 
 The census is saved in the folder that `--data` names, or else in `data`. `--quota-mb` sets how much each device may store, which is 64 MB by default. That counts its changes as JSON, and a device that fills the default quota can take about 1 GB of memory. Once memory is full, every device's new changes get `try_later`.
 
+To back up, stop the server and copy that folder. After a copy is put back, a tablet that had pulled anything newer is told `history_changed`, and starts afresh as PROTOCOL.md says. Data from an older server is brought up to date at the first start, which needs some free disk and memory, and the older server can't open it after that.
+
 Once it prints `listening`, Ann lists a household and splits it. Bo, who was offline, sends the old roster and another age for Al. Sue sees the conflict, resolves it, and counts two people in two households:
 
     TOKEN=$ANN examples/client.py 127.0.0.1 7000 <<'END'
@@ -48,15 +50,20 @@ Of the replies to reads:
 - A form shows each occupant once, or the person's household. Each question that's shown, on a form or in the list of conflicts, has all of its answers, and is called a conflict exactly when they differ.
 - Only supervisors get totals and the list of conflicts.
 
+Of marks:
+- The mark in a pull, a form or a list of conflicts is the one for that reply's `through` or `version`, and has at most 128 bytes.
+- A device that gives a mark is welcomed just when that's the mark of a version that the store has on disk. Otherwise it's refused as `history_changed`, and none of its requests is carried out.
+- A mark is made from a digest of the history. Two journals that agree up to a version have the same digest for it, whatever came later. Two that differ anywhere up to it don't, unless SHA-256 collides or two different entries have the same JSON.
+
 Of the server as a whole:
-- Every write keeps each person in a household that exists, and leaves the journal's entries as they were. Versions have no gaps, and no device's seq is in the journal twice.
+- Every write keeps each person in a household that exists, and leaves the journal's entries and digests as they were. Versions have no gaps, and no device's seq is in the journal twice.
 - The census isn't read or changed for a connection that hasn't signed in, and a push is applied in the name of the device that did.
 - An `ack` is the one that `State.receive` gave, in a change that the store reported as saved. A welcome's `acked` comes from what the store has on disk.
 
 ### Where the proofs stop
 - They take the store's word for what its tables do and for what's on disk, and they're about calls that return, so they don't rule out a panic or running out of memory.
 - They begin with a request that has been parsed, and end with a reply that has yet to be encoded. They take a device's `base` as the truth about what it has seen.
-- What's said of versions, of a pull's `through` and of dropping answers by `replaced` needs a valid state (`State.is_valid`). A new census is proved to be valid and every write to keep it so, but the data that's loaded at startup isn't checked.
+- What's said of versions, of a pull's `through` and of dropping answers by `replaced` needs a valid state (`State.is_valid`). A new census is proved to be valid and every write to keep it so, but the data that's loaded at startup isn't checked. The same goes for what's said of digests, which needs each to follow from the one before (`Journal.is_chained`). A new census has that, and receiving a change or adding a digest keeps it.
 - The claims read the state by the code's own one-line lookups, such as `Forms.question` and `Households.home_of`, and use its limit on a household's size.
 
 ## What's checked on every change
@@ -64,6 +71,7 @@ Nothing is saved that would remove a person or a household, put a person in a ho
 
 ## What's only tested
 - That acknowledged changes survive a crash, a power failure or a disk fault, that reads show nothing that isn't on disk yet, and that replies are the same after a restart.
+- That marks stay good or bad through real restarts and restores, and that older data is brought fully up to date. test/old-data is a folder that an older server wrote.
 - The store's count of an area's people, and that the pages of a form or of the conflicts leave no question out.
 - That each read is answered by its own query, the size of a page, the codes of errors, and how much a change counts toward a quota.
 - Framing, JSON, timeouts, who gets into a full server, which device and role a token stands for, and that no token is sent, logged or saved.
@@ -71,4 +79,4 @@ Nothing is saved that would remove a person or a household, put a person in a ho
 The tests compare the server with a plain model of offline tablets, race clients on a simulated network and a failing disk, and run the largest changes through the built server. Nothing tests the `try_later` that's sent after too many wrong tokens, which takes a public address.
 
 ## Where things are
-In src/, talk.stet handles a connection, protocol.stet and changes.stet have the messages, and queries.stet answers reads. state.stet applies a change to households.stet (who lives where) or forms.stet and question.stet (answers and conflicts), and records it in journal.stet.
+In src/, talk.stet handles a connection, protocol.stet and changes.stet have the messages, and queries.stet answers reads. state.stet applies a change to households.stet (who lives where) or forms.stet and question.stet (answers and conflicts), and records it in journal.stet, which also makes the marks. upgrade.stet brings older data up to date.

@@ -204,6 +204,7 @@ pub fn Journal.append(edit self, take entry: Entry) -> Version {
 
   claim @has_appended(old self, result, entry)
   claim if (old self).is_valid() { @is_valid() }
+  claim if (old self).is_chained() { @is_chained() }
 
   version = @next_version()
   size = json.encode(entry.change).size + json.encode(entry.outcome).size
@@ -214,18 +215,84 @@ pub fn Journal.append(edit self, take entry: Entry) -> Version {
   version
 }
 
+// ## Marks
+
 fn Journal.digest(self, version: Version) -> Digest? {
   if version == 0 { empty_digest } else { @digests.get(version) }
 }
 
+// Whether each digest is the one for its version's entry and the digest before it.
+pub spec fn Journal.is_chained(self) -> Bool {
+  opaque
+
+  every version: Version {
+    if version > 0 and @digest(version) is some(digest) {
+      @digest(version - 1) is some(previous)
+        and @entry(version) is some(entry)
+        and digest == chain(previous, entry)
+    }
+  }
+}
+
+// Whether two journals have the same history up to a version.
+spec fn agree_through(first: Journal, second: Journal, through: Int) -> Bool {
+  every version: Version {
+    if 1 <= version <= through { identical(first.entry(version), second.entry(version)) }
+  }
+}
+
+// Whether two journals got the same digest for a version from different inputs. That takes a
+// collision in SHA-256, or two entries with the same JSON.
+spec fn collide_at(first: Journal, second: Journal, version: Version) -> Bool {
+  version > 0
+    and first.digest(version) is not none
+    and first.digest(version) == second.digest(version)
+    and not (first.digest(version - 1) == second.digest(version - 1)
+      and identical(first.entry(version), second.entry(version)))
+}
+
+// Any journal that has a history gives it the same digest, whatever came after it.
+pub proof fn same_history_same_digest(first: Journal, second: Journal, through: Version) {
+  require first.is_chained(), second.is_chained()
+  require first.digest(through) is not none, second.digest(through) is not none
+  require agree_through(first, second, through)
+
+  claim first.digest(through) == second.digest(through)
+
+  if through > 0 { same_history_same_digest(first, second, through - 1) }
+}
+
+// One that differs anywhere in that history doesn't, short of a collision.
+pub proof fn same_digest_same_history(first: Journal, second: Journal, through: Version) {
+  require first.is_chained(), second.is_chained()
+  require first.digest(through) is not none, first.digest(through) == second.digest(through)
+
+  claim agree_through(first, second, through)
+    or any version: Version { collide_at(first, second, version) }
+
+  if through > 0 and not collide_at(first, second, through) {
+    same_digest_same_history(first, second, through - 1)
+  }
+}
+
+pub spec fn Journal.is_mark_of(self, mark: Str, version: Version) -> Bool {
+  @digest(version) is some(digest) and mark == spell_mark(version, digest)
+}
+
+fn spell_mark(version: Version, digest: Digest) -> Text { "{version}-{codec.hex(digest)}" }
+
 // A text that stands for the whole history up to a version.
 pub fn Journal.mark(self, version: Version) -> Text {
+  claim @is_mark_of(result, version) and result.size <= 128
+
   digest = @digest(version) else panic("each version has a digest before any device connects")
-  "{version}-{codec.hex(digest)}"
+  spell_mark(version, digest)
 }
 
 // Whether this journal has the history that a mark stands for, as it was.
 pub fn Journal.includes(self, mark: Str) -> Bool {
+  claim result == any version: Version { version <= @version() and @is_mark_of(mark, version) }
+
   mark.cut('-').0.to_int() is some(version)
     and 0 <= version <= @version()
     and @mark(version) == mark
@@ -234,8 +301,16 @@ pub fn Journal.includes(self, mark: Str) -> Bool {
 // How many entries have no digest, because an older server saved them. They're the last ones.
 pub fn Journal.missing_digests(self) -> Int { @version() - @digests.size() }
 
+// Whether this differs from `before` only in its digests.
+pub spec fn Journal.has_entries_of(self, before: Journal) -> Bool {
+  identical(@entries, before.entries) and identical(@progress, before.progress)
+}
+
 // Gives a digest to the first entry that has none.
 pub fn Journal.add_digest(edit self) {
+  claim @has_entries_of(old self)
+  claim if (old self).is_chained() { @is_chained() }
+
   last = @digests.size()
   previous = @digest(last) else panic("digests are added in order")
   entry = @get(last + 1) else panic("an entry is missing its digest")

@@ -18,6 +18,7 @@ pub fn pull(state: State, request: Pull) -> Deltas fails Refusal {
   spec journal = state.journal
 
   claim succeeds == (request.since <= journal.version())
+  claim if succeeds { journal.is_mark_of(result.mark, result.through) }
 
   // Each delta is a change as it was saved. They're in order, so none is repeated.
   claim if succeeds {
@@ -93,6 +94,7 @@ spec fn shows(delta: Delta, entry: Entry) -> Bool {
 pub fn form(state: State, request: ReadForm) -> Form fails Refusal {
   claim succeeds == state.has_form(request.form)
   claim if succeeds { result.version == state.journal.version() }
+  claim if succeeds { state.journal.is_mark_of(result.mark, result.version) }
 
   // A question is shown with all of its answers, and as a conflict exactly when they differ.
   claim if succeeds {
@@ -151,6 +153,7 @@ fn check_supervisor(device: Device) fails Refusal {
 pub fn conflicts(state: State, device: Device, request: ListConflicts) -> Conflicts fails Refusal {
   claim succeeds == (device.role is :supervisor)
   claim if succeeds { result.version == state.journal.version() }
+  claim if succeeds { state.journal.is_mark_of(result.mark, result.version) }
 
   // A supervisor is shown every side of a conflict, so a resolution discards none that was hidden.
   claim if succeeds {

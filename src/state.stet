@@ -39,7 +39,7 @@ pub spec fn State.is_valid(self) -> Bool {
   @households.is_valid() and @journal.is_valid() and @forms.is_valid(@journal.version())
 }
 
-pub proof fn new_state_is_valid() { claim State {}.is_valid() }
+pub proof fn new_state_is_valid() { claim State {}.is_valid() and State {}.journal.is_chained() }
 
 // Applies a device's next change, or repeats the acknowledgment of an earlier one.
 pub fn State.receive(edit self, device: Device, push: Push, now: Moment) -> Ack fails Refusal {
@@ -47,6 +47,7 @@ pub fn State.receive(edit self, device: Device, push: Push, now: Moment) -> Ack 
   spec acked = before.journal.last_seq(device.name)
 
   claim if before.is_valid() { @is_valid() }
+  claim if before.journal.is_chained() { @journal.is_chained() }
 
   // A device's changes are taken in order, with none skipped. The next one always is, given room.
   claim if succeeds {
@@ -287,6 +288,11 @@ fn State.apply(edit self, device: Device, change: Change) -> Outcome fails Rejec
 
 // For data that an older server saved.
 pub fn State.add_digests(edit self, count: Int) {
+  claim identical(@households, old @households) and identical(@forms, old @forms)
+  claim @journal.has_entries_of(old @journal)
+  claim if (old self).is_valid() { @is_valid() }
+  claim if (old @journal).is_chained() { @journal.is_chained() }
+
   for _ in 0..count { @journal.add_digest() }
 }
 
