@@ -268,7 +268,7 @@ test "a shutdown doesn't wait for an idle device" {
 
 // ## A full server
 
-const slot_count = 4
+const slot_count = 12  // more than one device may keep
 
 // The real main has room for thousands of connections.
 fn small_main() {
@@ -300,7 +300,10 @@ fn with_small_server(scenario: fn()) {
 
 test "a full server tells a newcomer to try later, and keeps the devices that have signed in" {
   with_small_server(() => {
-    for i in 0..slot_count { _ = send("tablet-{i}", hello("bo")) }
+    for i in 0..slot_count {
+      _ = send("tablet-{i}", hello(if i % 2 == 0 { "bo" } else { "cy" }))
+    }
+
     wait(30s)
     expect is_error(told_to_stranger(hello("ann")), "try_later")
     for i in 0..slot_count { expect versions(send("tablet-{i}", pull(0))).is_empty() }
@@ -335,6 +338,19 @@ test "wherever strangers stop, and however slowly they go on, a tablet soon gets
     }
 
     expect send("ann", hello("ann")).contains(`"welcome"`)
+  })
+}
+
+// ## One device's connections
+
+fn is_welcome(reply: Str) -> Bool { reply.starts_with(`{"type":"welcome"`) }
+
+test "a device that signs in again and again, and closes nothing, doesn't keep another out" {
+  with_small_server(() => {
+    replies = List.filled_by(2 * slot_count, i => send("ann-{i}", hello("ann")))
+    wait(6s)
+    expect is_welcome(send("bo", hello("bo")))
+    expect replies.all(reply => is_welcome(reply))
   })
 }
 
@@ -973,7 +989,7 @@ fn is_welcomed(device: Str, mark: Str) -> Bool {
   reply = write_bytes("marked", frame(hello_with(device, mark)) + frame(pull(0)), 10s)
   replies = bodies(reply.bytes())
   close("marked")
-  if replies[0].starts_with(`{"type":"welcome"`) { return true }
+  if is_welcome(replies[0]) { return true }
   expect replies.size == 1 and is_error(replies[0], "history_changed") and reply.is_closed()
   false
 }
