@@ -354,6 +354,60 @@ test "a device that signs in again and again, and closes nothing, doesn't keep a
   })
 }
 
+// What a device does on a connection once it's welcomed.
+type Habit = silent | half_a_header | half_a_frame | trickling | never_reading | pushing
+
+fn Habit.bytes(self) -> List<u8> {
+  match self {
+    :silent => []
+    :half_a_header => copy frame(pull(0))[..2]
+    :half_a_frame | :trickling => copy frame(pull(0).pad_end(1_000))[..20]
+    :never_reading => frame(pull(0)) + frame(pull(0))
+    :pushing => frame(push(2, roster("h1", ["al"])))
+  }
+}
+
+test "whatever a device does on its connections, it and the others can still sync" {
+  with_small_server(() => {
+    large = List.filled_by<(Text, Text)>(100, i => ("q{i}", "x".repeat(1_000)))
+    expect is_ack(ask("ann", push(1, answer("person:al", 0, large))))
+    habit = each(Habit.all)
+    for i in 0..2 * slot_count {
+      expect is_welcome(send("ann-{i}", hello("ann")))
+      _ = write_bytes("ann-{i}", habit.bytes(), 0s)
+      if habit is :trickling {
+        for earlier in 0..i { _ = write_bytes("ann-{earlier}", " ", 0s) }
+      }
+    }
+
+    expect is_ack(ask("bo", push(1, roster("h2", ["bea"]))))
+    expect is_ack(ask("ann", push(2, roster("h1", ["al"]))))
+  })
+}
+
+test "each device keeps its newest eight connections, whatever the others do" (seed: u64) {
+  with_server(() => {
+    var rng = random.new(seed), open = Map<Text, List<Text>>()
+    for step in 0..40 {
+      device = if rng.below(3) == 0 { "bo" } else { "ann" }
+      edit names = open.get_or_insert(device, [])
+      match rng.below(8) {
+        0 => if not names.is_empty() { close(names.remove(rng.below(names.size))) }
+        1 => expect not is_welcomed(device, "nonsense")
+        else => {
+          names.push("{device}-{step}")
+          expect is_welcome(send("{device}-{step}", hello(device)))
+          if names.size > 8 { expect last_words(names.remove(0), []).is_empty() }
+        }
+      }
+    }
+
+    for _, names in open {
+      for name in names { expect versions(send(name, pull(0))).is_empty() }
+    }
+  })
+}
+
 // ## Pushing
 
 test "a change is acknowledged once, and the same way after a power failure" {
