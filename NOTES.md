@@ -1,7 +1,7 @@
 # Notes
 
 ## Open questions
-- **Must the server withstand a device that misbehaves?** One that has signed in may hold every connection. The alternative is a limit on each device's connections.
+- **Must the server withstand a flood of new connections?** The limit of eight covers those that a device has signed in on and that are still in use. One that hasn't signed in keeps its place for five seconds, and one that was ended by an error keeps it for up to eight while its peer goes on sending. So anyone who opens about a hundred a second, with or without a token, can get tablets told to try later on a server that's allowed 1,024 files. The alternative is a limit on each address, here or in a proxy, which tablets behind one VPN would share.
 
 ## Rules that must always hold
 1. Everyone who has been listed is counted in exactly one household, and an old roster never moves anyone back.
@@ -13,6 +13,7 @@
 7. A transfer that drops carries on where it stopped, with no change skipped or repeated.
 8. `vacant` counts exactly the households in those totals that nobody lives in.
 9. A device that gives its mark is welcomed only if the server's history includes all that the mark stands for, and is never turned away for its mark if it does.
+10. No one device can keep another from syncing by holding connections.
 
 ## Other rules
 - Neither time nor arrival order settles a conflict. A stale answer that differs from a resolution opens the conflict again.
@@ -28,4 +29,5 @@
 - A device's name is its identity, so give each tablet its own, and a new one after it's wiped. Changing its token keeps its place.
 - The device file is read at startup, so adding or revoking a device takes a restart. The server won't start if a device has two roles, or a role other than 1 or 2.
 - A quota counts a device's changes and their outcomes as JSON, rejected ones included. The change that crosses it is still saved.
-- When every connection is taken, one that has spent five seconds without signing in gives way to a newcomer. If there's none, the newcomer is told to try later.
+- A device's eight connections are counted by its name, over all of its tokens. A `hello` that's refused closes none of them.
+- When every connection is taken, one that has spent five seconds without signing in gives way to a newcomer. If there's none, the newcomer is told to try later, even if its own device holds some of them, since the server can't yet tell whose it is.

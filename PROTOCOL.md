@@ -2,6 +2,8 @@
 
 A frame is a four-byte big-endian length, and then that many bytes of JSON. A device sends requests and gets one reply to each, in order. It may send several before it reads a reply, as long as it keeps reading. A request has at most 1 MiB, and the first at most 1 KiB. A reply can be larger. An unknown field is an error. The server closes a connection after five minutes of silence, or one minute in the middle of a frame.
 
+A device may keep eight connections. When it signs in on another, that one is welcomed, and the one on which it signed in earliest is closed with no error. A change that was in flight there may or may not have been saved, as when any connection drops.
+
 ## Terms
 - An **id** names a household, a person or a question. It's 1 to 64 of `a-z 0-9 - _ . /`. Tablets make up the ids of new households and people, so these should include the tablet's name or a UUID. The same id always means the same household or person.
 - A **form** is `household:ID` or `person:ID`. A person's form follows them from one household to another. A form may have any questions, and an answer is a text of at most 1,024 bytes. An empty text is a blank answer.

@@ -8,6 +8,7 @@ import tasks
 import server/listener
 import server/saved_state
 import ./devices
+import ./seats
 import ./state { database }
 import ./talk
 import ./upgrade
@@ -41,7 +42,7 @@ fn main() {
   options = cli.read<Options>("census-sync")
   registry = devices.load(options.devices.path(), quota: options.quota_mb << 20)
   folder: Path = options.data?.path() else "data"
-  with saved_state.Store = database.open_in(folder) {
+  with saved_state.Store = database.open_in(folder), seats.Seating = seats.Chart() {
     upgrade.run()
     database.upkeep().run(() => serve(options.listen, registry))
   }

@@ -273,7 +273,7 @@ const slot_count = 12  // more than one device may keep
 // The real main has room for thousands of connections.
 fn small_main() {
   registry = devices.load("devices.txt", quota: 1 << 20)
-  with saved_state.Store = database.open_in("data") {
+  with saved_state.Store = database.open_in("data"), seats.Seating = seats.Chart() {
     database.upkeep().run(() => {
       _ = listener.serve(
         "127.0.0.1",
@@ -382,6 +382,53 @@ test "whatever a device does on its connections, it and the others can still syn
 
     expect is_ack(ask("bo", push(1, roster("h2", ["bea"]))))
     expect is_ack(ask("ann", push(2, roster("h1", ["al"]))))
+  })
+}
+
+test "a ninth connection closes its device's first, and no other" {
+  with_server(() => {
+    _ = connect("bo")
+    for i in 0..9 { expect is_welcome(send("ann-{i}", hello("ann"))) }
+    expect last_words("ann-0", []).is_empty()
+    for name in List.filled_by(8, i => "ann-{i + 1}") + ["bo"] {
+      expect versions(send(name, pull(0))).is_empty()
+    }
+  })
+}
+
+test "when a device signs in many times at once, each is welcomed and eight are kept" {
+  with_server(() => {
+    _ = connect("bo")
+    names = List.filled_by(11, i => "ann-{i}")
+    replies = simulate(only: [], () => tasks.map(names, name => send(name, hello("ann"))))
+    expect replies.all(reply => is_welcome(reply))
+    expect names.count(name => send(name, pull(0)).starts_with(`{"type":"deltas"`)) == 8
+    expect versions(send("bo", pull(0))).is_empty()
+  })
+}
+
+test "a change in flight on a connection that gives way is applied once, and disturbs no other" {
+  with_server(() => {
+    for device in ["ann", "bo"] { _ = connect(device) }
+    for i in 1..8 { _ = send("ann-{i}", hello("ann")) }
+    set_disk_fault(:slow(5s))
+    requests = [push(1, roster("h1", ["al"])), push(2, split("h1", "h2", ["al"]))]
+    sent = [
+      ("ann", frame(requests[0]) + frame(requests[1])),
+      ("bo", frame(push(1, roster("h3", [])))),
+    ]
+    first = each(0, 1)
+    for (name, bytes) in [sent[first], sent[1 - first]] {
+      expect write_bytes(name, bytes, 500ms).bytes().is_empty()
+    }
+
+    expect is_welcome(send("new", hello("ann")))
+    expect write_bytes("ann", [], 100ms).is_closed()
+    set_disk_fault(:ok)
+    expect is_ack(bodies(write_bytes("bo", [], 1m).bytes())[0])
+    expect requests.map(request => outcome(send("new", request)))
+      == [`{"type":"listed","added":["al"],"elsewhere":[]}`, `{"type":"moved"}`]
+    expect versions(send("bo", pull(0))) == [1, 2, 3]
   })
 }
 

@@ -8,6 +8,7 @@ import server/saved_state
 import ./devices { Device, Registry }
 import ./protocol { Ack, Push, Refusal, Reply, Request, Welcome }
 import ./queries
+import ./seats
 import ./state { State, database }
 
 pub const options: listener.Options = listener.Options {
@@ -38,7 +39,24 @@ pub fn handle_connection(edit connection: listener.Connection, registry: Registr
   }
 
   connection.evict_when_full = :unused  // A tablet with a weak signal keeps its place.
+  seat = seats.take_seat(device.name)
   connection.send(greeting.frame())
+  connection.flush()
+
+  // The watcher ends the connection itself, since a change that's being synced can't be canceled.
+  socket = connection.socket
+  tasks.cancel_when(
+    () => answer_requests(edit connection, device),
+    () => if seat.wait_until_lost() { Net.shutdown(socket) },
+  ) catch reason {
+    if not seat.is_lost() { fail reason }
+  }
+
+  // A gentler close would wait for the device to stop sending, and hold a place meanwhile.
+  if seat.is_lost() { fail listener.EndReason.aborted }
+}
+
+fn answer_requests(edit connection: listener.Connection, device: Device) {
   loop {
     reply = {
       request = read_request(edit connection, protocol.max_request_size)

@@ -55,10 +55,10 @@ fn Client.pull_all(edit self, expected: Int) {
   if received != expected { panic("{received} deltas arrived") }
 }
 
-fn start_server(port: net.Port) -> exec.Child {
+fn start_server(port: net.Port, limits: List<exec.ResourceLimit> = []) -> exec.Child {
   program = Env.get("PROGRAM") else panic("PROGRAM isn't set")
   command = exec.any_program(program, ["--listen", "127.0.0.1:{port}", "--devices", "devices.txt"])
-  :started(server) = exec.start(command, exec.Start { output: :pipe, error: :inherit })
+  :started(server) = exec.start(command, exec.Start { output: :pipe, error: :inherit, limits })
     else panic("the server didn't start")
   if Exec.stream(server, :output)?.next() is none { panic("the server didn't start") }
   server
@@ -142,6 +142,24 @@ fn try_longest_lists(edit tablet: Client) {
   }
 }
 
+// One tablet signs in more times than the server may have files open, and closes nothing.
+fn try_holding_connections(port: net.Port, keeps_sending: Bool) {
+  server = start_server(port, [exec.ResourceLimit { resource: :files, soft: 1_024, hard: 1_024 }])
+  var held = List<Client>()
+  for i in 0..1_500 {
+    held.push(Client(port, "tablet-0"))
+    if not keeps_sending { continue }
+
+    held[i].socket.add(u32(1_000).be_bytes())
+    if i % 50 == 0 {
+      for client in held { _ = Net.write(client.socket, " ") }  // Most have been closed.
+    }
+  }
+
+  _ = Client(port, "tablet-1")
+  if exec.stop(server, :kill, 10s) is not :killed(_) { panic("the server wasn't killed") }
+}
+
 fn main() {
   port = settings.port("PORT") else panic("PORT isn't set")
   tablets = List.filled_by(tablet_count, i => "tablet-{i}")
@@ -167,4 +185,6 @@ fn main() {
   try_longest_lists(edit busy_tablet)
   supervisor.pull_all(3 * tablet_count + 6 + 17)
   if exec.stop(server, :term, 10s) is not :exited(0) { panic("the server didn't stop cleanly") }
+
+  for keeps_sending in [false, true] { try_holding_connections(port, keeps_sending) }
 }
