@@ -31,7 +31,7 @@ Once it prints `listening`, Ann lists a household and splits it. Bo, who was off
     {"type":"totals"}
     END
 
-The protocol isn't encrypted, so beyond one machine, run it behind a VPN or a TLS proxy. Wrong tokens from a private address aren't limited, so make each token random, as above. The whole census is held in memory as well as on disk. In one trial, 50,000 households of four, with eight answers on each form, took 420 MB, and 50 tablets uploaded them at 15,000 changes a second.
+The protocol isn't encrypted, so beyond one machine, run it behind a VPN or a TLS proxy. Allow the server enough open files for eight connections from each device: with 1,024 it has room for about 700 in all. Wrong tokens from a private address aren't limited, so make each token random, as above. The whole census is held in memory as well as on disk. In one trial, 50,000 households of four, with eight answers on each form, took 420 MB, and 50 tablets uploaded them at 15,000 changes a second.
 
 ## What's proved
 Of every change that's received (`State.receive`):
@@ -58,6 +58,7 @@ Of marks:
 Of the server as a whole:
 - Every write keeps each person in a household that exists, and leaves the journal's entries and digests as they were. Versions have no gaps, and no device's seq is in the journal twice.
 - The census isn't read or changed for a connection that hasn't signed in, and a push is applied in the name of the device that did.
+- A connection's requests are carried out only after it has taken one of its device's eight seats. A new one always gets a seat. That costs the device its oldest if it had eight, and never changes another device's. That a connection closes when it loses its seat, and gives the seat back when it ends, is only tested.
 - An `ack` is the one that `State.receive` gave, in a change that the store reported as saved. A welcome's `acked` comes from what the store has on disk.
 
 ### Where the proofs stop
@@ -79,4 +80,4 @@ Nothing is saved that would remove a person or a household, put a person in a ho
 The tests compare the server with a plain model of offline tablets, race clients on a simulated network and a failing disk, and run the largest changes through the built server. Nothing tests the `try_later` that's sent after too many wrong tokens, which takes a public address.
 
 ## Where things are
-In src/, talk.stet handles a connection, protocol.stet and changes.stet have the messages, and queries.stet answers reads. state.stet applies a change to households.stet (who lives where) or forms.stet and question.stet (answers and conflicts), and records it in journal.stet, which also makes the marks. upgrade.stet brings older data up to date.
+In src/, talk.stet handles a connection, seats.stet limits each device's connections, protocol.stet and changes.stet have the messages, and queries.stet answers reads. state.stet applies a change to households.stet (who lives where) or forms.stet and question.stet (answers and conflicts), and records it in journal.stet, which also makes the marks. upgrade.stet brings older data up to date.

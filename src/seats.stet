@@ -9,12 +9,27 @@ const seat_taken = tasks.Notify.new()
 
 // Seats are numbered as they're taken, and each device's are listed from oldest to newest.
 pub type Chart { held: Map<Text, List<Int>> = Map(), next_number: Int = 0 }
+  claim every _, numbers in @held {
+    numbers.size <= 8 and every number in numbers { number < @next_number }
+  }
 
 pub shared port Seating = Chart { add, release, holds }
 
 pub fn Chart.new() -> Chart { Chart {} }
 
+spec fn Chart.seats_of(self, device: Str) -> [Int] { @held.get(device) else [] }
+
 fn Chart.add(edit self, device: Str) -> Int {
+  spec before = (old self).seats_of(device)
+
+  // The newcomer gets a seat of its own. Its device loses only its oldest, and only if it had
+  // eight.
+  claim not before.has(result)
+  claim @seats_of(device) == (if before.size < 8 { before } else { before[1..] }) + [result]
+  claim every other: Text {
+    other == device or @seats_of(other) == (old self).seats_of(other)
+  }
+
   number = @next_number
   @next_number += 1
   edit numbers = @held.get_or_insert(device, [])
@@ -24,10 +39,17 @@ fn Chart.add(edit self, device: Str) -> Int {
 }
 
 fn Chart.release(edit self, device: Str, number: Int) {
+  claim @seats_of(device) == (old self).seats_of(device).filter(held => held != number)
+  claim every other: Text {
+    other == device or @seats_of(other) == (old self).seats_of(other)
+  }
+
   if edit @held.get(device) is some(numbers) { numbers.retain(held => held != number) }
 }
 
 fn Chart.holds(self, device: Str, number: Int) -> Bool {
+  claim result == @seats_of(device).has(number)
+
   @held.get(device) is some(numbers) and numbers.has(number)
 }
 

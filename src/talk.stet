@@ -31,6 +31,10 @@ pub fn handle_connection(edit connection: listener.Connection, registry: Registr
     last sign_in returned signed_in and signed_in.device == asker and welcome returned _
   }
 
+  // Nor on a connection that hasn't taken one of that device's seats.
+  claim before respond(asker, _) { last seats.take_seat(name) returned _ and name == asker.name }
+  claim before seats.take_seat(_) { welcome returned _ }
+
   (device, greeting) = {
     caller = sign_in(edit connection, registry)
     (caller.device, welcome(caller))
