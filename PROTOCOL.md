@@ -75,7 +75,7 @@ Any change may instead have the outcome `{"type":"rejected","reason":…}`. It t
 | `pull` | `since`, and optionally `form` | `deltas`, with `deltas`, `through`, `mark` and `more` |
 | `form` | `form`, and optionally `cursor` | `form`, with `version`, `mark`, `questions`, `next`, and `occupants` or `household` |
 | `conflicts` | optionally `cursor` | `conflicts`, with `version`, `mark`, `conflicts` and `next` |
-| `totals` | optionally `prefix` | `totals`, with `version`, `households` and `people` |
+| `totals` | optionally `prefix` | `totals`, with `version`, `households`, `vacant` and `people` |
 
 **pull** returns a page of the changes after `since`, your own included. With `form` it returns only that form's history, and its `through` is then a base for that form alone. A delta has `version`, `device`, `seq`, `received_at`, `change` and `outcome`. A tablet needs no merging of its own, and follows the outcome:
 - `listed`: create the household, and put the `added` people in it.
@@ -89,7 +89,7 @@ Any change may instead have the outcome `{"type":"rejected","reason":…}`. It t
 
 If either reply has a `next`, pass that as `cursor` for the following page. Each page has its own `version`, which is a base for the questions on that page.
 
-**totals**, which is for supervisors, counts the households whose ids begin with `prefix`, or else all of them, and the people in those. So ids such as `north/12/ann-7` give totals by area. A vacant household counts as a household.
+**totals**, which is for supervisors, counts the households whose ids begin with `prefix`, or else all of them, and the people in those. So ids such as `north/12/ann-7` give totals by area. `vacant` is how many of those `households` have nobody living in them now.
 
 ## Errors
 An error is `{"type":"error","code":…,"detail":…}`. It uses up no seq.

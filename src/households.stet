@@ -5,6 +5,7 @@ import ./changes { Listed, Reason, Rejection, Residence, Roster, Split, max_occu
 import ./ids { HouseholdId, PersonId }
 
 data Household {}
+data Vacancy {}
 data Person { home: HouseholdId }
 data PersonIndexes { home: store.Index<HouseholdId> }
 
@@ -12,9 +13,11 @@ PersonIndexes is store.Indexes<PersonId, Person> {
   fn add_keys(edit self, _id: PersonId, person: Person) { @home.add(person.home) }
 }
 
+// `vacancies` has the households that nobody lives in, so that totals needn't visit each household.
 pub type Households {
   households: store.Table<HouseholdId, Household> = store.Table(),
   people: store.Table<PersonId, Person, store.InMemory, PersonIndexes> = store.Table(),
+  vacancies: store.Table<HouseholdId, Vacancy> = store.Table(),
 }
 
 pub Households is store.Tables
@@ -40,7 +43,7 @@ pub fn Households.occupants(self, household: HouseholdId) -> List<PersonId> {
   @people.all_with_key(it => it.home, household).keys()
 }
 
-pub data Count { households: Size, people: Size }
+pub data Count { households: Size, vacant: Size, people: Size }
 
 // An area is the households whose ids begin with `prefix`, or all of them if that's none.
 pub spec fn is_in_area(household: HouseholdId, prefix: HouseholdId?) -> Bool {
@@ -101,12 +104,19 @@ pub spec fn Households.is_counted_by(
   }
 }
 
-// Counts an area's households, and their occupants.
+// Counts an area's households, those of them that are vacant, and their occupants.
 pub fn Households.count(self, prefix: HouseholdId?) -> Count {
   claim @is_counted_by(prefix, result.households, result.people)
 
-  start = prefix else return Count { households: @households.size(), people: @people.size() }
-  Count { households: @count_households(start), people: @residents(start).count() }
+  vacant = @count_vacancies(prefix)
+  start = prefix
+    else return Count { households: @households.size(), vacant, people: @people.size() }
+  Count { households: @count_households(start), vacant, people: @residents(start).count() }
+}
+
+fn Households.count_vacancies(self, prefix: HouseholdId?) -> Size {
+  start = prefix else return @vacancies.size()
+  @vacancies.all().with_prefix(start).count()
 }
 
 fn Households.count_households(self, start: HouseholdId) -> Size {
@@ -211,6 +221,7 @@ pub fn Households.list(edit self, roster: Roster) -> Listed fails Rejection {
 
   @check_room(roster.household, added.size)
   @settle(added, roster.household)
+  @update_vacancy(roster.household)
   Listed { added, elsewhere }
 }
 
@@ -240,6 +251,8 @@ pub fn Households.split(edit self, split: Split) fails Rejection {
 
   @check_room(split.into, split.people.size)
   @settle(split.people.keys(), split.into)
+  @update_vacancy(split.from)
+  @update_vacancy(split.into)
 }
 
 fn Households.settle(edit self, people: [PersonId], home: HouseholdId) {
@@ -247,6 +260,23 @@ fn Households.settle(edit self, people: [PersonId], home: HouseholdId) {
 
   @households.put(home, Household {})
   for arrival in people { @people.put(arrival, Person { home }) }
+}
+
+fn Households.is_vacant(self, household: HouseholdId) -> Bool {
+  @has(household) and @people.count_by(it => it.home, household) == 0
+}
+
+pub fn Households.update_vacancy(edit self, household: HouseholdId) {
+  if @is_vacant(household) {
+    @vacancies.put(household, Vacancy {})
+  } else {
+    @vacancies.remove(household)
+  }
+}
+
+// The households that are vacant but aren't in `vacancies`, because an older server saved them.
+pub fn Households.missing_vacancies(self) -> List<HouseholdId> {
+  @households.all().keys().filter(id => @is_vacant(id) and not @vacancies.has(id))
 }
 
 // Returns whether everyone who was counted before is still counted, in a household that exists.

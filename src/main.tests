@@ -875,7 +875,7 @@ test "a stale roster counts nobody twice, in the census or in any area" {
   with_server(() => {
     for device in ["ann", "bo", "sue"] { _ = connect(device) }
     expect send("sue", `{"type":"totals"}`)
-      == `{"type":"totals","version":0,"households":0,"people":0}`
+      == `{"type":"totals","version":0,"households":0,"vacant":0,"people":0}`
     expect is_error(send("ann", `{"type":"totals"}`), "forbidden")
 
     _ = send("ann", push(1, roster("north/1", ["al", "bea", "cy"])))
@@ -885,6 +885,33 @@ test "a stale roster counts nobody twice, in the census or in any area" {
         + `{"person":"cy","household":"south/1"}]}`
     expect [totals(), totals("north/"), totals("south/1"), totals("west/")]
       == [(2, 4), (1, 2), (1, 2), (0, 0)]
+  })
+}
+
+// Returns the numbers of households, of vacant ones and of people.
+fn vacancy_totals(prefix: Text? = none) -> (Int, Int, Int) {
+  reply = json.parse(ask("sue", json.object().put("type", "totals").put("prefix", prefix).finish()))
+  (reply.at("households").int(), reply.at("vacant").int(), reply.at("people").int())
+}
+
+test "a household is vacant while nobody lives in it, however that came about" {
+  with_server(() => {
+    for device in ["ann", "bo", "cy"] { _ = connect(device) }
+    _ = send("ann", push(1, roster("h1", ["al"])))
+    _ = send("cy", push(1, roster("n/h1", ["dee", "eli"])))
+    _ = send("cy", push(2, split("n/h1", "n/h2", ["eli"])))
+    expect outcome(send("bo", push(1, split("n/h1", "n/h3", ["eli"]))))
+      == rejected("not_an_occupant")
+    _ = send("bo", push(2, roster("n/h3", ["eli"])))
+    expect [vacancy_totals("n/"), vacancy_totals(), vacancy_totals("x/")]
+      == [(3, 1, 2), (4, 1, 3), (0, 0, 0)]
+
+    _ = send("cy", push(3, split("n/h2", "n/h1", ["eli"])))
+    expect vacancy_totals("n/") == (3, 2, 2)
+    _ = send("bo", push(3, roster("n/h3", ["fay"])))
+    expect vacancy_totals("n/") == (3, 1, 3)
+    restart_after_power_loss()
+    expect vacancy_totals("n/") == (3, 1, 3)
   })
 }
 
@@ -1265,5 +1292,28 @@ test "older data gives the same marks however often it's restored, and whatever 
     simulate(() => start([]))
     restart_after_power_loss()
     expect is_welcomed("bo", mark) and not is_welcomed("bo", later)
+  })
+}
+
+test "older data's vacant households are counted, whatever fails as it opens" {
+  with_server(() => {
+    put_back(old_backup())
+    simulate(() => start([]))
+    restart_after_power_loss()
+    expect [vacancy_totals(), vacancy_totals("h1"), vacancy_totals("h2")]
+      == [(3, 2, 2), (1, 1, 0), (1, 0, 2)]
+    expect is_ack(ask("ann", push(5, split("h2", "h3", ["al"]))))
+    expect vacancy_totals() == (3, 1, 2)
+  })
+}
+
+test "data that's up to date opens on a full disk" {
+  with_server(() => {
+    restore(old_backup())
+    mark = mark_of(ask("bo", pull(0)))
+    send_sigterm()
+    set_disk_fault(:full, optional: true)
+    start([])
+    expect is_welcomed("bo", mark) and vacancy_totals() == (3, 2, 2)
   })
 }

@@ -73,7 +73,7 @@ pub data FormQuestion { question: QuestionId, is_conflict: Bool, answers: List<A
 pub data Conflicts { version: Version, mark: Text, conflicts: List<Conflict>, next: Text? }
 pub data Conflict { form: FormId, question: QuestionId, answers: List<Answer> }
 
-pub data Totals { version: Version, households: Size, people: Size }
+pub data Totals { version: Version, households: Size, vacant: Size, people: Size }
 
 // Why a request wasn't carried out. Nothing was saved, except perhaps after `try_later`.
 pub data Refusal { code: Code, detail: Text }

@@ -183,5 +183,10 @@ pub fn totals(state: State, device: Device, request: ReadTotals) -> Totals fails
 
   check_supervisor(device)
   count = state.households.count(request.prefix)
-  Totals { version: state.journal.version(), households: count.households, people: count.people }
+  Totals {
+    version: state.journal.version(),
+    households: count.households,
+    vacant: count.vacant,
+    people: count.people,
+  }
 }

@@ -286,7 +286,7 @@ fn State.apply(edit self, device: Device, change: Change) -> Outcome fails Rejec
   }
 }
 
-// For data that an older server saved.
+// This and `add_vacancies` are for data that an older server saved.
 pub fn State.add_digests(edit self, count: Int) {
   claim identical(@households, old @households) and identical(@forms, old @forms)
   claim @journal.has_entries_of(old @journal)
@@ -294,6 +294,10 @@ pub fn State.add_digests(edit self, count: Int) {
   claim if (old @journal).is_chained() { @journal.is_chained() }
 
   for _ in 0..count { @journal.add_digest() }
+}
+
+pub fn State.add_vacancies(edit self, vacant: [HouseholdId]) {
+  for household in vacant { @households.update_vacancy(household) }
 }
 
 pub fn State.has_form(self, form: FormId) -> Bool {

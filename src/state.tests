@@ -40,6 +40,8 @@ fn Census.knows(self, form: FormId) -> Bool {
   @houses.any(id => form == "household:{id}") or @homes.any((id, _) => form == "person:{id}")
 }
 
+fn Census.is_vacant(self, house: HouseholdId) -> Bool { not @homes.any((_, home) => home == house) }
+
 // Returns whether the change is accepted.
 fn Census.apply(edit self, change: Change, label: Label, seen: Set<Label>) -> Bool {
   match change {
@@ -156,9 +158,11 @@ fn device(name: Str) -> Device {
 fn expect_agreement(state: State, model: Census) {
   totals = queries.totals(state, device("sue"), ReadTotals { prefix: none })
   expect (totals.households, totals.people) == (model.houses.size, model.homes.size)
+  expect totals.vacant == model.houses.count(id => model.is_vacant(id))
   for area in areas {
     part = queries.totals(state, device("sue"), ReadTotals { prefix: HouseholdId(area) })
     expect part.households == model.houses.count(id => "{id}".starts_with(area))
+    expect part.vacant == model.houses.count(id => "{id}".starts_with(area) and model.is_vacant(id))
     expect part.people == model.homes.count((_, home) => "{home}".starts_with(area))
   }
 

@@ -13,4 +13,9 @@ pub fn run() {
       state.add_digests(min(state.journal.missing_digests(), batch_size))
     })
   }
+
+  missing = database.state().households.missing_vacancies()
+  for batch in missing.chunks(batch_size) {
+    database.change(rules.no_caller(), (state, _) => state.add_vacancies(batch))
+  }
 }

@@ -174,12 +174,12 @@ fn main() {
   server = start_server(port)
   if upload_together(port, tablets) != acks { panic("a resend got another acknowledgment") }
   var supervisor = Client(port, "sue"), tablet = Client(port, tablets[0])
-  supervisor.ask(`{"type":"totals"}`, `"households":2,"people":3}`)
+  supervisor.ask(`{"type":"totals"}`, `"households":2,"vacant":0,"people":3}`)
   supervisor.send(`{"type":"conflicts"}`)
   if supervisor.receive().count(`"value"`) != tablet_count { panic("an answer was lost") }
 
   try_largest(edit supervisor, edit tablet)
-  supervisor.ask(`{"type":"totals"}`, `"households":4,"people":10003}`)
+  supervisor.ask(`{"type":"totals"}`, `"households":4,"vacant":1,"people":10003}`)
 
   var busy_tablet = Client(port, tablets[1])
   try_longest_lists(edit busy_tablet)
