@@ -31,7 +31,7 @@ Once it prints `listening`, Ann lists a household and splits it. Bo, who was off
     {"type":"totals"}
     END
 
-The protocol isn't encrypted, so beyond one machine, run it behind a VPN or a TLS proxy. Allow the server enough open files for eight connections from each device: with 1,024 it has room for about 700 in all. Wrong tokens from a private address aren't limited, so make each token random, as above. The whole census is held in memory as well as on disk. In one trial, 50,000 households of four, with eight answers on each form, took 420 MB, and 50 tablets uploaded them at 15,000 changes a second.
+The protocol isn't encrypted, so beyond one machine, run it behind a VPN or a TLS proxy. Allow the server enough open files for eight connections from each device: with 1,024 it has room for about 700 in all. Wrong tokens from a private address aren't limited, so make each token random, as above. The whole census is held in memory as well as on disk. In one trial, 50,000 households of four, with eight answers on each form, took about 440 MB, and 50 tablets uploaded them at 15,000 changes a second.
 
 ## What's proved
 Of every change that's received (`State.receive`):
@@ -47,6 +47,7 @@ Of every change that's received (`State.receive`):
 Of the replies to reads:
 - A pull has each change after `since` and up to `through`, once, in order and as it was saved, for the whole census or for one form. A page with `more` always gets further, and the last one reaches the latest version.
 - Totals count each household once, and the totals for the whole census count each person once. For an area, the people whom the store is asked to count are just those who live there. That its count of them is right is only tested.
+- `vacant` is the number of those households that nobody lives in, for the whole census or for an area.
 - A form shows each occupant once, or the person's household. Each question that's shown, on a form or in the list of conflicts, has all of its answers, and is called a conflict exactly when they differ.
 - Only supervisors get totals and the list of conflicts.
 
@@ -64,7 +65,7 @@ Of the server as a whole:
 ### Where the proofs stop
 - They take the store's word for what its tables do and for what's on disk, and they're about calls that return, so they don't rule out a panic or running out of memory.
 - They begin with a request that has been parsed, and end with a reply that has yet to be encoded. They take a device's `base` as the truth about what it has seen.
-- What's said of versions, of a pull's `through` and of dropping answers by `replaced` needs a valid state (`State.is_valid`). A new census is proved to be valid and every write to keep it so, but the data that's loaded at startup isn't checked. The same goes for what's said of digests, which needs each to follow from the one before (`Journal.is_chained`). A new census has that, and receiving a change or adding a digest keeps it.
+- What's said of versions, of a pull's `through` and of dropping answers by `replaced` needs a valid state (`State.is_valid`). A new census is proved to be valid and every write to keep it so, but the data that's loaded at startup isn't checked. The same goes for what's said of digests, which needs each to follow from the one before (`Journal.is_chained`). A new census has that, and receiving a change or adding a digest keeps it. Likewise `vacant` needs the table of vacancies to be right (`Households.tracks_vacancies`), as it is in a new census and stays through every change that's received.
 - The claims read the state by the code's own one-line lookups, such as `Forms.question` and `Households.home_of`, and use its limit on a household's size.
 
 ## What's checked on every change
@@ -72,7 +73,7 @@ Nothing is saved that would remove a person or a household, put a person in a ho
 
 ## What's only tested
 - That acknowledged changes survive a crash, a power failure or a disk fault, that reads show nothing that isn't on disk yet, and that replies are the same after a restart.
-- That marks stay good or bad through real restarts and restores, and that older data is brought fully up to date. test/old-data is a folder that an older server wrote.
+- That marks stay good or bad through real restarts and restores, and that older data gets all of its digests and vacancies. test/old-data is a folder that an older server wrote.
 - The store's count of an area's people, and that the pages of a form or of the conflicts leave no question out.
 - That each read is answered by its own query, the size of a page, the codes of errors, and how much a change counts toward a quota.
 - Framing, JSON, timeouts, who gets into a full server, which device and role a token stands for, and that no token is sent, logged or saved.

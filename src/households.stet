@@ -72,6 +72,31 @@ pub spec fn Households.people_in(self, prefix: HouseholdId?) -> [PersonId] {
   rows.filter((_, person) => is_in_area(person.home, start)).keys()
 }
 
+// Whether a household exists and nobody lives in it.
+pub spec fn Households.is_unoccupied(self, household: HouseholdId) -> Bool {
+  @has(household) and every person: PersonId { @home_of(person) != household }
+}
+
+// Each of an area's households that nobody lives in, once.
+pub spec fn Households.unoccupied_in(self, prefix: HouseholdId?) -> [HouseholdId] {
+  claim result.all_distinct(id => id)
+  claim every id: HouseholdId {
+    result.has(id) == (@is_unoccupied(id) and is_in_area(id, prefix))
+  }
+
+  @households_in(prefix).filter(id => @is_unoccupied(id))
+}
+
+// Whether `vacancies` has just the households that nobody lives in.
+pub spec fn Households.tracks_vacancies(self) -> Bool {
+  every id: HouseholdId { @vacancies.has(id) == @is_unoccupied(id) }
+}
+
+// Whether this is the number of an area's households that nobody lives in.
+pub spec fn Households.is_vacant_count(self, prefix: HouseholdId?, vacant: Int) -> Bool {
+  min(vacant, 1 << 50) == min(@unoccupied_in(prefix).size, 1 << 50)
+}
+
 // The population of an area is the sum of its households', so nobody is in two or in none.
 pub proof fn households_add_up(all: Households, prefix: HouseholdId?) {
   require all.is_valid()
@@ -107,16 +132,48 @@ pub spec fn Households.is_counted_by(
 // Counts an area's households, those of them that are vacant, and their occupants.
 pub fn Households.count(self, prefix: HouseholdId?) -> Count {
   claim @is_counted_by(prefix, result.households, result.people)
+  claim if @tracks_vacancies() { @is_vacant_count(prefix, result.vacant) }
 
-  vacant = @count_vacancies(prefix)
-  start = prefix
-    else return Count { households: @households.size(), vacant, people: @people.size() }
-  Count { households: @count_households(start), vacant, people: @residents(start).count() }
+  proof vacancies_match(self, prefix)
+  start = prefix else return Count {
+    households: @households.size(),
+    vacant: @vacancies.size(),
+    people: @people.size(),
+  }
+
+  Count {
+    households: @count_households(start),
+    vacant: @count_vacancies(start),
+    people: @residents(start).count(),
+  }
 }
 
-fn Households.count_vacancies(self, prefix: HouseholdId?) -> Size {
-  start = prefix else return @vacancies.size()
+spec fn Households.vacancies_in(self, prefix: HouseholdId?) -> [HouseholdId] {
+  claim result.all_distinct(id => id)
+  claim every id: HouseholdId {
+    result.has(id) == (@vacancies.has(id) and is_in_area(id, prefix))
+  }
+
+  rows = @vacancies.contents()
+  start = prefix else return rows.keys()
+  rows.filter((id, _) => is_in_area(id, start)).keys()
+}
+
+fn Households.count_vacancies(self, start: HouseholdId) -> Size {
+  claim result == min(@vacancies_in(start).size, 1 << 50)
+
   @vacancies.all().with_prefix(start).count()
+}
+
+proof fn vacancies_match(all: Households, prefix: HouseholdId?) {
+  claim if all.tracks_vacancies() {
+    all.vacancies_in(prefix).size == all.unoccupied_in(prefix).size
+  }
+
+  if all.tracks_vacancies() {
+    pigeonhole(all.vacancies_in(prefix), id => id, all.unoccupied_in(prefix))
+    pigeonhole(all.unoccupied_in(prefix), id => id, all.vacancies_in(prefix))
+  }
 }
 
 fn Households.count_households(self, start: HouseholdId) -> Size {
@@ -188,6 +245,7 @@ pub fn Households.list(edit self, roster: Roster) -> Listed fails Rejection {
   claim if before.can_list(roster) { succeeds } else { fails Rejection { reason: :household_full } }
 
   claim if fails { identical(self, before) }
+  claim if before.tracks_vacancies() { @tracks_vacancies() }
   claim if succeeds {
     result.added.size <= max_occupants and result.elsewhere.size <= max_occupants
   }
@@ -244,6 +302,7 @@ pub fn Households.split(edit self, split: Split) fails Rejection {
   }
 
   claim @people.size() == old @people.size()
+  claim if (old self).tracks_vacancies() { @tracks_vacancies() }
 
   if split.people.any(person => @home_of(person) != split.from) {
     fail Rejection { reason: :not_an_occupant }
@@ -263,10 +322,23 @@ fn Households.settle(edit self, people: [PersonId], home: HouseholdId) {
 }
 
 fn Households.is_vacant(self, household: HouseholdId) -> Bool {
+  claim result == @is_unoccupied(household)
+
   @has(household) and @people.count_by(it => it.home, household) == 0
 }
 
+// Whether this differs from `before` only in `vacancies`.
+pub spec fn Households.has_rows_of(self, before: Households) -> Bool {
+  identical(@households, before.households) and identical(@people, before.people)
+}
+
 pub fn Households.update_vacancy(edit self, household: HouseholdId) {
+  claim @has_rows_of(old self)
+  claim every id: HouseholdId {
+    @vacancies.has(id)
+      == if id == household { @is_unoccupied(id) } else { (old @vacancies).has(id) }
+  }
+
   if @is_vacant(household) {
     @vacancies.put(household, Vacancy {})
   } else {

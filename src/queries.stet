@@ -181,6 +181,10 @@ pub fn totals(state: State, device: Device, request: ReadTotals) -> Totals fails
       and state.households.is_counted_by(request.prefix, result.households, result.people)
   }
 
+  claim if succeeds and state.households.tracks_vacancies() {
+    state.households.is_vacant_count(request.prefix, result.vacant)
+  }
+
   check_supervisor(device)
   count = state.households.count(request.prefix)
   Totals {

@@ -39,7 +39,10 @@ pub spec fn State.is_valid(self) -> Bool {
   @households.is_valid() and @journal.is_valid() and @forms.is_valid(@journal.version())
 }
 
-pub proof fn new_state_is_valid() { claim State {}.is_valid() and State {}.journal.is_chained() }
+pub proof fn new_state_is_valid() {
+  claim State {}.is_valid()
+  claim State {}.journal.is_chained() and State {}.households.tracks_vacancies()
+}
 
 // Applies a device's next change, or repeats the acknowledgment of an earlier one.
 pub fn State.receive(edit self, device: Device, push: Push, now: Moment) -> Ack fails Refusal {
@@ -48,6 +51,7 @@ pub fn State.receive(edit self, device: Device, push: Push, now: Moment) -> Ack 
 
   claim if before.is_valid() { @is_valid() }
   claim if before.journal.is_chained() { @journal.is_chained() }
+  claim if before.households.tracks_vacancies() { @households.tracks_vacancies() }
 
   // A device's changes are taken in order, with none skipped. The next one always is, given room.
   claim if succeeds {
@@ -266,6 +270,7 @@ fn State.repeat_ack(self, device: Device, push: Push) -> Ack fails Refusal {
 
 fn State.apply(edit self, device: Device, change: Change) -> Outcome fails Rejection {
   claim if (old @households).is_valid() { @households.is_valid() }
+  claim if (old @households).tracks_vacancies() { @households.tracks_vacancies() }
   claim if (old @forms).is_valid(@journal.version()) { @forms.is_valid(@journal.version() + 1) }
 
   match change {
@@ -297,6 +302,9 @@ pub fn State.add_digests(edit self, count: Int) {
 }
 
 pub fn State.add_vacancies(edit self, vacant: [HouseholdId]) {
+  claim identical(@forms, old @forms) and identical(@journal, old @journal)
+  claim @households.has_rows_of(old @households)
+
   for household in vacant { @households.update_vacancy(household) }
 }
 
