@@ -12,7 +12,7 @@ List each device in a file, with its name, its role (1 for an enumerator, 2 for 
 
 The census is saved in the folder that `--data` names, or else in `data`. `--quota-mb` sets how much each device may store, which is 64 MB by default. That counts its changes as JSON, and a device that fills the default quota can take about 1 GB of memory. Once memory is full, every device's new changes get `try_later`.
 
-To back up, stop the server and copy that folder. After a copy is put back, a tablet that had pulled anything newer is told `history_changed`, and starts afresh as PROTOCOL.md says. Data from an older server is brought up to date at the first start, which needs some free disk and memory, and the older server can't open it after that.
+To back up, stop the server and copy that folder. After a copy is put back, a tablet that had pulled anything newer is told `history_changed`, and starts afresh as PROTOCOL.md says. Data from an older server is brought up to date at the first start, and the older server can't open it after that. This takes about 5% more memory, so if memory was already full, the server stops and says so until you raise `STET_MEMORY`.
 
 Once it prints `listening`, Ann lists a household and splits it. Bo, who was offline, sends the old roster and another age for Al. Sue sees the conflict, resolves it, and counts two people in two households:
 
@@ -78,7 +78,7 @@ Nothing is saved that would remove a person or a household, put a person in a ho
 - That each read is answered by its own query, the size of a page, the codes of errors, and how much a change counts toward a quota.
 - Framing, JSON, timeouts, who gets into a full server, which device and role a token stands for, and that no token is sent, logged or saved.
 
-The tests compare the server with a plain model of offline tablets, race clients on a simulated network and a failing disk, and run the largest changes through the built server. Nothing tests the `try_later` that's sent after too many wrong tokens, which takes a public address.
+The tests compare the server with a plain model of offline tablets, race clients on a simulated network and a failing disk, restore backups at random, and run the largest changes and 1,500 sign-ins by one device through the built server. Nothing tests the `try_later` that's sent after too many wrong tokens, which takes a public address.
 
 ## Where things are
 In src/, talk.stet handles a connection, seats.stet limits each device's connections, protocol.stet and changes.stet have the messages, and queries.stet answers reads. state.stet applies a change to households.stet (who lives where) or forms.stet and question.stet (answers and conflicts), and records it in journal.stet, which also makes the marks. upgrade.stet brings older data up to date.

@@ -45,7 +45,7 @@ pub fn handle_connection(edit connection: listener.Connection, registry: Registr
   connection.evict_when_full = :unused  // A tablet with a weak signal keeps its place.
   seat = seats.take_seat(device.name)
   connection.send(greeting.frame())
-  connection.flush()
+  connection.flush()  // It's welcomed even if it's about to lose that seat.
 
   // The watcher ends the connection itself, since a change that's being synced can't be canceled.
   socket = connection.socket
