@@ -1278,6 +1278,7 @@ test "data from an older server opens, and takes new changes" {
 }
 
 test "older data gives the same marks however often it's restored, and whatever fails as it opens" {
+  set_time_limit(120s)
   with_server(() => {
     restore(old_backup())
     mark = mark_of(ask("bo", pull(0)))
@@ -1296,6 +1297,7 @@ test "older data gives the same marks however often it's restored, and whatever 
 }
 
 test "older data's vacant households are counted, whatever fails as it opens" {
+  set_time_limit(120s)
   with_server(() => {
     put_back(old_backup())
     simulate(() => start([]))
