@@ -1,7 +1,7 @@
 # Notes
 
 ## Open questions
-- **Must the server withstand a flood of new connections?** The limit of eight covers those that a device has signed in on and that are still in use. One that hasn't signed in keeps its place for five seconds, and one that was ended by an error keeps it for up to eight while its peer goes on sending. So anyone who opens about a hundred a second, with or without a token, can get tablets told to try later on a server that's allowed 1,024 files. The alternative is a limit on each address, here or in a proxy, which tablets behind one VPN would share.
+None.
 
 ## Rules that must always hold
 1. Everyone who has been listed is counted in exactly one household, and an old roster never moves anyone back.
@@ -14,13 +14,20 @@
 8. `vacant` counts exactly the households in those totals that nobody lives in.
 9. A device that gives its mark is welcomed only if the server's history includes all that the mark stands for, and is never turned away for its mark if it does.
 10. No one device can keep another from syncing by holding connections.
+11. Ids that were merged count as one person, in one household, whatever any tablet sends later.
+12. A merge loses no answer, and never lets one be overwritten by someone who hadn't seen it.
+13. A merge happens whole or not at all, and changes nobody else.
 
 ## Other rules
 - Neither time nor arrival order settles a conflict. A stale answer that differs from a resolution opens the conflict again.
 - Enumerators who come to agree end their conflict with no supervisor, and whoever has seen an agreed answer may then correct it. The history keeps every side.
 - Any device that has signed in may read and edit any form.
-- Nothing takes a person out of the census. Leaving someone off a roster doesn't remove them, and one human who is entered under two ids is counted as two people.
-- Nothing removes a household. One that nobody lives in counts in `households`, and in `vacant` until someone does.
+- Only a merge takes a person out of the census. Leaving someone off a roster doesn't remove them, and one human who is entered under two ids is counted as two people until a supervisor merges them.
+- A merge is final. The duplicate's id is retired, and stands for the kept person in every later change and read, through any number of merges.
+- A merge moves each of the duplicate's answers to the kept form, and is rejected if there are over 1,000. A device that answered differently on the two forms is then in conflict with itself, and its next answer replaces both.
+- An answer or a resolution has seen only its own device's answers if it names a retired id, or if its base is older than the latest merge into that person.
+- A retired id's history ends with the merge that retired it. A later answer or resolution that names it is in the kept id's history, even if it's rejected.
+- Nothing removes a household, and households can't be merged. One that nobody lives in counts in `households`, and in `vacant` until someone does.
 - Of two splits that take the same person, the first to arrive happens and the other is rejected whole. Answers for the household that it would have created are rejected too, and stay in that form's history.
 - A household that a split creates starts with a blank form.
 - A person who is listed in two households, with no split, stays in the first that the server heard of.
@@ -31,3 +38,4 @@
 - A quota counts a device's changes and their outcomes as JSON, rejected ones included. The change that crosses it is still saved.
 - A device's eight connections are counted by its name, over all of its tokens. A `hello` that's refused closes none of them.
 - When every connection is taken, one that has spent five seconds without signing in gives way to a newcomer. If there's none, the newcomer is told to try later, even if its own device holds some of them, since the server can't yet tell whose it is.
+- The server doesn't withstand a flood of new connections, which is left to the VPN or proxy. One that hasn't signed in keeps its place for five seconds, and one that was ended by an error for up to eight while its peer goes on sending. So about a hundred a second, with or without a token, can get tablets told to try later on a server that's allowed 1,024 files.
