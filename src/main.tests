@@ -1261,8 +1261,14 @@ test "a tablet that starts afresh as PROTOCOL.md says loses no work, and overwri
 // in h1, moved them both to h2, answered two questions about Al, and listed him again in h3.
 const old_data = embed "../test/old-data/"
 
-fn old_backup() -> Backup {
-  var files = Map.of(old_data, ((name, contents)) => ("data/{name}", copy contents))
+// The files of a server that had both, but no merges. They hold nine changes, which leave four
+// people in four households, and Al's age in conflict.
+const data_before_merges = embed "../test/data-before-merges/"
+
+fn old_backup() -> Backup { backup_of(old_data) }
+
+fn backup_of(folder: [(Str, [u8])]) -> Backup {
+  var files = Map.of(folder, ((name, contents)) => ("data/{name}", copy contents))
   files["devices.txt"] = copy device_list.bytes
   Backup { files }
 }
@@ -1317,5 +1323,31 @@ test "data that's up to date opens on a full disk" {
     set_disk_fault(:full, optional: true)
     start([])
     expect is_welcomed("bo", mark) and vacancy_totals() == (3, 2, 2)
+  })
+}
+
+test "marks and acknowledgments from before merges stay good" {
+  with_server(() => {
+    restore(backup_of(data_before_merges))
+    for _ in 0..2 {
+      expect is_welcomed("bo", "9-e0bc86ad37a4ffaceaa2465b61b5f746bb1bca4b3f775558cfd3e6d8262a1fac")
+      expect ask("cy", push(3, split("n/h1", "n/h2", ["eli"])))
+        == `{"type":"ack","seq":3,"version":5,"outcome":{"type":"moved"}}`
+      expect items(ask("bo", pull(0)), "deltas")[..9].map(delta => outcome(delta)) == [
+        `{"type":"listed","added":["al"],"elsewhere":[]}`,
+        `{"type":"answered","replaced":{},"conflicts":[]}`,
+        `{"type":"answered","replaced":{},"conflicts":["age"]}`,
+        `{"type":"listed","added":["dee","eli"],"elsewhere":[]}`,
+        `{"type":"moved"}`,
+        rejected("not_an_occupant"),
+        `{"type":"listed","added":[],"elsewhere":[{"person":"eli","household":"n/h2"}]}`,
+        `{"type":"moved"}`,
+        `{"type":"listed","added":["fay"],"elsewhere":[]}`,
+      ]
+      expect versions(ask("bo", pull(0, "person:eli"))) == [4, 5, 8]
+
+      expect is_ack(ask("ann", push(2, split("h1", "h2", ["al"]))))
+      restart_after_power_loss()
+    }
   })
 }

@@ -1,0 +1,2 @@
+
+53298529 5171 13 2 2841
