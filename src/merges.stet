@@ -1,0 +1,56 @@
+// Whom each id stands for. Ids that were merged form a group, which names its kept person, so
+// finding them takes two lookups however many merges lie between.
+import server/store
+import ./ids { PersonId, Version }
+
+// A group is named by one of its ids, which needn't be the kept one. Each of the others has a row.
+data Member { group: PersonId }
+data MemberIndexes { group: store.Index<PersonId> }
+
+MemberIndexes is store.Indexes<PersonId, Member> {
+  fn add_keys(edit self, _id: PersonId, member: Member) { @group.add(member.group) }
+}
+
+// An id that was never merged is a group of one, which has no row.
+data Group { kept: PersonId, merged_at: Version }
+
+pub type Merges {
+  members: store.Table<PersonId, Member, store.InMemory, MemberIndexes> = store.Table(),
+  groups: store.Table<PersonId, Group> = store.Table(),
+}
+
+pub Merges is store.Tables
+
+pub fn Merges.new() -> Merges { Merges {} }
+
+fn Merges.group_of(self, id: PersonId) -> PersonId { @members.get(id)?.group else id }
+
+// The person whom an id stands for now, which is itself unless it's retired.
+pub fn Merges.kept(self, id: PersonId) -> PersonId {
+  group = @group_of(id)
+  @groups.get(group)?.kept else group
+}
+
+pub fn Merges.is_retired(self, id: PersonId) -> Bool { @kept(id) != id }
+
+// The version of the latest merge into the person whom an id stands for, or 0 if there's none.
+pub fn Merges.merged_at(self, id: PersonId) -> Version {
+  @groups.get(@group_of(id))?.merged_at else 0
+}
+
+// From now on, each id that stood for `retired` stands for `kept`.
+pub fn Merges.retire(edit self, retired: PersonId, kept: PersonId, version: Version) {
+  // The smaller group joins the larger, so an id is only rewritten when its group doubles.
+  var from = @group_of(retired), into = @group_of(kept)
+  if @members.count_by(it => it.group, from) > @members.count_by(it => it.group, into) {
+    swap(edit from, edit into)
+  }
+
+  for id in @members.all_with_key(it => it.group, from).keys() {
+    @members.put(id, Member { group: into })
+  }
+
+  @members.put(from, Member { group: into })
+  @groups.remove(from)
+  @groups.put(into, Group { kept, merged_at: version })
+}
