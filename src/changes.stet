@@ -28,7 +28,7 @@ pub data Resolution { form: FormId, base: Version, question: QuestionId, value: 
 
 pub type Outcome =
   | listed(Listed)
-  | moved
+  | moved(Moved)
   | answered(Answered)
   | resolved(Resolved)
   | rejected(Rejection)
@@ -39,15 +39,31 @@ pub spec fn Outcome.is_rejected_as(self, reason: Reason) -> Bool {
   self is :rejected(rejection) and rejection.reason == reason
 }
 
+// The retired ids that a change named, each with its kept id. The JSON leaves it out if it's empty,
+// which also keeps the digests of older entries as they were.
+pub type Aliases = Map<PersonId, PersonId>
+
 // `elsewhere` has those on the roster who stay in another household.
-pub data Listed { added: List<PersonId>, elsewhere: List<Residence> }
+pub data Listed { added: List<PersonId>, elsewhere: List<Residence>, aliases: Aliases = Map() }
+pub Listed is Json { omits_defaults = true }
+
 pub data Residence { person: PersonId, household: HouseholdId }
+
+pub data Moved { aliases: Aliases = Map() }
+pub Moved is Json { omits_defaults = true }
 
 // `replaced` has the versions of the answers that are gone, for each question that lost any.
 // `conflicts` has the edit's questions that it left in conflict.
-pub data Answered { replaced: Map<QuestionId, List<Version>>, conflicts: List<QuestionId> }
+pub data Answered {
+  replaced: Map<QuestionId, List<Version>>,
+  conflicts: List<QuestionId>,
+  aliases: Aliases = Map(),
+}
 
-pub data Resolved { replaced: List<Version> }
+pub Answered is Json { omits_defaults = true }
+
+pub data Resolved { replaced: List<Version>, aliases: Aliases = Map() }
+pub Resolved is Json { omits_defaults = true }
 
 // A change that's rejected leaves the census as it was.
 pub data Rejection { reason: Reason }

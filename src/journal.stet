@@ -4,11 +4,41 @@ import codec
 import json { Json }
 import sha256
 import server/store
-import ./changes { Change, Outcome }
+import ./changes { Answered, Change, Listed, Moved, Outcome, Rejection, Resolved }
 import ./ids { FormId, Seq, Version }
 
 pub data Entry { device: Text, seq: Seq, received_at: Moment, change: Change, outcome: Outcome }
 Entry is Json
+
+pub Entry is store.Row {
+  version = 2
+
+  fn upgrade(take old: EntryV1) -> Entry {
+    EntryV1 { device, seq, received_at, change, outcome } = take old
+    Entry { device, seq, received_at, change, outcome: outcome.upgrade() }
+  }
+}
+
+// An entry as it was saved before there were merges, when `moved` held nothing.
+data EntryV1 { device: Text, seq: Seq, received_at: Moment, change: Change, outcome: OutcomeV1 }
+pub EntryV1 is store.Row
+
+type OutcomeV1 =
+  | listed(Listed)
+  | moved
+  | answered(Answered)
+  | resolved(Resolved)
+  | rejected(Rejection)
+
+fn OutcomeV1.upgrade(take self) -> Outcome {
+  match take self {
+    :listed(listed) => :listed(listed)
+    :moved => :moved(Moved {})
+    :answered(answered) => :answered(answered)
+    :resolved(resolved) => :resolved(resolved)
+    :rejected(rejection) => :rejected(rejection)
+  }
+}
 
 // Whether this belongs in a form's history. A person's has a roster or a split only if it housed
 // them.
@@ -18,7 +48,7 @@ pub spec fn Entry.concerns(self, form: FormId) -> Bool {
       or (@outcome is :listed(listed) and any person in listed.added { form == person.form() })
     :split(split) => form == split.from.form()
       or form == split.into.form()
-      or (@outcome is :moved and any person in split.people { form == person.form() })
+      or (@outcome is :moved(_) and any person in split.people { form == person.form() })
     :answer(answers) => form == answers.form
     :resolve(resolution) => form == resolution.form
   }
@@ -35,7 +65,7 @@ fn Entry.forms(self) -> List<FormId> {
     }
     :split(split) => {
       forms += [split.from.form(), split.into.form()]
-      if @outcome is :moved { forms += split.people.map(person => person.form()) }
+      if @outcome is :moved(_) { forms += split.people.map(person => person.form()) }
     }
     :answer(answers) => forms.push(answers.form)
     :resolve(resolution) => forms.push(resolution.form)

@@ -1,4 +1,4 @@
-import ./changes { Rejection, Roster }
+import ./changes { Roster }
 import ./ids { HouseholdId }
 
 fn entry(seq: Seq) -> Entry {
@@ -41,7 +41,7 @@ test "a digest depends on every part of every entry up to it, and on none after 
     Entry { ..first, device: "bo" },
     Entry { ..first, received_at: Moment.epoch() + 1ms },
     Entry { ..first, change: :roster(Roster { household: HouseholdId("h2"), people: Set() }) },
-    Entry { ..first, outcome: :moved },
+    Entry { ..first, outcome: :moved(Moved {}) },
   )
   last = Entry { ..first, device: "cy" }
   expect journal_of([first, last]).digest(2) != journal_of([other, last]).digest(2)
@@ -54,4 +54,18 @@ test "entries that were saved with no digests get the ones that they would have 
   upgraded.digests.clear()
   while upgraded.missing_digests() > 0 { upgraded.add_digest() }
   expect upgraded.digests.all().to_list() == journal.digests.all().to_list()
+}
+
+test "an outcome that was saved before merges is sent and hashed as it was" {
+  (saved, text) = each<(OutcomeV1, Text)>(
+    (:listed(Listed { added: [], elsewhere: [] }), `{"type":"listed","added":[],"elsewhere":[]}`),
+    (:moved, `{"type":"moved"}`),
+    (
+      :answered(Answered { replaced: Map(), conflicts: [] }),
+      `{"type":"answered","replaced":{},"conflicts":[]}`,
+    ),
+    (:resolved(Resolved { replaced: [2, 3] }), `{"type":"resolved","replaced":[2,3]}`),
+    (:rejected(Rejection { reason: :no_conflict }), `{"type":"rejected","reason":"no_conflict"}`),
+  )
+  expect json.encode(saved.upgrade()) == text
 }

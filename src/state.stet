@@ -1,7 +1,7 @@
 // All that's stored, and the one path by which a device's change reaches it.
 import server/saved_state
 import server/store
-import ./changes { Change, Outcome, Reason, Rejection, Resolution, max_occupants }
+import ./changes { Change, Moved, Outcome, Reason, Rejection, Resolution, max_occupants }
 import ./devices { Device }
 import ./forms { Forms }
 import ./households { Households }
@@ -118,7 +118,7 @@ pub fn State.receive(edit self, device: Device, push: Push, now: Moment) -> Ack 
   // A split happens unless something bars it, and then moves all of its people and nobody else.
   claim if succeeds and push.seq > acked and push.change is :split(split) {
     match before.households.bar_to_split(split) {
-      none => result.outcome is :moved
+      none => result.outcome is :moved(_)
         and @households.has_settled(before.households, split.people.keys(), split.into)
       some(reason) => result.outcome.is_rejected_as(reason)
     }
@@ -277,7 +277,7 @@ fn State.apply(edit self, device: Device, change: Change) -> Outcome fails Rejec
     :roster(roster) => :listed(@households.list(roster))
     :split(split) => {
       @households.split(split)
-      :moved
+      :moved(Moved {})
     }
     :answer(answers) => {
       @check_form(answers.form, answers.base)

@@ -127,7 +127,7 @@ fn Tablet.follow(edit self, delta: Delta) {
   @seen.add(label)
   match (delta.change, delta.outcome) {
     (:roster(roster), :listed(listed)) => @place(listed.added, roster.household)
-    (:split(split), :moved) => @place(split.people.keys(), split.into)
+    (:split(split), :moved(_)) => @place(split.people.keys(), split.into)
     (:answer(Edit { form, answers, .. }), :answered(answered)) => for question, value in answers {
       @replace(answered.replaced.get(question) else [], Given { form, question, value, label })
     }
@@ -223,7 +223,7 @@ test "the server and each tablet agree with a plain model" (seed: u64) { _ = run
 
 test "random field work reaches the outcomes that matter" {
   outcomes = List.filled_by(20, seed => run_field_work(u64(seed))).flat_map(run => run)
-  expect outcomes.any(outcome => outcome is :moved)
+  expect outcomes.any(outcome => outcome is :moved(_))
   expect outcomes.any(outcome => outcome is :resolved(_))
   expect outcomes.any(outcome => outcome is :listed(listed) and not listed.elsewhere.is_empty())
   for reason in [changes.Reason.not_an_occupant, :no_conflict, :unseen_answer] {
