@@ -1,8 +1,10 @@
 // Who lives where. A person has one row, which names one household, and a household's occupants are
-// only an index of those rows. So there's no second list that could count someone again.
+// only an index of those rows. So there's no second list that could count someone again. A
+// retired id has no row.
 import server/store
-import ./changes { Listed, Reason, Rejection, Residence, Roster, Split, max_occupants }
-import ./ids { HouseholdId, PersonId }
+import ./changes { Listed, Moved, Reason, Rejection, Residence, Roster, Split, max_occupants }
+import ./ids { HouseholdId, PersonId, Version }
+import ./merges { Merges }
 
 data Household {}
 data Vacancy {}
@@ -18,6 +20,7 @@ pub type Households {
   households: store.Table<HouseholdId, Household> = store.Table(),
   people: store.Table<PersonId, Person, store.InMemory, PersonIndexes> = store.Table(),
   vacancies: store.Table<HouseholdId, Vacancy> = store.Table(),
+  pub readonly merges: Merges = Merges(),
 }
 
 pub Households is store.Tables
@@ -27,6 +30,9 @@ pub fn Households.new() -> Households { Households {} }
 pub fn Households.has(self, household: HouseholdId) -> Bool { @households.has(household) }
 
 pub fn Households.home_of(self, person: PersonId) -> HouseholdId? { @people.get(person)?.home }
+
+// Where the person whom an id stands for lives, even if it's retired.
+pub fn Households.locate(self, id: PersonId) -> HouseholdId? { @home_of(@merges.kept(id)) }
 
 // Whether everyone's household exists.
 pub spec fn Households.is_valid(self) -> Bool {
@@ -204,7 +210,7 @@ pub spec fn Households.has_room(self, household: HouseholdId, arrivals: Int) -> 
 
 // Those on a roster who are new to the census, in the roster's order.
 pub spec fn Households.newcomers(self, roster: Roster) -> [PersonId] {
-  roster.people.keys().filter(person => @home_of(person) is none)
+  roster.people.keys().filter(person => @home_of(person) is none and not @merges.is_retired(person))
 }
 
 // Whether one household could hold everyone on a roster, and this one has room for the newcomers.
@@ -232,7 +238,7 @@ pub spec fn Households.are_elsewhere(self, roster: Roster, elsewhere: [Residence
   every residence: Residence {
     elsewhere.has(residence)
       == (roster.people.has(residence.person)
-        and @home_of(residence.person) == residence.household
+        and @locate(residence.person) == residence.household
         and residence.household != roster.household)
   }
 }
@@ -259,11 +265,13 @@ pub fn Households.list(edit self, roster: Roster) -> Listed fails Rejection {
   claim if succeeds {
     every person: PersonId {
       @home_of(person)
-        == if before.home_of(person) is none and roster.people.has(person) {
-          some(roster.household)
-        } else {
-          before.home_of(person)
-        }
+        == if before.home_of(person) is none
+            and not before.merges.is_retired(person)
+            and roster.people.has(person) {
+              some(roster.household)
+            } else {
+              before.home_of(person)
+            }
     }
   }
 
@@ -271,29 +279,36 @@ pub fn Households.list(edit self, roster: Roster) -> Listed fails Rejection {
   if roster.people.size > max_occupants { fail Rejection { reason: :household_full } }
 
   people = roster.people.keys()
-  added = people.filter(person => @home_of(person) is none)
+  added = people.filter(person => @home_of(person) is none and not @merges.is_retired(person))
   elsewhere = people.filter_map(person => {
-    home = try @home_of(person)
+    home = try @locate(person)
     if home == roster.household { none } else { Residence { person, household: home } }
   })
 
   @check_room(roster.household, added.size)
   @settle(added, roster.household)
   @update_vacancy(roster.household)
-  Listed { added, elsewhere }
+  Listed { added, elsewhere, aliases: @merges.aliases(roster.people) }
+}
+
+// The people whom a split names, once each and by their kept ids.
+pub fn Households.movers(self, split: Split) -> List<PersonId> {
+  var movers = Set<PersonId>()
+  for id in split.people { movers.add(@merges.kept(id)) }
+  movers.keys()
 }
 
 // Why a split can't happen, or none if it can.
 pub spec fn Households.bar_to_split(self, split: Split) -> Reason? {
-  if any person in split.people { @home_of(person) != split.from } { return :not_an_occupant }
-  if not @has_room(split.into, split.people.size) { return :household_full }
+  if any person in split.people { @locate(person) != split.from } { return :not_an_occupant }
+  if not @has_room(split.into, @movers(split).size) { return :household_full }
   none
 }
 
-pub fn Households.split(edit self, split: Split) fails Rejection {
+pub fn Households.split(edit self, split: Split) -> Moved fails Rejection {
   // Everyone who was chosen moves and nobody else does, or else nothing happens.
   claim if fails { identical(self, old self) }
-  claim if succeeds { @has_settled(old self, split.people.keys(), split.into) }
+  claim if succeeds { @has_settled(old self, (old self).movers(split), split.into) }
 
   // It happens exactly when they all live there and there's room, and the population is unchanged.
   claim match (old self).bar_to_split(split) {
@@ -304,14 +319,24 @@ pub fn Households.split(edit self, split: Split) fails Rejection {
   claim @people.size() == old @people.size()
   claim if (old self).tracks_vacancies() { @tracks_vacancies() }
 
-  if split.people.any(person => @home_of(person) != split.from) {
+  if split.people.any(person => @locate(person) != split.from) {
     fail Rejection { reason: :not_an_occupant }
   }
 
-  @check_room(split.into, split.people.size)
-  @settle(split.people.keys(), split.into)
+  movers = @movers(split)
+  @check_room(split.into, movers.size)
+  @settle(movers, split.into)
   @update_vacancy(split.from)
   @update_vacancy(split.into)
+  Moved { aliases: @merges.aliases(split.people) }
+}
+
+// Takes `retired` out of their household for good. Their id then stands for `kept`.
+pub fn Households.merge(edit self, retired: PersonId, kept: PersonId, version: Version) {
+  left = @home_of(retired) else panic("only someone who is counted is merged")
+  @merges.retire(retired, kept, version)
+  @people.remove(retired)
+  @update_vacancy(left)
 }
 
 fn Households.settle(edit self, people: [PersonId], home: HouseholdId) {
@@ -329,7 +354,9 @@ fn Households.is_vacant(self, household: HouseholdId) -> Bool {
 
 // Whether this differs from `before` only in `vacancies`.
 pub spec fn Households.has_rows_of(self, before: Households) -> Bool {
-  identical(@households, before.households) and identical(@people, before.people)
+  identical(@households, before.households)
+    and identical(@people, before.people)
+    and identical(@merges, before.merges)
 }
 
 pub fn Households.update_vacancy(edit self, household: HouseholdId) {
@@ -351,8 +378,12 @@ pub fn Households.missing_vacancies(self) -> List<HouseholdId> {
   @households.all().keys().filter(id => @is_vacant(id) and not @vacancies.has(id))
 }
 
-// Returns whether everyone who was counted before is still counted, in a household that exists.
+// Returns whether everyone who was counted before is still counted, in a household that exists, or
+// else has been merged into someone who is counted.
 pub fn Households.keeps_everyone(self, before: Households) -> Bool {
   @households.all_old_rows(before.households, _ => false)
-    and @people.all_changes(before.people, (_, _, now) => now is some(person) and @has(person.home))
+    and @people.all_changes(before.people, (id, _, now) => match now {
+      some(person) => @has(person.home)
+      none => @locate(id) is not none
+    })
 }

@@ -41,14 +41,15 @@ fn OutcomeV1.upgrade(take self) -> Outcome {
 }
 
 // Whether this belongs in a form's history. A person's has a roster or a split only if it housed
-// them.
+// them, under any of their ids.
 pub spec fn Entry.concerns(self, form: FormId) -> Bool {
   match @change {
     :roster(roster) => form == roster.household.form()
       or (@outcome is :listed(listed) and any person in listed.added { form == person.form() })
     :split(split) => form == split.from.form()
       or form == split.into.form()
-      or (@outcome is :moved(_) and any person in split.people { form == person.form() })
+      or (@outcome is :moved(moved)
+        and any id in split.people { form == (moved.aliases.get(id) else id).form() })
     :answer(answers) => form == answers.form
     :resolve(resolution) => form == resolution.form
   }
@@ -65,7 +66,9 @@ fn Entry.forms(self) -> List<FormId> {
     }
     :split(split) => {
       forms += [split.from.form(), split.into.form()]
-      if @outcome is :moved(_) { forms += split.people.map(person => person.form()) }
+      if @outcome is :moved(moved) {
+        forms += split.people.map(id => (moved.aliases.get(id) else id).form())
+      }
     }
     :answer(answers) => forms.push(answers.form)
     :resolve(resolution) => forms.push(resolution.form)

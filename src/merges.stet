@@ -1,6 +1,7 @@
 // Whom each id stands for. Ids that were merged form a group, which names its kept person, so
 // finding them takes two lookups however many merges lie between.
 import server/store
+import ./changes { Aliases }
 import ./ids { PersonId, Version }
 
 // A group is named by one of its ids, which needn't be the kept one. Each of the others has a row.
@@ -32,6 +33,16 @@ pub fn Merges.kept(self, id: PersonId) -> PersonId {
 }
 
 pub fn Merges.is_retired(self, id: PersonId) -> Bool { @kept(id) != id }
+
+// Those of `named` that are retired, each with its kept id.
+pub fn Merges.aliases(self, named: Set<PersonId>) -> Aliases {
+  var aliases = Aliases()
+  for id in named {
+    if @is_retired(id) { aliases[id] = @kept(id) }
+  }
+
+  aliases
+}
 
 // The version of the latest merge into the person whom an id stands for, or 0 if there's none.
 pub fn Merges.merged_at(self, id: PersonId) -> Version {

@@ -1,7 +1,7 @@
 // All that's stored, and the one path by which a device's change reaches it.
 import server/saved_state
 import server/store
-import ./changes { Change, Moved, Outcome, Reason, Rejection, Resolution, max_occupants }
+import ./changes { Change, Outcome, Reason, Rejection, Resolution, max_occupants }
 import ./devices { Device }
 import ./forms { Forms }
 import ./households { Households }
@@ -119,7 +119,7 @@ pub fn State.receive(edit self, device: Device, push: Push, now: Moment) -> Ack 
   claim if succeeds and push.seq > acked and push.change is :split(split) {
     match before.households.bar_to_split(split) {
       none => result.outcome is :moved(_)
-        and @households.has_settled(before.households, split.people.keys(), split.into)
+        and @households.has_settled(before.households, before.households.movers(split), split.into)
       some(reason) => result.outcome.is_rejected_as(reason)
     }
   }
@@ -128,7 +128,7 @@ pub fn State.receive(edit self, device: Device, push: Push, now: Moment) -> Ack 
   claim every person: PersonId {
     if before.households.home_of(person) is some(home) and @households.home_of(person) != home {
       push.change is :split(split)
-        and split.people.has(person)
+        and before.households.movers(split).has(person)
         and split.from == home
         and @households.home_of(person) == split.into
     }
@@ -275,10 +275,7 @@ fn State.apply(edit self, device: Device, change: Change) -> Outcome fails Rejec
 
   match change {
     :roster(roster) => :listed(@households.list(roster))
-    :split(split) => {
-      @households.split(split)
-      :moved(Moved {})
-    }
+    :split(split) => :moved(@households.split(split))
     :answer(answers) => {
       @check_form(answers.form, answers.base)
       :answered(@forms.answer(answers, device.name, @journal.next_version()))
