@@ -3,8 +3,9 @@ import json { Json }
 import ./ids { FormId, HouseholdId, PersonId, QuestionId, Version }
 import ./question { Value }
 
-pub const max_occupants = 10_000  // That's room for a prison or a barracks.
-const max_answers = 200           // in one change
+pub const max_occupants = 10_000      // That's room for a prison or a barracks.
+const max_answers = 200               // in one change
+pub const max_merged_answers = 1_000  // A merge's outcome has each of them.
 
 pub type Change = roster(Roster) | split(Split) | answer(Edit) | resolve(Resolution)
 pub Change is Json { tag = :member("type") }
@@ -76,3 +77,4 @@ pub type Reason =
   | not_a_supervisor  // An enumerator tried to resolve a conflict.
   | no_conflict       // The question isn't in conflict, perhaps because it was just resolved.
   | unseen_answer     // The conflict has an answer from after the resolution's base.
+  | form_too_large    // The duplicate's form has over `max_merged_answers` answers.

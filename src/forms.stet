@@ -1,6 +1,6 @@
 // The answers on every form. Each question is a row of its own, so edits to separate ones merge.
 import server/store
-import ./changes { Answered, Edit, Reason, Rejection, Resolution, Resolved }
+import ./changes { Answered, Edit, Reason, Rejection, Resolution, Resolved, max_merged_answers }
 import ./ids { FormId, QuestionId, Version }
 import ./question { Answer, Question, disagree }
 
@@ -181,4 +181,36 @@ pub fn Forms.resolve(edit self, change: Resolution, device: Str, version: Versio
 
   @questions.put((change.form, change.question), question)
   Resolved { replaced }
+}
+
+// The answers that a merge moved, and those of their questions that are now in conflict.
+pub data Transfer { answers: Map<QuestionId, List<Answer>>, conflicts: List<QuestionId> }
+
+// Moves all of one form's answers to another.
+pub fn Forms.merge(edit self, from: FormId, into: FormId) -> Transfer fails Rejection {
+  if @is_too_large(from) { fail Rejection { reason: :form_too_large } }
+
+  var answers = Map<QuestionId, List<Answer>>(), conflicts = List<QuestionId>()
+  for (_, id) in @questions_of(from).keys() {
+    moved = @question(from, id).answers
+    var question = @question(into, id)
+    question.absorb(moved)
+    if question.is_conflict() { conflicts.push(id) }
+    answers[id] = moved
+    @questions.put((into, id), question)
+    @questions.remove((from, id))
+  }
+
+  Transfer { answers, conflicts }
+}
+
+// A form can be of any size, so this copies no answer and stops at the limit.
+fn Forms.is_too_large(self, form: FormId) -> Bool {
+  var count = 0
+  for row in @questions_of(form) {
+    count += row.read(question => question.answers.size)
+    if count > max_merged_answers { return true }
+  }
+
+  false
 }

@@ -104,6 +104,12 @@ pub fn Question.answer(edit self, take new: Answer, base: Version) -> List<Versi
   replaced
 }
 
+// Adds the answers that this question had on another form, and replaces none.
+pub fn Question.absorb(edit self, moved: [Answer]) {
+  @answers.extend(moved)
+  @answers.sort_by(answer => answer.version)
+}
+
 pub type Unresolvable = no_conflict | unseen_answer
 
 // Replaces all sides of a conflict with one answer, and returns their versions. It fails if one of
