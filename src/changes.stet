@@ -10,6 +10,15 @@ pub const max_merged_answers = 1_000  // A merge's outcome has each of them.
 pub type Change = roster(Roster) | split(Split) | answer(Edit) | resolve(Resolution)
 pub Change is Json { tag = :member("type") }
 
+// The form that an answer or a resolution names.
+pub fn Change.form(self) -> FormId? {
+  match self {
+    :answer(answers) => answers.form
+    :resolve(resolution) => resolution.form
+    :roster(_) | :split(_) => none
+  }
+}
+
 // The people whom a device believes to live in a household, which is created if it's new.
 pub data Roster { household: HouseholdId, people: Set<PersonId> }
 

@@ -288,7 +288,7 @@ pub fn Households.list(edit self, roster: Roster) -> Listed fails Rejection {
   @check_room(roster.household, added.size)
   @settle(added, roster.household)
   @update_vacancy(roster.household)
-  Listed { added, elsewhere, aliases: @merges.aliases(roster.people) }
+  Listed { added, elsewhere, aliases: @merges.aliases(people) }
 }
 
 // The people whom a split names, once each and by their kept ids.
@@ -328,7 +328,7 @@ pub fn Households.split(edit self, split: Split) -> Moved fails Rejection {
   @settle(movers, split.into)
   @update_vacancy(split.from)
   @update_vacancy(split.into)
-  Moved { aliases: @merges.aliases(split.people) }
+  Moved { aliases: @merges.aliases(split.people.keys()) }
 }
 
 // Takes `retired` out of their household for good. Their id then stands for `kept`.

@@ -5,9 +5,19 @@ import json { Json }
 import sha256
 import server/store
 import ./changes { Answered, Change, Listed, Moved, Outcome, Rejection, Resolved }
-import ./ids { FormId, Seq, Version }
+import ./ids { FormId, PersonId, Seq, Version }
 
-pub data Entry { device: Text, seq: Seq, received_at: Moment, change: Change, outcome: Outcome }
+// `merged_into` is the kept id, for an answer or a resolution that names a retired one. That's
+// whose history it's in, and the outcome doesn't say so if it was rejected.
+pub data Entry {
+  device: Text,
+  seq: Seq,
+  received_at: Moment,
+  change: Change,
+  outcome: Outcome,
+  merged_into: PersonId? = none,
+}
+
 Entry is Json
 
 pub Entry is store.Row {
@@ -50,8 +60,8 @@ pub spec fn Entry.concerns(self, form: FormId) -> Bool {
       or form == split.into.form()
       or (@outcome is :moved(moved)
         and any id in split.people { form == (moved.aliases.get(id) else id).form() })
-    :answer(answers) => form == answers.form
-    :resolve(resolution) => form == resolution.form
+    :answer(answers) => form == (@merged_into?.form() else answers.form)
+    :resolve(resolution) => form == (@merged_into?.form() else resolution.form)
   }
 }
 
@@ -70,8 +80,8 @@ fn Entry.forms(self) -> List<FormId> {
         forms += split.people.map(id => (moved.aliases.get(id) else id).form())
       }
     }
-    :answer(answers) => forms.push(answers.form)
-    :resolve(resolution) => forms.push(resolution.form)
+    :answer(answers) => forms.push(@merged_into?.form() else answers.form)
+    :resolve(resolution) => forms.push(@merged_into?.form() else resolution.form)
   }
 
   forms

@@ -57,13 +57,15 @@ pub data Delta {
   outcome: Outcome,
 }
 
-// A household's form has `occupants`, and a person's has `household`. Here and in Conflicts, `next`
-// is the cursor of the following page, if there is one.
+// A household's form has `occupants`, and a person's has `household`. A retired id's is the kept
+// person's, with `merged_into`. Here and in Conflicts, `next` is the cursor of the following page,
+// if there is one.
 pub data Form {
   version: Version,
   mark: Text,
   occupants: List<PersonId>? = none,
   household: HouseholdId? = none,
+  merged_into: PersonId? = none,
   questions: List<FormQuestion>,
   next: Text?,
 }

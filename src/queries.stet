@@ -75,7 +75,7 @@ pub fn pull(state: State, request: Pull) -> Deltas fails Refusal {
       return Deltas { deltas, through, mark: state.journal.mark(through), more: true }
     }
 
-    Entry { device, seq, received_at, change, outcome } =
+    Entry { device, seq, received_at, change, outcome, .. } =
       state.journal.get(version) else panic("the journal has each version that it lists")
     delta = Delta { version, device, seq, received_at, change, outcome }
     page_bytes += bytes.memory_size(delta) else panic("a delta can be measured")
@@ -99,7 +99,11 @@ pub fn form(state: State, request: ReadForm) -> Form fails Refusal {
   // A question is shown with all of its answers, and as a conflict exactly when they differ.
   claim if succeeds {
     every shown in result.questions {
-      shown.answers == state.forms.question(request.form, shown.question).answers
+      shown.answers
+          == state.forms.question(
+            state.households.merges.kept_form(request.form),
+            shown.question,
+          ).answers
         and shown.is_conflict == disagree(shown.answers)
     }
   }
@@ -108,7 +112,7 @@ pub fn form(state: State, request: ReadForm) -> Form fails Refusal {
     match ids.subject(request.form) {
       :household(id) =>
         result.occupants is some(occupants) and occupants == state.households.occupants(id)
-      :person(id) => result.household == state.households.home_of(id)
+      :person(id) => result.household == state.households.locate(id)
     }
   }
 
@@ -116,7 +120,8 @@ pub fn form(state: State, request: ReadForm) -> Form fails Refusal {
     fail Refusal { code: :unknown_form, detail: "there's no {request.form}" }
   }
 
-  page = state.forms.questions_of(request.form).page(
+  merges = state.households.merges
+  page = state.forms.questions_of(merges.kept_form(request.form)).page(
     request.cursor,
     max_page_items,
     ((_, id), question) => FormQuestion {
@@ -130,13 +135,14 @@ pub fn form(state: State, request: ReadForm) -> Form fails Refusal {
   var reply = Form {
     version,
     mark: state.journal.mark(version),
+    merged_into: merges.merged_into(request.form),
     questions: page.items,
     next: page.next,
   }
 
   match ids.subject(request.form) {
     :household(id) => reply.occupants = state.households.occupants(id)
-    :person(id) => reply.household = state.households.home_of(id)
+    :person(id) => reply.household = state.households.locate(id)
   }
 
   reply

@@ -1,7 +1,9 @@
 // All that's stored, and the one path by which a device's change reaches it.
 import server/saved_state
 import server/store
-import ./changes { Change, Outcome, Reason, Rejection, Resolution, max_occupants }
+import ./changes {
+  Answered, Change, Edit, Outcome, Reason, Rejection, Resolution, Resolved, max_occupants,
+}
 import ./devices { Device }
 import ./forms { Forms }
 import ./households { Households }
@@ -70,6 +72,7 @@ pub fn State.receive(edit self, device: Device, push: Push, now: Moment) -> Ack 
       received_at: now,
       change: push.change,
       outcome: result.outcome,
+      merged_into: before.merged_into(push.change),
     })
   }
 
@@ -242,6 +245,8 @@ pub fn State.receive(edit self, device: Device, push: Push, now: Moment) -> Ack 
     fail Refusal { code: :over_quota, detail: "this device has stored all that it may" }
   }
 
+  merged_into = @merged_into(push.change)
+
   // A rejection is saved and acknowledged too. Otherwise it would block the device's later changes,
   // and a second try could have another outcome.
   outcome = @apply(device, push.change) catch rejection { Outcome.rejected(rejection) }
@@ -251,6 +256,7 @@ pub fn State.receive(edit self, device: Device, push: Push, now: Moment) -> Ack 
     received_at: now,
     change: push.change,
     outcome,
+    merged_into,
   })
 
   Ack { seq: push.seq, version, outcome }
@@ -278,13 +284,38 @@ fn State.apply(edit self, device: Device, change: Change) -> Outcome fails Rejec
     :split(split) => :moved(@households.split(split))
     :answer(answers) => {
       @check_form(answers.form, answers.base)
-      :answered(@forms.answer(answers, device.name, @journal.next_version()))
+      answered = @forms.answer(@aim_edit(answers), device.name, @journal.next_version())
+      :answered(Answered { ..answered, aliases: @households.merges.form_aliases(answers.form) })
     }
     :resolve(resolution) => {
       if device.role is not :supervisor { fail Rejection { reason: :not_a_supervisor } }
       @check_form(resolution.form, resolution.base)
-      :resolved(@forms.resolve(resolution, device.name, @journal.next_version()))
+      resolved = @forms.resolve(@aim_resolution(resolution), device.name, @journal.next_version())
+      :resolved(Resolved { ..resolved, aliases: @households.merges.form_aliases(resolution.form) })
     }
+  }
+}
+
+fn State.merged_into(self, change: Change) -> PersonId? {
+  @households.merges.merged_into(try change.form())
+}
+
+// An edit as it's applied, which is to the kept form and with a base that can be trusted.
+fn State.aim_edit(self, change: Edit) -> Edit {
+  merges = @households.merges
+  Edit {
+    ..change,
+    form: merges.kept_form(change.form),
+    base: merges.trusted_base(change.form, change.base),
+  }
+}
+
+fn State.aim_resolution(self, change: Resolution) -> Resolution {
+  merges = @households.merges
+  Resolution {
+    ..change,
+    form: merges.kept_form(change.form),
+    base: merges.trusted_base(change.form, change.base),
   }
 }
 
@@ -308,11 +339,11 @@ pub fn State.add_vacancies(edit self, vacant: [HouseholdId]) {
 pub fn State.has_form(self, form: FormId) -> Bool {
   claim result
     == ((any id: HouseholdId { form == id.form() and @households.has(id) })
-      or any id: PersonId { form == id.form() and @households.home_of(id) is not none })
+      or any id: PersonId { form == id.form() and @households.locate(id) is not none })
 
   match ids.subject(form) {
     :household(id) => @households.has(id)
-    :person(id) => @households.home_of(id) is not none
+    :person(id) => @households.locate(id) is not none
   }
 }
 

@@ -295,3 +295,53 @@ test "a delta that's larger than a page ends one, and doesn't stop the download"
   upload(edit state, answer("person:al", 1, ""))
   expect pages(state, each<FormId?>(none, "person:al")) == [[1, 2], [3], [4]]
 }
+
+// ## Retired ids
+
+fn send(edit state: State, name: Str, change: Change) -> Outcome {
+  push = Push { seq: state.journal.last_seq(name) + 1, change }
+  state.receive(device(name), push, Moment.epoch()).outcome
+}
+
+fn age(form: FormId, base: Version, value: Value) -> Change {
+  :answer(Edit { form, base, answers: Map.of_pairs([(QuestionId("age"), copy value)]) })
+}
+
+fn ages(state: State, form: FormId) -> List<Text> {
+  queries.form(state, ReadForm { form }).questions[0].answers.map(given => Text(given.value))
+}
+
+// Ann gives Al's age in version 2, and Bea is merged into Al in version 3.
+fn with_merge() -> State {
+  var state = with_people()
+  upload(edit state, age("person:al", 1, "30"))
+  upload(edit state, :roster(Roster { household: houses[0], people: Set() }))
+  state.households.merge(people[1], people[0], 3)
+  state
+}
+
+test "an answer replaces another device's only if it names the kept id and has seen the merge" {
+  (form, base, left) = each<(FormId, Version, List<Text>)>(
+    ("person:al", 2, ["30", "31"]),
+    ("person:al", 3, ["31"]),
+    ("person:bea", 2, ["30", "31"]),
+    ("person:bea", 3, ["30", "31"]),
+  )
+  var state = with_merge()
+  :answered(answered) = send(edit state, "bo", age(form, base, "31")) else panic("it's accepted")
+  expect answered.aliases.keys() == people[1..2].filter(id => id.form() == form)
+  expect ages(state, "person:al") == left and ages(state, "person:bea") == left
+}
+
+test "an edit of a retired id is in the kept id's history, even if it's rejected" {
+  var state = with_merge()
+  _ = send(edit state, "bo", age("person:bea", 3, "31"))
+  expect send(edit state, "bo", age("person:bea", 9, "32"))
+    == :rejected(Rejection { reason: :future_base })
+
+  resolution = Resolution { form: "person:bea", base: 5, question: QuestionId("age"), value: "30" }
+  expect send(edit state, "sue", :resolve(resolution))
+    == :rejected(Rejection { reason: :unseen_answer })
+  expect pages(state, "person:al")[0].last_items(3) == [4, 5, 6]
+  expect pages(state, "person:bea")[0].all(version => version <= 3)
+}
