@@ -1,13 +1,13 @@
 // What a device can ask for, and what may come of it. Both are saved, and both are sent as JSON.
 import json { Json }
 import ./ids { FormId, HouseholdId, PersonId, QuestionId, Version }
-import ./question { Value }
+import ./question { Answer, Value }
 
 pub const max_occupants = 10_000      // That's room for a prison or a barracks.
 const max_answers = 200               // in one change
 pub const max_merged_answers = 1_000  // A merge's outcome has each of them.
 
-pub type Change = roster(Roster) | split(Split) | answer(Edit) | resolve(Resolution)
+pub type Change = roster(Roster) | split(Split) | answer(Edit) | resolve(Resolution) | merge(Merge)
 pub Change is Json { tag = :member("type") }
 
 // The form that an answer or a resolution names.
@@ -15,7 +15,7 @@ pub fn Change.form(self) -> FormId? {
   match self {
     :answer(answers) => answers.form
     :resolve(resolution) => resolution.form
-    :roster(_) | :split(_) => none
+    :roster(_) | :split(_) | :merge(_) => none
   }
 }
 
@@ -36,11 +36,15 @@ pub data Edit { form: FormId, base: Version, answers: Map<QuestionId, Value> }
 // A supervisor's answer to a question that's in conflict.
 pub data Resolution { form: FormId, base: Version, question: QuestionId, value: Value }
 
+// A supervisor's word that two ids are one person. Either may be retired already.
+pub data Merge { duplicate: PersonId, into: PersonId }
+
 pub type Outcome =
   | listed(Listed)
   | moved(Moved)
   | answered(Answered)
   | resolved(Resolved)
+  | merged(Merged)
   | rejected(Rejection)
 
 pub Outcome is Json { tag = :member("type") }
@@ -75,6 +79,17 @@ pub Answered is Json { omits_defaults = true }
 pub data Resolved { replaced: List<Version>, aliases: Aliases = Map() }
 pub Resolved is Json { omits_defaults = true }
 
+// `retired` and `kept` are the two people's ids as the merge arrived, and `left` is the household
+// that `retired` lived in. `answers` has those that moved, and `conflicts` has those of their
+// questions that are now in conflict, sorted.
+pub data Merged {
+  retired: PersonId,
+  kept: PersonId,
+  left: HouseholdId,
+  answers: Map<QuestionId, List<Answer>>,
+  conflicts: List<QuestionId>,
+}
+
 // A change that's rejected leaves the census as it was.
 pub data Rejection { reason: Reason }
 
@@ -83,7 +98,8 @@ pub type Reason =
   | not_an_occupant   // Someone in a split doesn't live in the household that's being split.
   | unknown_form      // No roster or split has named that household or person.
   | future_base       // The base is a version that the server hasn't reached.
-  | not_a_supervisor  // An enumerator tried to resolve a conflict.
+  | not_a_supervisor  // An enumerator tried to resolve a conflict or to merge.
   | no_conflict       // The question isn't in conflict, perhaps because it was just resolved.
   | unseen_answer     // The conflict has an answer from after the resolution's base.
+  | same_person       // Both ids of a merge stand for one person.
   | form_too_large    // The duplicate's form has over `max_merged_answers` answers.

@@ -62,6 +62,10 @@ pub spec fn Entry.concerns(self, form: FormId) -> Bool {
         and any id in split.people { form == (moved.aliases.get(id) else id).form() })
     :answer(answers) => form == (@merged_into?.form() else answers.form)
     :resolve(resolution) => form == (@merged_into?.form() else resolution.form)
+    :merge(_) => @outcome is :merged(merged)
+      and (form == merged.retired.form()
+        or form == merged.kept.form()
+        or form == merged.left.form())
   }
 }
 
@@ -82,6 +86,9 @@ fn Entry.forms(self) -> List<FormId> {
     }
     :answer(answers) => forms.push(@merged_into?.form() else answers.form)
     :resolve(resolution) => forms.push(@merged_into?.form() else resolution.form)
+    :merge(_) => if @outcome is :merged(merged) {
+      forms += [merged.retired.form(), merged.kept.form(), merged.left.form()]
+    }
   }
 
   forms

@@ -2,10 +2,11 @@
 import server/saved_state
 import server/store
 import ./changes {
-  Answered, Change, Edit, Outcome, Reason, Rejection, Resolution, Resolved, max_occupants,
+  Answered, Change, Edit, Merge, Merged, Outcome, Reason, Rejection, Resolution, Resolved,
+  max_occupants,
 }
 import ./devices { Device }
-import ./forms { Forms }
+import ./forms { Forms, Transfer }
 import ./households { Households }
 import ./ids { FormId, HouseholdId, PersonId, QuestionId, Version }
 import ./journal { Entry, Journal }
@@ -180,6 +181,7 @@ pub fn State.receive(edit self, device: Device, push: Push, now: Moment) -> Ack 
     :answer(answers) => @forms.keeps_unseen(before.forms, device.name, answers.base)
     :resolve(resolution) => @forms.keeps_unseen(before.forms, device.name, resolution.base)
     :roster(_) | :split(_) => identical(@forms, before.forms)
+    :merge(_) => true
   }
 
   // If an answer differs from one that its device hadn't seen, the question is left in conflict.
@@ -293,7 +295,24 @@ fn State.apply(edit self, device: Device, change: Change) -> Outcome fails Rejec
       resolved = @forms.resolve(@aim_resolution(resolution), device.name, @journal.next_version())
       :resolved(Resolved { ..resolved, aliases: @households.merges.form_aliases(resolution.form) })
     }
+    :merge(merge) => {
+      if device.role is not :supervisor { fail Rejection { reason: :not_a_supervisor } }
+      :merged(@merge(merge))
+    }
   }
+}
+
+// Nothing can fail once the answers have moved, so a merge happens whole or not at all.
+fn State.merge(edit self, change: Merge) -> Merged fails Rejection {
+  retired = @households.merges.kept(change.duplicate)
+  kept = @households.merges.kept(change.into)
+  left = @households.home_of(retired) else fail Rejection { reason: :unknown_form }
+  if @households.home_of(kept) is none { fail Rejection { reason: :unknown_form } }
+  if retired == kept { fail Rejection { reason: :same_person } }
+
+  Transfer { answers, conflicts } = @forms.merge(retired.form(), kept.form())
+  @households.merge(retired, kept, @journal.next_version())
+  Merged { retired, kept, left, answers, conflicts }
 }
 
 fn State.merged_into(self, change: Change) -> PersonId? {

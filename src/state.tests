@@ -1,7 +1,7 @@
 // Tablets edit offline, upload, lose acknowledgments and download, in a random order. After each
 // step the server has to agree with a plain model, and so does a tablet that has just downloaded.
 import random
-import ./changes { Edit, Resolution, Roster, Split }
+import ./changes { Roster, Split }
 import ./ids { HouseholdId, PersonId, QuestionId }
 import ./protocol { Delta, ListConflicts, Pull, ReadForm, ReadTotals }
 import ./queries
@@ -11,14 +11,14 @@ import ./question { Value }
 const houses: List<HouseholdId> = [HouseholdId("h1"), HouseholdId("h10"), HouseholdId("h2")]
 const areas: List<ids.Id> = ["g", "h", "h1", "h10", "h100", "h2", "i"]
 const people: List<PersonId> = [PersonId("al"), PersonId("bea"), PersonId("cy"), PersonId("dot")]
-const some_forms: List<FormId> = ["household:h1", "person:al"]
+const some_forms: List<FormId> = ["household:h1", "person:al", "person:bea", "person:cy"]
 const questions: List<QuestionId> = [QuestionId("a"), QuestionId("b")]
 const values: List<Value> = ["", "yes", "no"]
 
 // ## The model
-// It knows nothing of bases. Each change comes with the set of those that its author had seen.
+// It knows nothing of bases. Each change comes with the set of those that its author had pulled.
 
-type Label = (Text, Int)  // A device, and its number for a change.
+type Label = (Text, Int)  // A device, and the version of its change.
 
 data Given { form: FormId, question: QuestionId, value: Text, label: Label }
 
@@ -26,6 +26,35 @@ data Census {
   houses: Set<HouseholdId> = Set(),
   homes: Map<PersonId, HouseholdId> = Map(),
   answers: List<Given> = [],
+  retired: Map<PersonId, PersonId> = Map(),  // whom each was merged into at the time
+  last_merges: Map<FormId, Label> = Map(),
+}
+
+fn Census.current(self, id: PersonId) -> PersonId {
+  if @retired.get(id) is some(next) { @current(next) } else { id }
+}
+
+fn Census.current_form(self, form: FormId) -> FormId {
+  id = people.first_where(person => form == "person:{person}") else return form
+  "person:{@current(id)}"
+}
+
+fn Census.aliases(self, change: Change) -> changes.Aliases {
+  named = people.filter(id => match change {
+    :roster(Roster { people: ids, .. }) | :split(Split { people: ids, .. }) => ids.has(id)
+    :answer(Edit { form, .. }) | :resolve(Resolution { form, .. }) => form == "person:{id}"
+    :merge(_) => false
+  })
+
+  Map.of(named.filter(id => @retired.has(id)), id => (id, @current(id)))
+}
+
+// Whether the author of an edit of `named` counts as having seen an answer.
+fn Census.has_seen(self, given: Given, named: FormId, label: Label, pulled: Set<Label>) -> Bool {
+  if given.label.0 == label.0 { return true }
+  if @current_form(named) != named { return false }
+  if @last_merges.get(named) is some(merge) and not pulled.has(merge) { return false }
+  pulled.has(given.label)
 }
 
 fn Census.given(self, form: FormId, question: QuestionId) -> List<Given> {
@@ -43,37 +72,51 @@ fn Census.knows(self, form: FormId) -> Bool {
 fn Census.is_vacant(self, house: HouseholdId) -> Bool { not @homes.any((_, home) => home == house) }
 
 // Returns whether the change is accepted.
-fn Census.apply(edit self, change: Change, label: Label, seen: Set<Label>) -> Bool {
+fn Census.apply(edit self, change: Change, label: Label, pulled: Set<Label>) -> Bool {
   match change {
     :roster(roster) => {
       @houses.add(roster.household)
-      for person in roster.people { _ = @homes.get_or_insert(person, roster.household) }
+      for person in roster.people { _ = @homes.get_or_insert(@current(person), roster.household) }
     }
     :split(split) => {
-      if not split.people.all(person => @homes.get(person) == split.from) { return false }
+      if not split.people.all(person => @homes.get(@current(person)) == split.from) { return false }
       @houses.add(split.into)
-      for person in split.people { @homes[person] = split.into }
+      for person in split.people { @homes[@current(person)] = split.into }
     }
-    :answer(Edit { form, answers, .. }) => {
+    :answer(Edit { form: named, answers, .. }) => {
+      form = @current_form(named)
       if not @knows(form) { return false }
       for question, value in answers {
         is_disputed = @disagrees(form, question)
         gone = @given(form, question).filter(given => if is_disputed {
           given.label.0 == label.0
         } else {
-          seen.has(given.label)
+          @has_seen(given, named, label, pulled)
         })
 
         @answers.retain(given => not gone.has(given))
         @answers.push(Given { form, question, value, label })
       }
     }
-    :resolve(Resolution { form, question, value, .. }) => {
+    :resolve(Resolution { form: named, question, value, .. }) => {
+      form = @current_form(named)
       sides = @given(form, question)
       if label.0 != "sue" or not @disagrees(form, question) { return false }
-      if not sides.all(given => seen.has(given.label)) { return false }
+      if not sides.all(given => @has_seen(given, named, label, pulled)) { return false }
       @answers.retain(given => not sides.has(given))
       @answers.push(Given { form, question, value, label })
+    }
+    :merge(merge) => {
+      (retired, kept) = (@current(merge.duplicate), @current(merge.into))
+      if label.0 != "sue" or not @homes.has(retired) or not @homes.has(kept) { return false }
+      if retired == kept { return false }
+      for edit given in @answers {
+        if given.form == "person:{retired}" { given.form = "person:{kept}" }
+      }
+
+      @homes.swap_remove(retired)
+      @retired[retired] = kept
+      @last_merges["person:{kept}"] = label
     }
   }
 
@@ -82,16 +125,15 @@ fn Census.apply(edit self, change: Change, label: Label, seen: Set<Label>) -> Bo
 
 // ## A tablet
 
-data Unsent { push: Push, seen: Set<Label> }
+data Unsent { push: Push, pulled: Set<Label> }
 
 data Tablet {
   device: Device,
   outbox: List<Unsent> = [],
   made: Int = 0,
-  seen: Set<Label> = Set(),
+  pulled: Set<Label> = Set(),
   through: Version = 0,
   replica: Census = Census {},
-  labels: Map<Int, Label> = Map(),  // Which change each version was.
 }
 
 fn pick<T: Copy>(edit rng: random.Rng, choices: [T]) -> T { choices[rng.below(choices.size)] }
@@ -100,7 +142,7 @@ fn Tablet.make_change(edit self, edit rng: random.Rng) {
   chosen = Set.of(List.filled_by(1 + rng.below(2), _ => pick(edit rng, people)))
   at = rng.below(3)
   (form, question) = (pick(edit rng, some_forms), pick(edit rng, questions))
-  change: Change = match rng.below(6) {
+  change: Change = match rng.below(7) {
     0 => :roster(Roster { household: houses[at], people: chosen })
     1 => :split(Split {
       from: houses[at],
@@ -108,6 +150,7 @@ fn Tablet.make_change(edit self, edit rng: random.Rng) {
       people: chosen,
     })
     2 => :resolve(Resolution { form, base: @through, question, value: pick(edit rng, values) })
+    3 => :merge(Merge { duplicate: pick(edit rng, people), into: pick(edit rng, people) })
     else => {
       var answers = Map<QuestionId, Value>()
       for id in [question, pick(edit rng, questions)] { answers[id] = pick(edit rng, values) }
@@ -116,25 +159,44 @@ fn Tablet.make_change(edit self, edit rng: random.Rng) {
   }
 
   @made += 1
-  @outbox.push(Unsent { push: Push { seq: @made, change }, seen: @seen })
-  @seen.add((@device.name, @made))
+  @outbox.push(Unsent { push: Push { seq: @made, change }, pulled: @pulled })
 }
 
 // Follows a delta as PROTOCOL.md says to, with no merging of its own.
 fn Tablet.follow(edit self, delta: Delta) {
-  label = (delta.device, Int(delta.seq))
-  @labels[delta.version] = label
-  @seen.add(label)
+  label = (delta.device, Int(delta.version))
+  @pulled.add(label)
   match (delta.change, delta.outcome) {
     (:roster(roster), :listed(listed)) => @place(listed.added, roster.household)
-    (:split(split), :moved(_)) => @place(split.people.keys(), split.into)
-    (:answer(Edit { form, answers, .. }), :answered(answered)) => for question, value in answers {
+    (:split(split), :moved(moved)) =>
+      @place(split.people.map(id => moved.aliases.get(id) else id), split.into)
+    (
+      :answer(Edit { form: named, answers, .. }),
+      :answered(answered),
+    ) => for question, value in answers {
+      form = answered.aliases.values().first()?.form() else named
       @replace(answered.replaced.get(question) else [], Given { form, question, value, label })
     }
-    (:resolve(Resolution { form, question, value, .. }), :resolved(resolved)) =>
+    (:resolve(Resolution { form: named, question, value, .. }), :resolved(resolved)) => {
+      form = resolved.aliases.values().first()?.form() else named
       @replace(resolved.replaced, Given { form, question, value, label })
+    }
+    (:merge(_), :merged(merged)) => @take_in(merged)
     else => expect delta.outcome is :rejected(_)
   }
+}
+
+fn Tablet.take_in(edit self, merged: Merged) {
+  @replica.homes.swap_remove(merged.retired)
+  @replica.answers.retain(given => given.form != merged.retired.form())
+  for question, answers in merged.answers {
+    for moved in answers {
+      label = (moved.device, Int(moved.version))
+      @replica.answers.push(Given { form: merged.kept.form(), question, value: moved.value, label })
+    }
+  }
+
+  @replica.answers.sort_by(given => given.label.1)
 }
 
 fn Tablet.place(edit self, arrivals: [PersonId], home: HouseholdId) {
@@ -143,8 +205,7 @@ fn Tablet.place(edit self, arrivals: [PersonId], home: HouseholdId) {
 }
 
 fn Tablet.replace(edit self, versions: [Version], new: Given) {
-  labels = versions.map(version => @labels[version])
-  gone = @replica.given(new.form, new.question).filter(given => labels.has(given.label))
+  gone = @replica.given(new.form, new.question).filter(given => versions.has(given.label.1))
   @replica.answers.retain(given => not gone.has(given))
   @replica.answers.push(new)
 }
@@ -172,13 +233,18 @@ fn expect_agreement(state: State, model: Census) {
   }
 
   var disputed = List<(Text, QuestionId)>()
-  for form in some_forms.filter(form => model.knows(form)) {
-    shown = queries.form(state, ReadForm { form }).questions
+  for named in some_forms + ["person:dot"] {
+    form = model.current_form(named)
+    if not model.knows(form) { continue }
+
+    shown = queries.form(state, ReadForm { form: named })
+    expect shown.merged_into?.form() == if form == named { none } else { form }
+    expect shown.household == model.homes.filter((id, _) => form == "person:{id}").values().first()
     for question in questions {
-      answers = shown.first_where(row => row.question == question)?.answers else []
+      answers = shown.questions.first_where(row => row.question == question)?.answers else []
       expect answers.map(answer => "{answer.device}={answer.value}")
         == model.given(form, question).map(given => "{given.label.0}={given.value}")
-      if model.disagrees(form, question) { disputed.push((form, question)) }
+      if model.disagrees(named, question) { disputed.push((form, question)) }
     }
   }
 
@@ -186,11 +252,60 @@ fn expect_agreement(state: State, model: Census) {
   expect listed.map(conflict => (Text(conflict.form), conflict.question)) == disputed
 }
 
+fn Census.form_answers(self, form: FormId) -> List<List<Given>> {
+  questions.map(question => @given(form, question))
+}
+
+fn expect_replica(replica: Census, model: Census) {
+  expect (replica.houses, replica.homes) == (model.houses, model.homes)
+  expect replica.answers.size == model.answers.size
+  expect model.answers.all(
+    given => replica.form_answers(given.form) == model.form_answers(given.form)
+  )
+}
+
+// What a tablet holds once it has pulled just one form's history.
+fn follow_form(state: State, form: FormId) -> Census {
+  var tablet = Tablet { device: device("bo") }
+  for delta in queries.pull(state, Pull { since: 0, form }).deltas { tablet.follow(delta) }
+  tablet.replica
+}
+
+fn expect_whole_histories(state: State, model: Census) {
+  for house in model.houses {
+    replica = follow_form(state, house.form())
+    expect replica.form_answers(house.form()) == model.form_answers(house.form())
+    expect people.all(id => (replica.homes.get(id) == house) == (model.homes.get(id) == house))
+  }
+
+  for person, home in model.homes {
+    replica = follow_form(state, person.form())
+    expect replica.form_answers(person.form()) == model.form_answers(person.form())
+    expect replica.homes.get(person) == home
+  }
+
+  for retired, kept in model.retired {
+    last = queries.pull(state, Pull { since: 0, form: retired.form() }).deltas.last()
+    expect last?.outcome is some(:merged(merged))
+      and (merged.retired, merged.kept) == (retired, kept)
+  }
+}
+
+fn aliases_in(outcome: Outcome) -> changes.Aliases {
+  match outcome {
+    :listed(listed) => listed.aliases
+    :moved(moved) => moved.aliases
+    :answered(answered) => answered.aliases
+    :resolved(resolved) => resolved.aliases
+    :merged(_) | :rejected(_) => Map()
+  }
+}
+
 // Returns the outcome of each change that was uploaded.
 fn run_field_work(seed: u64) -> List<Outcome> {
-  var rng = random.new(seed), state = State {}, model = Census {}, acks = Map<Label, Ack>()
+  var rng = random.new(seed), state = State {}, model = Census {}, acks = Map<(Text, Int), Ack>()
   var tablets = ["ann", "bo", "sue"].map(name => Tablet { device: device(name) })
-  for _ in 0..200 {
+  for _ in 0..400 {
     edit tablet = tablets[rng.below(tablets.size)]
     match rng.below(6) {
       0 | 1 => tablet.make_change(edit rng)
@@ -198,24 +313,29 @@ fn run_field_work(seed: u64) -> List<Outcome> {
         page = queries.pull(state, Pull { since: tablet.through, form: none })
         for delta in page.deltas { tablet.follow(delta) }
         tablet.through = page.through
-        expect tablet.replica == model
+        expect_replica(tablet.replica, model)
       }
       else => if tablet.outbox.first() is some(unsent) {
-        label = (tablet.device.name, Int(unsent.push.seq))
+        origin = (tablet.device.name, Int(unsent.push.seq))
         ack = state.receive(tablet.device, unsent.push, Moment.epoch())
-        if not acks.has(label) {
-          expect model.apply(unsent.push.change, label, unsent.seen)
-            == (ack.outcome is not :rejected(_))
-          acks[label] = ack
+        if not acks.has(origin) {
+          is_accepted = model.apply(unsent.push.change, (origin.0, acks.size + 1), unsent.pulled)
+          expect is_accepted == (ack.outcome is not :rejected(_))
+          if is_accepted {
+            expect aliases_in(ack.outcome) == model.aliases(unsent.push.change)
+          }
+
+          acks[origin] = ack
         }
 
-        expect ack == acks[label] and state.journal.version() == acks.size
+        expect ack == acks[origin] and state.journal.version() == acks.size
         if rng.below(4) > 0 { tablet.outbox.remove(0) }  // Otherwise the acknowledgment is lost.
         expect_agreement(state, model)
       }
     }
   }
 
+  expect_whole_histories(state, model)
   acks.map((_, ack) => ack.outcome)
 }
 
@@ -226,7 +346,12 @@ test "random field work reaches the outcomes that matter" {
   expect outcomes.any(outcome => outcome is :moved(_))
   expect outcomes.any(outcome => outcome is :resolved(_))
   expect outcomes.any(outcome => outcome is :listed(listed) and not listed.elsewhere.is_empty())
-  for reason in [changes.Reason.not_an_occupant, :no_conflict, :unseen_answer] {
+  expect outcomes.any(outcome => outcome is :merged(merged) and not merged.conflicts.is_empty())
+  aliased = outcomes.filter(outcome => not aliases_in(outcome).is_empty())
+  expect aliased.any(outcome => outcome is :listed(_))
+  expect aliased.any(outcome => outcome is :moved(_))
+  expect aliased.any(outcome => outcome is :answered(_))
+  for reason in [changes.Reason.not_an_occupant, :no_conflict, :unseen_answer, :same_person] {
     expect outcomes.has(:rejected(Rejection { reason }))
   }
 }
@@ -315,8 +440,8 @@ fn ages(state: State, form: FormId) -> List<Text> {
 fn with_merge() -> State {
   var state = with_people()
   upload(edit state, age("person:al", 1, "30"))
-  upload(edit state, :roster(Roster { household: houses[0], people: Set() }))
-  state.households.merge(people[1], people[0], 3)
+  expect send(edit state, "sue", :merge(Merge { duplicate: people[1], into: people[0] }))
+    is :merged(_)
   state
 }
 
@@ -342,6 +467,6 @@ test "an edit of a retired id is in the kept id's history, even if it's rejected
   resolution = Resolution { form: "person:bea", base: 5, question: QuestionId("age"), value: "30" }
   expect send(edit state, "sue", :resolve(resolution))
     == :rejected(Rejection { reason: :unseen_answer })
-  expect pages(state, "person:al")[0].last_items(3) == [4, 5, 6]
-  expect pages(state, "person:bea")[0].all(version => version <= 3)
+  expect pages(state, "person:al") == [[1, 2, 3, 4, 5, 6]]
+  expect pages(state, "person:bea") == [[1, 3]]
 }
