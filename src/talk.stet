@@ -18,7 +18,9 @@ pub const options: listener.Options = listener.Options {
   evict_when_full: :any_idle,  // until it signs in, so that strangers can't keep tablets out
   files_per_connection: 0,
   memory_per_connection: 256 << 10,
-  limits: tasks.Limits { cpu: :per_slice(10s), memory: 64 << 20 },
+
+  // A split can name over 150,000 retired ids, and its outcome has an alias for each.
+  limits: tasks.Limits { cpu: :per_slice(10s), memory: 256 << 20 },
 }
 
 pub fn handle_connection(edit connection: listener.Connection, registry: Registry) {

@@ -9,6 +9,7 @@ import net
 import settings
 
 const tablet_count = 100
+const supervisor_count = 100  // besides Sue
 
 type Client { socket: net.Conn, unread: List<u8> = [] }
 
@@ -90,6 +91,10 @@ fn answer(form: Str, answers: Map<Text, Text>) -> Text {
     .finish()
 }
 
+fn merge(duplicate: Str, into: Str) -> Text {
+  json.object().put("type", "merge").put("duplicate", duplicate).put("into", into).finish()
+}
+
 // Every tablet uploads the same old roster, the same split and an answer of its own, all at once.
 fn upload_together(port: net.Port, tablets: [Text]) -> List<Text> {
   var clients = List<Client>(), acks = List<Text>()
@@ -127,9 +132,12 @@ fn try_largest(edit supervisor: Client, edit tablet: Client) {
   supervisor.pull_all(3 * tablet_count + 6)
 }
 
-// Short ids fit the most people in a frame, and a roster's outcome could say where each one lives.
+// Short ids fit the most people in a frame.
+fn short_ids() -> List<Text> { List.filled_by(150_000, i => i.to_radix(36, 1)) }
+
+// A roster's outcome could say where each one lives.
 fn try_longest_lists(edit tablet: Client) {
-  crowd = List.filled_by(150_000, i => i.to_radix(36, 1))
+  crowd = short_ids()
   var seq = 3
   for people in crowd.chunks(10_000) {
     seq += 1
@@ -140,6 +148,52 @@ fn try_longest_lists(edit tablet: Client) {
     seq += 1
     for _ in 0..2 { tablet.ask(push(seq, change), `"rejected"`) }
   }
+}
+
+// Control characters take six bytes each as JSON, which makes this the largest outcome of a merge.
+fn try_largest_merge(edit supervisor: Client, edit tablet: Client) {
+  (duplicate, kept) = ("d".repeat(64), "e".repeat(64))
+  tablet.ask(push(4, roster("h3", [duplicate, kept])), `"listed"`)
+  questions = List.filled_by(1_000, i => "{i}".pad_start(64, 'q'))
+  for i, batch in questions.chunks(100).list() {
+    answers = Map.of(batch, id => (id, "{Char(1)}".repeat(1_024)))
+    tablet.ask(push(5 + i, answer("person:{duplicate}", answers)), `"answered"`)
+  }
+
+  for _ in 0..2 {
+    supervisor.ask(push(6, merge(duplicate, kept)), questions[999])
+  }
+
+  tablet.ask(pull("person:{kept}"), questions[999])
+}
+
+fn pull(form: Str) -> Text {
+  json.object().put("type", "pull").put("since", 0).put("form", form).finish()
+}
+
+// Merges all of the short ids in a chain that ends at a long one, and then names them all at once.
+fn try_most_aliases(port: net.Port, supervisors: [Text], edit tablet: Client) {
+  kept = "k".repeat(64)
+  tablet.ask(push(4, roster("h4", [kept])), `"listed"`)
+  crowd = short_ids()
+  chain = crowd + [kept]
+  var clients = List<Client>()
+  for name in supervisors { clients.push(Client(port, name)) }
+  for round in 0..crowd.size / clients.size {
+    for i, client in clients {
+      at = round * clients.size + i
+      client.send(push(round + 1, merge(chain[at], chain[at + 1])))
+    }
+
+    for edit client in clients {
+      if not client.receive().contains(`"merged"`) { panic("a merge was rejected") }
+    }
+  }
+
+  tablet.ask(push(5, roster("h5", copy crowd[..10_000])), `"added":[]`)
+  last_alias = `"` + crowd[crowd.size - 1] + `":"` + kept + `"}`
+  for _ in 0..2 { tablet.ask(push(6, split("h4", "h5", crowd)), last_alias) }
+  tablet.ask(pull("household:h4"), last_alias)
 }
 
 // One tablet signs in more times than the server may have files open, and closes nothing.
@@ -163,7 +217,9 @@ fn try_holding_connections(port: net.Port, keeps_sending: Bool) {
 fn main() {
   port = settings.port("PORT") else panic("PORT isn't set")
   tablets = List.filled_by(tablet_count, i => "tablet-{i}")
-  lines = tablets.map(name => "{name} 1 {token(name)}\n") + ["sue 2 {token("sue")}\n"]
+  supervisors = List.filled_by(supervisor_count, i => "supervisor-{i}")
+  lines = tablets.map(name => "{name} 1 {token(name)}\n")
+    + (supervisors + ["sue"]).map(name => "{name} 2 {token(name)}\n")
   io.save("devices.txt", lines.join(""))
 
   first_run = start_server(port)
@@ -184,6 +240,11 @@ fn main() {
   var busy_tablet = Client(port, tablets[1])
   try_longest_lists(edit busy_tablet)
   supervisor.pull_all(3 * tablet_count + 6 + 17)
+
+  var third_tablet = Client(port, tablets[2]), fourth_tablet = Client(port, tablets[3])
+  try_largest_merge(edit supervisor, edit third_tablet)
+  try_most_aliases(port, supervisors, edit fourth_tablet)
+  supervisor.ask(`{"type":"totals"}`, `"people":10002}`)
   if exec.stop(server, :term, 10s) is not :exited(0) { panic("the server didn't stop cleanly") }
 
   for keeps_sending in [false, true] { try_holding_connections(port, keeps_sending) }
