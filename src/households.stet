@@ -34,10 +34,17 @@ pub fn Households.home_of(self, person: PersonId) -> HouseholdId? { @people.get(
 // Where the person whom an id stands for lives, even if it's retired.
 pub fn Households.locate(self, id: PersonId) -> HouseholdId? { @home_of(@merges.kept(id)) }
 
-// Whether everyone's household exists.
+// Whether everyone's household exists, and merged ids are counted once.
 pub spec fn Households.is_valid(self) -> Bool {
-  every person: PersonId {
+  @merges.is_valid() and @counts_merged_once() and every person: PersonId {
     if @home_of(person) is some(home) { @has(home) }
+  }
+}
+
+// Whether each retired id lives nowhere itself, and stands for someone who does.
+pub spec fn Households.counts_merged_once(self) -> Bool {
+  every id: PersonId {
+    if @merges.is_retired(id) { @home_of(id) is none and @locate(id) is not none }
   }
 }
 
@@ -225,9 +232,10 @@ pub spec fn Households.has_settled(
   arrivals: [PersonId],
   home: HouseholdId,
 ) -> Bool {
-  (every household: HouseholdId {
-    @has(household) == (household == home or before.has(household))
-  })
+  identical(@merges, before.merges)
+    and (every household: HouseholdId {
+      @has(household) == (household == home or before.has(household))
+    })
     and every person: PersonId {
       @home_of(person) == if arrivals.has(person) { some(home) } else { before.home_of(person) }
     }
@@ -251,6 +259,7 @@ pub fn Households.list(edit self, roster: Roster) -> Listed fails Rejection {
   claim if before.can_list(roster) { succeeds } else { fails Rejection { reason: :household_full } }
 
   claim if fails { identical(self, before) }
+  claim if before.is_valid() { @is_valid() }
   claim if before.tracks_vacancies() { @tracks_vacancies() }
   claim if succeeds {
     result.added.size <= max_occupants and result.elsewhere.size <= max_occupants
@@ -260,6 +269,7 @@ pub fn Households.list(edit self, roster: Roster) -> Listed fails Rejection {
     result.added == before.newcomers(roster)
       and @has_settled(before, result.added, roster.household)
       and @are_elsewhere(roster, result.elsewhere)
+      and @merges.are_aliases(roster.people.keys(), result.aliases)
   }
 
   claim if succeeds {
@@ -293,6 +303,12 @@ pub fn Households.list(edit self, roster: Roster) -> Listed fails Rejection {
 
 // The people whom a split names, once each and by their kept ids.
 pub fn Households.movers(self, split: Split) -> List<PersonId> {
+  claim result.all_distinct(person => person)
+  claim every id in split.people { result.has(@merges.kept(id)) }
+  claim every person in result {
+    any id in split.people { @merges.kept(id) == person }
+  }
+
   var movers = Set<PersonId>()
   for id in split.people { movers.add(@merges.kept(id)) }
   movers.keys()
@@ -309,6 +325,7 @@ pub fn Households.split(edit self, split: Split) -> Moved fails Rejection {
   // Everyone who was chosen moves and nobody else does, or else nothing happens.
   claim if fails { identical(self, old self) }
   claim if succeeds { @has_settled(old self, (old self).movers(split), split.into) }
+  claim if succeeds { @merges.are_aliases(split.people.keys(), result.aliases) }
 
   // It happens exactly when they all live there and there's room, and the population is unchanged.
   claim match (old self).bar_to_split(split) {
@@ -317,6 +334,7 @@ pub fn Households.split(edit self, split: Split) -> Moved fails Rejection {
   }
 
   claim @people.size() == old @people.size()
+  claim if (old self).is_valid() { @is_valid() }
   claim if (old self).tracks_vacancies() { @tracks_vacancies() }
 
   if split.people.any(person => @locate(person) != split.from) {
@@ -324,6 +342,7 @@ pub fn Households.split(edit self, split: Split) -> Moved fails Rejection {
   }
 
   movers = @movers(split)
+  prove every person in movers { @home_of(person) == split.from }
   @check_room(split.into, movers.size)
   @settle(movers, split.into)
   @update_vacancy(split.from)
@@ -331,8 +350,26 @@ pub fn Households.split(edit self, split: Split) -> Moved fails Rejection {
   Moved { aliases: @merges.aliases(split.people.keys()) }
 }
 
+// Whether this is `before` with just `retired` taken out of their household.
+pub spec fn Households.has_removed(self, before: Households, retired: PersonId) -> Bool {
+  identical(@households, before.households) and every person: PersonId {
+    @home_of(person) == if person == retired { none } else { before.home_of(person) }
+  }
+}
+
 // Takes `retired` out of their household for good. Their id then stands for `kept`.
 pub fn Households.merge(edit self, retired: PersonId, kept: PersonId, version: Version) {
+  spec before = old self
+
+  claim @has_removed(before, retired) and @merges.kept(retired) == kept
+  claim @people.size() == before.people.size() - 1
+  claim if before.tracks_vacancies() { @tracks_vacancies() }
+  claim if before.is_valid()
+      and before.merges.are_apart(retired, kept)
+      and before.home_of(kept) is not none {
+    @is_valid() and @merges.has_retired(before.merges, retired, kept, version)
+  }
+
   left = @home_of(retired) else panic("only someone who is counted is merged")
   @merges.retire(retired, kept, version)
   @people.remove(retired)
@@ -341,6 +378,9 @@ pub fn Households.merge(edit self, retired: PersonId, kept: PersonId, version: V
 
 fn Households.settle(edit self, people: [PersonId], home: HouseholdId) {
   claim @has_settled(old self, people, home)
+  claim if people.all(person => (old self).home_of(person) is not none) {
+    @people.size() == old @people.size()
+  }
 
   @households.put(home, Household {})
   for arrival in people { @people.put(arrival, Person { home }) }

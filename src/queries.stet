@@ -116,6 +116,10 @@ pub fn form(state: State, request: ReadForm) -> Form fails Refusal {
     }
   }
 
+  claim if succeeds {
+    result.merged_into == state.households.merges.merged_into(request.form)
+  }
+
   if not state.has_form(request.form) {
     fail Refusal { code: :unknown_form, detail: "there's no {request.form}" }
   }

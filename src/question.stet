@@ -61,11 +61,27 @@ pub spec fn Question.has_merged(
   @answers == kept + [new] and replaced == lost.map(earlier => earlier.version)
 }
 
+// Since no two answers share a version, `replaced` names just those that are gone.
+pub proof fn replaced_are_gone(
+  after: Question,
+  before: Question,
+  new: Answer,
+  base: Int,
+  replaced: [Version],
+) {
+  require after.has_merged(before, new, base, replaced), before.is_valid(new.version - 1)
+
+  claim every earlier in before.answers {
+    replaced.has(earlier.version) != after.answers.has(earlier)
+  }
+}
+
 // Records an answer from a device that had pulled up to `base`, and returns the versions of those
 // that it replaces. In a conflict, a device can only replace its own.
 pub fn Question.answer(edit self, take new: Answer, base: Version) -> List<Version> {
   claim @has_merged(old self, new, base, result)
   claim @answers.has(new)
+  claim every answer in @answers { answer == new or (old @answers).has(answer) }
   claim if (old self).is_valid(new.version - 1) { @is_valid(new.version) }
 
   // Another device's answer stays if this one hadn't seen it, or if it's one side of a conflict.
@@ -104,9 +120,37 @@ pub fn Question.answer(edit self, take new: Answer, base: Version) -> List<Versi
   replaced
 }
 
+// Whether this has the answers of `before` and those that were `moved`, and no others, oldest
+// first.
+pub spec fn Question.has_absorbed(self, before: Question, moved: [Answer]) -> Bool {
+  @answers.size == before.answers.size + moved.size
+    and (every answer: Answer {
+      @answers.has(answer) == (before.answers.has(answer) or moved.has(answer))
+    })
+    and every j in 0..@answers.size {
+      every i in 0..j { @answers[i].version <= @answers[j].version }
+    }
+}
+
+// Whether no answer to this question has the version of one to `other`.
+pub spec fn Question.shares_no_version(self, other: Question) -> Bool {
+  every mine in @answers {
+    every theirs in other.answers { mine.version != theirs.version }
+  }
+}
+
 // Adds the answers that this question had on another form, and replaces none.
-pub fn Question.absorb(edit self, moved: [Answer]) {
-  @answers.extend(moved)
+pub fn Question.absorb(edit self, other: Question) {
+  claim @has_absorbed(old self, other.answers)
+  claim every latest: Int {
+    if (old self).is_valid(latest)
+        and other.is_valid(latest)
+        and (old self).shares_no_version(other) {
+      @is_valid(latest)
+    }
+  }
+
+  @answers.extend(other.answers)
   @answers.sort_by(answer => answer.version)
 }
 

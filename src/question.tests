@@ -73,6 +73,9 @@ test "a stale answer reopens a conflict, and doesn't overwrite its resolution" {
 
 test "answers from another form fall in among these by age, and none is dropped" {
   var question = after([("ann", 0, "3"), ("bo", 0, "3"), ("cy", 0, "3"), ("bo", 0, "3")])
-  question.absorb([Answer { value: "4", device: "ann", version: 2 }, ruling("3", 5)])
+  question.absorb(Question {
+    answers: [Answer { value: "4", device: "ann", version: 2 }, ruling("3", 5)],
+  })
+
   expect question.shown() == "ann=3 ann=4 cy=3 bo=3 sue=3" and question.is_conflict()
 }

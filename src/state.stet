@@ -3,7 +3,7 @@ import server/saved_state
 import server/store
 import ./changes {
   Answered, Change, Edit, Merge, Merged, Outcome, Reason, Rejection, Resolution, Resolved,
-  max_occupants,
+  max_merged_answers, max_occupants,
 }
 import ./devices { Device }
 import ./forms { Forms, Transfer }
@@ -11,6 +11,7 @@ import ./households { Households }
 import ./ids { FormId, HouseholdId, PersonId, QuestionId, Version }
 import ./journal { Entry, Journal }
 import ./protocol { Ack, Push, Refusal }
+import ./question { Question }
 
 pub type State {
   pub readonly households: Households = Households(),
@@ -109,6 +110,7 @@ pub fn State.receive(edit self, device: Device, push: Push, now: Moment) -> Ack 
         and listed.added == before.households.newcomers(roster)
         and @households.has_settled(before.households, listed.added, roster.household)
         and @households.are_elsewhere(roster, listed.elsewhere)
+        and before.households.merges.are_aliases(roster.people.keys(), listed.aliases)
     } else {
       result.outcome.is_rejected_as(:household_full)
     }
@@ -122,19 +124,54 @@ pub fn State.receive(edit self, device: Device, push: Push, now: Moment) -> Ack 
   // A split happens unless something bars it, and then moves all of its people and nobody else.
   claim if succeeds and push.seq > acked and push.change is :split(split) {
     match before.households.bar_to_split(split) {
-      none => result.outcome is :moved(_)
+      none => result.outcome is :moved(moved)
+        and before.households.merges.are_aliases(split.people.keys(), moved.aliases)
         and @households.has_settled(before.households, before.households.movers(split), split.into)
       some(reason) => result.outcome.is_rejected_as(reason)
     }
   }
 
-  // Nobody leaves a household, except by a split that names them.
+  // A merge happens unless something bars it, and then changes those two people and nobody else.
+  claim if succeeds and push.seq > acked and push.change is :merge(merge) {
+    match before.bar_to_merge(device, merge) {
+      none =>
+        result.outcome is :merged(merged) and @has_merged(before, merge, result.version, merged)
+      some(reason) => result.outcome.is_rejected_as(reason)
+    }
+  }
+
+  // Nothing else changes whom an id stands for.
+  claim if push.change is not :merge(_) { identical(@households.merges, before.households.merges) }
+
+  // Ids that were merged stay one person, who is counted under one of them and in one household.
+  claim if before.is_valid() {
+    every first: PersonId, second: PersonId {
+      if first != second
+          and before.households.merges.kept(first) == before.households.merges.kept(second) {
+        @households.merges.kept(first) == @households.merges.kept(second)
+          and @households.locate(first) is not none
+          and (@households.home_of(first) is none or @households.home_of(second) is none)
+      }
+    }
+  }
+
+  // Whichever id an answer could be read under before a merge, it still can.
+  claim if before.is_valid() and push.change is :merge(_) {
+    every person: PersonId, id: QuestionId {
+      every answer in before.question_of(person, id).answers {
+        @question_of(person, id).answers.has(answer)
+      }
+    }
+  }
+
+  // Nobody leaves a household, except by a split that names them or a merge that retires them.
   claim every person: PersonId {
     if before.households.home_of(person) is some(home) and @households.home_of(person) != home {
-      push.change is :split(split)
-        and before.households.movers(split).has(person)
-        and split.from == home
-        and @households.home_of(person) == split.into
+      (push.change is :split(split)
+          and before.households.movers(split).has(person)
+          and split.from == home
+          and @households.home_of(person) == split.into)
+        or (succeeds and result.outcome is :merged(merged) and merged.retired == person)
     }
   }
 
@@ -144,7 +181,14 @@ pub fn State.receive(edit self, device: Device, push: Push, now: Moment) -> Ack 
   claim if succeeds and push.seq > acked and push.change is :answer(answers) {
     match before.bar_to_edit(answers.form, answers.base) {
       none => result.outcome is :answered(answered)
-        and @forms.has_answered(before.forms, answers, device.name, result.version, answered)
+        and @forms.has_answered(
+          before.forms,
+          before.aim_edit(answers),
+          device.name,
+          result.version,
+          answered,
+        )
+        and before.households.merges.are_form_aliases(answers.form, answered.aliases)
       some(reason) => result.outcome.is_rejected_as(reason)
     }
   }
@@ -156,19 +200,21 @@ pub fn State.receive(edit self, device: Device, push: Push, now: Moment) -> Ack 
       and before.is_valid()
       and push.change is :answer(answers)
       and result.outcome is :answered(answered) {
-    every id: QuestionId {
-      replaced = answered.replaced.get(id) else []
-      every earlier in before.forms.question(answers.form, id).answers {
-        replaced.has(earlier.version) != @forms.question(answers.form, id).answers.has(earlier)
-      }
-    }
+    @forms.has_lost_just(before.forms, before.aim_edit(answers).form, answered.replaced)
   }
 
   // A resolution happens unless something bars it, and then the supervisor's value is the only one.
   claim if succeeds and push.seq > acked and push.change is :resolve(resolution) {
     match before.bar_to_resolve(device, resolution) {
       none => result.outcome is :resolved(resolved)
-        and @forms.has_resolved(before.forms, resolution, device.name, result.version, resolved)
+        and @forms.has_resolved(
+          before.forms,
+          before.aim_resolution(resolution),
+          device.name,
+          result.version,
+          resolved,
+        )
+        and before.households.merges.are_form_aliases(resolution.form, resolved.aliases)
       some(reason) => result.outcome.is_rejected_as(reason)
     }
   }
@@ -181,7 +227,13 @@ pub fn State.receive(edit self, device: Device, push: Push, now: Moment) -> Ack 
     :answer(answers) => @forms.keeps_unseen(before.forms, device.name, answers.base)
     :resolve(resolution) => @forms.keeps_unseen(before.forms, device.name, resolution.base)
     :roster(_) | :split(_) => identical(@forms, before.forms)
-    :merge(_) => true
+    :merge(_) => (succeeds and result.outcome is :merged(_)) or identical(@forms, before.forms)
+  }
+
+  // Nor by one that names a retired id or hasn't pulled the merge, whatever its base.
+  claim if push.change is :answer(Edit { form, base, .. }) | :resolve(Resolution { form, base, .. })
+      and before.misses_merge(form, base) {
+    @forms.keeps_unseen(before.forms, device.name, 0)
   }
 
   // If an answer differs from one that its device hadn't seen, the question is left in conflict.
@@ -189,34 +241,23 @@ pub fn State.receive(edit self, device: Device, push: Push, now: Moment) -> Ack 
       and push.seq > acked
       and result.outcome is not :rejected(_)
       and push.change is :answer(answers) {
-    every id, value in answers.answers {
-      every earlier in before.forms.question(answers.form, id).answers {
-        if earlier.device != device.name
-            and earlier.version > answers.base
-            and earlier.value != value {
-          @forms.question(answers.form, id).is_conflict()
-        }
-      }
-    }
+    @forms.shows_disputes(before.forms, before.aim_edit(answers), device.name)
   }
 
-  // Nothing but a supervisor's resolution discards another device's side of a conflict.
-  claim every form: FormId, id: QuestionId {
-    question = before.forms.question(form, id)
-    every side in question.answers {
-      if question.is_conflict()
-          and side.device != device.name
-          and not @forms.question(form, id).answers.has(side) {
-        device.role is :supervisor
-          and push.change is :resolve(resolution)
-          and (resolution.form, resolution.question) == (form, id)
-      }
-    }
+  // Nothing but a resolution of that very question discards another device's side of a conflict.
+  claim if push.change is :roster(_) | :split(_) | :answer(_) {
+    @forms.keeps_sides(before.forms, device.name)
   }
 
-  // Only a supervisor can resolve a conflict.
-  claim if push.change is :resolve(_) and device.role is not :supervisor {
-    identical(@forms, before.forms)
+  claim if push.change is :resolve(resolution) {
+    @forms.differs_only_at(before.forms, before.aim_resolution(resolution).form, [
+      resolution.question,
+    ])
+  }
+
+  // Only a supervisor can resolve a conflict, or merge.
+  claim if push.change is :resolve(_) | :merge(_) and device.role is not :supervisor {
+    identical(@forms, before.forms) and identical(@households, before.households)
   }
 
   // Whatever changes a form is in its history, so a tablet that pulls only that form misses
@@ -234,6 +275,17 @@ pub fn State.receive(edit self, device: Device, push: Push, now: Moment) -> Ack 
         and if before.households.home_of(person) is some(left) {
           @journal.has_in_history(left.form(), @journal.version())
         }
+    }
+  }
+
+  // A merge is in just three histories, or in none if it's rejected.
+  claim if succeeds and push.seq > acked and push.change is :merge(_) {
+    every form: FormId {
+      @journal.has_in_history(form, result.version)
+        == (result.outcome is :merged(merged)
+          and (form == merged.retired.form()
+            or form == merged.kept.form()
+            or form == merged.left.form()))
     }
   }
 
@@ -281,6 +333,36 @@ fn State.apply(edit self, device: Device, change: Change) -> Outcome fails Rejec
   claim if (old @households).tracks_vacancies() { @households.tracks_vacancies() }
   claim if (old @forms).is_valid(@journal.version()) { @forms.is_valid(@journal.version() + 1) }
 
+  // The journal finds a change's histories from its outcome, so that has to name all that changed.
+  claim every form: FormId, id: QuestionId {
+    if @forms.question(form, id) != (old @forms).question(form, id) {
+      succeeds and match change {
+        :answer(answers) => form == ((old self).merged_into(change)?.form() else answers.form)
+        :resolve(resolution) =>
+          form == ((old self).merged_into(change)?.form() else resolution.form)
+        :merge(_) => result is :merged(merged)
+          and (form == merged.retired.form() or form == merged.kept.form())
+        :roster(_) | :split(_) => false
+      }
+    }
+  }
+
+  claim every person: PersonId {
+    if @households.home_of(person) is some(home) and (old @households).home_of(person) != home {
+      succeeds and match change {
+        :roster(roster) => result is :listed(listed)
+          and listed.added.has(person)
+          and home == roster.household
+          and (old @households).home_of(person) is none
+        :split(split) => result is :moved(moved)
+          and home == split.into
+          and (old @households).home_of(person) == split.from
+          and any id in split.people { person == (moved.aliases.get(id) else id) }
+        :answer(_) | :resolve(_) | :merge(_) => false
+      }
+    }
+  }
+
   match change {
     :roster(roster) => :listed(@households.list(roster))
     :split(split) => :moved(@households.split(split))
@@ -304,6 +386,16 @@ fn State.apply(edit self, device: Device, change: Change) -> Outcome fails Rejec
 
 // Nothing can fail once the answers have moved, so a merge happens whole or not at all.
 fn State.merge(edit self, change: Merge) -> Merged fails Rejection {
+  spec before = old self
+
+  claim if succeeds { @has_merged(before, change, @journal.next_version(), result) }
+  claim if fails { identical(self, before) }
+  claim if before.households.is_valid() { @households.is_valid() }
+  claim if before.households.tracks_vacancies() { @households.tracks_vacancies() }
+  claim every latest: Int {
+    if before.forms.is_valid(latest) { @forms.is_valid(latest) }
+  }
+
   retired = @households.merges.kept(change.duplicate)
   kept = @households.merges.kept(change.into)
   left = @households.home_of(retired) else fail Rejection { reason: :unknown_form }
@@ -321,6 +413,8 @@ fn State.merged_into(self, change: Change) -> PersonId? {
 
 // An edit as it's applied, which is to the kept form and with a base that can be trusted.
 fn State.aim_edit(self, change: Edit) -> Edit {
+  claim if not @misses_merge(change.form, change.base) { identical(result, change) }
+
   merges = @households.merges
   Edit {
     ..change,
@@ -330,6 +424,8 @@ fn State.aim_edit(self, change: Edit) -> Edit {
 }
 
 fn State.aim_resolution(self, change: Resolution) -> Resolution {
+  claim if not @misses_merge(change.form, change.base) { identical(result, change) }
+
   merges = @households.merges
   Resolution {
     ..change,
@@ -375,7 +471,53 @@ spec fn State.bar_to_edit(self, form: FormId, base: Int) -> Reason? {
 
 spec fn State.bar_to_resolve(self, device: Device, change: Resolution) -> Reason? {
   if device.role is not :supervisor { return :not_a_supervisor }
-  @bar_to_edit(change.form, change.base) else @forms.bar_to_resolve(change, device.name)
+  @bar_to_edit(change.form, change.base)
+    else @forms.bar_to_resolve(@aim_resolution(change), device.name)
+}
+
+spec fn State.bar_to_merge(self, device: Device, change: Merge) -> Reason? {
+  if device.role is not :supervisor { return :not_a_supervisor }
+  if @households.locate(change.duplicate) is none or @households.locate(change.into) is none {
+    return :unknown_form
+  }
+
+  retired = @households.merges.kept(change.duplicate)
+  if retired == @households.merges.kept(change.into) { return :same_person }
+  if @forms.answer_count(retired.form()) > max_merged_answers { return :form_too_large }
+  none
+}
+
+// Whether this is `before` with the duplicate's ids and answers given to the kept person, and the
+// duplicate out of their household, as `outcome` says.
+spec fn State.has_merged(
+  self,
+  before: State,
+  change: Merge,
+  version: Version,
+  outcome: Merged,
+) -> Bool {
+  Merged { retired, kept, left, answers, conflicts } = outcome
+  retired == before.households.merges.kept(change.duplicate)
+    and kept == before.households.merges.kept(change.into)
+    and before.households.home_of(retired) == left
+    and @households.has_removed(before.households, retired)
+    and @forms.has_moved(before.forms, retired.form(), kept.form(), answers, conflicts)
+    and if before.households.is_valid() {
+      @households.merges.has_retired(before.households.merges, retired, kept, version)
+    }
+}
+
+// A question as it's shown under any of a person's ids.
+spec fn State.question_of(self, person: PersonId, id: QuestionId) -> Question {
+  @forms.question(@households.merges.kept(person).form(), id)
+}
+
+// Whether this is a retired id's form, or that of someone who has had a merge since `base`.
+spec fn State.misses_merge(self, form: FormId, base: Int) -> Bool {
+  merges = @households.merges
+  any id: PersonId {
+    form == id.form() and (merges.kept(id) != id or base < merges.merged_at(id))
+  }
 }
 
 fn State.check_form(self, form: FormId, base: Version) fails Rejection {
