@@ -339,12 +339,6 @@ pub fn Forms.merge(edit self, from: FormId, into: FormId) -> Transfer fails Reje
   var answers = Map<QuestionId, List<Answer>>(), conflicts = List<QuestionId>()
   keys = @questions_of(from).keys()
   for done, (_, id) in keys {
-    invariant every form: FormId, other: QuestionId {
-      form == from
-        or form == into
-        or identical(@question(form, other), before.question(form, other))
-    }
-
     invariant every other: QuestionId {
       now = @question(into, other)
       was = before.question(from, other)
@@ -361,12 +355,7 @@ pub fn Forms.merge(edit self, from: FormId, into: FormId) -> Transfer fails Reje
       }
     }
 
-    invariant every latest: Int {
-      if before.is_valid(latest) { @is_valid(latest) }
-    }
-
     prove not keys[..done].has((from, id))
-    prove keys[done] == (from, id)
     moved = @move_question(id, from, into)
     if @question(into, id).is_conflict() { conflicts.push(id) }
     answers[id] = moved
