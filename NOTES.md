@@ -1,7 +1,7 @@
 # Notes
 
 ## Open questions
-None.
+- **Should a merge be rejected when the kept form is huge?** Only the duplicate's form has a limit. A merge saves again each kept question that it adds to, and the store saves at most 64 MB in one change. So if those questions would hold more, as after 63 merges of the largest forms into one person, the merge gets `try_later` each time, and holds up that supervisor's later changes until the tablet drops it. The alternative is `form_too_large` for that too, which the ticket doesn't allow.
 
 ## Rules that must always hold
 1. Everyone who has been listed is counted in exactly one household, and an old roster never moves anyone back.

@@ -6,6 +6,7 @@ A device may keep eight connections. When it signs in on another, that one is we
 
 ## Terms
 - An **id** names a household, a person or a question. It's 1 to 64 of `a-z 0-9 - _ . /`. Tablets make up the ids of new households and people, so these should include the tablet's name or a UUID. The same id always means the same household or person.
+- A person's id is **retired** once a supervisor has merged it into another. From then on it stands for the **kept** person, through any number of later merges.
 - A **form** is `household:ID` or `person:ID`. A person's form follows them from one household to another. A form may have any questions, and an answer is a text of at most 1,024 bytes. An empty text is a blank answer.
 - A **seq** is a device's own number for a change: 1, 2, 3 and so on.
 - A **version** is the server's number for a change, counted over all devices.
@@ -45,6 +46,7 @@ Do the same if you're welcomed with an `acked` that's below a seq that you've ha
 | `split` | `from`, `into`, `people` | `moved` |
 | `answer` | `form`, `base`, `answers` | `answered`, with `replaced` and `conflicts` |
 | `resolve` | `form`, `base`, `question`, `value` | `resolved`, with `replaced` |
+| `merge` | `duplicate`, `into` | `merged`, with `retired`, `kept`, `left`, `answers` and `conflicts` |
 
 **roster** creates the household if it's new, and adds those of `people` who are new to the census. Anyone who lives in another household stays there, and is listed in `elsewhere` as `{"person":…,"household":…}`. Anyone who is left out stays too.
 
@@ -57,6 +59,17 @@ Do the same if you're welcomed with an `acked` that's below a seq that you've ha
 
 **resolve**, which is for supervisors, replaces all of a conflict's answers with `value`. Its `base` is the `version` of the reply in which the supervisor saw the conflict.
 
+**merge**, which is for supervisors, says that two ids are one person, and is final. The duplicate's id is retired and they leave their household, while the kept person stays where they live. Either id may be retired already, and then means the person that it stands for now.
+- Each of the duplicate's answers moves to the kept form, with its value, device and version, even where one device answered on both forms. A question's answers stay oldest first. If they differ, that's an ordinary conflict, which is listed only under the kept id.
+- `retired` and `kept` are the two people's current ids as the merge arrived, and `left` is the duplicate's household.
+- `answers` maps each of the duplicate's questions to the answers that moved, as in `{"age":[{"value":"31","device":"bo","version":13}]}`. `conflicts` has those of these questions that are now in conflict, sorted.
+
+The other changes may go on naming a retired id:
+- A roster never adds it again. If the kept person lives in another household, `elsewhere` has the id as the roster gave it, with that household.
+- A split moves the kept person, who must live in `from`. Someone who is named by several ids moves once, and takes one place in `into`.
+- An `answer` or `resolve` goes to the kept form. It counts as having seen only your own answers, and so does one that names the kept id with a `base` that's older than the latest merge into that person. So resolve a conflict under the kept id, after reading it again.
+- If the change is accepted, its outcome gains `aliases`, which maps each retired id that it named to its kept id, as in `{"gus2":"gus"}`. Otherwise `aliases` is absent.
+
 Any change may instead have the outcome `{"type":"rejected","reason":…}`. It then leaves the census as it was, but it's acknowledged, uses up its seq and stays in the history. Show it to the enumerator, and carry on with the next.
 
 | `reason` | Meaning |
@@ -65,25 +78,34 @@ Any change may instead have the outcome `{"type":"rejected","reason":…}`. It t
 | `not_an_occupant` | One of a split's people doesn't live in `from` |
 | `unknown_form` | There's no such household or person |
 | `future_base` | The server hasn't reached `base` |
-| `not_a_supervisor` | An enumerator sent `resolve` |
+| `not_a_supervisor` | An enumerator sent `resolve` or `merge` |
 | `no_conflict` | The question isn't in conflict |
-| `unseen_answer` | The conflict gained an answer after `base`, so look at it again |
+| `unseen_answer` | The conflict has an answer that the resolution doesn't count as having seen, so look at it again |
+| `same_person` | Both ids of a merge mean one person |
+| `form_too_large` | The duplicate's form has over 1,000 answers, counting each that a question shows |
+
+A merge gets the first of `not_a_supervisor`, `unknown_form`, `same_person` and `form_too_large` that applies.
 
 ## Reading
 | `type` | Fields | Reply |
 |-|-|-|
 | `pull` | `since`, and optionally `form` | `deltas`, with `deltas`, `through`, `mark` and `more` |
-| `form` | `form`, and optionally `cursor` | `form`, with `version`, `mark`, `questions`, `next`, and `occupants` or `household` |
+| `form` | `form`, and optionally `cursor` | `form`, with `version`, `mark`, `questions`, `next`, `occupants` or `household`, and for a retired id `merged_into` |
 | `conflicts` | optionally `cursor` | `conflicts`, with `version`, `mark`, `conflicts` and `next` |
 | `totals` | optionally `prefix` | `totals`, with `version`, `households`, `vacant` and `people` |
 
 **pull** returns a page of the changes after `since`, your own included. With `form` it returns only that form's history, and its `through` is then a base for that form alone. A delta has `version`, `device`, `seq`, `received_at`, `change` and `outcome`. A tablet needs no merging of its own, and follows the outcome:
 - `listed`: create the household, and put the `added` people in it.
-- `moved`: create `into`, and put the split's people in it.
-- `answered` or `resolved`: for each question, drop the answers whose versions are in `replaced`, and add the new one with the delta's version.
+- `moved`: create `into`, and put the split's people in it, using the kept id for any that's in `aliases`.
+- `answered` or `resolved`: for each question, drop the answers whose versions are in `replaced`, and add the new one with the delta's version. If there are `aliases`, do that on the kept id's form.
+- `merged`: take `retired` out of `left`, and forget that id's form. Add each of `answers` to its question on the form of `kept`, in order of version, and drop none. If you follow just a household or a person, do the part that concerns what you hold.
 - `rejected`: do nothing.
 
-**form** shows a form as it stands. Each question has `question`, `is_conflict` and `answers`, and each answer has `value`, `device` and `version`.
+An accepted merge is in the histories of `retired`, `kept` and `left`, and a rejected one is in no form's. A retired id's history ends there. Later changes to that person are in the kept id's history, whichever id they name.
+
+So if you follow a person's form and a `merged` gives their id as `retired`, follow `kept` instead. Pull its form from 0, or from your own `through` for it if you have one, and do the same again if that id has been retired too. A `through` from the retired id's form is never a base for the kept one. Name the kept id in new changes, but send those that you've already made just as they are.
+
+**form** shows a form as it stands. Each question has `question`, `is_conflict` and `answers`, and each answer has `value`, `device` and `version`. A retired id's form has the kept person's questions and `household`, and the kept id as `merged_into`. No other form has `merged_into`, and `occupants` never has a retired id. If the id is retired between two pages, the second starts again from the kept form's first question.
 
 **conflicts**, which is for supervisors, lists each conflict's `form`, `question` and `answers`.
 
