@@ -12,7 +12,7 @@ List each device in a file, with its name, its role (1 for an enumerator, 2 for 
 
 The census is saved in the folder that `--data` names, or else in `data`. `--quota-mb` sets how much each device may store, which is 64 MB by default. That counts its changes as JSON, and a device that fills the default quota can take about 1 GB of memory. Once memory is full, every device's new changes get `try_later`.
 
-To back up, stop the server and copy that folder. After a copy is put back, a tablet that had pulled anything newer is told `history_changed`, and starts afresh as PROTOCOL.md says. Data from an older server is brought up to date at the first start, and keeps its marks and acknowledgments. Back it up first, since the older server can't open it after that. Data from before merges takes about 9% more memory than it did, and data from before marks about 5% more again. So if memory was already full, the server stops and says so until you raise `STET_MEMORY`.
+To back up, stop the server and copy that folder. After a copy is put back, a tablet that had pulled anything newer is told `history_changed`, and starts afresh as PROTOCOL.md says. Data from an older server is brought up to date at the first start, and keeps its marks and acknowledgments. Back it up first, since the older server can't open it after that. Data from before merges takes about 9% more memory than it did, and data from before marks about 5% more again. So if memory was nearly full, raise `STET_MEMORY`, or the server may refuse new changes, or stop at startup and say why.
 
 Once it prints `listening`, Ann lists a household and splits it. Bo, who was offline, sends the old roster and another age for Al. Sue sees the conflict, resolves it, and counts two people in two households:
 
@@ -39,7 +39,7 @@ Of every change that's received (`State.receive`):
 - A roster adds those who are new to the census, never a retired id, and moves nobody. `added` has just those, and `elsewhere` just those who live in another household. Neither has over 10,000 people.
 - A split that's reported as `moved` has moved all of its people, under whichever of their ids, and nobody else. Nobody leaves a household in any other way, except the duplicate in a merge.
 - A merge takes the duplicate out of their household, moves all of their answers to the kept form, oldest first among those that were there, and changes nobody else. Its outcome says who the two were, which household was left, just which answers moved, and which of their questions are in conflict. That `conflicts` is sorted is only tested.
-- Ids that were merged stand for one person from then on, who is counted under one of them and in one household. Nothing but a supervisor's merge changes whom an id stands for, and `aliases` has just the retired ids that an accepted change named, each with its kept id.
+- Ids that were merged stand for one person from then on, who is counted under one of them and in one household. Nothing but a supervisor's merge changes whom an id stands for, and `aliases` has just the retired ids that an accepted roster, split, answer or resolution named, each with its kept id.
 - An edit records each of its answers, on the kept form if it names a retired id, and leaves every other question alone. `replaced` has just the answers that are gone, and `conflicts` just its questions whose answers now differ.
 - No answer is removed by another device whose base is older than it, and an edit that differs from it leaves the question in conflict. An edit that names a retired id, or whose base is older than the latest merge into its person, removes no other device's answer at all. A merge only moves answers. While a conflict lasts, nothing but a supervisor's resolution of that question discards another device's side. It also ends if its devices come to agree, and any edit that has seen their answers can then replace them.
 - A resolution leaves the supervisor's value as the only answer, and every other question alone.
