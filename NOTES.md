@@ -1,7 +1,7 @@
 # Notes
 
 ## Open questions
-- **Should a merge be rejected when the kept form is huge?** Only the duplicate's form has a limit. A merge saves again each kept question that it adds to, and the store saves at most 64 MB in one change. So if those questions would hold more, as after 63 merges of the largest forms into one person, the merge gets `try_later` each time, and holds up that supervisor's later changes until the tablet drops it. The alternative is `form_too_large` for that too, which the ticket doesn't allow.
+- **Is it right that an area's `through` isn't yet a base for someone who moves into the area?** The ticket makes it the base for every occupant. But an area's pull leaves out the answers that a person was given while they lived elsewhere, so that base would overwrite answers unseen, against rule 3. So a tablet first pulls that person's form, and gives them the base 0 until it has. The server can't tell which pull a base came from, so a tablet that skips this can overwrite those answers. To enforce it, an edit would have to say which area its base is from.
 
 ## Rules that must always hold
 1. Everyone who has been listed is counted in exactly one household, and an old roster never moves anyone back.
@@ -17,6 +17,8 @@
 11. Ids that were merged count as one person, in one household, whatever any tablet sends later.
 12. A merge loses no answer, and never lets one be overwritten by someone who hadn't seen it.
 13. A merge happens whole or not at all, and changes nobody else.
+14. An area's pull skips none of the area's changes and repeats none, wherever the signal drops.
+15. Pulls with no `prefix` are as they were before areas, and old data, marks and acknowledgments stay good.
 
 ## Other rules
 - Neither time nor arrival order settles a conflict. A stale answer that differs from a resolution opens the conflict again.
@@ -25,8 +27,10 @@
 - Only a merge takes a person out of the census. Leaving someone off a roster doesn't remove them, and one human who is entered under two ids is counted as two people until a supervisor merges them.
 - A merge is final. The duplicate's id is retired, and stands for the kept person in every later change and read, through any number of merges.
 - A merge moves each of the duplicate's answers to the kept form, and is rejected if there are over 1,000. A device that answered differently on the two forms is then in conflict with itself, and its next answer replaces both.
+- The kept form has no limit, but a merge saves again each kept question that it adds to, and the store saves at most 64 MB in one change. So if those questions would hold more, as after 63 merges of the largest forms into one person, the merge gets `try_later` each time, and holds up that supervisor's later changes until the tablet drops it.
 - An answer or a resolution has seen only its own device's answers if it names a retired id, or if its base is older than the latest merge into that person.
 - A retired id's history ends with the merge that retired it. A later answer or resolution that names it is in the kept id's history, even if it's rejected.
+- Any device may pull any area. Which areas a change belongs to is settled when it arrives, so a person's earlier answers don't follow them into another area, and an answer for someone who hadn't been listed is in none.
 - Nothing removes a household, and households can't be merged. One that nobody lives in counts in `households`, and in `vacant` until someone does.
 - Of two splits that take the same person, the first to arrive happens and the other is rejected whole. Answers for the household that it would have created are rejected too, and stay in that form's history.
 - A household that a split creates starts with a blank form.
