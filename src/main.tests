@@ -1,6 +1,8 @@
 // These tests run the real main on a simulated network, disk and clock.
+import codec
 import json
 import random
+import sha256
 import tasks
 import server/scenarios {
   checkpoint, close, power_loss, send_sigterm, set_disk_fault, start, wait, write_bytes,
@@ -1270,6 +1272,10 @@ const old_data = embed "../test/old-data/"
 // people in four households, and Al's age in conflict.
 const data_before_merges = embed "../test/data-before-merges/"
 
+// The files of a server that had merges, but no areas. They hold those nine changes, and then
+// versions 10 to 27 of the test in which merged ids stay one person.
+const data_before_areas = embed "../test/data-before-areas/"
+
 fn old_backup() -> Backup { backup_of(old_data) }
 
 fn backup_of(folder: [(Str, [u8])]) -> Backup {
@@ -1352,6 +1358,26 @@ test "marks and acknowledgments from before merges stay good" {
       expect versions(ask("bo", pull(0, "person:eli"))) == [4, 5, 8]
 
       expect is_ack(ask("ann", push(2, split("h1", "h2", ["al"]))))
+      restart_after_power_loss()
+    }
+  })
+}
+
+test "marks, acknowledgments and pulls from before areas stay good" {
+  with_server(() => {
+    restore(backup_of(data_before_areas))
+    for _ in 0..2 {
+      expect is_welcomed(
+        "bo",
+        "27-76d623c968fc3d12d9971ebba9224511c2f91872fe30540775bdd6c7c1799412",
+      )
+      expect ask("sue", push(2, merge("gus2", "gus")))
+        == `{"type":"ack","seq":2,"version":16,"outcome":` + gus_merged + "}"
+
+      // This is the hash of that server's own reply.
+      expect codec.hex(sha256.sha256(ask("bo", pull(0))))
+        == "14b3fc0b74b26f6bfb9196ab2002a8cdf279d960aaf9ad65ad6bf9bbabc40526"
+      expect_one_gus()
       restart_after_power_loss()
     }
   })

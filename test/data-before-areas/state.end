@@ -1,0 +1,2 @@
+
+708046335 13338 32 2 2841
