@@ -4,8 +4,8 @@ import codec
 import json { Json }
 import sha256
 import server/store
-import ./changes { Answered, Change, Listed, Moved, Outcome, Rejection, Resolved }
-import ./ids { FormId, PersonId, Seq, Version }
+import ./changes { Answered, Change, Edit, Listed, Moved, Outcome, Rejection, Resolution, Resolved }
+import ./ids { FormId, HouseholdId, PersonId, Seq, Version }
 
 // `merged_into` is the kept id, for an answer or a resolution that names a retired one. That's
 // whose history it's in, and the outcome doesn't say so if it was rejected.
@@ -118,6 +118,26 @@ EntryIndexes is store.Indexes<Version, Entry> {
   }
 }
 
+// The households whose areas a change belongs to. `left` is the one that a split or a merge takes
+// people from. An entry can't hold this, since it's hashed into marks and is never rewritten.
+pub data Place { home: HouseholdId? = none, left: HouseholdId? = none }
+
+// `home_of` says where a person lived when this change arrived.
+pub fn Entry.place(self, home_of: fn(PersonId) -> HouseholdId?) -> Place {
+  match @change {
+    :roster(roster) => Place { home: roster.household }
+    :split(split) => Place { home: split.into, left: split.from }
+    :answer(Edit { form, .. }) | :resolve(Resolution { form, .. }) => match ids.subject(form) {
+      :household(id) => Place { home: id }
+      :person(id) => Place { home: home_of(@merged_into else id) }
+    }
+    :merge(_) => match @outcome {
+      :merged(merged) => Place { home: home_of(merged.kept), left: merged.left }
+      else => Place {}
+    }
+  }
+}
+
 data Progress { last_seq: Seq, stored_bytes: Int }
 
 // A version's digest covers its entry and the digest before it, and so the whole history up to it.
@@ -133,6 +153,7 @@ pub type Journal {
   entries: store.Table<Version, Entry, store.InMemory, EntryIndexes> = store.Table(),
   progress: store.Table<Text, Progress> = store.Table(),
   digests: store.Table<Version, Digest> = store.Table(),
+  places: store.Table<Version, Place> = store.Table(),
 }
 
 pub Journal is store.Tables
@@ -249,7 +270,7 @@ pub spec fn Journal.has_appended(self, before: Journal, version: Version, entry:
     }
 }
 
-pub fn Journal.append(edit self, take entry: Entry) -> Version {
+pub fn Journal.append(edit self, take entry: Entry, take place: Place) -> Version {
   proved require entry.seq - 1 == @last_seq(entry.device)
 
   claim @has_appended(old self, result, entry)
@@ -261,8 +282,26 @@ pub fn Journal.append(edit self, take entry: Entry) -> Version {
   stored_bytes = @stored_bytes(entry.device) + size
   @progress.put(entry.device, Progress { last_seq: entry.seq, stored_bytes })
   @entries.insert(version, entry)
+  @places.insert(version, place)
   @add_digest()
   version
+}
+
+// ## Areas
+
+// The first version after `since` that belongs to the area whose ids begin with `prefix`. This
+// reads a small row for each version that it passes, where an index would need one for each prefix.
+pub fn Journal.next_in_area(self, since: Version, prefix: HouseholdId) -> Version? {
+  for row in @places.all().after(since) {
+    if row.read(place => place.is_in(prefix)) { return row.key() }
+  }
+
+  none
+}
+
+fn Place.is_in(self, prefix: HouseholdId) -> Bool {
+  (@home is some(home) and home.value.starts_with(prefix.value))
+    or (@left is some(left) and left.value.starts_with(prefix.value))
 }
 
 // ## Marks
@@ -370,4 +409,5 @@ pub fn Journal.add_digest(edit self) {
 pub fn Journal.only_grew_since(self, before: Journal) -> Bool {
   @entries.all_old_rows(before.entries, _ => false)
     and @digests.all_old_rows(before.digests, _ => false)
+    and @places.all_old_rows(before.places, _ => false)
 }

@@ -1,6 +1,8 @@
 import ./changes { Roster }
 import ./ids { HouseholdId }
 
+const place = Place { home: HouseholdId("h1") }
+
 fn entry(seq: Seq) -> Entry {
   Entry {
     device: "ann",
@@ -13,17 +15,19 @@ fn entry(seq: Seq) -> Entry {
 
 test "the store refuses a change that would rewrite history" {
   var before = Journal()
-  _ = before.append(entry(1))
+  _ = before.append(entry(1), place)
 
   var after = copy before
-  _ = after.append(entry(2))
+  _ = after.append(entry(2), place)
   expect after.only_grew_since(before)
 
-  match each(0..4) {
+  match each(0..6) {
     0 => after.entries.remove(1)
     1 => after.entries.put(1, entry(3))
     2 => after.digests.remove(1)
-    else => after.digests.put(1, empty_digest)
+    3 => after.digests.put(1, empty_digest)
+    4 => after.places.remove(1)
+    else => after.places.put(1, Place {})
   }
 
   expect not after.only_grew_since(before)
@@ -31,7 +35,7 @@ test "the store refuses a change that would rewrite history" {
 
 fn journal_of(entries: [Entry]) -> Journal {
   var journal = Journal()
-  for next in entries { _ = journal.append(next) }
+  for next in entries { _ = journal.append(next, place) }
   journal
 }
 

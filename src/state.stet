@@ -304,15 +304,18 @@ pub fn State.receive(edit self, device: Device, push: Push, now: Moment) -> Ack 
   // A rejection is saved and acknowledged too. Otherwise it would block the device's later changes,
   // and a second try could have another outcome.
   outcome = @apply(device, push.change) catch rejection { Outcome.rejected(rejection) }
-  version = @journal.append(Entry {
+  entry = Entry {
     device: device.name,
     seq: push.seq,
     received_at: now,
     change: push.change,
     outcome,
     merged_into,
-  })
+  }
 
+  // This only asks about people whom the change didn't move.
+  place = entry.place(person => @households.home_of(person))
+  version = @journal.append(entry, place)
   Ack { seq: push.seq, version, outcome }
 }
 

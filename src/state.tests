@@ -28,6 +28,7 @@ data Census {
   answers: List<Given> = [],
   retired: Map<PersonId, PersonId> = Map(),  // whom each was merged into at the time
   last_merges: Map<FormId, Label> = Map(),
+  by_area: Map<Text, List<Int>> = Map(),  // the versions that belong to each
 }
 
 fn Census.current(self, id: PersonId) -> PersonId {
@@ -71,7 +72,35 @@ fn Census.knows(self, form: FormId) -> Bool {
 
 fn Census.is_vacant(self, house: HouseholdId) -> Bool { not @homes.any((_, home) => home == house) }
 
+fn Census.lives_in(self, id: PersonId, area: Str) -> Bool {
+  @homes.get(@current(id)) is some(home) and "{home}".starts_with(area)
+}
+
+// Whether a change that arrives now belongs to an area.
+fn Census.belongs(self, change: Change, is_accepted: Bool, area: Str) -> Bool {
+  match change {
+    :roster(roster) => "{roster.household}".starts_with(area)
+    :split(split) => "{split.from}".starts_with(area) or "{split.into}".starts_with(area)
+    :answer(Edit { form, .. }) | :resolve(Resolution { form, .. }) => form.starts_with(
+      "household:{area}"
+    ) or people.any(id => form == "person:{id}" and @lives_in(id, area))
+    :merge(merge) =>
+      is_accepted and (@lives_in(merge.duplicate, area) or @lives_in(merge.into, area))
+  }
+}
+
 // Returns whether the change is accepted.
+fn Census.receive(edit self, change: Change, label: Label, pulled: Set<Label>) -> Bool {
+  before = copy self
+  is_accepted = @apply(change, label, pulled)
+  for area in areas {
+    edit versions = @by_area.get_or_insert(area, [])
+    if before.belongs(change, is_accepted, area) { versions.push(label.1) }
+  }
+
+  is_accepted
+}
+
 fn Census.apply(edit self, change: Change, label: Label, pulled: Set<Label>) -> Bool {
   match change {
     :roster(roster) => {
@@ -291,6 +320,18 @@ fn expect_whole_histories(state: State, model: Census) {
   }
 }
 
+fn expect_areas(state: State, model: Census) {
+  for area, versions in model.by_area {
+    var found = List<Int>()
+    while state.journal.next_in_area(Version(found.last() else 0), HouseholdId(ids.Id(area)))
+        is some(next) {
+      found.push(next)
+    }
+
+    expect found == versions
+  }
+}
+
 fn aliases_in(outcome: Outcome) -> changes.Aliases {
   match outcome {
     :listed(listed) => listed.aliases
@@ -319,7 +360,7 @@ fn run_field_work(seed: u64) -> List<Outcome> {
         origin = (tablet.device.name, Int(unsent.push.seq))
         ack = state.receive(tablet.device, unsent.push, Moment.epoch())
         if not acks.has(origin) {
-          is_accepted = model.apply(unsent.push.change, (origin.0, acks.size + 1), unsent.pulled)
+          is_accepted = model.receive(unsent.push.change, (origin.0, acks.size + 1), unsent.pulled)
           expect is_accepted == (ack.outcome is not :rejected(_))
           if is_accepted {
             expect aliases_in(ack.outcome) == model.aliases(unsent.push.change)
@@ -336,6 +377,7 @@ fn run_field_work(seed: u64) -> List<Outcome> {
   }
 
   expect_whole_histories(state, model)
+  expect_areas(state, model)
   acks.map((_, ack) => ack.outcome)
 }
 
