@@ -304,6 +304,26 @@ fn Place.is_in(self, prefix: HouseholdId) -> Bool {
     or (@left is some(left) and left.value.starts_with(prefix.value))
 }
 
+// How many entries have no place, because an older server saved them. They're the last ones.
+pub fn Journal.missing_places(self) -> Int { @version() - @places.size() }
+
+// Gives a place to the first entry that has none.
+pub fn Journal.add_place(edit self) {
+  claim @has_entries_of(old self) and identical(@digests, old @digests)
+
+  version = @places.size() + 1
+  entry = @get(version) else panic("an entry is missing its place")
+  @places.insert(version, entry.place(person => @home_before(version, person)))
+}
+
+// Until an id is retired, each change in its history has the `home` where that left the person.
+fn Journal.home_before(self, version: Version, person: PersonId) -> HouseholdId? {
+  history = @entries.all_with_key(it => it.form, person.form())
+  latest = try history.before(version).reversed().limit(1).keys().first()
+  place = @places.get(latest) else panic("places are added in order")
+  place.home
+}
+
 // ## Marks
 
 fn Journal.digest(self, version: Version) -> Digest? {
@@ -390,7 +410,7 @@ pub fn Journal.includes(self, mark: Str) -> Bool {
 // How many entries have no digest, because an older server saved them. They're the last ones.
 pub fn Journal.missing_digests(self) -> Int { @version() - @digests.size() }
 
-// Whether this differs from `before` only in its digests.
+// Whether this differs from `before` only in its digests and places.
 pub spec fn Journal.has_entries_of(self, before: Journal) -> Bool {
   identical(@entries, before.entries) and identical(@progress, before.progress)
 }

@@ -73,3 +73,11 @@ test "an outcome that was saved before merges is sent and hashed as it was" {
   )
   expect json.encode(saved.upgrade()) == text
 }
+
+// A journal as it would be if an older server had saved it, and this one had then started.
+pub fn with_places_rebuilt(journal: Journal) -> Journal {
+  var older = copy journal
+  older.places.clear()
+  while older.missing_places() > 0 { older.add_place() }
+  older
+}

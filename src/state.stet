@@ -437,7 +437,7 @@ fn State.aim_resolution(self, change: Resolution) -> Resolution {
   }
 }
 
-// This and `add_vacancies` are for data that an older server saved.
+// This, `add_places` and `add_vacancies` are for data that an older server saved.
 pub fn State.add_digests(edit self, count: Int) {
   claim identical(@households, old @households) and identical(@forms, old @forms)
   claim @journal.has_entries_of(old @journal)
@@ -445,6 +445,15 @@ pub fn State.add_digests(edit self, count: Int) {
   claim if (old @journal).is_chained() { @journal.is_chained() }
 
   for _ in 0..count { @journal.add_digest() }
+}
+
+pub fn State.add_places(edit self, count: Int) {
+  claim identical(@households, old @households) and identical(@forms, old @forms)
+  claim @journal.has_entries_of(old @journal)
+  claim if (old self).is_valid() { @is_valid() }
+  claim if (old @journal).is_chained() { @journal.is_chained() }
+
+  for _ in 0..count { @journal.add_place() }
 }
 
 pub fn State.add_vacancies(edit self, vacant: [HouseholdId]) {

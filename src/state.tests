@@ -320,10 +320,10 @@ fn expect_whole_histories(state: State, model: Census) {
   }
 }
 
-fn expect_areas(state: State, model: Census) {
+fn expect_areas(saved: Journal, model: Census) {
   for area, versions in model.by_area {
     var found = List<Int>()
-    while state.journal.next_in_area(Version(found.last() else 0), HouseholdId(ids.Id(area)))
+    while saved.next_in_area(Version(found.last() else 0), HouseholdId(ids.Id(area)))
         is some(next) {
       found.push(next)
     }
@@ -377,7 +377,8 @@ fn run_field_work(seed: u64) -> List<Outcome> {
   }
 
   expect_whole_histories(state, model)
-  expect_areas(state, model)
+  expect_areas(state.journal, model)
+  expect_areas(journal.with_places_rebuilt(state.journal), model)
   acks.map((_, ack) => ack.outcome)
 }
 

@@ -14,6 +14,12 @@ pub fn run() {
     })
   }
 
+  while database.state().journal.missing_places() > 0 {
+    database.change(rules.no_caller(), (state, _) => {
+      state.add_places(min(state.journal.missing_places(), batch_size))
+    })
+  }
+
   missing = database.state().households.missing_vacancies()
   for batch in missing.chunks(batch_size) {
     database.change(rules.no_caller(), (state, _) => state.add_vacancies(batch))
