@@ -218,26 +218,18 @@ pub spec fn Journal.has_in_history(self, form: FormId?, version: Version) -> Boo
   @entry(version) is some(entry) and if form is some(id) { entry.concerns(id) } else { true }
 }
 
-// The first `limit` versions after `since` in that history.
-pub fn Journal.versions_after(self, since: Version, form: FormId?, limit: u16) -> List<Version> {
-  claim result.size <= limit
-  claim every j in 0..result.size {
-    every i in 0..j { result[i] < result[j] }
-  }
-
+// The first version after `since` in that history.
+pub fn Journal.next_in_history(self, since: Version, form: FormId?) -> Version? {
+  claim if result is some(next) { next > since and @has_in_history(form, next) }
   claim every version: Version {
-    if result.has(version) { version > since and @has_in_history(form, version) }
-  }
-
-  claim every version: Version {
-    if version > since and @has_in_history(form, version) and not result.has(version) {
-      result.size == limit and every listed in result { listed < version }
+    if version > since and @has_in_history(form, version) {
+      result is some(next) and next <= version
     }
   }
 
   match form {
-    none => @entries.all().after(since).limit(limit).keys()
-    some(id) => @history_after(since, id).limit(limit).keys()
+    none => @entries.all().after(since).limit(1).keys().first()
+    some(id) => @history_after(since, id).limit(1).keys().first()
   }
 }
 

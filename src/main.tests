@@ -972,7 +972,14 @@ test "whatever fails, a split is whole, what's acknowledged is kept, and a resen
 
 test "nobody is shown a change that a power failure could still undo" {
   with_conflict(() => {
-    reads = [pull(0), pull(0, "person:al"), read_form("person:al"), conflicts, `{"type":"totals"}`]
+    reads = [
+      pull(0),
+      pull(0, "person:al"),
+      read_form("person:al"),
+      conflicts,
+      `{"type":"totals"}`,
+      pull_area("h", 0),
+    ]
     before = reads.map(request => send("sue", request))
 
     set_disk_fault(:slow(1m))
@@ -1617,6 +1624,152 @@ test "whatever fails, a merge is whole or absent, and a resend finishes the job"
       again = ask("sue", request)
       expect again.contains(`"version":6,"outcome":{"type":"merged"`)
       expect again == first or not is_ack(first)
+    }
+  })
+}
+
+// ## Areas
+
+fn pull_area(prefix: Str, since: Int) -> Text {
+  json.object().put("type", "pull").put("since", since).put("prefix", prefix).finish()
+}
+
+// Pulls the rest of an area, and returns its versions and the last page's `through`.
+fn area(prefix: Str, since: Int = 0) -> (List<Int>, Int) {
+  reply = ask("cy", pull_area(prefix, since))
+  page = json.parse(reply)
+  through = page.at("through").int()
+  if not page.at("more").bool() { return (versions(reply), through) }
+
+  (rest, last) = area(prefix, through)
+  (versions(reply) + rest, last)
+}
+
+const south: List<Int> = [10, 11, 12, 13, 16, 18, 19, 20, 21, 22, 23, 24, 25, 27]
+
+test "an area has just its own changes, from those that an older server saved too" {
+  with_server(() => {
+    restore(backup_of(data_before_areas))
+    _ = upload("ann", roster("w/h1", ["ivy", "jo", "kit"]))
+    fill_form("person:ivy", 1_001)
+    fill_form("person:jo", 1_000)
+    expect upload("sue", merge("ivy", "kit")) == rejected("form_too_large")
+    expect upload("sue", merge("jo", "ivy")).starts_with(`{"type":"merged"`)
+
+    expect area("s/") == (south, 41) and area("s/", 22) == ([23, 24, 25, 27], 41)
+    expect mark_of(ask("ann", pull_area("s/", 0))) == mark_of(ask("ann", pull(41)))
+    expect area("s/h2") == ([12, 13, 16, 18, 19], 41) and area("h") == ([1, 2, 3], 41)
+    expect area("n/h2") == ([5, 8, 26, 27], 41) and area("w/", 38) == ([39, 41], 41)
+    expect unmarked(ask("ann", pull_area("x/", 0)))
+      == `{"type":"deltas","deltas":[],"through":41,"more":false}`
+  })
+}
+
+test "older data's areas are the same, whatever fails as it opens" {
+  set_time_limit(120s)
+  with_server(() => {
+    put_back(backup_of(data_before_areas))
+    simulate(() => start([]))
+    restart_after_power_loss()
+    _ = upload("bo", answer("person:hal", 0, [("age", "5")]))
+    expect area("s/") == (south + [28], 28)
+  })
+}
+
+// Ann lists Lea and Max in e/1/a, Bo lists Ned in e/12/a and gives his age, and Cy gives the rooms
+// in e/1/a. Those are versions 28 to 31.
+fn with_two_areas(scenario: fn()) {
+  with_server(() => {
+    restore(backup_of(data_before_areas))
+    _ = upload("ann", roster("e/1/a", ["lea", "max"]))
+    _ = upload("bo", roster("e/12/a", ["ned"]))
+    _ = upload("bo", answer("person:ned", 0, [("age", "7")]))
+    _ = upload("cy", answer("household:e/1/a", 0, [("rooms", "3")]))
+    scenario()
+  })
+}
+
+test "an area's `through` is a base, and it has a person's answers while they live there" {
+  with_two_areas(() => {
+    expect area("e/1") == ([28, 29, 30, 31], 31) and area("e/1/") == ([28, 31], 31)
+
+    // Versions 32 to 36
+    expect upload("ann", answer("household:e/1/a", 31, [("rooms", "4")]))
+      == `{"type":"answered","replaced":{"rooms":[31]},"conflicts":[]}`
+    _ = upload("ann", split("e/1/a", "e/1/b", ["max"]))
+    _ = upload("ann", answer("person:max", 31, [("age", "9")]))
+    for form in ["household:e/1/zz", "person:nobody"] {
+      expect upload("cy", answer(form, 0, [("age", "1")])) == rejected("unknown_form")
+    }
+
+    expect area("e/1/", 31) == ([32, 33, 34, 35], 36)
+
+    // Versions 37 and 38
+    _ = upload("ann", split("e/1/a", "f/1", ["lea"]))
+    _ = upload("bo", answer("person:lea", 0, [("age", "50")]))
+    expect area("e/1/", 36) == ([37], 38) and area("f/") == ([37, 38], 38)
+  })
+}
+
+test "an area's download carries on after a crash, with each change once and none of another's" {
+  set_time_limit(120s)
+  with_two_areas(() => {
+    tablets = [
+      ("ann", "household:e/1/a", connect("ann")),
+      ("bo", "household:e/12/a", connect("bo")),
+    ]
+    for turn in 1..=450 {
+      for (device, form, acked) in tablets {
+        expect is_ack(send(device, push(acked + turn, answer(form, 0, [("rooms", "{turn}")]))))
+      }
+    }
+
+    first = ask("cy", pull_area("e/1/", 31))
+    expect json.parse(first).at("more").bool()
+    scenarios.kill()
+    start([])
+    expect is_welcomed("cy", mark_of(first))
+    (rest, through) = area("e/1/", json.parse(first).at("through").int())
+    expect versions(first) + rest == List.filled_by(450, i => 32 + 2 * i) and through == 931
+  })
+}
+
+test "a prefix has to be one that totals would take, and can't come with a form" {
+  with_two_areas(() => {
+    for request in [
+      `{"type":"pull","since":0,"prefix":"e/","form":"household:e/1/a"}`,
+      pull_area("", 0),
+      pull_area("E/", 0),
+      pull_area("e".repeat(65), 0),
+    ] {
+      _ = connect("ann")
+      replies = last_words("ann", frame(request))
+      expect replies.size == 1 and is_error(replies[0], "bad_request")
+      close("ann")
+    }
+
+    _ = connect("ann")
+    expect is_error(send("ann", pull_area("e/", 32)), "future_version")
+    expect versions(send("ann", pull_area("e".repeat(64), 0))).is_empty()
+  })
+}
+
+test "an answer that races with a split is in the area where its person lived as it arrived" {
+  with_household(() => {
+    (moved, answered, early) = simulate(
+      only: [],
+      () => tasks.all(
+        () => send("ann", push(1, split("h1", "h2", ["al"]))),
+        () => send("bo", push(1, answer("person:al", 1, [("age", "9")]))),
+        () => send("sue", pull_area("h2", 0)),
+      ),
+    )
+    expect is_ack(moved) and is_ack(answered)
+    seen = versions(early) + area("h2", json.parse(early).at("through").int()).0
+    if answered.contains(`"version":2,`) {
+      expect area("h1").0 == [1, 2, 3] and seen == [3]
+    } else {
+      expect area("h1").0 == [1, 2] and seen == [2, 3]
     }
   })
 }

@@ -23,7 +23,10 @@ pub Request is Json { tag = :member("type") }
 
 pub data Hello { token: Text, mark: Text? }
 pub data Push { seq: Seq, change: Change }
-pub data Pull { since: Version, form: FormId? }
+
+pub data Pull { since: Version, form: FormId? = none, prefix: HouseholdId? = none }
+  where form is none or prefix is none, "a pull can't have both a form and a prefix"
+
 pub data ReadForm { form: FormId, cursor: Text = "" }
 pub data ListConflicts { cursor: Text = "" }
 pub data ReadTotals { prefix: HouseholdId? }

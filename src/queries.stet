@@ -2,7 +2,7 @@
 import bytes
 import ./devices { Device }
 import ./ids { Version }
-import ./journal { Entry }
+import ./journal { Entry, Journal }
 import ./protocol {
   Conflict, Conflicts, Delta, Deltas, Form, FormQuestion, ListConflicts, Pull, ReadForm, ReadTotals,
   Refusal, Totals,
@@ -59,19 +59,10 @@ pub fn pull(state: State, request: Pull) -> Deltas fails Refusal {
     fail Refusal { code: :future_version, detail: "the latest version is {latest}" }
   }
 
-  // This doesn't use the store's `page`, since a proof can't tell which rows that leaves out.
-  versions = state.journal.versions_after(request.since, request.form, max_page_items + 1)
-  var deltas = List<Delta>(), page_bytes = 0
-  for done, version in versions {
-    invariant deltas.size == done and done <= max_page_items and (done > 0 or page_bytes == 0)
-    invariant every i in 0..done {
-      deltas[i].version == versions[i]
-        and journal.entry(versions[i]) is some(entry)
-        and shows(deltas[i], entry)
-    }
-
-    if done == max_page_items or page_bytes >= max_page_bytes {
-      through = versions[done - 1]
+  // This looks only one change past the page, since an area's may be far apart.
+  var deltas = List<Delta>(), page_bytes = 0, through = request.since
+  while next_asked_for(state.journal, request, through) is some(version) {
+    if deltas.size == max_page_items or page_bytes >= max_page_bytes {
       return Deltas { deltas, through, mark: state.journal.mark(through), more: true }
     }
 
@@ -80,9 +71,17 @@ pub fn pull(state: State, request: Pull) -> Deltas fails Refusal {
     delta = Delta { version, device, seq, received_at, change, outcome }
     page_bytes += bytes.memory_size(delta) else panic("a delta can be measured")
     deltas.push(delta)
+    through = version
   }
 
   Deltas { deltas, through: latest, mark: state.journal.mark(latest), more: false }
+}
+
+fn next_asked_for(journal: Journal, request: Pull, since: Version) -> Version? {
+  match request.prefix {
+    none => journal.next_in_history(since, request.form)
+    some(prefix) => journal.next_in_area(since, prefix)
+  }
 }
 
 spec fn shows(delta: Delta, entry: Entry) -> Bool {

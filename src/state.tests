@@ -419,10 +419,10 @@ fn answer(form: FormId, count: Size, value: Value) -> Change {
 }
 
 // Pulls from the start until there's no more, and returns the versions on each page.
-fn pages(state: State, form: FormId?) -> List<List<Int>> {
+fn pages(state: State, form: FormId?, prefix: HouseholdId? = none) -> List<List<Int>> {
   var found = List<List<Int>>(), since: Version = 0
   loop {
-    page = queries.pull(state, Pull { since, form })
+    page = queries.pull(state, Pull { since, form, prefix })
     found.push(page.deltas.map(delta => Int(delta.version)))
     since = page.through
     if not page.more { return found }
@@ -454,6 +454,20 @@ test "a form's pages step over the changes to other forms" {
   expect found.flat_map(page => page) == [1] + List.filled_by(250, i => 2 * i + 2)
 }
 
+test "an area's pages step over other changes, and a full last page has no empty one after it" {
+  (count, sizes) = each<(Int, List<Int>)>((200, [200]), (201, [200, 1]), (400, [200, 200]))
+  var state = State {}
+  for _ in 0..count {
+    for household in [houses[0], houses[2]] {
+      upload(edit state, :roster(Roster { household, people: Set() }))
+    }
+  }
+
+  found = pages(state, none, houses[0])
+  expect found.map(page => page.size) == sizes
+  expect found.flat_map(page => page) == List.filled_by(count, i => 2 * i + 1)
+}
+
 test "a delta that's larger than a page ends one, and doesn't stop the download" {
   var state = with_people()
   for _ in 0..2 {
@@ -462,6 +476,7 @@ test "a delta that's larger than a page ends one, and doesn't stop the download"
 
   upload(edit state, answer("person:al", 1, ""))
   expect pages(state, each<FormId?>(none, "person:al")) == [[1, 2], [3], [4]]
+  expect pages(state, none, houses[0]) == [[1, 2], [3], [4]]
 }
 
 // ## Retired ids
