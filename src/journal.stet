@@ -218,18 +218,26 @@ pub spec fn Journal.has_in_history(self, form: FormId?, version: Version) -> Boo
   @entry(version) is some(entry) and if form is some(id) { entry.concerns(id) } else { true }
 }
 
-// The first version after `since` in that history.
-pub fn Journal.next_in_history(self, since: Version, form: FormId?) -> Version? {
-  claim if result is some(next) { next > since and @has_in_history(form, next) }
+// The first `limit` versions after `since` in that history.
+pub fn Journal.versions_after(self, since: Version, form: FormId?, limit: Size) -> List<Version> {
+  claim result.size <= limit
+  claim every j in 0..result.size {
+    every i in 0..j { result[i] < result[j] }
+  }
+
   claim every version: Version {
-    if version > since and @has_in_history(form, version) {
-      result is some(next) and next <= version
+    if result.has(version) { version > since and @has_in_history(form, version) }
+  }
+
+  claim every version: Version {
+    if version > since and @has_in_history(form, version) and not result.has(version) {
+      result.size == limit and every listed in result { listed < version }
     }
   }
 
   match form {
-    none => @entries.all().after(since).limit(1).keys().first()
-    some(id) => @history_after(since, id).limit(1).keys().first()
+    none => @entries.all().after(since).limit(limit).keys()
+    some(id) => @history_after(since, id).limit(limit).keys()
   }
 }
 
@@ -281,14 +289,16 @@ pub fn Journal.append(edit self, take entry: Entry, take place: Place) -> Versio
 
 // ## Areas
 
-// The first version after `since` that belongs to the area whose ids begin with `prefix`. This
-// reads a small row for each version that it passes, where an index would need one for each prefix.
-pub fn Journal.next_in_area(self, since: Version, prefix: HouseholdId) -> Version? {
-  for row in @places.all().after(since) {
-    if row.read(place => place.is_in(prefix)) { return row.key() }
+// The first `limit` versions after `since` that belong to the area of `prefix`. This reads a small
+// row for each version that it passes, where an index would need a key for each possible prefix.
+pub fn Journal.area_after(self, since: Version, prefix: HouseholdId, limit: Size) -> List<Version> {
+  var found = List<Version>()
+  for row in @places.all().after(since).through(@version()) {
+    if found.size == limit { break }
+    if row.read(place => place.is_in(prefix)) { found.push(row.key()) }
   }
 
-  none
+  found
 }
 
 fn Place.is_in(self, prefix: HouseholdId) -> Bool {

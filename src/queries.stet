@@ -59,28 +59,36 @@ pub fn pull(state: State, request: Pull) -> Deltas fails Refusal {
     fail Refusal { code: :future_version, detail: "the latest version is {latest}" }
   }
 
-  // This looks only one change past the page, since an area's may be far apart.
+  // This doesn't use the store's `page`, since a proof can't tell which rows that leaves out.
   var deltas = List<Delta>(), page_bytes = 0, through = request.since
-  while next_asked_for(state.journal, request, through) is some(version) {
-    if deltas.size == max_page_items or page_bytes >= max_page_bytes {
-      return Deltas { deltas, through, mark: state.journal.mark(through), more: true }
+  loop {
+    // An area's changes may be far apart, so this looks no further ahead than the page has come.
+    limit = deltas.size + 1
+    versions = asked_for(state.journal, request, through, limit)
+    for version in versions {
+      if deltas.size == max_page_items or page_bytes >= max_page_bytes {
+        return Deltas { deltas, through, mark: state.journal.mark(through), more: true }
+      }
+
+      Entry { device, seq, received_at, change, outcome, .. } =
+        state.journal.get(version) else panic("the journal has each version that it lists")
+      delta = Delta { version, device, seq, received_at, change, outcome }
+      page_bytes += bytes.memory_size(delta) else panic("a delta can be measured")
+      deltas.push(delta)
+      through = version
     }
 
-    Entry { device, seq, received_at, change, outcome, .. } =
-      state.journal.get(version) else panic("the journal has each version that it lists")
-    delta = Delta { version, device, seq, received_at, change, outcome }
-    page_bytes += bytes.memory_size(delta) else panic("a delta can be measured")
-    deltas.push(delta)
-    through = version
+    if versions.size < limit {
+      return Deltas { deltas, through: latest, mark: state.journal.mark(latest), more: false }
+    }
   }
-
-  Deltas { deltas, through: latest, mark: state.journal.mark(latest), more: false }
 }
 
-fn next_asked_for(journal: Journal, request: Pull, since: Version) -> Version? {
+// The first `limit` versions after `since` in the area, the form or the census that's being pulled.
+fn asked_for(journal: Journal, request: Pull, since: Version, limit: Size) -> List<Version> {
   match request.prefix {
-    none => journal.next_in_history(since, request.form)
-    some(prefix) => journal.next_in_area(since, prefix)
+    none => journal.versions_after(since, request.form, limit)
+    some(prefix) => journal.area_after(since, prefix, limit)
   }
 }
 

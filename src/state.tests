@@ -322,13 +322,8 @@ fn expect_whole_histories(state: State, model: Census) {
 
 fn expect_areas(saved: Journal, model: Census) {
   for area, versions in model.by_area {
-    var found = List<Int>()
-    while saved.next_in_area(Version(found.last() else 0), HouseholdId(ids.Id(area)))
-        is some(next) {
-      found.push(next)
-    }
-
-    expect found == versions
+    found = saved.area_after(0, HouseholdId(ids.Id(area)), Size(saved.version()))
+    expect found.map(version => Int(version)) == versions
   }
 }
 
