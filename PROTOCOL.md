@@ -8,6 +8,7 @@ A device may keep eight connections. When it signs in on another, that one is we
 - An **id** names a household, a person or a question. It's 1 to 64 of `a-z 0-9 - _ . /`. Tablets make up the ids of new households and people, so these should include the tablet's name or a UUID. The same id always means the same household or person.
 - A person's id is **retired** once a supervisor has merged it into another. From then on it stands for the **kept** person, through any number of later merges.
 - A **form** is `household:ID` or `person:ID`. A person's form follows them from one household to another. A form may have any questions, and an answer is a text of at most 1,024 bytes. An empty text is a blank answer.
+- An **area** is the households whose ids begin with a `prefix`, which is spelled as an id is. So `north/1` has `north/12/ann-7` in it, and `north/1/` doesn't.
 - A **seq** is a device's own number for a change: 1, 2, 3 and so on.
 - A **version** is the server's number for a change, counted over all devices.
 - A **mark** is a text of at most 128 bytes that stands for the whole history up to a version. Each reply that gives a base has one, for its `through` or `version`. Keep it with that base, and don't look inside it.
@@ -31,7 +32,7 @@ An `ack` is sent once the change is on disk. The same push always gets the same 
 ## Starting afresh
 Restoring a backup loses the changes that came after it, and their versions are given out again. A `hello` whose mark stands for any of those, or isn't a mark, gets `history_changed`, and nothing that was sent behind it is carried out. The tablet's bases no longer say what it has seen, so it mustn't just leave the mark out. It keeps its name and token, and does this:
 1. In one save, set aside each change of yours that has no `ack`, along with any acknowledged ones that you still have, as your own deltas. Set the `base` of each to 0. Forget all else that you pulled, and every `through` and mark.
-2. Send `hello` with no mark, and `pull` from 0 until `more` is false. Push nothing yet.
+2. Send `hello` with no mark, and `pull` from 0 until `more` is false. Give no `prefix` this once, since some of your own changes may be outside your area. Push nothing yet.
 3. Drop each change that was set aside and that the server has. That's one for which a delta has your `device`, its `seq` and the same `change`, apart from `base`.
 4. In one save, number the rest from `acked` + 1, in their order and ahead of any newer work. Then sync as usual.
 
@@ -89,12 +90,12 @@ A merge gets the first of `not_a_supervisor`, `unknown_form`, `same_person` and 
 ## Reading
 | `type` | Fields | Reply |
 |-|-|-|
-| `pull` | `since`, and optionally `form` | `deltas`, with `deltas`, `through`, `mark` and `more` |
+| `pull` | `since`, and optionally `form` or `prefix` | `deltas`, with `deltas`, `through`, `mark` and `more` |
 | `form` | `form`, and optionally `cursor` | `form`, with `version`, `mark`, `questions`, `next`, `occupants` or `household`, and for a retired id `merged_into` |
 | `conflicts` | optionally `cursor` | `conflicts`, with `version`, `mark`, `conflicts` and `next` |
 | `totals` | optionally `prefix` | `totals`, with `version`, `households`, `vacant` and `people` |
 
-**pull** returns a page of the changes after `since`, your own included. With `form` it returns only that form's history, and its `through` is then a base for that form alone. A delta has `version`, `device`, `seq`, `received_at`, `change` and `outcome`. A tablet needs no merging of its own, and follows the outcome:
+**pull** returns a page of the changes after `since`, your own included. With `form` it returns only that form's history, and its `through` is then a base for that form alone. With `prefix` it returns only that area's changes, as "Keeping to an area" says. A delta has `version`, `device`, `seq`, `received_at`, `change` and `outcome`. A tablet needs no merging of its own, and follows the outcome:
 - `listed`: create the household, and put the `added` people in it.
 - `moved`: create `into`, and put the split's people in it, using the kept id for any that's in `aliases`.
 - `answered` or `resolved`: for each question, drop the answers whose versions are in `replaced`, and add the new one with the delta's version. If there are `aliases`, do that on the kept id's form.
@@ -112,6 +113,29 @@ So if you follow a person's form and a `merged` gives their id as `retired`, fol
 If either reply has a `next`, pass that as `cursor` for the following page. Each page has its own `version`, which is a base for the questions on that page.
 
 **totals**, which is for supervisors, counts the households whose ids begin with `prefix`, or else all of them, and the people in those. So ids such as `north/12/ann-7` give totals by area. `vacant` is how many of those `households` have nobody living in them now.
+
+## Keeping to an area
+    > {"type":"pull","since":0,"prefix":"north/12/"}
+
+Any device may pull any area. Order, pages, `through`, `mark` and `more` are as in any pull. A `prefix` that isn't an id, or that comes with `form`, is a `bad_request`. These changes belong to an area:
+- A roster, if its household is in the area.
+- A split, if `from` or `into` is.
+- An `answer` or `resolve` on a household's form, if that household is.
+- An `answer` or `resolve` on a person's form, if the person whom the id stood for lived in the area when the change arrived.
+- An accepted merge, if either person lived in the area when it arrived.
+
+Rejected changes belong by the same rules, but a rejected merge belongs to no area.
+
+Sync as usual, and follow the outcomes for the area's households and their occupants. Forget anyone whom a split takes out of the area. If a merge's `kept` isn't one of your occupants, just forget `retired`. If they are, its `answers` has all that you need.
+
+**The area's `through` is the base** for the forms of its households, and of the occupants whom your deltas have put in them, with one exception. Someone who comes in by a split whose `from` is outside the area may have answers that your pulls never had, even if they've lived there before. The server would count those as seen, and let you overwrite them. So, if they're still an occupant at the end of that page:
+1. Save with the page that their form is incomplete. While it is, their base is 0.
+2. `pull` their `form` from 0, until its `through` is at least the area's.
+3. Build their answers afresh from those deltas, leaving out any that are after the area's `through`, which the area's pulls will bring. The form is then complete, and its base is the area's `through` like any other.
+
+The area's `through` is no base for anyone else, such as someone who has left, or whom you've listed or moved in by a change that you haven't yet pulled. They may turn out to have answers from elsewhere. Give 0, or the `through` from pulling that form.
+
+**If you change your prefix,** or drop it, forget what you pulled and pull from 0, since a `through` from one area says nothing of another. Send the changes that you've already made just as they are, and keep giving your old mark until you have one for a version that's at least as high.
 
 ## Errors
 An error is `{"type":"error","code":…,"detail":…}`. It uses up no seq.

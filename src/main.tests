@@ -1711,6 +1711,22 @@ test "an area's `through` is a base, and it has a person's answers while they li
   })
 }
 
+test "a tablet that does as PROTOCOL.md says overwrites no answer of someone who has moved in" {
+  with_two_areas(() => {
+    _ = upload("bo", split("e/12/a", "e/1/a", ["ned"]))
+    expect area("e/1/") == ([28, 31, 32], 32)  // Bo's age for Ned, in 30, isn't among them.
+
+    if each(true, false) {
+      expect upload("cy", answer("person:ned", 0, [("age", "8")]))
+        == `{"type":"answered","replaced":{},"conflicts":["age"]}`
+    } else {
+      expect history_of("person:ned") == [29, 30, 32]
+      expect upload("cy", answer("person:ned", 32, [("age", "8")]))
+        == `{"type":"answered","replaced":{"age":[30]},"conflicts":[]}`
+    }
+  })
+}
+
 test "an area's download carries on after a crash, with each change once and none of another's" {
   set_time_limit(120s)
   with_two_areas(() => {

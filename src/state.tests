@@ -163,6 +163,8 @@ data Tablet {
   pulled: Set<Label> = Set(),
   through: Version = 0,
   replica: Census = Census {},
+  prefix: HouseholdId? = none,
+  moved_in: Set<PersonId> = Set(),  // those from outside the area whose forms it has yet to pull
 }
 
 fn pick<T: Copy>(edit rng: random.Rng, choices: [T]) -> T { choices[rng.below(choices.size)] }
@@ -171,6 +173,7 @@ fn Tablet.make_change(edit self, edit rng: random.Rng) {
   chosen = Set.of(List.filled_by(1 + rng.below(2), _ => pick(edit rng, people)))
   at = rng.below(3)
   (form, question) = (pick(edit rng, some_forms), pick(edit rng, questions))
+  base: Version = if @holds(form) { @through } else { 0 }
   change: Change = match rng.below(7) {
     0 => :roster(Roster { household: houses[at], people: chosen })
     1 => :split(Split {
@@ -178,17 +181,53 @@ fn Tablet.make_change(edit self, edit rng: random.Rng) {
       into: houses[(at + 1 + rng.below(2)) % 3],
       people: chosen,
     })
-    2 => :resolve(Resolution { form, base: @through, question, value: pick(edit rng, values) })
+    2 => :resolve(Resolution { form, base, question, value: pick(edit rng, values) })
     3 => :merge(Merge { duplicate: pick(edit rng, people), into: pick(edit rng, people) })
     else => {
       var answers = Map<QuestionId, Value>()
       for id in [question, pick(edit rng, questions)] { answers[id] = pick(edit rng, values) }
-      :answer(Edit { form, base: @through, answers })
+      :answer(Edit { form, base, answers })
     }
   }
 
   @made += 1
-  @outbox.push(Unsent { push: Push { seq: @made, change }, pulled: @pulled })
+  pulled = if base == 0 { Set<Label>() } else { copy @pulled }
+  @outbox.push(Unsent { push: Push { seq: @made, change }, pulled })
+}
+
+fn Tablet.covers(self, house: HouseholdId) -> Bool {
+  if @prefix is some(area) { "{house}".starts_with("{area}") } else { true }
+}
+
+// Whether PROTOCOL.md lets its `through` be a base for this form.
+fn Tablet.holds(self, form: FormId) -> Bool {
+  @prefix is none or match ids.subject(form) {
+    :household(id) => @covers(id)
+    :person(id) => @replica.homes.get(id) is some(home) and @covers(home) and not @moved_in.has(id)
+  }
+}
+
+fn Tablet.download(edit self, state: State) {
+  page = queries.pull(state, Pull { since: @through, prefix: @prefix })
+  for delta in page.deltas { @follow(delta) }
+  @through = page.through
+}
+
+// Pulls the form of each person who has moved in, and follows it as far as the area's `through`.
+fn Tablet.catch_up(edit self, state: State) {
+  for person in @moved_in.keys() {
+    form = person.form()
+    var reader = Tablet { device: @device }
+    for delta in queries.pull(state, Pull { since: 0, form }).deltas {
+      if delta.version <= @through { reader.follow(delta) }
+    }
+
+    @pulled.add_all(reader.pulled)
+    @replica.answers.retain(given => given.form != form)
+    @replica.answers += reader.replica.answers.filter(given => given.form == form)
+  }
+
+  @moved_in.clear()
 }
 
 // Follows a delta as PROTOCOL.md says to, with no merging of its own.
@@ -197,8 +236,11 @@ fn Tablet.follow(edit self, delta: Delta) {
   @pulled.add(label)
   match (delta.change, delta.outcome) {
     (:roster(roster), :listed(listed)) => @place(listed.added, roster.household)
-    (:split(split), :moved(moved)) =>
-      @place(split.people.map(id => moved.aliases.get(id) else id), split.into)
+    (:split(split), :moved(moved)) => {
+      movers = split.people.map(id => moved.aliases.get(id) else id)
+      @place(movers, split.into)
+      if not @covers(split.from) { @moved_in.extend(movers) }
+    }
     (
       :answer(Edit { form: named, answers, .. }),
       :answered(answered),
@@ -221,6 +263,7 @@ fn Tablet.take_in(edit self, merged: Merged) {
   for question, answers in merged.answers {
     for moved in answers {
       label = (moved.device, Int(moved.version))
+      @pulled.add(label)
       @replica.answers.push(Given { form: merged.kept.form(), question, value: moved.value, label })
     }
   }
@@ -293,6 +336,21 @@ fn expect_replica(replica: Census, model: Census) {
   )
 }
 
+// A tablet knows just who lives in its area, and has every answer on the forms that it holds.
+fn expect_area_replica(tablet: Tablet, model: Census) {
+  replica = tablet.replica
+  for house in houses.filter(id => tablet.covers(id)) {
+    expect replica.houses.has(house) == model.houses.has(house)
+    expect people.all(id => (replica.homes.get(id) == house) == (model.homes.get(id) == house))
+  }
+
+  for form in some_forms + ["person:dot"] {
+    if tablet.holds(form) {
+      expect replica.form_answers(form) == model.form_answers(form)
+    }
+  }
+}
+
 // What a tablet holds once it has pulled just one form's history.
 fn follow_form(state: State, form: FormId) -> Census {
   var tablet = Tablet { device: device("bo") }
@@ -338,18 +396,22 @@ fn aliases_in(outcome: Outcome) -> changes.Aliases {
 }
 
 // Returns the outcome of each change that was uploaded.
-fn run_field_work(seed: u64) -> List<Outcome> {
+fn run_field_work(seed: u64, prefixes: Map<Text, HouseholdId> = Map()) -> List<Outcome> {
   var rng = random.new(seed), state = State {}, model = Census {}, acks = Map<(Text, Int), Ack>()
-  var tablets = ["ann", "bo", "sue"].map(name => Tablet { device: device(name) })
+  var tablets =
+    ["ann", "bo", "sue"].map(name => Tablet { device: device(name), prefix: prefixes.get(name) })
   for _ in 0..400 {
     edit tablet = tablets[rng.below(tablets.size)]
     match rng.below(6) {
       0 | 1 => tablet.make_change(edit rng)
       2 => {
-        page = queries.pull(state, Pull { since: tablet.through, form: none })
-        for delta in page.deltas { tablet.follow(delta) }
-        tablet.through = page.through
-        expect_replica(tablet.replica, model)
+        tablet.download(state)
+        if tablet.prefix is none {
+          expect_replica(tablet.replica, model)
+        } else {
+          if rng.below(3) > 0 { tablet.catch_up(state) }  // Otherwise the signal drops first.
+          expect_area_replica(tablet, model)
+        }
       }
       else => if tablet.outbox.first() is some(unsent) {
         origin = (tablet.device.name, Int(unsent.push.seq))
@@ -378,6 +440,16 @@ fn run_field_work(seed: u64) -> List<Outcome> {
 }
 
 test "the server and each tablet agree with a plain model" (seed: u64) { _ = run_field_work(seed) }
+
+test "tablets that pull just their areas agree with it too, and overwrite nothing unseen" (
+  seed: u64,
+) {
+  var rng = random.new(seed)
+  _ = run_field_work(
+    seed,
+    Map.of(["ann", "bo", "sue"], name => (Text(name), pick(edit rng, houses))),
+  )
+}
 
 test "random field work reaches the outcomes that matter" {
   outcomes = List.filled_by(20, seed => run_field_work(u64(seed))).flat_map(run => run)
