@@ -42,11 +42,11 @@ fn Client.ask(edit self, request: Str, expected: Str) {
   if not reply.contains(expected) { panic("expected {expected} in {reply.first_bytes(300)}") }
 }
 
-// Pulls the whole census, and checks how many deltas arrive.
-fn Client.pull_all(edit self, expected: Int) {
+// Pulls the whole census or an area, and checks how many deltas arrive.
+fn Client.pull_all(edit self, expected: Int, prefix: Text? = none) {
   var since = 0, received = 0
   loop {
-    @send(json.object().put("type", "pull").put("since", since).finish())
+    @send(json.object().put("type", "pull").put("since", since).put("prefix", prefix).finish())
     page = json.parse(@receive())
     received += page.at("deltas").items().count()
     since = page.at("through").int()
@@ -130,6 +130,7 @@ fn try_largest(edit supervisor: Client, edit tablet: Client) {
   supervisor.ask(json.object().put("type", "form").put("form", form).finish(), crowd[9_999])
   supervisor.ask(`{"type":"conflicts"}`, `"next":`)
   supervisor.pull_all(3 * tablet_count + 6)
+  tablet.pull_all(4, second)
 }
 
 // Short ids fit the most people in a frame.
@@ -194,6 +195,9 @@ fn try_most_aliases(port: net.Port, supervisors: [Text], edit tablet: Client) {
   last_alias = `"` + crowd[crowd.size - 1] + `":"` + kept + `"}`
   for _ in 0..2 { tablet.ask(push(6, split("h4", "h5", crowd)), last_alias) }
   tablet.ask(pull("household:h4"), last_alias)
+
+  // The first has the largest merge, the second is spread over the journal, and the third is empty.
+  for (prefix, count) in [("h3", 12), ("h4", 3), ("x/", 0)] { tablet.pull_all(count, Text(prefix)) }
 }
 
 // One tablet signs in more times than the server may have files open, and closes nothing.
