@@ -5,6 +5,7 @@ import json { Json }
 import sha256
 import server/store
 import ./changes { Answered, Change, Edit, Listed, Moved, Outcome, Rejection, Resolution, Resolved }
+import ./households { is_in_area }
 import ./ids { FormId, HouseholdId, PersonId, Seq, Version }
 
 // `merged_into` is the kept id, for an answer or a resolution that names a retired one. That's
@@ -162,6 +163,8 @@ pub fn Journal.new() -> Journal { Journal {} }
 
 pub spec fn Journal.entry(self, version: Version) -> Entry? { @entries.row(version) }
 
+pub spec fn Journal.place(self, version: Version) -> Place? { @places.row(version) }
+
 pub fn Journal.version(self) -> Version { @entries.size() }
 
 pub fn Journal.next_version(self) -> Version { @version() + 1 }
@@ -274,6 +277,10 @@ pub fn Journal.append(edit self, take entry: Entry, take place: Place) -> Versio
   proved require entry.seq - 1 == @last_seq(entry.device)
 
   claim @has_appended(old self, result, entry)
+  claim every version: Version {
+    @place(version) == if version == result { some(place) } else { (old self).place(version) }
+  }
+
   claim if (old self).is_valid() { @is_valid() }
   claim if (old self).is_chained() { @is_chained() }
 
@@ -289,11 +296,45 @@ pub fn Journal.append(edit self, take entry: Entry, take place: Place) -> Versio
 
 // ## Areas
 
+// Whether the change with that version belongs to the area of `prefix`.
+pub spec fn Journal.has_in_area(self, prefix: HouseholdId, version: Version) -> Bool {
+  version <= @version()
+    and @place(version) is some(place)
+    and ((place.home is some(home) and is_in_area(home, prefix))
+      or (place.left is some(left) and is_in_area(left, prefix)))
+}
+
 // The first `limit` versions after `since` that belong to the area of `prefix`. This reads a small
 // row for each version that it passes, where an index would need a key for each possible prefix.
 pub fn Journal.area_after(self, since: Version, prefix: HouseholdId, limit: Size) -> List<Version> {
+  claim result.size <= limit
+  claim every j in 0..result.size {
+    every i in 0..j { result[i] < result[j] }
+  }
+
+  claim every version: Version {
+    if result.has(version) { version > since and @has_in_area(prefix, version) }
+  }
+
+  claim every version: Version {
+    if version > since and @has_in_area(prefix, version) and not result.has(version) {
+      result.size == limit and every listed in result { listed < version }
+    }
+  }
+
   var found = List<Version>()
   for row in @places.all().after(since).through(@version()) {
+    invariant every version: Version {
+      (version > since and @has_in_area(prefix, version) and not _rest.rows_left().has(version))
+        == found.has(version)
+    }
+
+    invariant every version: Version {
+      if _rest.rows_left().has(version) {
+        every listed in found { listed < version }
+      }
+    }
+
     if found.size == limit { break }
     if row.read(place => place.is_in(prefix)) { found.push(row.key()) }
   }
@@ -311,7 +352,8 @@ pub fn Journal.missing_places(self) -> Int { @version() - @places.size() }
 
 // Gives a place to the first entry that has none.
 pub fn Journal.add_place(edit self) {
-  claim @has_entries_of(old self) and identical(@digests, old @digests)
+  claim @has_entries_of(old self)
+  claim if (old self).is_chained() { @is_chained() }
 
   version = @places.size() + 1
   entry = @get(version) else panic("an entry is missing its place")
@@ -419,7 +461,7 @@ pub spec fn Journal.has_entries_of(self, before: Journal) -> Bool {
 
 // Gives a digest to the first entry that has none.
 pub fn Journal.add_digest(edit self) {
-  claim @has_entries_of(old self)
+  claim @has_entries_of(old self) and identical(@places, old @places)
   claim if (old self).is_chained() { @is_chained() }
 
   last = @digests.size()

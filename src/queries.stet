@@ -23,7 +23,7 @@ pub fn pull(state: State, request: Pull) -> Deltas fails Refusal {
   // Each delta is a change as it was saved. They're in order, so none is repeated.
   claim if succeeds {
     every delta in result.deltas {
-      journal.has_in_history(request.form, delta.version)
+      is_asked_for(journal, request, delta.version)
         and journal.entry(delta.version) is some(entry)
         and shows(delta, entry)
     }
@@ -39,8 +39,7 @@ pub fn pull(state: State, request: Pull) -> Deltas fails Refusal {
   claim if succeeds and journal.is_valid() {
     every version: Version {
       result.deltas.any(delta => delta.version == version)
-        == (request.since < version <= result.through
-          and journal.has_in_history(request.form, version))
+        == (request.since < version <= result.through and is_asked_for(journal, request, version))
     }
   }
 
@@ -62,11 +61,22 @@ pub fn pull(state: State, request: Pull) -> Deltas fails Refusal {
   // This doesn't use the store's `page`, since a proof can't tell which rows that leaves out.
   var deltas = List<Delta>(), page_bytes = 0, through = request.since
   loop {
+    invariant is_page_through(journal, request, deltas, through)
+    invariant deltas.size <= max_page_items and (deltas.size > 0 or page_bytes == 0)
+
     // An area's changes may be far apart, so this looks no further ahead than the page has come.
     limit = deltas.size + 1
     versions = asked_for(state.journal, request, through, limit)
-    for version in versions {
+    spec start = through
+    for done, version in versions {
+      invariant is_page_through(journal, request, deltas, through)
+      invariant deltas.size <= max_page_items and (deltas.size > 0 or page_bytes == 0)
+      invariant through == if done == 0 { start } else { versions[done - 1] }
+
       if deltas.size == max_page_items or page_bytes >= max_page_bytes {
+        prove versions.has(version) and through < version
+        prove is_asked_for(journal, request, version)
+        prove if journal.is_valid() { version <= latest }
         return Deltas { deltas, through, mark: state.journal.mark(through), more: true }
       }
 
@@ -79,12 +89,45 @@ pub fn pull(state: State, request: Pull) -> Deltas fails Refusal {
     }
 
     if versions.size < limit {
+      prove every version in versions { version <= through }
+      prove every version: Version {
+        if version > through { not is_asked_for(journal, request, version) }
+      }
+
       return Deltas { deltas, through: latest, mark: state.journal.mark(latest), more: false }
     }
   }
 }
 
-// The first `limit` versions after `since` in the area, the form or the census that's being pulled.
+// Whether a change is in the area, the form or the census that's being pulled.
+spec fn is_asked_for(journal: Journal, request: Pull, version: Version) -> Bool {
+  match request.prefix {
+    none => journal.has_in_history(request.form, version)
+    some(prefix) => journal.has_in_area(prefix, version)
+  }
+}
+
+// Whether `deltas` has just those changes, in order, and `through` is where it has got to.
+spec fn is_page_through(
+  journal: Journal,
+  request: Pull,
+  deltas: [Delta],
+  through: Version,
+) -> Bool {
+  (if deltas.is_empty() { through == request.since } else { through > request.since })
+    and (every delta in deltas {
+      journal.entry(delta.version) is some(entry) and shows(delta, entry)
+    })
+    and (every j in 0..deltas.size {
+      every i in 0..j { deltas[i].version < deltas[j].version }
+    })
+    and every version: Version {
+      deltas.any(delta => delta.version == version)
+        == (request.since < version <= through and is_asked_for(journal, request, version))
+    }
+}
+
+// The first `limit` of them after `since`.
 fn asked_for(journal: Journal, request: Pull, since: Version, limit: Size) -> List<Version> {
   match request.prefix {
     none => journal.versions_after(since, request.form, limit)

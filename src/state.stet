@@ -7,7 +7,7 @@ import ./changes {
 }
 import ./devices { Device }
 import ./forms { Forms, Transfer }
-import ./households { Households }
+import ./households { Households, is_in_area }
 import ./ids { FormId, HouseholdId, PersonId, QuestionId, Version }
 import ./journal { Entry, Journal }
 import ./protocol { Ack, Push, Refusal }
@@ -289,6 +289,43 @@ pub fn State.receive(edit self, device: Device, push: Push, now: Moment) -> Ack 
     }
   }
 
+  // A new change belongs to just the areas that PROTOCOL.md says, and no earlier one changes areas.
+  claim if succeeds and push.seq > acked {
+    every area: HouseholdId {
+      @journal.has_in_area(area, result.version)
+        == before.belongs(push.change, result.outcome, area)
+    }
+  }
+
+  claim every area: HouseholdId, version: Version {
+    if version <= before.journal.version() {
+      @journal.has_in_area(area, version) == before.journal.has_in_area(area, version)
+    }
+  }
+
+  // So a tablet that pulls only an area is told of everyone who comes or goes, and of every change
+  // to the forms of its households and of those who stay in it.
+  claim every area: HouseholdId, person: PersonId {
+    if @households.home_of(person) != before.households.home_of(person)
+        and (before.is_resident(person, area) or @is_resident(person, area)) {
+      @journal.has_in_area(area, @journal.version())
+    }
+  }
+
+  claim every area: HouseholdId, person: PersonId, id: QuestionId {
+    if @forms.question(person.form(), id) != before.forms.question(person.form(), id)
+        and @is_resident(person, area) {
+      @journal.has_in_area(area, @journal.version())
+    }
+  }
+
+  claim every area: HouseholdId, household: HouseholdId, id: QuestionId {
+    if @forms.question(household.form(), id) != before.forms.question(household.form(), id)
+        and is_in_area(household, area) {
+      @journal.has_in_area(area, @journal.version())
+    }
+  }
+
   last_seq = @journal.last_seq(device.name)
   if push.seq <= last_seq { return @repeat_ack(device, push) }
   if push.seq - 1 > last_seq {
@@ -417,6 +454,7 @@ fn State.merged_into(self, change: Change) -> PersonId? {
 // An edit as it's applied, which is to the kept form and with a base that can be trusted.
 fn State.aim_edit(self, change: Edit) -> Edit {
   claim if not @misses_merge(change.form, change.base) { identical(result, change) }
+  claim if @misses_merge(change.form, change.base) { result.base == 0 }
 
   merges = @households.merges
   Edit {
@@ -428,6 +466,7 @@ fn State.aim_edit(self, change: Edit) -> Edit {
 
 fn State.aim_resolution(self, change: Resolution) -> Resolution {
   claim if not @misses_merge(change.form, change.base) { identical(result, change) }
+  claim if @misses_merge(change.form, change.base) { result.base == 0 }
 
   merges = @households.merges
   Resolution {
@@ -517,6 +556,27 @@ spec fn State.has_merged(
     and if before.households.is_valid() {
       @households.merges.has_retired(before.households.merges, retired, kept, version)
     }
+}
+
+// Whether someone is counted under this id in one of an area's households.
+spec fn State.is_resident(self, person: PersonId, area: HouseholdId) -> Bool {
+  @households.home_of(person) is some(home) and is_in_area(home, area)
+}
+
+// Whether a change that arrives now belongs to an area.
+spec fn State.belongs(self, change: Change, outcome: Outcome, area: HouseholdId) -> Bool {
+  merges = @households.merges
+  match change {
+    :roster(roster) => is_in_area(roster.household, area)
+    :split(split) => is_in_area(split.from, area) or is_in_area(split.into, area)
+    :answer(Edit { form, .. }) | :resolve(Resolution { form, .. }) => match ids.subject(form) {
+      :household(id) => is_in_area(id, area)
+      :person(id) => @is_resident(merges.kept(id), area)
+    }
+    :merge(merge) => outcome is not :rejected(_)
+      and (@is_resident(merges.kept(merge.duplicate), area)
+        or @is_resident(merges.kept(merge.into), area))
+  }
 }
 
 // A question as it's shown under any of a person's ids.
