@@ -178,7 +178,7 @@ fn try_most_aliases(port: net.Port, supervisors: [Text], edit tablet: Client) {
   tablet.ask(push(4, roster("h4", [kept])), `"listed"`)
   crowd = short_ids()
   chain = crowd + [kept]
-  var clients = List<Client>()
+  var clients = List<Client>(), into_kept = 0
   for name in supervisors { clients.push(Client(port, name)) }
   for round in 0..crowd.size / clients.size {
     for i, client in clients {
@@ -187,7 +187,9 @@ fn try_most_aliases(port: net.Port, supervisors: [Text], edit tablet: Client) {
     }
 
     for edit client in clients {
-      if not client.receive().contains(`"merged"`) { panic("a merge was rejected") }
+      ack = client.receive()
+      if not ack.contains(`"merged"`) { panic("a merge was rejected") }
+      if ack.contains(kept) { into_kept += 1 }  // How many depends on the last round's order.
     }
   }
 
@@ -197,7 +199,9 @@ fn try_most_aliases(port: net.Port, supervisors: [Text], edit tablet: Client) {
   tablet.ask(pull("household:h4"), last_alias)
 
   // The first has the largest merge, the second is spread over the journal, and the third is empty.
-  for (prefix, count) in [("h3", 12), ("h4", 3), ("x/", 0)] { tablet.pull_all(count, Text(prefix)) }
+  for (prefix, count) in [("h3", 12), ("h4", into_kept + 2), ("x/", 0)] {
+    tablet.pull_all(count, Text(prefix))
+  }
 }
 
 // One tablet signs in more times than the server may have files open, and closes nothing.
