@@ -1,6 +1,6 @@
 # census-sync
 
-A TCP server that synchronizes census household forms with enumerators' tablets, which are often offline. Tablets push numbered changes and pull deltas, and carry on where they stopped if the signal drops. Edits to separate questions merge, different answers to one question are kept as a conflict for a supervisor, and nobody is counted twice after a household splits. A supervisor can merge two ids that are one person, even while tablets go on using both. PROTOCOL.md describes the messages.
+A TCP server that synchronizes census household forms with enumerators' tablets, which are often offline. Tablets push numbered changes and pull deltas, for the whole census, an area or a form, and carry on where they stopped if the signal drops. Edits to separate questions merge, different answers to one question are kept as a conflict for a supervisor, and nobody is counted twice after a household splits. A supervisor can merge two ids that are one person, even while tablets go on using both. PROTOCOL.md describes the messages.
 
 ## Running it
 List each device in a file, with its name, its role (1 for an enumerator, 2 for a supervisor) and its token. Then build the server and start it:
@@ -12,7 +12,7 @@ List each device in a file, with its name, its role (1 for an enumerator, 2 for 
 
 The census is saved in the folder that `--data` names, or else in `data`. `--quota-mb` sets how much each device may store, which is 64 MB by default. That counts its changes as JSON, and a device that fills the default quota can take about 1 GB of memory. Once memory is full, every device's new changes get `try_later`.
 
-To back up, stop the server and copy that folder. After a copy is put back, a tablet that had pulled anything newer is told `history_changed`, and starts afresh as PROTOCOL.md says. Data from an older server is brought up to date at the first start, and keeps its marks and acknowledgments. Back it up first, since the older server can't open it after that. Data from before merges takes about 9% more memory than it did, and data from before marks about 5% more again. So if memory was nearly full, raise `STET_MEMORY`, or the server may refuse new changes, or stop at startup and say why.
+To back up, stop the server and copy that folder. After a copy is put back, a tablet that had pulled anything newer is told `history_changed`, and starts afresh as PROTOCOL.md says. Data from an older server is brought up to date at the first start, and keeps its marks and acknowledgments. Back it up first, since the older server can't open it after that. Data from before areas takes about 4% more memory than it did, data from before merges about 9% more again, and data from before marks another 5%. So if memory was nearly full, raise `STET_MEMORY`, or the server may refuse new changes, or stop at startup and say why.
 
 Once it prints `listening`, Ann lists a household and splits it. Bo, who was offline, sends the old roster and another age for Al. Sue sees the conflict, resolves it, and counts two people in two households:
 
@@ -31,7 +31,7 @@ Once it prints `listening`, Ann lists a household and splits it. Bo, who was off
     {"type":"totals"}
     END
 
-The protocol isn't encrypted, so beyond one machine, run it behind a VPN or a TLS proxy. That also has to hold off any flood of new connections, which the server doesn't withstand. Allow the server enough open files for eight connections from each device: with 1,024 it has room for about 700 in all. Wrong tokens from a private address aren't limited, so make each token random, as above. The whole census is held in memory as well as on disk. In one trial, 50,000 households of four, with eight answers on each form, took about 480 MB, and 50 tablets uploaded them at 15,000 changes a second.
+The protocol isn't encrypted, so beyond one machine, run it behind a VPN or a TLS proxy. That also has to hold off any flood of new connections, which the server doesn't withstand. Allow the server enough open files for eight connections from each device: with 1,024 it has room for about 700 in all. Wrong tokens from a private address aren't limited, so make each token random, as above. The whole census is held in memory as well as on disk. In one trial, 50,000 households of four, with eight answers on each form, took about 480 MB, and 50 tablets uploaded them at 15,000 changes a second. Pulling one of their 40 areas took a fortieth of the bytes and about a twentieth of the time that pulling everything did.
 
 ## What's proved
 Of every change that's received (`State.receive`):
@@ -44,10 +44,11 @@ Of every change that's received (`State.receive`):
 - No answer is removed by another device whose base is older than it, and an edit that differs from it leaves the question in conflict. An edit that names a retired id, or whose base is older than the latest merge into its person, removes no other device's answer at all. A merge only moves answers. While a conflict lasts, nothing but a supervisor's resolution of that question discards another device's side. It also ends if its devices come to agree, and any edit that has seen their answers can then replace them.
 - A resolution leaves the supervisor's value as the only answer, and every other question alone.
 - A device's changes are taken in order with none skipped. Each goes in the journal with the version and outcome that are acknowledged, and in the history of each form whose answers, occupants or household it changes. A merge is in just the histories of its two people and the household that was left, or in none if it's rejected.
+- A new change belongs to just the areas that PROTOCOL.md says, and no earlier one changes areas. So a change belongs to an area if it brings someone in or takes them out, or changes the form of one of its households or of someone who then lives there.
 - A resend changes nothing and gets that same acknowledgment, even over the quota. A different change under a used seq is never acknowledged.
 
 Of the replies to reads:
-- A pull has each change after `since` and up to `through`, once, in order and as it was saved, for the whole census or for one form. A page with `more` always gets further, and the last one reaches the latest version.
+- A pull has each change after `since` and up to `through`, once, in order and as it was saved, for the whole census, one form or one area. An area's are those that the journal has recorded as belonging to it. A page with `more` always gets further, and the last one reaches the latest version.
 - Totals count each household once, and the totals for the whole census count each person once. For an area, the people whom the store is asked to count are just those who live there. That its count of them is right is only tested.
 - `vacant` is the number of those households that nobody lives in, for the whole census or for an area.
 - A form shows each occupant once, or the person's household. A retired id's form shows the kept person's, and only it has `merged_into`. Each question that's shown, on a form or in the list of conflicts, has all of its answers, and is called a conflict exactly when they differ.
@@ -59,14 +60,14 @@ Of marks:
 - A mark is made from a digest of the history. Two journals that agree up to a version have the same digest for it, whatever came later. Two that differ anywhere up to it don't, unless SHA-256 collides or two different entries have the same JSON.
 
 Of the server as a whole:
-- Every write keeps each person in a household that exists, unless it merges them into someone who is counted, and leaves the journal's entries and digests as they were. Versions have no gaps, and no device's seq is in the journal twice.
+- Every write keeps each person in a household that exists, unless it merges them into someone who is counted, and leaves the journal's entries, their digests and their areas as they were. Versions have no gaps, and no device's seq is in the journal twice.
 - The census isn't read or changed for a connection that hasn't signed in, and a push is applied in the name of the device that did.
 - A connection's requests are carried out only after it has taken one of its device's eight seats. A new one always gets a seat. That costs the device its oldest if it had eight, and never changes another device's. That a connection closes when it loses its seat, and gives the seat back when it ends, is only tested.
 - An `ack` is the one that `State.receive` gave, in a change that the store reported as saved. A welcome's `acked` comes from what the store has on disk.
 
 ### Where the proofs stop
 - They take the store's word for what its tables do and for what's on disk, and they're about calls that return, so they don't rule out a panic or running out of memory.
-- They begin with a request that has been parsed, and end with a reply that has yet to be encoded. They take a device's `base` as the truth about what it has seen.
+- They begin with a request that has been parsed, and end with a reply that has yet to be encoded. They take a device's `base` as the truth about what it has seen. An area's `through` isn't that for someone who has moved in, until the tablet has pulled their form as PROTOCOL.md says.
 - What's said of versions, of a pull's `through`, of dropping answers by `replaced` and of whom ids stand for after a merge needs a valid state (`State.is_valid`). A new census is proved to be valid and every write to keep it so, but the data that's loaded at startup isn't checked. The same goes for what's said of digests, which needs each to follow from the one before (`Journal.is_chained`). A new census has that, and receiving a change or adding a digest keeps it. Likewise `vacant` needs the table of vacancies to be right (`Households.tracks_vacancies`), as it is in a new census and stays through every change that's received.
 - The claims read the state by the code's own one-line lookups, such as `Forms.question`, `Households.home_of` and `Merges.kept`, and use its limits on a household's size and on a merge's answers.
 
@@ -75,8 +76,8 @@ Nothing is saved that would remove a household, remove a person whose id doesn't
 
 ## What's only tested
 - That acknowledged changes survive a crash, a power failure or a disk fault, that reads show nothing that isn't on disk yet, and that replies are the same after a restart.
-- That marks stay good or bad through real restarts and restores, and that older data gets all of its digests and vacancies. test/old-data and test/data-before-merges are folders that older servers wrote.
-- That a tablet which follows the outcomes, for the whole census, a household or a person, ends up with what the server has. That a retired id's history ends with its merge, and that a rejected edit of one is in the kept id's.
+- That marks stay good or bad through real restarts and restores, and that older data gets all of its digests and vacancies, and the right areas for its changes. test/old-data, test/data-before-merges and test/data-before-areas are folders that older servers wrote.
+- That a tablet which follows the outcomes, for the whole census, an area, a household or a person, ends up with what the server has, and that one which keeps to an area as PROTOCOL.md says overwrites nothing unseen. That a retired id's history ends with its merge, and that a rejected edit of one is in the kept id's.
 - The store's count of an area's people, and that the pages of a form or of the conflicts leave no question out.
 - That each read is answered by its own query, the size of a page, the codes of errors, and how much a change counts toward a quota.
 - Framing, JSON, timeouts, who gets into a full server, which device and role a token stands for, and that no token is sent, logged or saved.
@@ -84,4 +85,4 @@ Nothing is saved that would remove a household, remove a person whose id doesn't
 The tests compare the server with a plain model of offline tablets, race clients on a simulated network and a failing disk, restore backups at random, and run the largest changes, a chain of 150,000 merges and 1,500 sign-ins by one device through the built server. Nothing tests the `try_later` that's sent after too many wrong tokens, which takes a public address.
 
 ## Where things are
-In src/, talk.stet handles a connection, seats.stet limits each device's connections, protocol.stet and changes.stet have the messages, and queries.stet answers reads. state.stet applies a change to households.stet (who lives where), merges.stet (whom each id stands for) or forms.stet and question.stet (answers and conflicts), and records it in journal.stet, which also makes the marks. upgrade.stet brings older data up to date.
+In src/, talk.stet handles a connection, seats.stet limits each device's connections, protocol.stet and changes.stet have the messages, and queries.stet answers reads. state.stet applies a change to households.stet (who lives where), merges.stet (whom each id stands for) or forms.stet and question.stet (answers and conflicts), and records it in journal.stet, which also makes the marks and keeps track of each change's areas. upgrade.stet brings older data up to date.
