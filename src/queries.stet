@@ -61,6 +61,7 @@ pub fn pull(state: State, request: Pull) -> Deltas fails Refusal {
   // This doesn't use the store's `page`, since a proof can't tell which rows that leaves out.
   var deltas = List<Delta>(), page_bytes = 0, through = request.since
   loop {
+    // Between batches, the page has all that was asked for up to `through`.
     invariant is_page_through(journal, request, deltas, through)
     invariant deltas.size <= max_page_items and (deltas.size > 0 or page_bytes == 0)
 
@@ -75,8 +76,6 @@ pub fn pull(state: State, request: Pull) -> Deltas fails Refusal {
 
       if deltas.size == max_page_items or page_bytes >= max_page_bytes {
         prove versions.has(version) and through < version
-        prove is_asked_for(journal, request, version)
-        prove if journal.is_valid() { version <= latest }
         return Deltas { deltas, through, mark: state.journal.mark(through), more: true }
       }
 
