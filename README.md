@@ -34,51 +34,66 @@ Once it prints `listening`, Ann lists a household and splits it. Bo, who was off
 The protocol isn't encrypted, so beyond one machine, run it behind a VPN or a TLS proxy. That also has to hold off any flood of new connections, which the server doesn't withstand. Allow the server enough open files for eight connections from each device: with 1,024 it has room for about 700 in all. Wrong tokens from a private address aren't limited, so make each token random, as above. The whole census is held in memory as well as on disk. In one trial, 50,000 households of four, with eight answers on each form, took about 480 MB, and 50 tablets uploaded them at 15,000 changes a second. Pulling one of their 40 areas took a fortieth of the bytes and about a twentieth of the time that pulling everything did.
 
 ## What's proved
-Of every change that's received (`State.receive`):
-- Each kind is accepted, or rejected with its reason, just when PROTOCOL.md says. A rejection leaves the households and forms as they were.
+These use PROTOCOL.md's terms. The *journal* is the server's list of every change, and the *store* is the library that saves it and the census.
+
+Of every change (`State.receive`):
+- It's accepted, or rejected with its reason, just when PROTOCOL.md says. A rejection leaves the households and forms as they were.
+- A device's changes are taken in order, with none skipped. Each goes in the journal with the version and outcome that are acknowledged.
+- A resend changes nothing and gets that same acknowledgment, even over the quota. A different change under a used seq is never acknowledged.
+- A change is in the history of each form whose answers, occupants or household it changes. A merge is in just the histories of its two people and the household that was left, or in none if it's rejected.
+- A new change belongs to just the areas that PROTOCOL.md says, and stays in them. So an area has every change that brings someone in or takes them out, or that alters the form of one of its households or of someone who then lives there.
+
+Of who lives where:
 - A roster adds those who are new to the census, never a retired id, and moves nobody. `added` has just those, and `elsewhere` just those who live in another household. Neither has over 10,000 people.
 - A split that's reported as `moved` has moved all of its people, under whichever of their ids, and nobody else. Nobody leaves a household in any other way, except the duplicate in a merge.
-- A merge takes the duplicate out of their household, moves all of their answers to the kept form, oldest first among those that were there, and changes nobody else. Its outcome says who the two were, which household was left, just which answers moved, and which of their questions are in conflict. That `conflicts` is sorted is only tested.
-- Ids that were merged stand for one person from then on, who is counted under one of them and in one household. Nothing but a supervisor's merge changes whom an id stands for, and `aliases` has just the retired ids that an accepted roster, split, answer or resolution named, each with its kept id.
-- An edit records each of its answers, on the kept form if it names a retired id, and leaves every other question alone. `replaced` has just the answers that are gone, and `conflicts` just its questions whose answers now differ.
-- No answer is removed by another device whose base is older than it, and an edit that differs from it leaves the question in conflict. An edit that names a retired id, or whose base is older than the latest merge into its person, removes no other device's answer at all. A merge only moves answers. While a conflict lasts, nothing but a supervisor's resolution of that question discards another device's side. It also ends if its devices come to agree, and any edit that has seen their answers can then replace them.
+
+Of answers:
+- An edit records each of its answers, and leaves every other question alone. `replaced` has just the answers that are gone, and `conflicts` just its questions whose answers now differ.
+- An edit never removes another device's answer that's newer than its base. If the two differ, the question is left in conflict.
+- While a conflict lasts, only a supervisor's resolution of that question discards another device's side. A conflict also ends if its devices come to agree, and any edit that has seen their answers can then replace them.
 - A resolution leaves the supervisor's value as the only answer, and every other question alone.
-- A device's changes are taken in order with none skipped. Each goes in the journal with the version and outcome that are acknowledged, and in the history of each form whose answers, occupants or household it changes. A merge is in just the histories of its two people and the household that was left, or in none if it's rejected.
-- A new change belongs to just the areas that PROTOCOL.md says, and no earlier one changes areas. So a change belongs to an area if it brings someone in or takes them out, or changes the form of one of its households or of someone who then lives there.
-- A resend changes nothing and gets that same acknowledgment, even over the quota. A different change under a used seq is never acknowledged.
+
+Of merges:
+- A merge takes the duplicate out of their household, and changes nobody but the two people. It moves all of the duplicate's answers to the kept form, drops none, and keeps each question's answers oldest first.
+- Its outcome says who the two were, which household was left, which answers moved, and which of their questions are in conflict. That `conflicts` is sorted is only tested.
+- Ids that were merged stand for one person from then on, who is counted once, in one household. Only a supervisor's merge changes whom an id stands for.
+- `aliases` has just the retired ids that an accepted roster, split, edit or resolution named, each with its kept id.
+- An edit or a resolution that names a retired id goes to the kept form. It removes no other device's answer, and nor does one whose base is older than the latest merge into its person. In both cases, that its questions and values are recorded as they were sent is only tested.
 
 Of the replies to reads:
-- A pull has each change after `since` and up to `through`, once, in order and as it was saved, for the whole census, one form or one area. An area's are those that the journal has recorded as belonging to it. A page with `more` always gets further, and the last one reaches the latest version.
-- Totals count each household once, and the totals for the whole census count each person once. For an area, the people whom the store is asked to count are just those who live there. That its count of them is right is only tested.
-- `vacant` is the number of those households that nobody lives in, for the whole census or for an area.
-- A form shows each occupant once, or the person's household. A retired id's form shows the kept person's, and only it has `merged_into`. Each question that's shown, on a form or in the list of conflicts, has all of its answers, and is called a conflict exactly when they differ.
+- A pull has each change after `since` and up to `through`, once, in order and as it was saved, for the whole census, one form or one area. A page with `more` always gets further, and the last one reaches the latest version.
+- Totals count each household once, and `vacant` is the number of those that nobody lives in. Totals for the whole census count each person once. An area's `people` is only tested.
+- A form shows each occupant once, or the person's household. A retired id's form shows the kept person's, and only it has `merged_into`.
+- Each question that's shown, on a form or in the list of conflicts, has all of its answers, and is called a conflict exactly when they differ.
 - Only supervisors get totals and the list of conflicts.
 
 Of marks:
 - The mark in a pull, a form or a list of conflicts is the one for that reply's `through` or `version`, and has at most 128 bytes.
-- A device that gives a mark is welcomed just when that's the mark of a version that the store has on disk. Otherwise it's refused as `history_changed`, and none of its requests is carried out.
-- A mark is made from a digest of the history. Two journals that agree up to a version have the same digest for it, whatever came later. Two that differ anywhere up to it don't, unless SHA-256 collides or two different entries have the same JSON.
+- A device that gives a mark is welcomed just when that's the mark of a version that's on disk. Otherwise it's refused as `history_changed`, and none of its requests is carried out.
+- The same history up to a version always has the same mark, whatever came later. That a different history has a different mark, which is what stops a tablet after a restore, is only tested.
 
 Of the server as a whole:
-- Every write keeps each person in a household that exists, unless it merges them into someone who is counted, and leaves the journal's entries, their digests and their areas as they were. Versions have no gaps, and no device's seq is in the journal twice.
-- The census isn't read or changed for a connection that hasn't signed in, and a push is applied in the name of the device that did.
-- A connection's requests are carried out only after it has taken one of its device's eight seats. A new one always gets a seat. That costs the device its oldest if it had eight, and never changes another device's. That a connection closes when it loses its seat, and gives the seat back when it ends, is only tested.
-- An `ack` is the one that `State.receive` gave, in a change that the store reported as saved. A welcome's `acked` comes from what the store has on disk.
+- Every write keeps each person in a household that exists, unless it merges them into someone who is counted. None alters an earlier change, its mark or its areas. Versions have no gaps, and no device's seq is in the journal twice.
+- The census isn't read or changed for a connection that hasn't signed in, and a push is applied in the name of the device that did. That signing in takes the right token is only tested.
+- The server keeps a list of at most eight connections for each device. Adding a ninth drops that device's oldest, and never another device's. That each connection is on its own device's list while it lasts, and is closed when it's dropped, is only tested.
+- An `ack` is sent only once the store has reported that change as saved. A welcome's `acked` comes from what's on disk.
 
 ### Where the proofs stop
-- They take the store's word for what its tables do and for what's on disk, and they're about calls that return, so they don't rule out a panic or running out of memory.
-- They begin with a request that has been parsed, and end with a reply that has yet to be encoded. They take a device's `base` as the truth about what it has seen. An area's `through` isn't that for someone who has moved in, until the tablet has pulled their form as PROTOCOL.md says.
-- What's said of versions, of a pull's `through`, of dropping answers by `replaced` and of whom ids stand for after a merge needs a valid state (`State.is_valid`). A new census is proved to be valid and every write to keep it so, but the data that's loaded at startup isn't checked. The same goes for what's said of digests, which needs each to follow from the one before (`Journal.is_chained`). A new census has that, and receiving a change or adding a digest keeps it. Likewise `vacant` needs the table of vacancies to be right (`Households.tracks_vacancies`), as it is in a new census and stays through every change that's received.
+- They take a device's `base` as the truth about what it has seen, so a tablet that gives a wrong one can overwrite answers unseen. That happens if it sends no mark after a restore. It also happens if it uses an area's `through` for someone who has moved in, without first pulling their form as PROTOCOL.md says.
+- They take the store's word for what its tables do and for what's on disk. They don't rule out a panic, or running out of memory.
+- They begin with a request that has been parsed, and end with a reply that has yet to be encoded.
+- The data that's loaded at startup isn't checked. What's said of versions, `through`, `replaced`, merged ids, marks and `vacant` needs that data to be sound (`State.is_valid`, `Journal.is_chained` and `Households.tracks_vacancies`). A new census is proved to be, and to stay so through every change that's received.
 - The claims read the state by the code's own one-line lookups, such as `Forms.question`, `Households.home_of` and `Merges.kept`, and use its limits on a household's size and on a merge's answers.
 
 ## What's checked on every change
 Nothing is saved that would remove a household, remove a person whose id doesn't then stand for someone who is counted, put a person in a household that doesn't exist, or alter the history. That's proved too, and the check stays as a second line of defense.
 
 ## What's only tested
+Besides the parts that are named above:
 - That acknowledged changes survive a crash, a power failure or a disk fault, that reads show nothing that isn't on disk yet, and that replies are the same after a restart.
-- That marks stay good or bad through real restarts and restores, and that older data gets all of its digests and vacancies, and the right areas for its changes. test/old-data, test/data-before-merges and test/data-before-areas are folders that older servers wrote.
+- That marks stay good or bad through real restarts and restores, and that older data gets its marks, its count of vacant households and the right areas for its changes. test/old-data, test/data-before-merges and test/data-before-areas are folders that older servers wrote.
 - That a tablet which follows the outcomes, for the whole census, an area, a household or a person, ends up with what the server has, and that one which keeps to an area as PROTOCOL.md says overwrites nothing unseen. That a retired id's history ends with its merge, and that a rejected edit of one is in the kept id's.
-- The store's count of an area's people, and that the pages of a form or of the conflicts leave no question out.
+- That the pages of a form or of the conflicts leave no question out.
 - That each read is answered by its own query, the size of a page, the codes of errors, and how much a change counts toward a quota.
 - Framing, JSON, timeouts, who gets into a full server, which device and role a token stands for, and that no token is sent, logged or saved.
 
