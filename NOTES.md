@@ -1,7 +1,7 @@
 # Notes
 
 ## Open questions
-- **Is it right that an area's `through` isn't yet a base for someone who moves into the area?** The ticket makes it the base for every occupant. But an area's pull leaves out the answers that a person was given while they lived elsewhere, so that base would overwrite answers unseen, against rule 3. So a tablet first pulls that person's form, and gives them the base 0 until it has. The server can't tell which pull a base came from, so a tablet that skips this can overwrite those answers. To enforce it, an edit would have to say which area its base is from.
+None.
 
 ## Rules that must always hold
 1. Everyone who has been listed is counted in exactly one household, and an old roster never moves anyone back.
@@ -31,6 +31,7 @@
 - An answer or a resolution has seen only its own device's answers if it names a retired id, or if its base is older than the latest merge into that person.
 - A retired id's history ends with the merge that retired it. A later answer or resolution that names it is in the kept id's history, even if it's rejected.
 - Any device may pull any area. Which areas a change belongs to is settled when it arrives, so a person's earlier answers don't follow them into another area, and an answer for someone who hadn't been listed is in none.
+- An area's `through` isn't a base for someone who moves into the area until the tablet has pulled their form, and their base is 0 meanwhile. The server can't tell which pull a base came from, so it's up to the tablet to keep to this.
 - Nothing removes a household, and households can't be merged. One that nobody lives in counts in `households`, and in `vacant` until someone does.
 - Of two splits that take the same person, the first to arrive happens and the other is rejected whole. Answers for the household that it would have created are rejected too, and stay in that form's history.
 - A household that a split creates starts with a blank form.
