@@ -262,6 +262,32 @@ test "the server doesn't start unless each device has one role" {
   })
 }
 
+// Starts the server with that device file. `scenario` gets the point just before the start.
+fn with_devices(list: Str, scenario: fn(scenarios.Checkpoint)) {
+  scenarios.run(main, autostart: false, settings: arguments, files: [("devices.txt", list)], () => {
+    since = checkpoint()
+    start([])
+    scenario(since)
+  })
+}
+
+test "a token with an unknown role stops the server, even if its device has a good one too" {
+  (name, role) = each<(Text, Int)>(("sue", 0), ("sue", 3), ("ann", 0))
+  line = "{name} {role} new-0123456789abcdef\n"
+  with_devices(each(line + device_list, device_list + line), since => {
+    expect since.exit_codes() == [2] and since.was_logged("the device {name} needs role 1 or 2")
+  })
+}
+
+test "a device may have several tokens with one role" {
+  with_devices(device_list + "sue 2 new-0123456789abcdef\n", _ => {
+    for token in ["sue", "new"] {
+      expect send(token, hello(token))
+        == `{"type":"welcome","device":"sue","role":"supervisor","acked":0}`
+    }
+  })
+}
+
 test "a shutdown doesn't wait for an idle device" {
   with_server(() => {
     _ = send("a", hello("ann"))
