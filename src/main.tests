@@ -279,6 +279,41 @@ test "a token with an unknown role stops the server, even if its device has a go
   })
 }
 
+test "a token signs in with just the role on its line, or else the server doesn't start" (
+  seed: u64,
+) {
+  odd: List<Text> = ["0", "3", "12", "-1", "2.0", "admin", "9".repeat(30), ""]
+  var rng = random.new(seed), lines = List<(Text, Text)>(), list: Text = "# name role token\n\n"
+  for i in 0..=rng.below(4) {
+    name: Text = if rng.below(2) == 0 { "ann" } else { "supervisor-of-the-north" }
+    role = if rng.below(4) == 0 { odd[rng.below(odd.size)] } else { "{1 + rng.below(2)}" }
+    lines.push((name, role))
+    list += "{name}\t{role} t{i}-0123456789abcdef\r\n"
+  }
+
+  with_devices(list, since => {
+    if lines.first_where(((_, role)) => role is not "1" | "2") is some((name, _)) {
+      expect since.exit_codes() == [2] and since.was_logged("the device {name} needs role 1 or 2")
+    } else if lines.any(one => lines.any(other => one.0 == other.0 and one.1 != other.1)) {
+      expect since.exit_codes() == [2] and since.was_logged("has two roles")
+    } else {
+      for i, (name, role) in lines {
+        welcome = json.parse(send("t{i}", hello("t{i}")))
+        expect welcome.at("device").text() == name
+        expect welcome.at("role").text() == if role == "1" { "enumerator" } else { "supervisor" }
+      }
+    }
+
+    expect not since.was_logged("0123456789abcdef")
+  })
+}
+
+test "a line that begins with its token stops the server, and the token isn't logged as a name" {
+  with_devices("sue-0123456789abcdef{each("", " 2", " sue", " sue 2")}\n", since => {
+    expect since.exit_codes() == [2] and not since.was_logged("0123456789abcdef")
+  })
+}
+
 test "a device may have several tokens with one role" {
   with_devices(device_list + "sue 2 new-0123456789abcdef\n", _ => {
     for token in ["sue", "new"] {
