@@ -19,6 +19,7 @@ None.
 13. A merge happens whole or not at all, and changes nobody else.
 14. An area's pull skips none of the area's changes and repeats none, wherever the signal drops.
 15. Pulls with no `prefix` are as they were before areas, and old data, marks and acknowledgments stay good.
+16. A token signs in only with the role on its own line.
 
 ## Other rules
 - Neither time nor arrival order settles a conflict. A stale answer that differs from a resolution opens the conflict again.
@@ -39,7 +40,7 @@ None.
 - A history includes when each change was received. So sending the same changes again after a restore doesn't make a lost mark good.
 - A `hello` with no mark is never checked, so a tablet that sends none can still overwrite answers unseen after a restore.
 - A device's name is its identity, so give each tablet its own, and a new one after it's wiped. Changing its token keeps its place.
-- The device file is read at startup, so adding or revoking a device takes a restart. The server won't start if a device has two roles, or a role other than 1 or 2.
+- The device file is read at startup, so adding or revoking a device takes a restart. A device may have several tokens with one role. The server exits with 2 and names the device if any line's role isn't 1 or 2, or else if a device has two roles. A line that seems to begin with its token is named by its number instead, to keep the token out of the log.
 - A quota counts a device's changes and their outcomes as JSON, rejected ones included. The change that crosses it is still saved.
 - A device's eight connections are counted by its name, over all of its tokens. A `hello` that's refused closes none of them.
 - When every connection is taken, one that has spent five seconds without signing in gives way to a newcomer. If there's none, the newcomer is told to try later, even if its own device holds some of them, since the server can't yet tell whose it is.

@@ -1,7 +1,12 @@
 // Who may connect. The operator lists each device in a file, with its role and its token.
+import io
 import net
+import system
 import server/auth_throttle
 import server/config
+
+const blanks = ascii_set(" \t")
+const token_size = 16  // the least that a token should have
 
 // `code` is how the file writes the role.
 pub table Role | code: Int {
@@ -15,7 +20,12 @@ pub data Device { name: Text, role: Role, quota: Int }
 pub type Registry { tokens: config.Tokens, roles: Map<Text, Role>, quota: Int }
 
 pub fn load(file: Path, quota: Int) -> Registry {
-  tokens = config.tokens_from_file(file)
+  listing = io.read_text(file) catch e {
+    fail config.exit_error(2, "the device file can't be read: {e.reason}")
+  }
+
+  check_roles(listing)
+  tokens = with Fs = AlreadyRead { listing } { config.tokens_from_file(file) }
   var roles = Map<Text, Role>()
   for role in Role.all {
     for name in Set.of(tokens.names_with(role.code)) {
@@ -25,13 +35,41 @@ pub fn load(file: Path, quota: Int) -> Registry {
     }
   }
 
-  for name in tokens.names() {
-    if not roles.has(name) {
-      fail config.exit_error(2, "the device {name} needs role 1 or 2")
-    }
-  }
-
   Registry { tokens, roles, quota }
+}
+
+// `config.Tokens` can't list the roles that it holds, so this looks at the file's own lines. Any
+// other fault in a line is left to `tokens_from_file`.
+fn check_roles(listing: Str) {
+  for line in listing.trim_prefix("\u{feff}").lines() {
+    words = line.split_in(blanks).filter(word => not word.is_empty())
+    [name, written, ..] = words else continue
+    code = written.parse_digits(10)
+    if name.starts_with("#") or Role.all.any(role => role.code == code) { continue }
+
+    // This "name" looks like a misplaced token, so the line is refused by its number instead.
+    if code is none and words.find_last_where(word => word.size >= token_size) == 0 { continue }
+    fail config.exit_error(2, "the device {name} needs role 1 or 2")
+  }
+}
+
+// Gives `tokens_from_file` the very text that was checked. A second read could find the file
+// changed, or empty if it's a pipe.
+type AlreadyRead { listing: Text }
+
+AlreadyRead is Fs {
+  fn read(self, _at: system.At, _max_bytes: Int) -> Fs.read { :ok(copy @listing.bytes) }
+
+  forward begin,
+    write,
+    list,
+    list_with_stat,
+    stat_path,
+    prefetch,
+    mkdir,
+    mkdir_above,
+    rename,
+    remove
 }
 
 pub fn Registry.sign_in(self, socket: net.Conn, token: Str) -> auth_throttle.Outcome<Device> {
