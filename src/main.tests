@@ -685,6 +685,35 @@ test "a split's household starts blank, and answers for one that a split didn't 
   })
 }
 
+test "repeated ids count once, and a split with nothing to move doesn't hold up later work" {
+  with_server(() => {
+    listing = push(1, roster("t/1", ["wyn", "vic", "wyn"]))
+    ack = ask("cy", listing)
+    expect is_ack(ack) and outcome(ack) == `{"type":"listed","added":["wyn","vic"],"elsewhere":[]}`
+    expect upload("cy", split("t/1", "t/2", ["wyn", "wyn"])) == `{"type":"moved"}`
+    expect vacancy_totals("t/") == (2, 0, 2)
+
+    frames = [
+      push(3, split("t/1", "t/3", [])),
+      push(4, split("t/1", "t/1", ["vic"])),
+      push(5, split("t/1", "t/1", ["wyn"])),
+      push(6, roster("t/4", ["xia"])),
+    ].flat_map(request => frame(request))
+    for _ in 0..2 {
+      _ = connect("cy")
+      expect bodies(write_bytes("cy", frames, 10s).bytes()).map(reply => outcome(reply))
+        == List.filled(3, rejected("nothing_to_move"))
+          + [`{"type":"listed","added":["xia"],"elsewhere":[]}`]
+      close("cy")
+
+      expect ask("cy", listing) == ack and vacancy_totals("t/") == (3, 0, 3)
+      expect items(ask("bo", pull(0)), "deltas")[0].contains(`"people":["wyn","vic"]`)
+      expect history_of("household:t/1") == [1, 2, 3, 4, 5] and area("t/").0 == [1, 2, 3, 4, 5, 6]
+      restart_after_power_loss()
+    }
+  })
+}
+
 // ## Answering
 
 // Connects all three devices, and has Sue list a household, which is version 1.
