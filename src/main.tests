@@ -714,6 +714,30 @@ test "repeated ids count once, and a split with nothing to move doesn't hold up 
   })
 }
 
+test "any roster or split of good ids is acknowledged, as if each id came just once" (seed: u64) {
+  with_server(() => {
+    var rng = random.new(seed)
+    _ = connect("ann")
+    for seq in 1..=20 {
+      named = List.filled_by(rng.below(5), _ => "p{rng.below(3)}")
+      var once = List<Text>()
+      for id in named { _ = once.push_unique(id) }
+      (from, into, is_split) = ("h{rng.below(3)}", "h{rng.below(3)}", rng.below(2) == 0)
+      spellings = [named, once].map(people => if is_split {
+        split(from, into, people)
+      } else {
+        roster(from, people)
+      })
+
+      ack = send("ann", push(seq, spellings[0]))
+      expect is_ack(ack) and spellings.all(change => send("ann", push(seq, change)) == ack)
+      expect send("ann", pull(seq - 1)).contains(spellings[1])
+      expect (outcome(ack) == rejected("nothing_to_move"))
+        == (is_split and (named.is_empty() or from == into))
+    }
+  })
+}
+
 // ## Answering
 
 // Connects all three devices, and has Sue list a household, which is version 1.
