@@ -53,6 +53,8 @@ Do the same if you're welcomed with an `acked` that's below a seq that you've ha
 
 **split** moves all of `people` from `from` to `into`, or else none of them. `into` is created if it's new. To undo a split, move the people back.
 
+In both, an id that's repeated in `people` counts once, as if it were given only in its first place. Its delta has it just there.
+
 **answer** sets 1 to 200 questions, as in `"answers":{"age":"41"}`. Send only those that were changed. `base` is the `through` that you had pulled that form to when the answers were given, or 0. Never use an `ack`'s version as a base, since there may be changes before it that you haven't seen.
 - An answer replaces those that you had seen, which are your own and those up to `base`. Any others are kept beside it.
 - A question whose answers differ is in **conflict**. While it is, an answer replaces only your own.
@@ -76,6 +78,7 @@ Any change may instead have the outcome `{"type":"rejected","reason":…}`. It t
 | `reason` | Meaning |
 |-|-|
 | `household_full` | The household would have over 10,000 people, or the roster lists more than that |
+| `nothing_to_move` | A split has no `people`, or its `from` is its `into` |
 | `not_an_occupant` | One of a split's people doesn't live in `from` |
 | `unknown_form` | There's no such household or person |
 | `future_base` | The server hasn't reached `base` |
@@ -85,7 +88,7 @@ Any change may instead have the outcome `{"type":"rejected","reason":…}`. It t
 | `same_person` | Both ids of a merge mean one person |
 | `form_too_large` | The duplicate's form has over 1,000 answers, counting each that a question shows |
 
-A merge gets the first of `not_a_supervisor`, `unknown_form`, `same_person` and `form_too_large` that applies.
+A split gets the first of `nothing_to_move`, `not_an_occupant` and `household_full` that applies. A merge gets the first of `not_a_supervisor`, `unknown_form`, `same_person` and `form_too_large` that applies.
 
 ## Reading
 | `type` | Fields | Reply |

@@ -25,8 +25,6 @@ pub data Roster { household: HouseholdId, people: Set<PersonId> }
 // Moves some of a household's occupants. `into` is usually new, but it may exist already, so that
 // a mistaken split can be undone.
 pub data Split { from: HouseholdId, into: HouseholdId, people: Set<PersonId> }
-  where not people.is_empty(), "a split needs someone to move",
-    from != into, "a split needs two households"
 
 // New answers to some of a form's questions. `base` is the version that the device had pulled that
 // form through when they were given.
@@ -103,3 +101,4 @@ pub type Reason =
   | unseen_answer     // The conflict has an answer from after the resolution's base.
   | same_person       // Both ids of a merge stand for one person.
   | form_too_large    // The duplicate's form has over `max_merged_answers` answers.
+  | nothing_to_move   // A split names nobody, or its `from` is its `into`.

@@ -316,6 +316,7 @@ pub fn Households.movers(self, split: Split) -> List<PersonId> {
 
 // Why a split can't happen, or none if it can.
 pub spec fn Households.bar_to_split(self, split: Split) -> Reason? {
+  if split.people.is_empty() or split.from == split.into { return :nothing_to_move }
   if any person in split.people { @locate(person) != split.from } { return :not_an_occupant }
   if not @has_room(split.into, @movers(split).size) { return :household_full }
   none
@@ -336,6 +337,10 @@ pub fn Households.split(edit self, split: Split) -> Moved fails Rejection {
   claim @people.size() == old @people.size()
   claim if (old self).is_valid() { @is_valid() }
   claim if (old self).tracks_vacancies() { @tracks_vacancies() }
+
+  if split.people.is_empty() or split.from == split.into {
+    fail Rejection { reason: :nothing_to_move }
+  }
 
   if split.people.any(person => @locate(person) != split.from) {
     fail Rejection { reason: :not_an_occupant }

@@ -566,11 +566,8 @@ test "a push that's refused saves nothing, and nor do those behind it" {
       (push(1, roster("h1", ["bea"])), "seq_reused"),
       (push(0, roster("h1", ["bea"])), "bad_request"),
       (push(2, roster("h1", ["Bea"])), "bad_request"),
-      (push(2, roster("h1", ["bea", "bea"])), "bad_request"),
       (push(2, roster("", ["bea"])), "bad_request"),
       (push(2, roster("h".repeat(65), ["bea"])), "bad_request"),
-      (push(2, split("h1", "h1", ["al"])), "bad_request"),
-      (push(2, split("h1", "h2", [])), "bad_request"),
       (push(2, answer("h1", 1, [("rooms", "3")])), "bad_request"),
       (push(2, answer("household:h1", -1, [("rooms", "3")])), "bad_request"),
       (push(2, answer("household:h1", 1, [])), "bad_request"),

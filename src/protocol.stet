@@ -1,6 +1,6 @@
 // The messages, and the frames that carry them. PROTOCOL.md describes both.
 import json { Json }
-import ./changes { Change, Outcome }
+import ./changes { Change, Edit, Merge, Outcome, Resolution, Roster, Split }
 import ./devices { Role }
 import ./ids { FormId, HouseholdId, PersonId, QuestionId, Seq, Version }
 import ./question { Answer }
@@ -13,7 +13,7 @@ pub const max_request_size = 1 << 20
 
 pub type Request =
   | hello(Hello)
-  | push(Push)
+  | push(SentPush)
   | pull(Pull)
   | form(ReadForm)
   | conflicts(ListConflicts)
@@ -30,6 +30,34 @@ pub data Pull { since: Version, form: FormId? = none, prefix: HouseholdId? = non
 pub data ReadForm { form: FormId, cursor: Text = "" }
 pub data ListConflicts { cursor: Text = "" }
 pub data ReadTotals { prefix: HouseholdId? }
+
+// A push as it's sent. Its `people` are a list, since a Set can't be read if it repeats an id.
+pub data SentPush { seq: Seq, change: SentChange }
+data SentRoster { household: HouseholdId, people: List<PersonId> }
+data SentSplit { from: HouseholdId, into: HouseholdId, people: List<PersonId> }
+
+type SentChange =
+  | roster(SentRoster)
+  | split(SentSplit)
+  | answer(Edit)
+  | resolve(Resolution)
+  | merge(Merge)
+
+SentChange is Json { tag = :member("type") }
+
+// An id that's repeated counts only in its first place.
+pub fn SentPush.without_repeats(self) -> Push {
+  change: Change = match @change {
+    :roster(SentRoster { household, people }) =>
+      :roster(Roster { household, people: Set.of(people) })
+    :split(SentSplit { from, into, people }) => :split(Split { from, into, people: Set.of(people) })
+    :answer(answers) => :answer(answers)
+    :resolve(resolution) => :resolve(resolution)
+    :merge(merge) => :merge(merge)
+  }
+
+  Push { seq: @seq, change }
+}
 
 // ## From the server
 

@@ -108,6 +108,7 @@ fn Census.apply(edit self, change: Change, label: Label, pulled: Set<Label>) -> 
       for person in roster.people { _ = @homes.get_or_insert(@current(person), roster.household) }
     }
     :split(split) => {
+      if split.people.size == 0 or split.into == split.from { return false }
       if not split.people.all(person => @homes.get(@current(person)) == split.from) { return false }
       @houses.add(split.into)
       for person in split.people { @homes[@current(person)] = split.into }
@@ -170,17 +171,14 @@ data Tablet {
 fn pick<T: Copy>(edit rng: random.Rng, choices: [T]) -> T { choices[rng.below(choices.size)] }
 
 fn Tablet.make_change(edit self, edit rng: random.Rng) {
-  chosen = Set.of(List.filled_by(1 + rng.below(2), _ => pick(edit rng, people)))
+  chosen =
+    Set.of(List.filled_by(pick<Size>(edit rng, [0, 1, 1, 2, 2]), _ => pick(edit rng, people)))
   at = rng.below(3)
   (form, question) = (pick(edit rng, some_forms), pick(edit rng, questions))
   base: Version = if @holds(form) { @through } else { 0 }
   change: Change = match rng.below(7) {
     0 => :roster(Roster { household: houses[at], people: chosen })
-    1 => :split(Split {
-      from: houses[at],
-      into: houses[(at + 1 + rng.below(2)) % 3],
-      people: chosen,
-    })
+    1 => :split(Split { from: houses[at], into: pick(edit rng, houses), people: chosen })
     2 => :resolve(Resolution { form, base, question, value: pick(edit rng, values) })
     3 => :merge(Merge { duplicate: pick(edit rng, people), into: pick(edit rng, people) })
     else => {
@@ -461,7 +459,13 @@ test "random field work reaches the outcomes that matter" {
   expect aliased.any(outcome => outcome is :listed(_))
   expect aliased.any(outcome => outcome is :moved(_))
   expect aliased.any(outcome => outcome is :answered(_))
-  for reason in [changes.Reason.not_an_occupant, :no_conflict, :unseen_answer, :same_person] {
+  for reason in [
+    changes.Reason.not_an_occupant,
+    :no_conflict,
+    :unseen_answer,
+    :same_person,
+    :nothing_to_move,
+  ] {
     expect outcomes.has(:rejected(Rejection { reason }))
   }
 }

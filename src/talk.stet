@@ -132,19 +132,19 @@ fn respond(device: Device, request: Request) -> Reply {
   claim if succeeds { (result is :ack(_)) == (request is :push(_)) }
   claim if succeeds and result is :ack(ack) and request is :push(push) {
     any save(sender, sent) returned saved {
-      sender == device and identical(sent, push) and identical(saved, ack)
+      sender == device and identical(sent, push.without_repeats()) and identical(saved, ack)
     }
   }
 
   claim before save(sender, sent) {
-    sender == device and request is :push(push) and identical(sent, push)
+    sender == device and request is :push(push) and identical(sent, push.without_repeats())
   }
 
   claim if succeeds and result is :conflicts(_) | :totals(_) { device.role is :supervisor }
 
   match request {
     :hello(_) => fail Refusal { code: :bad_request, detail: "this connection is already signed in" }
-    :push(push) => :ack(save(device, push))
+    :push(push) => :ack(save(device, push.without_repeats()))
     :pull(pull) => :deltas(queries.pull(database.state(), pull))
     :form(form) => :form(queries.form(database.state(), form))
     :conflicts(list) => :conflicts(queries.conflicts(database.state(), device, list))
