@@ -10,6 +10,7 @@ import server/scenarios {
 }
 import ./ids
 import ./protocol
+import ./tablet { Tablet }
 
 with scenarios
 
@@ -1898,5 +1899,59 @@ test "an answer that races with a split is in the area where its person lived as
     } else {
       expect area("h1").0 == [1, 2] and seen == [2, 3]
     }
+  })
+}
+
+// ## Tablets that follow PROTOCOL.md
+
+fn latest_version() -> Int { json.parse(ask("sue", conflicts)).at("version").int() }
+
+fn home_of(person: Str) -> Text? {
+  json.parse(ask("bo", read_form("person:{person}"))).at("household").opt_text()
+}
+
+// Ann makes four changes and syncs. She corrects Pam's age in version 5 but doesn't pull
+// it, and Sue undoes her split in 6. `scenario` gets backups from before and after all that.
+fn with_correction(scenario: fn(edit Tablet, Backup, Backup)) {
+  with_server(() => {
+    older = back_up()
+    var ann = Tablet("ann", ids.HouseholdId("r/"))
+    ann.enter(roster("q/1", ["zak"]))
+    ann.enter(roster("r/1", ["pam", "rex"]))
+    ann.enter(split("r/1", "r/2", ["rex"]))
+    ann.enter(answer("person:pam", 0, [("age", "14")]))
+    ann.sync()
+    ann.enter(answer("person:pam", 4, [("age", "41")]))
+    expect not ann.sync_within(4)
+    expect upload("sue", split("r/2", "r/1", ["rex"])) == `{"type":"moved"}`
+    expect latest_version() == 6
+    scenario(edit ann, older, back_up())
+  })
+}
+
+test "starting afresh brings back all of a tablet's changes, whatever it had pulled" {
+  with_correction((ann, older, _) => {
+    restore(older)
+    ann.sync()
+    expect answers_on("person:pam") == ["age: ann=41"] and latest_version() == 5
+    expect home_of("zak") == "q/1" and home_of("rex") == "r/2"
+  })
+}
+
+test "putting a wrong restore right repeats no change, wherever the signal dropped" {
+  frames = each(0..=30)
+  with_correction((ann, older, newer) => {
+    restore(older)
+    expect ann.sync_within(frames) or frames < 30
+    restore(newer)
+    if each(true, false) {
+      ann.sync()
+      expect latest_version() == 6
+    }
+
+    ann.enter(roster("r/3", ["tia"]))
+    ann.sync()
+    expect history_of("person:tia") == [7] and latest_version() == 7
+    expect answers_on("person:pam") == ["age: ann=41"] and home_of("rex") == "r/1"
   })
 }
