@@ -8,9 +8,10 @@ import server/scenarios {
   checkpoint, close, power_loss, send_sigterm, set_disk_fault, start, wait, write_bytes,
   write_bytes_until,
 }
+import ./changes { Change }
 import ./ids
 import ./protocol
-import ./tablet { Tablet }
+import ./tablet { Tablet, without_base }
 
 with scenarios
 
@@ -1953,5 +1954,96 @@ test "putting a wrong restore right repeats no change, wherever the signal dropp
     ann.sync()
     expect history_of("person:tia") == [7] and latest_version() == 7
     expect answers_on("person:pam") == ["age: ann=41"] and home_of("rex") == "r/1"
+  })
+}
+
+// Someone who uses a tablet. No two of their changes are alike, and no two answers have one value.
+data Worker {
+  tablet: Tablet,
+  made: List<Change> = [],        // with the base 0
+  people: List<Text> = [],        // all that they've ever listed or pulled
+  seen: Map<Text, Text> = Map(),  // for each value, the JSON of all that they had seen on giving it
+}
+
+fn Worker.make_change(edit self, id: Str, edit rng: random.Rng) {
+  change = if @people.is_empty() or rng.below(5) == 0 {
+    @people.push(id)
+    roster(if rng.below(2) == 0 { "r/1" } else { "q/1" }, [id, id])
+  } else if rng.below(5) == 0 {
+    split("r/1", "r/{id}", [@people[rng.below(@people.size)]])
+  } else {
+    person = @people[rng.below(@people.size)]
+    pulled = @tablet.deltas.map(delta => json.encode((delta.change, delta.outcome))).join("")
+    @seen[id] = pulled + json.encode(@made)
+    base = if pulled.contains(`"added":["` + person + `"]`) { @tablet.through } else { 0 }
+    answer("person:{person}", base, [("age", Text(id)), ("q{rng.below(2)}", Text(id))])
+  }
+
+  @tablet.enter(change)
+  @made.push(without_base(change) else panic("it's well formed"))
+}
+
+fn Worker.sync_within(edit self, frames: Int) {
+  _ = @tablet.sync_within(frames)
+  for delta in @tablet.deltas {
+    :listed(listed) = delta.outcome else continue
+    for person in listed.added { _ = @people.push_unique("{person}") }
+  }
+}
+
+fn whole_history() -> List<protocol.Delta> {
+  var reader = Tablet("cy")
+  reader.sync()
+  reader.deltas
+}
+
+fn value_of(change: Change) -> Text? {
+  :answer(answers) = change else return none
+  Text(answers.answers.values()[0])
+}
+
+fn expect_nothing_overwritten_unseen(workers: [Worker]) {
+  history = whole_history()
+  for delta in history {
+    :answered(answered) = delta.outcome else continue
+    value = value_of(delta.change) else panic("it's an answer")
+    seen = workers.filter_map(worker => copy worker.seen.get(value))[0]
+    for version in answered.replaced.values().flat_map(versions => versions) {
+      expect value_of(history[version - 1].change) is some(lost) and seen.contains(json.quote(lost))
+    }
+  }
+}
+
+fn expect_each_change_once(worker: Worker, history: [protocol.Delta]) {
+  own = history.filter(delta => delta.device == worker.tablet.name)
+  expect own.filter_map(delta => without_base(json.encode(delta.change))) == worker.made
+}
+
+test "through any restores and drops, each change arrives once and overwrites nothing unseen" (
+  seed: u64,
+) {
+  with_server(() => {
+    var rng = random.new(seed), backups: List<Backup> = [back_up()]
+    var workers = [Tablet("ann", ids.HouseholdId("r/")), Tablet("bo"), Tablet("sue")].map(
+      tablet => Worker { tablet }
+    )
+    for step in 0..80 {
+      at = rng.below(workers.size)
+      match rng.below(10) {
+        0 => {
+          expect_nothing_overwritten_unseen(workers)
+          backups.push(back_up())
+          restore(backups[rng.below(backups.size)])
+        }
+        1..=3 => workers[at].make_change("n{step}", edit rng)
+        4..=6 => workers[at].sync_within(rng.below(20))
+        else => workers[at].sync_within(10_000)
+      }
+    }
+
+    for edit worker in workers { worker.tablet.sync() }
+    expect_nothing_overwritten_unseen(workers)
+    history = whole_history()
+    for worker in workers { expect_each_change_once(worker, history) }
   })
 }
