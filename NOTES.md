@@ -20,6 +20,7 @@ None.
 14. An area's pull skips none of the area's changes and repeats none, wherever the signal drops.
 15. Pulls with no `prefix` are as they were before areas, and old data, marks and acknowledgments stay good.
 16. A token signs in only with the role on its own line.
+17. Through any restores, and wherever the signal drops, a tablet that follows PROTOCOL.md gets each of its well-formed changes into the history once, and overwrites nothing unseen.
 
 ## Other rules
 - Neither time nor arrival order settles a conflict. A stale answer that differs from a resolution opens the conflict again.

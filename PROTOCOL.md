@@ -9,13 +9,15 @@ A device may keep eight connections. When it signs in on another, that one is we
 - A person's id is **retired** once a supervisor has merged it into another. From then on it stands for the **kept** person, through any number of later merges.
 - A **form** is `household:ID` or `person:ID`. A person's form follows them from one household to another. A form may have any questions, and an answer is a text of at most 1,024 bytes. An empty text is a blank answer.
 - An **area** is the households whose ids begin with a `prefix`, which is spelled as an id is. So `north/1` has `north/12/ann-7` in it, and `north/1/` doesn't.
-- A **seq** is a device's own number for a change: 1, 2, 3 and so on.
+- A **seq** is a device's own number for a change: 1, 2, 3 and so on. A change keeps its seq for good, so every backup has a device's changes up to some seq, and none after it.
+- A **placeholder** is the change `{"type":"split","from":"-","into":"-","people":[]}`. It's always rejected, so it only uses up a seq. Don't show it to anyone.
 - A **version** is the server's number for a change, counted over all devices.
 - A **mark** is a text of at most 128 bytes that stands for the whole history up to a version. Each reply that gives a base has one, for its `through` or `version`. Keep it with that base, and don't look inside it.
 
 ## A sync
+Keep every change that you make, with its seq, even after its `ack` and whatever you pull. After a restore, yours may be the only copy.
 1. Send `hello`, with the `mark` of the highest version that you hold, if you have one. The reply's `acked` is the last of your changes that the server has saved.
-2. `push` each change that you have no `ack` for, in order, and keep it until you do. Don't skip those up to `acked`: only a resend tells you a change's outcome, or that its seq was used for a different change.
+2. `push` each change that you have no `ack` for, in order, and save each `ack` with its change. Don't skip those up to `acked`: only a resend tells you a change's outcome, or that its seq was used for a different change.
 3. `pull` from your last `through`, until `more` is false. Save each page's deltas together with its `through` and `mark`.
 
 If the connection drops at any point, begin again at step 1.
@@ -31,14 +33,21 @@ An `ack` is sent once the change is on disk. The same push always gets the same 
 
 ## Starting afresh
 Restoring a backup loses the changes that came after it, and their versions are given out again. A `hello` whose mark stands for any of those, or isn't a mark, gets `history_changed`, and nothing that was sent behind it is carried out. The tablet's bases no longer say what it has seen, so it mustn't just leave the mark out. It keeps its name and token, and does this:
-1. In one save, set aside each change of yours that has no `ack`, along with any acknowledged ones that you still have, as your own deltas. Set the `base` of each to 0. Forget all else that you pulled, and every `through` and mark.
-2. Send `hello` with no mark, and `pull` from 0 until `more` is false. Give no `prefix` this once, since some of your own changes may be outside your area. Push nothing yet.
-3. Drop each change that was set aside and that the server has. That's one for which a delta has your `device`, its `seq` and the same `change`, apart from `base`.
-4. In one save, number the rest from `acked` + 1, in their order and ahead of any newer work. Then sync as usual.
+1. In one save, note that you're starting afresh, and set the `base` of every change of yours to 0. Forget every `ack`, all that you pulled, and every `through` and mark.
+2. Send `hello` with no mark, and `pull` from 0 until `more` is false. Give no `prefix` this once, since some of your own changes may be outside your area. Push nothing yet. If the connection drops, carry on from your last page, and give its mark.
+3. In one save, take each delta that has your `device` as the `ack` for its `seq`, and note that you've finished.
+4. Sync as usual. That sends the changes that the server lacks, in their order and under the seqs that they've always had.
 
 Leave those bases at 0, since the answers were given without seeing what you've now pulled. One that differs from another device's then shows as a conflict. A `resolve` is rejected, so that its supervisor looks at the conflict again.
 
-Do the same if you're welcomed with an `acked` that's below a seq that you've had an `ack` for. The restore then lost changes of yours that you hadn't pulled yet.
+Start afresh from step 1, even if you were partway through, whenever:
+- You get `history_changed`.
+- You're welcomed with an `acked` that's below a seq whose `ack` you hold. A restore has lost changes of yours that you hadn't pulled yet.
+- You get `seq_reused`. A folder may have been put back that has the change with its first `base`.
+
+In step 3, each of those deltas should have the change that you keep under its seq, apart from `base` and repeated ids, unless either is a placeholder. If one doesn't, or you never used its seq, the tablet has been wiped, has renumbered its changes or shares its name. Push nothing, and tell its user that it needs a new name. Under that name, number from 1 the changes that the server doesn't have.
+
+If you haven't kept some of your changes, keep a placeholder under each of their seqs, and tell your user how many of those the server lacks.
 
 ## Changes
 | `type` | Fields | Outcome |
@@ -150,7 +159,7 @@ An error is `{"type":"error","code":…,"detail":…}`. It uses up no seq.
 | `bad_token` | No device has that token | yes |
 | `history_changed` | The server doesn't have the history that the `mark` stands for. Start afresh | yes |
 | `seq_gap` | An earlier change is missing | yes |
-| `seq_reused` | That seq was used for a different change, as when a tablet has been wiped | yes |
+| `seq_reused` | That seq was used for a different change, as after a restore, or when a tablet has been wiped. Start afresh | yes |
 | `over_quota` | The device has stored all that it may | yes |
 | `try_later` | The server is busy, or couldn't confirm a save. Sync again | yes |
 | `future_version` | The server hasn't reached `since` | no |

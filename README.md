@@ -12,7 +12,10 @@ List each device in a file, with its name, its role (1 for an enumerator, 2 for 
 
 The census is saved in the folder that `--data` names, or else in `data`. `--quota-mb` sets how much each device may store, which is 64 MB by default. That counts its changes as JSON, and a device that fills the default quota can take about 1 GB of memory. Once memory is full, every device's new changes get `try_later`.
 
-To back up, stop the server and copy that folder. After a copy is put back, a tablet that had pulled anything newer is told `history_changed`, and starts afresh as PROTOCOL.md says. Data from an older server is brought up to date at the first start, and keeps its marks and acknowledgments. Back it up first, since the older server can't open it after that. Data from before areas takes about 4% more memory than it did, data from before merges about 9% more again, and data from before marks another 5%. So if memory was nearly full, raise `STET_MEMORY`, or the server may refuse new changes, or stop at startup and say why.
+To back up, stop the server and copy that folder. After a copy is put back, a tablet that had pulled anything newer is told `history_changed`, and starts afresh as PROTOCOL.md says. That brings back all of its lost changes, in their order. If the restore was a mistake, put the newer folder back, and tablets send just what it lacks. Recovery has limits:
+- A tablet can only bring back the changes that it has kept. If it hasn't kept them all, as PROTOCOL.md once allowed, the people that the others listed go uncounted, and an answer that they corrected comes back, until someone enters them again.
+
+Data from an older server is brought up to date at the first start, and keeps its marks and acknowledgments. Back it up first, since the older server can't open it after that. Data from before areas takes about 4% more memory than it did, data from before merges about 9% more again, and data from before marks another 5%. So if memory was nearly full, raise `STET_MEMORY`, or the server may refuse new changes, or stop at startup and say why.
 
 Once it prints `listening`, Ann lists a household and splits it. Bo, who was offline, sends the old roster and another age for Al. Sue sees the conflict, resolves it, and counts two people in two households:
 

@@ -11,7 +11,7 @@ import server/scenarios {
 import ./changes { Change }
 import ./ids
 import ./protocol
-import ./tablet { Tablet, without_base }
+import ./tablet { NeedsNewName, Tablet, without_base }
 
 with scenarios
 
@@ -1954,6 +1954,27 @@ test "putting a wrong restore right repeats no change, wherever the signal dropp
     ann.sync()
     expect history_of("person:tia") == [7] and latest_version() == 7
     expect answers_on("person:pam") == ["age: ann=41"] and home_of("rex") == "r/1"
+  })
+}
+
+test "a tablet that hasn't kept a change brings back the rest, and repeats none" {
+  with_correction((ann, older, newer) => {
+    ann.discard(1)
+    restore(older)
+    ann.sync()
+    expect home_of("zak") is none and answers_on("person:pam") == ["age: ann=41"]
+    restore(newer)
+    ann.sync()
+    expect home_of("zak") == "q/1" and latest_version() == 6
+  })
+}
+
+test "a wiped tablet that keeps its name doesn't take its new work for saved" {
+  with_correction((_, _, _) => {
+    var wiped = Tablet("ann")
+    for i in 0..each(1, 6) { wiped.enter(roster("s/{i}", [])) }
+    expect wiped.sync_within(100) fails NeedsNewName {}
+    expect latest_version() == 6
   })
 }
 

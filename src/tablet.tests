@@ -4,16 +4,16 @@ import json
 import server/scenarios
 import ./changes { Change, Edit, Resolution }
 import ./ids { HouseholdId, Version }
-import ./protocol { Delta, Hello, Pull, Refusal, Reply, Request }
+import ./protocol { Ack, Delta, Hello, Pull, Refusal, Reply, Request }
 
-data Kept { seq: Int, change: Text }
+const placeholder = `{"type":"split","from":"-","into":"-","people":[]}`
+
+data Kept { change: Text, ack: Ack? = none }
 
 pub type Tablet {
   pub readonly name: Text,
   prefix: HouseholdId?,
-  outbox: List<Kept> = [],
-  set_aside: List<Kept> = [],
-  last_acked: Int = 0,
+  log: List<Kept> = [],  // A change's seq is one more than its position.
   pub readonly deltas: List<Delta> = [],
   pub readonly through: Version = 0,
   mark: Text? = none,
@@ -22,13 +22,15 @@ pub type Tablet {
 }
 
 type SignalDropped {}
+pub type NeedsNewName {}
 
 pub fn Tablet.new(name: Str, prefix: HouseholdId? = none) -> Tablet { Tablet { name, prefix } }
 
 // Takes a change as JSON, which needn't be well formed.
-pub fn Tablet.enter(edit self, change: Str) {
-  @outbox.push(Kept { seq: @last_acked + @outbox.size + 1, change })
-}
+pub fn Tablet.enter(edit self, change: Str) { @log.push(Kept { change }) }
+
+// Plays a tablet that hasn't kept one of its acknowledged changes.
+pub fn Tablet.discard(edit self, seq: Int) { @log[seq - 1].change = placeholder }
 
 // ## A sync
 
@@ -56,11 +58,15 @@ fn Tablet.connect(edit self) -> Bool {
   {
     @say_hello()
     if @is_starting_afresh { @finish_starting_afresh() }
-    while not @outbox.is_empty() { @push() }
+    for at in 0..@log.size {
+      if @log[at].ack is none { @push(at) }
+    }
+
     @pull(copy @prefix)
     true
   } catch Refusal(refusal) {
-    if refusal.code is :history_changed { @start_afresh() }
+    expect refusal.code is :history_changed | :seq_reused
+    @start_afresh()
     false
   }
 }
@@ -68,13 +74,12 @@ fn Tablet.connect(edit self) -> Bool {
 fn Tablet.say_hello(edit self) {
   hello = Hello { token: "{@name}-0123456789abcdef", mark: @mark }
   :welcome(welcome) = @ask(json.encode(Request.hello(hello))) else panic("hello is welcomed")
-  if welcome.acked < @last_acked and not @is_starting_afresh { @start_afresh() }
-  if @is_starting_afresh { @last_acked = welcome.acked }
+  if @log.any(kept => kept.ack is some(ack) and ack.seq > welcome.acked) { @start_afresh() }
 }
 
-fn Tablet.push(edit self) {
-  :ack(_) = @ask(push_of(@outbox[0].seq, @outbox[0].change)) else panic("a push gets an ack")
-  @last_acked = @outbox.remove(0).seq
+fn Tablet.push(edit self, at: Int) {
+  :ack(ack) = @ask(push_of(at + 1, @log[at].change)) else panic("a push gets an ack")
+  @log[at].ack = ack
 }
 
 fn Tablet.pull(edit self, prefix: HouseholdId?) {
@@ -91,13 +96,8 @@ fn Tablet.pull(edit self, prefix: HouseholdId?) {
 // ## Starting afresh
 
 fn Tablet.start_afresh(edit self) {
-  if not @is_starting_afresh {
-    own = @deltas.filter(delta => delta.device == @name)
-    @set_aside = own.map(delta => Kept { seq: delta.seq, change: json.encode(delta.change) })
-  }
-
-  @set_aside += replace(edit @outbox, [])
-  for edit kept in @set_aside {
+  for edit kept in @log {
+    kept.ack = none
     if without_base(kept.change) is some(change) { kept.change = json.encode(change) }
   }
 
@@ -109,14 +109,17 @@ fn Tablet.start_afresh(edit self) {
 
 fn Tablet.finish_starting_afresh(edit self) {
   @pull(none)
-  lost = @set_aside.filter(kept => not @deltas.any(delta => {
-    delta.device == @name
-      and delta.seq == kept.seq
-      and without_base(json.encode(delta.change)) == without_base(kept.change)
-  }))
+  for delta in @deltas.filter(pulled => pulled.device == @name) {
+    kept = @log.get(delta.seq - 1) else fail NeedsNewName {}
+    if not kept.matches(json.encode(delta.change)) { fail NeedsNewName {} }
+    @log[delta.seq - 1].ack = Ack { seq: delta.seq, version: delta.version, outcome: delta.outcome }
+  }
 
-  for kept in lost + replace(edit @outbox, []) { @enter(kept.change) }
   @is_starting_afresh = false
+}
+
+fn Kept.matches(self, saved: Str) -> Bool {
+  @change == placeholder or saved == placeholder or without_base(@change) == without_base(saved)
 }
 
 // A change as the server would read it, but with the base 0. It's none if it's malformed.
