@@ -1978,6 +1978,16 @@ test "a wiped tablet that keeps its name doesn't take its new work for saved" {
   })
 }
 
+test "a malformed change is shown to its user, and the work behind it gets through" {
+  with_server(() => {
+    slip = answer("person:vic", 0, [("job", "x".repeat(each(1_025, protocol.max_request_size)))])
+    var cy = Tablet("cy")
+    for change in [roster("t/1", ["vic"]), slip, roster("t/5", ["yan"])] { cy.enter(change) }
+    cy.sync()
+    expect home_of("yan") == "t/5" and answers_on("person:vic").is_empty() and cy.refused == [slip]
+  })
+}
+
 // Someone who uses a tablet. No two of their changes are alike, and no two answers have one value.
 data Worker {
   tablet: Tablet,

@@ -18,7 +18,8 @@ pub type Tablet {
   pub readonly through: Version = 0,
   mark: Text? = none,
   is_starting_afresh: Bool = false,
-  signal: Int = 0,  // how many more frames get through, in either direction
+  pub readonly refused: List<Text> = [],  // what its user has been shown as malformed
+  signal: Int = 0,                        // how many more frames get through, in either direction
 }
 
 type SignalDropped {}
