@@ -2050,6 +2050,14 @@ fn expect_each_change_once(worker: Worker, history: [protocol.Delta]) {
   expect own.filter_map(delta => without_base(json.encode(delta.change))) == worker.made
 }
 
+const slips: List<Text> = [
+  roster("r/1", ["Wyn"]),
+  split("", "r/1", []),
+  answer("household:r/1", 0, []),
+  resolve("r/1", 0, "age", "9"),
+  `{"type":"visit"}`,
+]
+
 test "through any restores and drops, each change arrives once and overwrites nothing unseen" (
   seed: u64,
 ) {
@@ -2060,7 +2068,7 @@ test "through any restores and drops, each change arrives once and overwrites no
     )
     for step in 0..80 {
       at = rng.below(workers.size)
-      match rng.below(10) {
+      match rng.below(11) {
         0 => {
           expect_nothing_overwritten_unseen(workers)
           backups.push(back_up())
@@ -2068,6 +2076,7 @@ test "through any restores and drops, each change arrives once and overwrites no
         }
         1..=3 => workers[at].make_change("n{step}", edit rng)
         4..=6 => workers[at].sync_within(rng.below(20))
+        7 => workers[at].tablet.enter(slips[rng.below(slips.size)])
         else => workers[at].sync_within(10_000)
       }
     }
