@@ -31,6 +31,11 @@ If the connection drops at any point, begin again at step 1.
 
 An `ack` is sent once the change is on disk. The same push always gets the same `ack`, and has no further effect.
 
+**If a push gets `bad_request` or `too_large`,** its change is malformed, and sending it again won't help. Replies come in order, so it's the first push on that connection with no `ack`, and nothing behind it was carried out.
+1. In one save, put a placeholder under its seq, and move the change to a list of refused ones, with the error's `detail`.
+2. Sync again. Your later changes go as they are.
+3. Show your user the change and the `detail`, and say that it wasn't saved. If they mend it, that's a new change.
+
 ## Starting afresh
 Restoring a backup loses the changes that came after it, and their versions are given out again. A `hello` whose mark stands for any of those, or isn't a mark, gets `history_changed`, and nothing that was sent behind it is carried out. The tablet's bases no longer say what it has seen, so it mustn't just leave the mark out. It keeps its name and token, and does this:
 1. In one save, note that you're starting afresh, and set the `base` of every change of yours to 0. Forget every `ack`, all that you pulled, and every `through` and mark.

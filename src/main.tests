@@ -11,7 +11,7 @@ import server/scenarios {
 import ./changes { Change }
 import ./ids
 import ./protocol
-import ./tablet { NeedsNewName, Tablet, without_base }
+import ./tablet { NeedsNewName, Tablet, placeholder, without_base }
 
 with scenarios
 
@@ -2046,7 +2046,9 @@ fn expect_nothing_overwritten_unseen(workers: [Worker]) {
 }
 
 fn expect_each_change_once(worker: Worker, history: [protocol.Delta]) {
-  own = history.filter(delta => delta.device == worker.tablet.name)
+  own = history.filter(
+    delta => delta.device == worker.tablet.name and json.encode(delta.change) != placeholder
+  )
   expect own.filter_map(delta => without_base(json.encode(delta.change))) == worker.made
 }
 

@@ -6,7 +6,7 @@ import ./changes { Change, Edit, Resolution }
 import ./ids { HouseholdId, Version }
 import ./protocol { Ack, Delta, Hello, Pull, Refusal, Reply, Request }
 
-const placeholder = `{"type":"split","from":"-","into":"-","people":[]}`
+pub const placeholder = `{"type":"split","from":"-","into":"-","people":[]}`
 
 data Kept { change: Text, ack: Ack? = none }
 
@@ -38,7 +38,7 @@ pub fn Tablet.discard(edit self, seq: Int) { @log[seq - 1].change = placeholder 
 // Returns whether the sync was finished before the signal dropped.
 pub fn Tablet.sync_within(edit self, frames: Int) -> Bool {
   @signal = frames
-  for _ in 0..3 {
+  for _ in 0..@log.size + 3 {  // Each malformed change costs a connection.
     if @signal == 0 { return false }
     is_done = @connect() catch SignalDropped(_) {
       scenarios.close(@connection())
@@ -60,7 +60,11 @@ fn Tablet.connect(edit self) -> Bool {
     @say_hello()
     if @is_starting_afresh { @finish_starting_afresh() }
     for at in 0..@log.size {
-      if @log[at].ack is none { @push(at) }
+      if @log[at].ack is not none { continue }
+      @push(at) catch Refusal { code: :bad_request | :too_large, .. } {
+        @refused.push(replace(edit @log[at].change, placeholder))
+        return false
+      }
     }
 
     @pull(copy @prefix)
