@@ -1988,6 +1988,49 @@ test "a malformed change is shown to its user, and the work behind it gets throu
   })
 }
 
+data Team { ann: Tablet, bo: Tablet, sue: Tablet }
+
+// After a backup, Ann lists Uma and a duplicate of Pam, Bo answers for Uma, and Sue merges the
+// duplicate. That backup is restored, and Bo and Sue sync before Ann has.
+fn with_work_waiting(scenario: fn(edit Team)) {
+  with_correction((ann, _, _) => {
+    ann.enter(roster("r/3", ["tia"]))
+    ann.sync()
+    backup = back_up()
+    var team = Team { ann, bo: Tablet("bo"), sue: Tablet("sue") }
+    team.sue.enter(split("r/2", "r/1", ["rex"]))  // The server has this already.
+    team.ann.enter(roster("r/4", ["uma", "pam2"]))
+    team.ann.sync()
+    team.bo.sync()
+    team.bo.enter(answer("person:uma", 8, [("age", "30"), ("job", "nurse")]))
+    team.sue.enter(merge("pam2", "pam"))
+    team.sue.sync()
+
+    restore(backup)
+    team.bo.sync()
+    team.sue.sync()
+    scenario(edit team)
+  })
+}
+
+test "after a restore, an answer and a merge wait for the roster that they need" {
+  with_work_waiting(team => {
+    team.ann.sync()
+    team.bo.enter(answer("person:uma", 0, [("age", "31")]))
+    team.bo.sync()
+    team.sue.sync()
+    expect answers_on("person:uma") == ["age: bo=31", "job: bo=nurse"]
+    expect ask("bo", read_form("person:pam2")).contains(`"merged_into":"pam"`)
+    expect vacancy_totals("r/") == (4, 1, 4)
+
+    latest = latest_version()
+    team.ann.sync()
+    team.bo.sync()
+    team.sue.sync()
+    expect latest_version() == latest
+  })
+}
+
 // Someone who uses a tablet. No two of their changes are alike, and no two answers have one value.
 data Worker {
   tablet: Tablet,
