@@ -720,7 +720,7 @@ test "any roster or split of good ids is acknowledged, as if each id came just o
     for seq in 1..=20 {
       named = List.filled_by(rng.below(5), _ => "p{rng.below(3)}")
       var once = List<Text>()
-      for id in named { _ = once.push_unique(id) }
+      for id in named { once.push_unique(id) }
       (from, into, is_split) = ("h{rng.below(3)}", "h{rng.below(3)}", rng.below(2) == 0)
       spellings = [named, once].map(people => if is_split {
         split(from, into, people)
@@ -2045,23 +2045,27 @@ fn Worker.make_change(edit self, id: Str, edit rng: random.Rng) {
     roster(if rng.below(2) == 0 { "r/1" } else { "q/1" }, [id, id])
   } else if rng.below(5) == 0 {
     split("r/1", "r/{id}", [@people[rng.below(@people.size)]])
+  } else if @tablet.name == "sue" and rng.below(2) == 0 {
+    merge(@people[rng.below(@people.size)], @people[@people.size - 1])
   } else {
-    person = @people[rng.below(@people.size)]
+    person = @people[@people.size - 1 - rng.below(min(@people.size, 2))]  // whom a restore may lose
     pulled = @tablet.deltas.map(delta => json.encode((delta.change, delta.outcome))).join("")
     @seen[id] = pulled + json.encode(@made)
     base = if pulled.contains(`"added":["` + person + `"]`) { @tablet.through } else { 0 }
     answer("person:{person}", base, [("age", Text(id)), ("q{rng.below(2)}", Text(id))])
   }
 
+  made = without_base(change) else panic("it's well formed")
+  if @made.has(made) { return }
+  @made.push(made)
   @tablet.enter(change)
-  @made.push(without_base(change) else panic("it's well formed"))
 }
 
 fn Worker.sync_within(edit self, frames: Int) {
   _ = @tablet.sync_within(frames)
   for delta in @tablet.deltas {
     :listed(listed) = delta.outcome else continue
-    for person in listed.added { _ = @people.push_unique("{person}") }
+    for person in listed.added { @people.push_unique("{person}") }
   }
 }
 
@@ -2095,6 +2099,32 @@ fn expect_each_change_once(worker: Worker, history: [protocol.Delta]) {
   expect own.filter_map(delta => without_base(json.encode(delta.change))) == worker.made
 }
 
+fn kept_form(form: Str) -> Text {
+  kept = json.parse(ask("cy", read_form(form))).at("merged_into").opt_text() else return form
+  "person:{kept}"
+}
+
+// Each merge has happened, and each person's question got the last answer that the worker gave it.
+fn expect_no_work_lost(worker: Worker, history: [protocol.Delta]) {
+  var last = Map<(Text, ids.QuestionId), Text>()
+  for change in worker.made {
+    match change {
+      :merge(pair) => expect kept_form(pair.duplicate.form()) == kept_form(pair.into.form())
+      :answer(given) => for id, value in given.answers { last[(kept_form(given.form), id)] = value }
+      else => {}
+    }
+  }
+
+  for (_, id), value in last {
+    expect history.any(delta => {
+      delta.outcome is :answered(_)
+        and delta.change is :answer(saved)
+        and saved.answers.get(id) is some(found)
+        and found == value
+    })
+  }
+}
+
 const slips: List<Text> = [
   roster("r/1", ["Wyn"]),
   split("", "r/1", []),
@@ -2126,9 +2156,16 @@ test "through any restores and drops, each change arrives once and overwrites no
       }
     }
 
-    for edit worker in workers { worker.tablet.sync() }
+    // Every roster is there after one round.
+    for _ in 0..2 {
+      for edit worker in workers { worker.tablet.sync() }
+    }
+
     expect_nothing_overwritten_unseen(workers)
     history = whole_history()
-    for worker in workers { expect_each_change_once(worker, history) }
+    for worker in workers {
+      expect_each_change_once(worker, history)
+      expect_no_work_lost(worker, history)
+    }
   })
 }
