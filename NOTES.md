@@ -39,6 +39,7 @@ None.
 - A household that a split creates starts with a blank form.
 - A person who is listed in two households, with no split, stays in the first that the server heard of.
 - A history includes when each change was received. So sending the same changes again after a restore doesn't make a lost mark good.
+- Once a tablet has started afresh, any answer or merge of its own that's then rejected as `unknown_form` waits, with no time limit. That includes new work, since the tablet can't tell when the others have caught up.
 - A `hello` with no mark is never checked, so a tablet that sends none can still overwrite answers unseen after a restore.
 - A device's name is its identity, so give each tablet its own, and a new one after it's wiped. Changing its token keeps its place.
 - The device file is read at startup, so adding or revoking a device takes a restart. A device may have several tokens with one role. The server exits with 2 and names the device if any line's role isn't 1 or 2, or else if a device has two roles. A line that seems to begin with its token is named by its number instead, to keep the token out of the log.

@@ -18,7 +18,8 @@ A device may keep eight connections. When it signs in on another, that one is we
 Keep every change that you make, with its seq, even after its `ack` and whatever you pull. After a restore, yours may be the only copy.
 1. Send `hello`, with the `mark` of the highest version that you hold, if you have one. The reply's `acked` is the last of your changes that the server has saved.
 2. `push` each change that you have no `ack` for, in order, and save each `ack` with its change. Don't skip those up to `acked`: only a resend tells you a change's outcome, or that its seq was used for a different change.
-3. `pull` from your last `through`, until `more` is false. Save each page's deltas together with its `through` and `mark`.
+3. If you've ever started afresh, send what's ready of the "Changes that wait".
+4. `pull` from your last `through`, until `more` is false. Save each page's deltas together with its `through` and `mark`.
 
 If the connection drops at any point, begin again at step 1.
 
@@ -50,9 +51,28 @@ Start afresh from step 1, even if you were partway through, whenever:
 - You're welcomed with an `acked` that's below a seq whose `ack` you hold. A restore has lost changes of yours that you hadn't pulled yet.
 - You get `seq_reused`. A folder may have been put back that has the change with its first `base`.
 
-In step 3, each of those deltas should have the change that you keep under its seq, apart from `base` and repeated ids, unless either is a placeholder. If one doesn't, or you never used its seq, the tablet has been wiped, has renumbered its changes or shares its name. Push nothing, and tell its user that it needs a new name. Under that name, number from 1 the changes that the server doesn't have.
+In step 3, each of those deltas should have the change that you keep under its seq, apart from `base` and repeated ids, unless either is a placeholder or yours is a retry. If one doesn't, or you never used its seq, the tablet has been wiped, has renumbered its changes or shares its name. Push nothing, and tell its user that it needs a new name. Under that name, number from 1 the changes that the server doesn't have.
 
 If you haven't kept some of your changes, keep a placeholder under each of their seqs, and tell your user how many of those the server lacks.
+
+## Changes that wait
+After a restore, your changes may get there before another tablet has brought back the people or households that they name. So an `answer` or a `merge` that you push after starting afresh, however long after, **waits** if it's rejected as `unknown_form`. Show it as waiting, so that nobody enters it again.
+
+At step 3 of each sync, take the waiting changes one at a time, oldest first:
+1. Read every page of its `form`, or both people's forms for a merge, and keep the mark. If you get `unknown_form`, it goes on waiting.
+2. Make its **retry**. That's the same merge, or the same answer with the base 0 and without the questions that you've answered since. If none is left, it stops waiting, and nothing is sent.
+3. Save the retry under your next seq, with a note of its original, and push it. The original stops waiting once a retry has an `ack`, unless that's a placeholder's.
+
+You've **answered a question since** if an `answer` or `resolve` that you made after the original names that form and question, and was accepted. So you have if the question shows an answer with the `version` of any change that you made after the original, as it can after a merge. A retry counts as its original here.
+
+Another restore can change what came of the original. So once you've started afresh:
+- **Save an `ack` only with a mark for its version or a later one,** from the same connection or its `hello`. To get one, `pull` with that version as `since`, and keep just the reply's mark. One such pull can serve for several pushes.
+- **Make a retry anew before you push it again,** if its seq is above `acked`. Wait for the `ack`s before it, take steps 1 and 2, and save the result under the same seq. If the original isn't waiting or can't go, use a placeholder, and keep the note.
+- **When you start afresh again,** forget which changes had stopped waiting, and go by the `ack`s that you take from the deltas.
+
+If a retry is refused as `too_large`, it's like any malformed change, and its original stops waiting.
+
+Rosters, splits and resolutions never wait.
 
 ## Changes
 | `type` | Fields | Outcome |
@@ -87,7 +107,7 @@ The other changes may go on naming a retired id:
 - An `answer` or `resolve` goes to the kept form. It counts as having seen only your own answers, and so does one that names the kept id with a `base` that's older than the latest merge into that person. So resolve a conflict under the kept id, after reading it again.
 - If the change is accepted, its outcome gains `aliases`, which maps each retired id that it named to its kept id, as in `{"gus2":"gus"}`. Otherwise `aliases` is absent.
 
-Any change may instead have the outcome `{"type":"rejected","reason":…}`. It then leaves the census as it was, but it's acknowledged, uses up its seq and stays in the history. Show it to the enumerator, and carry on with the next.
+Any change may instead have the outcome `{"type":"rejected","reason":…}`. It then leaves the census as it was, but it's acknowledged, uses up its seq and stays in the history. Show it to the enumerator, as waiting if it waits, and carry on with the next.
 
 | `reason` | Meaning |
 |-|-|

@@ -14,6 +14,7 @@ The census is saved in the folder that `--data` names, or else in `data`. `--quo
 
 To back up, stop the server and copy that folder. After a copy is put back, a tablet that had pulled anything newer is told `history_changed`, and starts afresh as PROTOCOL.md says. That brings back all of its lost changes, in their order. If the restore was a mistake, put the newer folder back, and tablets send just what it lacks. Recovery has limits:
 - A tablet can only bring back the changes that it has kept. If it hasn't kept them all, as PROTOCOL.md once allowed, the people that the others listed go uncounted, and an answer that they corrected comes back, until someone enters them again.
+- Rosters and splits go by order of arrival, which may differ the second time. So someone who is on two rosters may end up in the other household, a split that had been rejected may win, and one that arrives before its people have been listed again is rejected and has to be entered again. Answers and merges wait on their tablets until their forms are there, so have every tablet sync once more after the last has caught up.
 
 Data from an older server is brought up to date at the first start, and keeps its marks and acknowledgments. Back it up first, since the older server can't open it after that. Data from before areas takes about 4% more memory than it did, data from before merges about 9% more again, and data from before marks another 5%. So if memory was nearly full, raise `STET_MEMORY`, or the server may refuse new changes, or stop at startup and say why.
 

@@ -2031,6 +2031,52 @@ test "after a restore, an answer and a merge wait for the roster that they need"
   })
 }
 
+test "an answer that has waited replaces nobody else's, and doesn't go if it's all out of date" {
+  with_work_waiting(team => {
+    team.ann.enter(answer("person:uma", 0, [("job", "cook")]))
+    team.ann.sync()
+    is_corrected = each(true, false)
+    if is_corrected {
+      team.bo.enter(answer("person:uma", 0, [("age", "31"), ("job", "vet")]))
+    }
+
+    latest = latest_version()
+    for _ in 0..2 { team.bo.sync() }
+    expect latest_version() == latest + 1
+    expect answers_on("person:uma")[1]
+      == "job? ann=cook bo={if is_corrected { "vet" } else { "nurse" }}"
+  })
+}
+
+test "an answer that one folder accepted and another rejected goes once, wherever the signal drops" {
+  set_time_limit(120s)
+  (frames, is_accepted_first) = (each(0..=24), each(true, false))
+  with_server(() => {
+    var ann = Tablet("ann"), bo = Tablet("bo")
+    empty = back_up()
+    ann.enter(roster("r/4", ["uma"]))
+    ann.sync()
+    bo.sync()
+    bo.enter(answer("person:uma", 0, [("age", "30")]))
+
+    restore(empty)
+    if is_accepted_first { ann.sync() }
+    bo.sync()
+    first = back_up()
+
+    restore(empty)
+    if not is_accepted_first { ann.sync() }
+    _ = bo.sync_within(frames)
+    ann.sync()
+    if each(true, false) { expect bo.sync_within(frames) or frames < 24 }
+
+    restore(first)
+    ann.sync()
+    bo.sync()
+    expect whole_history().count(delta => delta.outcome is :answered(_)) == 1
+  })
+}
+
 // Someone who uses a tablet. No two of their changes are alike, and no two answers have one value.
 data Worker {
   tablet: Tablet,
@@ -2092,11 +2138,25 @@ fn expect_nothing_overwritten_unseen(workers: [Worker]) {
   }
 }
 
+fn is_same_work(one: Change, other: Change) -> Bool {
+  one == other or (value_of(one) is not none and value_of(one) == value_of(other))
+}
+
+// They're in order, and only an answer or a merge that found no form is ever sent as a new change.
 fn expect_each_change_once(worker: Worker, history: [protocol.Delta]) {
   own = history.filter(
     delta => delta.device == worker.tablet.name and json.encode(delta.change) != placeholder
   )
-  expect own.filter_map(delta => without_base(json.encode(delta.change))) == worker.made
+  var firsts = List<Change>()
+  for at, delta in own {
+    tries = own[..at].filter(earlier => is_same_work(earlier.change, delta.change))
+    expect tries.all(earlier => json.encode(earlier.outcome) == rejected("unknown_form"))
+    if tries.is_empty() or delta.change is not :answer(_) | :merge(_) {
+      firsts.push(without_base(json.encode(delta.change)) else panic("it was saved"))
+    }
+  }
+
+  expect firsts == worker.made
 }
 
 fn kept_form(form: Str) -> Text {

@@ -3,12 +3,20 @@
 import json
 import server/scenarios
 import ./changes { Change, Edit, Resolution }
-import ./ids { HouseholdId, Version }
-import ./protocol { Ack, Delta, Hello, Pull, Refusal, Reply, Request }
+import ./ids { FormId, HouseholdId, QuestionId, Version }
+import ./protocol { Ack, Delta, Deltas, Form, Hello, Pull, ReadForm, Refusal, Reply, Request }
 
 pub const placeholder = `{"type":"split","from":"-","into":"-","people":[]}`
 
-data Kept { change: Text, ack: Ack? = none }
+data Kept {
+  change: Text,
+  ack: Ack? = none,
+  original: Int? = none,  // for a retry, the position of the change that it repeats
+  may_wait: Bool = false,
+  is_given_up: Bool = false,
+}
+
+data Mark { version: Version, text: Text }
 
 pub type Tablet {
   pub readonly name: Text,
@@ -16,8 +24,9 @@ pub type Tablet {
   log: List<Kept> = [],  // A change's seq is one more than its position.
   pub readonly deltas: List<Delta> = [],
   pub readonly through: Version = 0,
-  mark: Text? = none,
+  mark: Mark? = none,
   is_starting_afresh: Bool = false,
+  has_started_afresh: Bool = false,
   pub readonly refused: List<Text> = [],  // what its user has been shown as malformed
   signal: Int = 0,                        // how many more frames get through, in either direction
 }
@@ -28,7 +37,9 @@ pub type NeedsNewName {}
 pub fn Tablet.new(name: Str, prefix: HouseholdId? = none) -> Tablet { Tablet { name, prefix } }
 
 // Takes a change as JSON, which needn't be well formed.
-pub fn Tablet.enter(edit self, change: Str) { @log.push(Kept { change }) }
+pub fn Tablet.enter(edit self, change: Str) {
+  @log.push(Kept { change, may_wait: @has_started_afresh })
+}
 
 // Plays a tablet that hasn't kept one of its acknowledged changes.
 pub fn Tablet.discard(edit self, seq: Int) { @log[seq - 1].change = placeholder }
@@ -57,14 +68,21 @@ pub fn Tablet.sync(edit self) { expect @sync_within(10_000) }
 // Returns false if it has to connect again.
 fn Tablet.connect(edit self) -> Bool {
   {
-    @say_hello()
+    acked = @say_hello()
     if @is_starting_afresh { @finish_starting_afresh() }
     for at in 0..@log.size {
       if @log[at].ack is not none { continue }
-      @push(at) catch Refusal { code: :bad_request | :too_large, .. } {
-        @refused.push(replace(edit @log[at].change, placeholder))
-        return false
+      if at >= acked and @log[at].original is some(original) {
+        @log[at].change = @make_retry(original) else placeholder
       }
+
+      if not @push(at) { return false }
+    }
+
+    for original in 0..@log.size {
+      change = @make_retry(original) else continue
+      @log.push(Kept { change, original })
+      if not @push(@log.size - 1) { return false }
     }
 
     @pull(copy @prefix)
@@ -76,26 +94,49 @@ fn Tablet.connect(edit self) -> Bool {
   }
 }
 
-fn Tablet.say_hello(edit self) {
-  hello = Hello { token: "{@name}-0123456789abcdef", mark: @mark }
+// Returns the welcome's `acked`.
+fn Tablet.say_hello(edit self) -> Int {
+  hello = Hello { token: "{@name}-0123456789abcdef", mark: @mark?.text }
   :welcome(welcome) = @ask(json.encode(Request.hello(hello))) else panic("hello is welcomed")
   if @log.any(kept => kept.ack is some(ack) and ack.seq > welcome.acked) { @start_afresh() }
+  welcome.acked
 }
 
-fn Tablet.push(edit self, at: Int) {
-  :ack(ack) = @ask(push_of(at + 1, @log[at].change)) else panic("a push gets an ack")
+// Returns false if the change is malformed.
+fn Tablet.push(edit self, at: Int) -> Bool {
+  reply = @ask(push_of(at + 1, @log[at].change)) catch Refusal {
+    code: :bad_request | :too_large,
+    ..,
+  } {
+    @refused.push(replace(edit @log[at].change, placeholder))
+    if @log[at].original is some(original) { @log[original].is_given_up = true }
+    return false
+  }
+
+  :ack(ack) = reply else panic("a push gets an ack")
+  if @has_started_afresh { _ = @pull_page(ack.version, copy @prefix) }
   @log[at].ack = ack
+  true
 }
 
 fn Tablet.pull(edit self, prefix: HouseholdId?) {
   loop {
-    :deltas(page) = @ask(json.encode(Request.pull(Pull { since: @through, prefix })))
-      else panic("a pull gets deltas")
+    page = @pull_page(@through, prefix)
     @deltas += page.deltas
     @through = page.through
-    @mark = page.mark
     if not page.more { return }
   }
+}
+
+fn Tablet.pull_page(edit self, since: Version, prefix: HouseholdId?) -> Deltas {
+  :deltas(page) =
+    @ask(json.encode(Request.pull(Pull { since, prefix }))) else panic("a pull gets deltas")
+  @keep_mark(page.through, page.mark)
+  page
+}
+
+fn Tablet.keep_mark(edit self, version: Version, text: Str) {
+  if version >= (@mark?.version else 0) { @mark = Mark { version, text } }
 }
 
 // ## Starting afresh
@@ -103,6 +144,7 @@ fn Tablet.pull(edit self, prefix: HouseholdId?) {
 fn Tablet.start_afresh(edit self) {
   for edit kept in @log {
     kept.ack = none
+    kept.is_given_up = false
     if without_base(kept.change) is some(change) { kept.change = json.encode(change) }
   }
 
@@ -120,11 +162,19 @@ fn Tablet.finish_starting_afresh(edit self) {
     @log[delta.seq - 1].ack = Ack { seq: delta.seq, version: delta.version, outcome: delta.outcome }
   }
 
+  for edit kept in @log {
+    if kept.ack is none and kept.original is none { kept.may_wait = true }
+  }
+
   @is_starting_afresh = false
+  @has_started_afresh = true
 }
 
 fn Kept.matches(self, saved: Str) -> Bool {
-  @change == placeholder or saved == placeholder or without_base(@change) == without_base(saved)
+  @original is not none
+    or @change == placeholder
+    or saved == placeholder
+    or without_base(@change) == without_base(saved)
 }
 
 // A change as the server would read it, but with the base 0. It's none if it's malformed.
@@ -136,6 +186,86 @@ pub fn without_base(sent: Str) -> Change? {
     :resolve(resolution) => :resolve(Resolution { ..resolution, base: 0 })
     other => other
   }
+}
+
+// ## Changes that wait
+
+fn Kept.reason(self) -> changes.Reason? {
+  :rejected(rejection) = try @ack?.outcome else return none
+  rejection.reason
+}
+
+fn Tablet.is_waiting(self, at: Int) -> Bool {
+  kept = @log[at]
+  kept.may_wait
+    and not kept.is_given_up
+    and kept.reason() == :unknown_form
+    and not @log.any(
+      retry => retry.original == at and retry.ack is not none and retry.reason() != :nothing_to_move
+    )
+}
+
+// What to send for a change, or none if it isn't waiting or can't go.
+fn Tablet.make_retry(edit self, original: Int) -> Text? {
+  if not @is_waiting(original) { return none }
+  match try without_base(@log[original].change) {
+    :merge(merge) => {
+      for person in [merge.duplicate, merge.into] { _ = try @read_form(person.form()) }
+      @log[original].change
+    }
+    :answer(given) => {
+      shown = try @read_form(given.form)
+      answers =
+        given.answers.filter((id, _) => not @has_answered_since(original, given.form, id, shown))
+      if answers.is_empty() {
+        @log[original].is_given_up = true
+        return none
+      }
+
+      json.encode(Change.answer(Edit { ..given, answers }))
+    }
+    :roster(_) | :split(_) | :resolve(_) => none
+  }
+}
+
+fn Tablet.has_answered_since(
+  self,
+  original: Int,
+  form: FormId,
+  id: QuestionId,
+  shown: Form,
+) -> Bool {
+  answers = shown.questions.first_where(row => row.question == id)?.answers else []
+  for at, kept in @log {
+    made = kept.original else at
+    ack = kept.ack else continue
+    if made <= original or ack.outcome is :rejected(_) { continue }
+    names_it = match without_base(@log[made].change) {
+      some(:answer(later)) => later.form == form and later.answers.has(id)
+      some(:resolve(later)) => later.form == form and later.question == id
+      else => false
+    }
+
+    if names_it or answers.any(answer => answer.version == ack.version) { return true }
+  }
+
+  false
+}
+
+// A form's first page, with the questions of every page. It's none if there's no such form.
+fn Tablet.read_form(edit self, form: FormId, cursor: Str = "") -> Form? {
+  reply = @ask(json.encode(Request.form(ReadForm {
+    form,
+    cursor,
+  }))) catch Refusal { code: :unknown_form, .. } {
+    return none
+  }
+
+  :form(page) = reply else panic("a form is shown")
+  @keep_mark(page.version, page.mark)
+  next = page.next else return page
+  rest = try @read_form(form, next)
+  Form { ..page, questions: page.questions + rest.questions }
 }
 
 // ## The connection
