@@ -2048,6 +2048,25 @@ test "an answer that has waited replaces nobody else's, and doesn't go if it's a
   })
 }
 
+test "an answer that has waited replaces no later one, whenever a merge brings the two together" {
+  delay = 50ms * each(0..24)
+  with_work_waiting(team => {
+    team.ann.sync()
+    team.bo.enter(answer("person:tia", 0, [("age", "31")]))
+    pair = each(merge("uma", "tia"), merge("tia", "uma"))
+    _ = tasks.all(
+      () => team.bo.sync(),
+      () => {
+        wait(delay)
+        upload("sue", pair)
+      },
+    )
+
+    answers = answers_on("person:tia")
+    expect answers[0].contains("bo=31") and answers[1] == "job: bo=nurse"
+  })
+}
+
 test "an answer that one folder accepted and another rejected goes once, wherever the signal drops" {
   set_time_limit(120s)
   (frames, is_accepted_first) = (each(0..=24), each(true, false))
