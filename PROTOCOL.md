@@ -61,9 +61,11 @@ After a restore, your changes may get there before another tablet has brought ba
 At step 3 of each sync, take the waiting changes one at a time, oldest first:
 1. Read every page of its `form`, or both people's forms for a merge, and keep the mark. If you get `unknown_form`, it goes on waiting.
 2. Make its **retry**. That's the same merge, or the same answer with the base 0 and without the questions that you've answered since. If none is left, it stops waiting, and nothing is sent.
-3. Save the retry under your next seq, with a note of its original, and push it. The original stops waiting once a retry has an `ack`, unless that's a placeholder's.
+3. Save the retry under your next seq, with a note of its original, and push it. For an answer, give the `version` of the form's first page as `read_at`, beside the push's `seq`. The original stops waiting once a retry has an `ack`, unless that's a placeholder's.
 
 You've **answered a question since** if an `answer` or `resolve` that you made after the original names that form and question, and was accepted. So you have if the question shows an answer with the `version` of any change that you made after the original, as it can after a merge. A retry counts as its original here.
+
+A merge could still put a later answer of yours on the form after you've read it. So a new push gets `merged_since` if the person whose form it edits has been in a merge since its `read_at`. That field isn't part of the change, and is ignored in a resend.
 
 Another restore can change what came of the original. So once you've started afresh:
 - **Save an `ack` only with a mark for its version or a later one,** from the same connection or its `hello`. To get one, `pull` with that version as `since`, and keep just the reply's mark. One such pull can serve for several pushes.
@@ -185,6 +187,7 @@ An error is `{"type":"error","code":…,"detail":…}`. It uses up no seq.
 | `history_changed` | The server doesn't have the history that the `mark` stands for. Start afresh | yes |
 | `seq_gap` | An earlier change is missing | yes |
 | `seq_reused` | That seq was used for a different change, as after a restore, or when a tablet has been wiped. Start afresh | yes |
+| `merged_since` | The person has been in a merge since the push's `read_at`. Sync again, which makes the retry anew | yes |
 | `over_quota` | The device has stored all that it may | yes |
 | `try_later` | The server is busy, or couldn't confirm a save. Sync again | yes |
 | `future_version` | The server hasn't reached `since` | no |

@@ -2067,6 +2067,37 @@ test "an answer that has waited replaces no later one, whenever a merge brings t
   })
 }
 
+test "a new push is refused if its person has had a merge since `read_at`, but a resend isn't" {
+  with_server(() => {
+    _ = upload("ann", roster("h1", ["al", "al2", "bea"]))
+    form: Text = each("person:al", "person:al2")
+    ack = ask("bo", push_read_at(1, form, 1))
+    _ = upload("sue", merge("al2", "al"))
+    expect is_ack(ack) and ask("bo", push_read_at(1, form, 1)) == ack
+
+    _ = connect("bo")
+    expect is_error(last_words("bo", frame(push_read_at(2, form, 2)))[0], "merged_since")
+    close("bo")
+    expect is_ack(ask("bo", push_read_at(2, "person:bea", 2)))
+    expect is_ack(ask("bo", push_read_at(3, form, 3)))
+  })
+}
+
+fn push_read_at(seq: Int, form: Str, version: Int) -> Text {
+  push(seq, answer(form, 0, [("age", "9")]) + `,"read_at":` + "{version}")
+}
+
+test "an answer that has waited stays out of date once the later one has been corrected" {
+  with_work_waiting(team => {
+    team.ann.sync()
+    team.bo.enter(answer("person:uma", 0, [("age", "31")]))
+    expect not team.bo.sync_within(3)
+    _ = upload("cy", answer("person:uma", latest_version(), [("age", "32")]))
+    team.bo.sync()
+    expect answers_on("person:uma") == ["age: cy=32", "job: bo=nurse"]
+  })
+}
+
 test "an answer that one folder accepted and another rejected goes once, wherever the signal drops" {
   set_time_limit(120s)
   (frames, is_accepted_first) = (each(0..=24), each(true, false))

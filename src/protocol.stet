@@ -22,7 +22,9 @@ pub type Request =
 pub Request is Json { tag = :member("type") }
 
 pub data Hello { token: Text, mark: Text? }
-pub data Push { seq: Seq, change: Change }
+
+// A retry has `read_at`, the version at which the device read its form. That isn't saved.
+pub data Push { seq: Seq, change: Change, read_at: Version? = none }
 
 pub data Pull { since: Version, form: FormId? = none, prefix: HouseholdId? = none }
   where form is none or prefix is none, "a pull can't have both a form and a prefix"
@@ -32,7 +34,7 @@ pub data ListConflicts { cursor: Text = "" }
 pub data ReadTotals { prefix: HouseholdId? }
 
 // A push as it's sent. Its `people` are a list, since a Set can't be read if it repeats an id.
-pub data SentPush { seq: Seq, change: SentChange }
+pub data SentPush { seq: Seq, change: SentChange, read_at: Version? }
 data SentRoster { household: HouseholdId, people: List<PersonId> }
 data SentSplit { from: HouseholdId, into: HouseholdId, people: List<PersonId> }
 
@@ -56,7 +58,7 @@ pub fn SentPush.without_repeats(self) -> Push {
     :merge(merge) => :merge(merge)
   }
 
-  Push { seq: @seq, change }
+  Push { seq: @seq, change, read_at: @read_at }
 }
 
 // ## From the server
@@ -119,6 +121,7 @@ pub table Code    | ends_connection: Bool {
   history_changed | true
   seq_gap         | true
   seq_reused      | true
+  merged_since    | true
   future_version  | false
   unknown_form    | false
   forbidden       | false

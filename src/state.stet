@@ -57,13 +57,16 @@ pub fn State.receive(edit self, device: Device, push: Push, now: Moment) -> Ack 
   claim if before.journal.is_chained() { @journal.is_chained() }
   claim if before.households.tracks_vacancies() { @households.tracks_vacancies() }
 
-  // A device's changes are taken in order, with none skipped. The next one always is, given room.
+  // A device's changes are taken in order, with none skipped. The next one always is, given room,
+  // unless it's a retry that was made without knowing of a merge.
   claim if succeeds {
     push.seq <= acked + 1 and @journal.last_seq(device.name) == max(acked, push.seq)
   }
 
   claim if push.seq == acked + 1 {
-    succeeds == (before.journal.stored_bytes(device.name) < device.quota)
+    succeeds
+      == (before.journal.stored_bytes(device.name) < device.quota
+        and not before.is_stale_retry(push))
   }
 
   // A new change is added to the journal, with the very version and outcome that are acknowledged.
@@ -336,6 +339,13 @@ pub fn State.receive(edit self, device: Device, push: Push, now: Moment) -> Ack 
     fail Refusal { code: :over_quota, detail: "this device has stored all that it may" }
   }
 
+  if @is_stale_retry(push) {
+    fail Refusal {
+      code: :merged_since,
+      detail: "that person has had a merge since you read their form",
+    }
+  }
+
   merged_into = @merged_into(push.change)
 
   // A rejection is saved and acknowledged too. Otherwise it would block the device's later changes,
@@ -354,6 +364,19 @@ pub fn State.receive(edit self, device: Device, push: Push, now: Moment) -> Ack 
   place = entry.place(person => @households.home_of(person))
   version = @journal.append(entry, place)
   Ack { seq: push.seq, version, outcome }
+}
+
+// A merge may have put a later answer from this device on the form, which the retry would replace.
+fn State.is_stale_retry(self, push: Push) -> Bool {
+  claim result
+    == (push.read_at is some(version) and any id: PersonId {
+      push.change.form() == id.form() and version < @households.merges.merged_at(id)
+    })
+
+  push.read_at is some(version)
+    and push.change.form() is some(form)
+    and ids.subject(form) is :person(id)
+    and version < @households.merges.merged_at(id)
 }
 
 fn State.repeat_ack(self, device: Device, push: Push) -> Ack fails Refusal {

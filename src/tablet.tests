@@ -12,6 +12,7 @@ data Kept {
   change: Text,
   ack: Ack? = none,
   original: Int? = none,  // for a retry, the position of the change that it repeats
+  read_at: Version? = none,
   may_wait: Bool = false,
   is_given_up: Bool = false,
 }
@@ -73,23 +74,26 @@ fn Tablet.connect(edit self) -> Bool {
     for at in 0..@log.size {
       if @log[at].ack is not none { continue }
       if at >= acked and @log[at].original is some(original) {
-        @log[at].change = @make_retry(original) else placeholder
+        @log[at] = @make_retry(original) else Kept { change: placeholder, original }
       }
 
       if not @push(at) { return false }
     }
 
     for original in 0..@log.size {
-      change = @make_retry(original) else continue
-      @log.push(Kept { change, original })
+      retry = @make_retry(original) else continue
+      @log.push(retry)
       if not @push(@log.size - 1) { return false }
     }
 
     @pull(copy @prefix)
     true
   } catch Refusal(refusal) {
-    expect refusal.code is :history_changed | :seq_reused
-    @start_afresh()
+    match refusal.code {
+      :history_changed | :seq_reused => @start_afresh()
+      other => expect other == :merged_since
+    }
+
     false
   }
 }
@@ -104,10 +108,8 @@ fn Tablet.say_hello(edit self) -> Int {
 
 // Returns false if the change is malformed.
 fn Tablet.push(edit self, at: Int) -> Bool {
-  reply = @ask(push_of(at + 1, @log[at].change)) catch Refusal {
-    code: :bad_request | :too_large,
-    ..,
-  } {
+  request = push_of(at + 1, @log[at].change, @log[at].read_at)
+  reply = @ask(request) catch Refusal { code: :bad_request | :too_large, .. } {
     @refused.push(replace(edit @log[at].change, placeholder))
     if @log[at].original is some(original) { @log[original].is_given_up = true }
     return false
@@ -206,12 +208,12 @@ fn Tablet.is_waiting(self, at: Int) -> Bool {
 }
 
 // What to send for a change, or none if it isn't waiting or can't go.
-fn Tablet.make_retry(edit self, original: Int) -> Text? {
+fn Tablet.make_retry(edit self, original: Int) -> Kept? {
   if not @is_waiting(original) { return none }
   match try without_base(@log[original].change) {
     :merge(merge) => {
       for person in [merge.duplicate, merge.into] { _ = try @read_form(person.form()) }
-      @log[original].change
+      Kept { change: @log[original].change, original }
     }
     :answer(given) => {
       shown = try @read_form(given.form)
@@ -222,7 +224,8 @@ fn Tablet.make_retry(edit self, original: Int) -> Text? {
         return none
       }
 
-      json.encode(Change.answer(Edit { ..given, answers }))
+      change = json.encode(Change.answer(Edit { ..given, answers }))
+      Kept { change, original, read_at: shown.version }
     }
     :roster(_) | :split(_) | :resolve(_) => none
   }
@@ -254,13 +257,8 @@ fn Tablet.has_answered_since(
 
 // A form's first page, with the questions of every page. It's none if there's no such form.
 fn Tablet.read_form(edit self, form: FormId, cursor: Str = "") -> Form? {
-  reply = @ask(json.encode(Request.form(ReadForm {
-    form,
-    cursor,
-  }))) catch Refusal { code: :unknown_form, .. } {
-    return none
-  }
-
+  request = json.encode(Request.form(ReadForm { form, cursor }))
+  reply = @ask(request) catch Refusal { code: :unknown_form, .. } { return none }
   :form(page) = reply else panic("a form is shown")
   @keep_mark(page.version, page.mark)
   next = page.next else return page
@@ -270,8 +268,13 @@ fn Tablet.read_form(edit self, form: FormId, cursor: Str = "") -> Form? {
 
 // ## The connection
 
-fn push_of(seq: Int, change: Str) -> Text {
-  json.object().put("type", "push").put("seq", seq).raw("change", change).finish()
+fn push_of(seq: Int, change: Str, read_at: Version? = none) -> Text {
+  json.object()
+    .put("type", "push")
+    .put("seq", seq)
+    .raw("change", change)
+    .put("read_at", read_at)
+    .finish()
 }
 
 fn Tablet.connection(self) -> Text { "{@name}'s tablet" }
