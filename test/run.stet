@@ -145,10 +145,13 @@ fn try_longest_lists(edit tablet: Client) {
     tablet.ask(push(seq, roster("{seq}".pad_start(64, 'h'), people)), `"listed"`)
   }
 
-  for change in [roster("h1", crowd), split("h1", "h2", crowd)] {
+  for change in [roster("h1", crowd), split("h1", "h2", crowd), split("h1", "h1", crowd)] {
     seq += 1
     for _ in 0..2 { tablet.ask(push(seq, change), `"rejected"`) }
   }
+
+  // A household's limit counts people, and not how often they're named.
+  tablet.ask(push(seq + 1, roster("h1", List.filled<Text>(200_000, "al"))), `"listed"`)
 }
 
 // Control characters take six bytes each as JSON, which makes this the largest outcome of a merge.
@@ -247,7 +250,7 @@ fn main() {
 
   var busy_tablet = Client(port, tablets[1])
   try_longest_lists(edit busy_tablet)
-  supervisor.pull_all(3 * tablet_count + 6 + 17)
+  supervisor.pull_all(3 * tablet_count + 6 + 19)
 
   var third_tablet = Client(port, tablets[2]), fourth_tablet = Client(port, tablets[3])
   try_largest_merge(edit supervisor, edit third_tablet)
