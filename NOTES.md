@@ -29,7 +29,7 @@ None.
 - Only a merge takes a person out of the census. Leaving someone off a roster doesn't remove them, and one human who is entered under two ids is counted as two people until a supervisor merges them.
 - A merge is final. The duplicate's id is retired, and stands for the kept person in every later change and read, through any number of merges.
 - A merge moves each of the duplicate's answers to the kept form, and is rejected if there are over 1,000. A device that answered differently on the two forms is then in conflict with itself, and its next answer replaces both.
-- The kept form has no limit, but a merge saves again each kept question that it adds to, and the store saves at most 64 MB in one change. So if those questions would hold more, as after 63 merges of the largest forms into one person, the merge gets `try_later` each time, and holds up that supervisor's later changes until the tablet drops it.
+- The kept form has no limit, but a merge saves again each kept question that it adds to, and the store saves at most 64 MB in one change. So if those questions would hold more, as after 63 merges of the largest forms into one person, the merge gets `try_later` each time, and holds up that supervisor's later changes until the tablet puts a placeholder under its seq.
 - An answer or a resolution has seen only its own device's answers if it names a retired id, or if its base is older than the latest merge into that person.
 - A retired id's history ends with the merge that retired it. A later answer or resolution that names it is in the kept id's history, even if it's rejected.
 - Any device may pull any area. Which areas a change belongs to is settled when it arrives, so a person's earlier answers don't follow them into another area, and an answer for someone who hadn't been listed is in none.
@@ -43,7 +43,7 @@ None.
 - A `hello` with no mark is never checked, so a tablet that sends none can still overwrite answers unseen after a restore.
 - A device's name is its identity, so give each tablet its own, and a new one after it's wiped. Changing its token keeps its place.
 - The device file is read at startup, so adding or revoking a device takes a restart. A device may have several tokens with one role. The server exits with 2 and names the device if any line's role isn't 1 or 2, or else if a device has two roles. A line that seems to begin with its token is named by its number instead, to keep the token out of the log.
-- A quota counts a device's changes and their outcomes as JSON, rejected ones included. The change that crosses it is still saved.
+- A quota counts a device's changes and their outcomes as JSON, rejected ones included, and so placeholders and both tries of a change that waited. The change that crosses it is still saved.
 - A device's eight connections are counted by its name, over all of its tokens. A `hello` that's refused closes none of them.
 - When every connection is taken, one that has spent five seconds without signing in gives way to a newcomer. If there's none, the newcomer is told to try later, even if its own device holds some of them, since the server can't yet tell whose it is.
 - The server doesn't withstand a flood of new connections, which is left to the VPN or proxy. One that hasn't signed in keeps its place for five seconds, and one that was ended by an error for up to eight while its peer goes on sending. So about a hundred a second, with or without a token, can get tablets told to try later on a server that's allowed 1,024 files.

@@ -51,7 +51,7 @@ Start afresh from step 1, even if you were partway through, whenever:
 - You're welcomed with an `acked` that's below a seq whose `ack` you hold. A restore has lost changes of yours that you hadn't pulled yet.
 - You get `seq_reused`. A folder may have been put back that has the change with its first `base`.
 
-In step 3, each of those deltas should have the change that you keep under its seq, apart from `base` and repeated ids, unless either is a placeholder or yours is a retry. If one doesn't, or you never used its seq, the tablet has been wiped, has renumbered its changes or shares its name. Push nothing, and tell its user that it needs a new name. Under that name, number from 1 the changes that the server doesn't have.
+In step 3, each of those deltas should have the change that you keep under its seq, apart from `base` and repeated ids, unless either is a placeholder or yours is a retry. If one doesn't, or you never used its seq, the tablet has been wiped, has renumbered its changes or shares its name. Push nothing, and tell its user that it needs a new name. Under that name, number from 1 the changes that the server doesn't have under any seq.
 
 If you haven't kept some of your changes, keep a placeholder under each of their seqs, and tell your user how many of those the server lacks.
 

@@ -13,7 +13,7 @@ List each device in a file, with its name, its role (1 for an enumerator, 2 for 
 The census is saved in the folder that `--data` names, or else in `data`. `--quota-mb` sets how much each device may store, which is 64 MB by default. That counts its changes as JSON, and a device that fills the default quota can take about 1 GB of memory. Once memory is full, every device's new changes get `try_later`.
 
 To back up, stop the server and copy that folder. After a copy is put back, a tablet that had pulled anything newer is told `history_changed`, and starts afresh as PROTOCOL.md says. That brings back all of its lost changes, in their order. If the restore was a mistake, put the newer folder back, and tablets send just what it lacks. Recovery has limits:
-- A tablet can only bring back the changes that it has kept. If it hasn't kept them all, as PROTOCOL.md once allowed, the people that the others listed go uncounted, and an answer that they corrected comes back, until someone enters them again.
+- A tablet can only bring back the changes that it has kept. Any others stay lost until someone enters them again. Meanwhile the people whom they listed aren't counted, and an answer that they corrected comes back with no conflict.
 - Rosters and splits go by order of arrival, which may differ the second time. So someone who is on two rosters may end up in the other household, a split that had been rejected may win, and one that arrives before its people have been listed again is rejected and has to be entered again. Answers and merges wait on their tablets until their forms are there, so have every tablet sync once more after the last has caught up.
 
 Data from an older server is brought up to date at the first start, and keeps its marks and acknowledgments. Back it up first, since the older server can't open it after that. Data from before areas takes about 4% more memory than it did, data from before merges about 9% more again, and data from before marks another 5%. So if memory was nearly full, raise `STET_MEMORY`, or the server may refuse new changes, or stop at startup and say why.
@@ -44,6 +44,7 @@ Of every change (`State.receive`):
 - It's accepted, or rejected with its reason, just when PROTOCOL.md says. A rejection leaves the households and forms as they were.
 - A device's changes are taken in order, with none skipped. Each goes in the journal with the version and outcome that are acknowledged.
 - A resend changes nothing and gets that same acknowledgment, even over the quota. A different change under a used seq is never acknowledged.
+- A device's next change is refused just when it's over its quota, or its `read_at` is older than the latest merge of the person whose form it edits.
 - A change is in the history of each form whose answers, occupants or household it changes. A merge is in just the histories of its two people and the household that was left, or in none if it's rejected.
 - A new change belongs to just the areas that PROTOCOL.md says, and stays in them. So an area has every change that brings someone in or takes them out, or that alters the form of one of its households or of someone who then lives there.
 
@@ -85,7 +86,7 @@ Of the server as a whole:
 ### Where the proofs stop
 - They take a device's `base` as the truth about what it has seen, so a tablet that gives a wrong one can overwrite answers unseen. That happens if it sends no mark after a restore. It also happens if it uses an area's `through` for someone who has moved in, without first pulling their form as PROTOCOL.md says.
 - They take the store's word for what its tables do and for what's on disk. They don't rule out a panic, or running out of memory.
-- They begin with a request that has been parsed, and end with a reply that has yet to be encoded.
+- They begin with a request that has been parsed and rid of repeated ids, and end with a reply that has yet to be encoded.
 - The data that's loaded at startup isn't checked. What's said of versions, `through`, `replaced`, merged ids, marks and `vacant` needs that data to be sound (`State.is_valid`, `Journal.is_chained` and `Households.tracks_vacancies`). A new census is proved to be, and to stay so through every change that's received.
 - The claims read the state by the code's own one-line lookups, such as `Forms.question`, `Households.home_of` and `Merges.kept`, and use its limits on a household's size and on a merge's answers.
 
@@ -97,9 +98,10 @@ Besides the parts that are named above:
 - That acknowledged changes survive a crash, a power failure or a disk fault, that reads show nothing that isn't on disk yet, and that replies are the same after a restart.
 - That marks stay good or bad through real restarts and restores, and that older data gets its marks, its count of vacant households and the right areas for its changes. test/old-data, test/data-before-merges and test/data-before-areas are folders that older servers wrote.
 - That a tablet which follows the outcomes, for the whole census, an area, a household or a person, ends up with what the server has, and that one which keeps to an area as PROTOCOL.md says overwrites nothing unseen. That a retired id's history ends with its merge, and that a rejected edit of one is in the kept id's.
+- That through restores and dropped signals, a tablet which follows PROTOCOL.md gets each of its well-formed changes into the history once, loses no answer or merge to the order of syncing, and overwrites nothing unseen. That's mostly the tablet's doing, and src/tablet.tests has the one that's tested.
 - That the pages of a form or of the conflicts leave no question out.
 - That each read is answered by its own query, the size of a page, the codes of errors, and how much a change counts toward a quota.
-- Framing, JSON, timeouts, who gets into a full server, which device and role a token stands for, and that no token is sent, logged or saved.
+- Framing, JSON, that a repeated id counts once, timeouts, who gets into a full server, which device and role a token stands for, and that no token is sent, logged or saved.
 
 The tests compare the server with a plain model of offline tablets, race clients on a simulated network and a failing disk, restore backups at random, and run the largest changes, a chain of 150,000 merges and 1,500 sign-ins by one device through the built server. Nothing tests the `try_later` that's sent after too many wrong tokens, which takes a public address.
 
