@@ -41,7 +41,7 @@ An `ack` is sent once the change is on disk. The same push always gets the same 
 Restoring a backup loses the changes that came after it, and their versions are given out again. A `hello` whose mark stands for any of those, or isn't a mark, gets `history_changed`, and nothing that was sent behind it is carried out. The tablet's bases no longer say what it has seen, so it mustn't just leave the mark out. It keeps its name and token, and does this:
 1. In one save, note that you're starting afresh, and set the `base` of every change of yours to 0. Forget every `ack`, all that you pulled, and every `through` and mark.
 2. Send `hello` with no mark, and `pull` from 0 until `more` is false. Give no `prefix` this once, since some of your own changes may be outside your area. Push nothing yet. If the connection drops, carry on from your last page, and give its mark.
-3. In one save, take each delta that has your `device` as the `ack` for its `seq`, and note that you've finished.
+3. In one save, take each delta that has your `device` as the `ack` for its `seq`, and note that you've finished. If you keep to an area, forget what you pulled of the others, since your later `through`s are no base for their forms.
 4. Sync as usual. That sends the changes that the server lacks, in their order and under the seqs that they've always had.
 
 Leave those bases at 0, since the answers were given without seeing what you've now pulled. One that differs from another device's then shows as a conflict. A `resolve` is rejected, so that its supervisor looks at the conflict again.

@@ -2147,7 +2147,7 @@ fn Worker.make_change(edit self, id: Str, edit rng: random.Rng) {
     person = @people[@people.size - 1 - rng.below(min(@people.size, 2))]  // whom a restore may lose
     pulled = @tablet.deltas.map(delta => json.encode((delta.change, delta.outcome))).join("")
     @seen[id] = pulled + json.encode(@made)
-    base = if pulled.contains(`"added":["` + person + `"]`) { @tablet.through } else { 0 }
+    base = @tablet.base_for(person)
     answer("person:{person}", base, [("age", Text(id)), ("q{rng.below(2)}", Text(id))])
   }
 
@@ -2243,9 +2243,7 @@ const slips: List<Text> = [
   `{"type":"visit"}`,
 ]
 
-test "through any restores and drops, each change arrives once and overwrites nothing unseen" (
-  seed: u64,
-) {
+fn work_through_restores(seed: u64) {
   with_server(() => {
     var rng = random.new(seed), backups: List<Backup> = [back_up()]
     var workers = [Tablet("ann", ids.HouseholdId("r/")), Tablet("bo"), Tablet("sue")].map(
@@ -2278,4 +2276,14 @@ test "through any restores and drops, each change arrives once and overwrites no
       expect_no_work_lost(worker, history)
     }
   })
+}
+
+test "through any restores and drops, each change arrives once and overwrites nothing unseen" (
+  seed: u64,
+) {
+  work_through_restores(seed)
+}
+
+test "an area's tablet that has started afresh overwrites nothing unseen outside its area" {
+  work_through_restores(16)
 }

@@ -42,6 +42,18 @@ pub fn Tablet.enter(edit self, change: Str) {
   @log.push(Kept { change, may_wait: @has_started_afresh })
 }
 
+// Starting afresh pulls people outside the area too, but the area's `through` is no base for them.
+// This takes it that no split crosses the area's edge.
+pub fn Tablet.base_for(self, person: Str) -> Version {
+  is_held = @deltas.any(delta => {
+    (:roster(roster), :listed(listed)) = (delta.change, delta.outcome) else return false
+    listed.added.any(id => id.value == person)
+      and roster.household.value.starts_with(@prefix?.value else "")
+  })
+
+  if is_held { @through } else { 0 }
+}
+
 // Plays a tablet that hasn't kept one of its acknowledged changes.
 pub fn Tablet.discard(edit self, seq: Int) { @log[seq - 1].change = placeholder }
 
