@@ -63,7 +63,7 @@ At step 3 of each sync, take the waiting changes one at a time, oldest first:
 2. Make its **retry**. That's the same merge, or the same answer with the base 0 and without the questions that you've answered since. If none is left, it stops waiting, and nothing is sent.
 3. Save the retry under your next seq, with a note of its original, and push it. For an answer, give the `version` of the form's first page as `read_at`, beside the push's `seq`. The original stops waiting once a retry has an `ack`, unless that's a placeholder's.
 
-You've **answered a question since** if an `answer` or `resolve` that you made after the original names that form and question, and was accepted. So you have if the question shows an answer with the `version` of any change that you made after the original, as it can after a merge. A retry counts as its original here.
+You've **answered a question since** if an `answer` or `resolve` that you made after the original names that form and question, and was accepted. The same goes if the question shows an answer with the `version` of any change that you made after the original, as it can after a merge. A retry counts as its original here.
 
 A merge could still put a later answer of yours on the form after you've read it. So a new push gets `merged_since` if the person whose form it edits has been in a merge since its `read_at`. That field isn't part of the change, and is ignored in a resend.
 

@@ -44,7 +44,7 @@ Of every change (`State.receive`):
 - It's accepted, or rejected with its reason, just when PROTOCOL.md says. A rejection leaves the households and forms as they were.
 - A device's changes are taken in order, with none skipped. Each goes in the journal with the version and outcome that are acknowledged.
 - A resend changes nothing and gets that same acknowledgment, even over the quota. A different change under a used seq is never acknowledged.
-- A device's next change is refused just when it's over its quota, or its `read_at` is older than the latest merge of the person whose form it edits.
+- If the store can save it, a device's next change is refused just when the device is over its quota, or the push's `read_at` is older than the latest merge of the person whose form it edits.
 - A change is in the history of each form whose answers, occupants or household it changes. A merge is in just the histories of its two people and the household that was left, or in none if it's rejected.
 - A new change belongs to just the areas that PROTOCOL.md says, and stays in them. So an area has every change that brings someone in or takes them out, or that alters the form of one of its households or of someone who then lives there.
 
