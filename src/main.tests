@@ -11,7 +11,12 @@ import server/scenarios {
 import ./changes { Change }
 import ./ids
 import ./protocol
-import ./tablet { NeedsNewName, Tablet, placeholder, without_base }
+import ./testing/tablet { NeedsNewName, Tablet, without_base }
+import ./testing/wire {
+  answer, bodies, frame, hello, is_ack, is_error, is_welcome, items, list_conflicts, mark_of, merge,
+  outcome, placeholder, pull, push, read_form, read_totals, rejected, resolve, roster, split,
+  unmarked, versions,
+}
 
 with scenarios
 
@@ -29,25 +34,10 @@ fn with_server(scenario: fn()) {
   scenarios.run(main, settings: arguments, files: [("devices.txt", device_list)], scenario)
 }
 
-fn frame(body: Str) -> List<u8> { concat([u32(body.size).be_bytes(), body]) }
-
-// Returns the bodies of the frames that have arrived whole.
-fn bodies(bytes: [u8]) -> List<Text> {
-  var found = List<Text>(), at = 0
-  while bytes.be32(at) is some(size) and bytes.slice(at + 4, at + 4 + size) is some(body) {
-    found.push(body.utf8_lossy())
-    at += 4 + size
-  }
-
-  found
-}
-
 // Sends a request on the named connection, which stays open. The reply is empty if none came.
 fn send(connection: Str, request: Str) -> Text {
   bodies(write_bytes(connection, frame(request), 10s).bytes()).join("\n")
 }
-
-fn hello(device: Str) -> Text { `{"type":"hello","token":"` + device + `-0123456789abcdef"}` }
 
 // Sends bytes that should end the connection, and returns the replies that came first.
 fn last_words(connection: Str, bytes: [u8]) -> List<Text> {
@@ -56,92 +46,14 @@ fn last_words(connection: Str, bytes: [u8]) -> List<Text> {
   bodies(reply.bytes())
 }
 
-fn is_error(reply: Str, code: Str) -> Bool {
-  reply.starts_with(`{"type":"error","code":"` + code + `"`)
-}
-
 // Opens a new connection that's named after the device, and returns its last acknowledged change.
 fn connect(device: Str) -> Int { json.parse(send(device, hello(device))).at("acked").int() }
 
-fn push(seq: Int, change: Str) -> Text {
-  `{"type":"push","seq":` + "{seq}" + `,"change":` + change + "}"
-}
-
-fn roster(household: Str, people: List<Text>) -> Text {
-  json.object().put("type", "roster").put("household", household).put("people", people).finish()
-}
-
-fn split(from: Str, into: Str, people: List<Text>) -> Text {
-  json.object()
-    .put("type", "split")
-    .put("from", from)
-    .put("into", into)
-    .put("people", people)
-    .finish()
-}
-
-fn answer(form: Str, base: Int, answers: [(Text, Text)]) -> Text {
-  json.object()
-    .put("type", "answer")
-    .put("form", form)
-    .put("base", base)
-    .put("answers", Map.of_pairs(answers))
-    .finish()
-}
-
-fn resolve(form: Str, base: Int, question: Str, value: Str) -> Text {
-  json.object()
-    .put("type", "resolve")
-    .put("form", form)
-    .put("base", base)
-    .put("question", question)
-    .put("value", value)
-    .finish()
-}
-
-fn merge(duplicate: Str, into: Str) -> Text {
-  json.object().put("type", "merge").put("duplicate", duplicate).put("into", into).finish()
-}
-
-const conflicts = `{"type":"conflicts"}`
-
-fn read_form(id: Str) -> Text { json.object().put("type", "form").put("form", id).finish() }
-
 // Returns the numbers of households and of people, as Sue is told them.
 fn totals(prefix: Text? = none) -> (Int, Int) {
-  reply =
-    json.parse(send("sue", json.object().put("type", "totals").put("prefix", prefix).finish()))
+  reply = json.parse(send("sue", read_totals(prefix)))
   (reply.at("households").int(), reply.at("people").int())
 }
-
-fn pull(since: Int, form: Text? = none) -> Text {
-  json.encode(protocol.Request.pull(protocol.Pull { since, form: form.map(id => ids.FormId(id)) }))
-}
-
-fn versions(deltas: Str) -> List<Int> {
-  json.parse(deltas).at("deltas").items().map(delta => delta.at("version").int())
-}
-
-fn mark_of(reply: Str) -> Text {
-  mark = json.parse(reply).at("mark").text()
-  expect mark.size <= 128
-  mark
-}
-
-// The rest of a reply that has a mark.
-fn unmarked(reply: Str) -> Text { reply.replace(`,"mark":"` + mark_of(reply) + `"`, "") }
-
-// The JSON of each item in one of a reply's lists.
-fn items(reply: Str, list: Str) -> List<Text> {
-  json.parse(reply).at(list).items().map(item => item.json())
-}
-
-// The JSON of what came of a change.
-fn outcome(ack: Str) -> Text { json.parse(ack).at("outcome").json() }
-
-fn rejected(reason: Str) -> Text { `{"type":"rejected","reason":"` + reason + `"}` }
-
-fn is_ack(reply: Str) -> Bool { reply.starts_with(`{"type":"ack"`) }
 
 fn restart_after_power_loss() {
   power_loss()
@@ -193,7 +105,7 @@ test "only a whole token signs in, and no token is ever sent, logged or saved" {
         == `{"type":"error","code":"bad_token","detail":"no device has this token"}`
     }
 
-    for request in [pull(0), conflicts, read_form("person:al"), hello("sue")] {
+    for request in [pull(0), list_conflicts(), read_form("person:al"), hello("sue")] {
       expect not send("bo", request).contains(secret)
     }
 
@@ -205,11 +117,11 @@ test "what a stranger is told doesn't depend on the census" {
   with_server(() => {
     requests = [
       hello("eve"),
-      hello_with("eve", "nonsense"),
+      hello("eve", "nonsense"),
       pull(0),
       pull(1),
       read_form("person:al"),
-      conflicts,
+      list_conflicts(),
       push(1, roster("h1", ["al"])),
     ]
     while_empty = requests.map(request => told_to_stranger(request))
@@ -411,8 +323,6 @@ test "wherever strangers stop, and however slowly they go on, a tablet soon gets
 }
 
 // ## One device's connections
-
-fn is_welcome(reply: Str) -> Bool { reply.starts_with(`{"type":"welcome"`) }
 
 test "a device that signs in again and again, and closes nothing, doesn't keep another out" {
   with_small_server(() => {
@@ -871,7 +781,7 @@ test "a conflict is listed, even after a restart, until a supervisor resolves it
     restart_after_power_loss()
     close("sue")
     _ = connect("sue")
-    expect unmarked(send("sue", conflicts))
+    expect unmarked(send("sue", list_conflicts()))
       == `{"type":"conflicts","version":3,"conflicts":[{"form":"person:al","question":"age",`
         + `"answers":[{"value":"41","device":"ann","version":2},{"value":"14","device":"bo","version":3}]}]}`
 
@@ -883,14 +793,15 @@ test "a conflict is listed, even after a restart, until a supervisor resolves it
       == rejected("future_base")
     expect outcome(send("sue", push(5, resolve("person:al", 3, "age", "41"))))
       == `{"type":"resolved","replaced":[2,3]}`
-    expect unmarked(send("sue", conflicts)) == `{"type":"conflicts","version":7,"conflicts":[]}`
+    expect unmarked(send("sue", list_conflicts()))
+      == `{"type":"conflicts","version":7,"conflicts":[]}`
     expect versions(send("sue", pull(6, "person:al"))) == [7]
   })
 }
 
 test "an enumerator can't list or resolve conflicts" {
   with_conflict(() => {
-    expect is_error(send("ann", conflicts), "forbidden")
+    expect is_error(send("ann", list_conflicts()), "forbidden")
     expect outcome(send("ann", push(2, resolve("person:al", 3, "age", "41"))))
       == rejected("not_a_supervisor")
   })
@@ -905,7 +816,7 @@ test "an answer that races with a resolution is never lost" {
         () => send("bo", push(2, answer("person:al", 3, [("age", "15")]))),
       ),
     )
-    listing = send("sue", conflicts)
+    listing = send("sue", list_conflicts())
     expect listing.contains(`"value":"15"`) and listing.contains(`"value":"41"`)
   })
 }
@@ -919,8 +830,8 @@ test "conflicts come in pages" {
       }
     }
 
-    first = json.parse(send("sue", conflicts))
-    rest = json.parse(send("sue", `{"type":"conflicts","cursor":` + first.at("next").json() + "}"))
+    first = json.parse(send("sue", list_conflicts()))
+    rest = json.parse(send("sue", list_conflicts(first.at("next").text())))
     expect rest.at("next").opt_text() is none
 
     var listed = List<Text>()
@@ -940,9 +851,7 @@ test "a supervisor who resolves each page of conflicts before asking for the nex
 
     var cursor: Text = "", seq = 1, pages = 0
     loop {
-      page = json.parse(
-        send("sue", json.object().put("type", "conflicts").put("cursor", cursor).finish())
-      )
+      page = json.parse(send("sue", list_conflicts(cursor)))
       pages += 1
       for item in page.at("conflicts").items() {
         seq += 1
@@ -953,7 +862,7 @@ test "a supervisor who resolves each page of conflicts before asking for the nex
       cursor = page.at("next").opt_text() else break
     }
 
-    expect pages > 1 and seq == 101 and items(send("sue", conflicts), "conflicts").is_empty()
+    expect pages > 1 and seq == 101 and items(send("sue", list_conflicts()), "conflicts").is_empty()
   })
 }
 
@@ -983,9 +892,7 @@ test "a long form comes in pages, without the questions of a form whose id begin
     }
 
     first = json.parse(send("bo", read_form("household:h1")))
-    rest = json.parse(
-      send("bo", `{"type":"form","form":"household:h1","cursor":` + first.at("next").json() + "}")
-    )
+    rest = json.parse(send("bo", read_form("household:h1", first.at("next").text())))
     expect first.at("questions").items().count() == 200
     expect rest.at("questions").items().count() == 100 and rest.at("next").opt_text() is none
   })
@@ -994,9 +901,9 @@ test "a long form comes in pages, without the questions of a form whose id begin
 test "a stale roster counts nobody twice, in the census or in any area" {
   with_server(() => {
     for device in ["ann", "bo", "sue"] { _ = connect(device) }
-    expect send("sue", `{"type":"totals"}`)
+    expect send("sue", read_totals())
       == `{"type":"totals","version":0,"households":0,"vacant":0,"people":0}`
-    expect is_error(send("ann", `{"type":"totals"}`), "forbidden")
+    expect is_error(send("ann", read_totals()), "forbidden")
 
     _ = send("ann", push(1, roster("north/1", ["al", "bea", "cy"])))
     _ = send("ann", push(2, split("north/1", "south/1", ["bea", "cy"])))
@@ -1010,7 +917,7 @@ test "a stale roster counts nobody twice, in the census or in any area" {
 
 // Returns the numbers of households, of vacant ones and of people.
 fn vacancy_totals(prefix: Text? = none) -> (Int, Int, Int) {
-  reply = json.parse(ask("sue", json.object().put("type", "totals").put("prefix", prefix).finish()))
+  reply = json.parse(ask("sue", read_totals(prefix)))
   (reply.at("households").int(), reply.at("vacant").int(), reply.at("people").int())
 }
 
@@ -1032,6 +939,15 @@ test "a household is vacant while nobody lives in it, however that came about" {
     expect vacancy_totals("n/") == (3, 1, 3)
     restart_after_power_loss()
     expect vacancy_totals("n/") == (3, 1, 3)
+  })
+}
+
+test "a `prefix` or a `read_at` that's null counts as left out" {
+  with_household(() => {
+    expect send("sue", `{"type":"totals","prefix":null}`) == send("sue", read_totals())
+    expect is_ack(
+      send("ann", `{"type":"push","seq":1,"read_at":null,"change":` + placeholder + "}")
+    )
   })
 }
 
@@ -1089,9 +1005,9 @@ test "nobody is shown a change that a power failure could still undo" {
       pull(0),
       pull(0, "person:al"),
       read_form("person:al"),
-      conflicts,
-      `{"type":"totals"}`,
-      pull_area("h", 0),
+      list_conflicts(),
+      read_totals(),
+      pull(0, prefix: "h"),
     ]
     before = reads.map(request => send("sue", request))
 
@@ -1119,8 +1035,8 @@ test "after a restart, every read and every resend gets the reply that it got be
     _ = send("bo", push(2, answer("person:al", 3, [("job", "baker")])))
 
     forms = ["household:h1", "household:h2", "household:h3", "person:al", "person:bea"]
-    reads = [pull(0), conflicts, `{"type":"totals"}`, `{"type":"totals","prefix":"h1"}`]
-      + forms.flat_map(form => [pull(0, copy form), read_form(form)])
+    reads = [pull(0), list_conflicts(), read_totals(), read_totals("h1")]
+      + forms.flat_map(form => [pull(0, form), read_form(form)])
     before = reads.map(request => send("sue", request))
 
     if each(true, false) { power_loss() } else { send_sigterm() }
@@ -1161,7 +1077,7 @@ test "whatever fails while two tablets upload and a third downloads, what each w
       expect seen == history[..seen.size]
     }
 
-    listing = send("sue", conflicts)
+    listing = send("sue", list_conflicts())
     expect listing.contains(`"value":"ann"`) and listing.contains(`"value":"bo"`)
   })
 }
@@ -1215,14 +1131,6 @@ fn ask(device: Str, request: Str) -> Text {
   reply
 }
 
-fn hello_with(device: Str, mark: Str) -> Text {
-  json.object()
-    .put("type", "hello")
-    .put("token", "{device}-0123456789abcdef")
-    .put("mark", mark)
-    .finish()
-}
-
 test "after a restore, a tablet that pulled what was lost can't overwrite an answer unseen" {
   with_server(() => {
     expect is_ack(ask("ann", push(1, roster("h1", ["al"]))))
@@ -1232,7 +1140,7 @@ test "after a restore, a tablet that pulled what was lost can't overwrite an ans
 
     restore(backup)
     expect is_ack(ask("sue", push(1, answer("person:al", 1, [("age", "41")]))))
-    stale = frame(hello_with("bo", mark)) + frame(push(1, answer("person:al", 2, [("age", "14")])))
+    stale = frame(hello("bo", mark)) + frame(push(1, answer("person:al", 2, [("age", "14")])))
     replies = bodies(write_bytes("stale", stale, 10s).bytes())
     expect ask("sue", read_form("person:al")).contains(`"value":"41"`)
     expect replies.size == 1 and is_error(replies[0], "history_changed")
@@ -1241,7 +1149,7 @@ test "after a restore, a tablet that pulled what was lost can't overwrite an ans
 
 // Returns whether the device is welcomed. If it isn't, it has to be told why, and no more.
 fn is_welcomed(device: Str, mark: Str) -> Bool {
-  reply = write_bytes("marked", frame(hello_with(device, mark)) + frame(pull(0)), 10s)
+  reply = write_bytes("marked", frame(hello(device, mark)) + frame(pull(0)), 10s)
   replies = bodies(reply.bytes())
   close("marked")
   if is_welcome(replies[0]) { return true }
@@ -1255,7 +1163,7 @@ data Held { mark: Text, history: List<Int> }
 test "a tablet is welcomed just when the server has all of the history that it read" (seed: u64) {
   with_server(() => {
     expect is_ack(ask("ann", push(1, roster("h1", ["al"]))))
-    reads = [pull(0), pull(0, "person:al"), read_form("person:al"), conflicts]
+    reads = [pull(0), pull(0, "person:al"), read_form("person:al"), list_conflicts()]
     var rng = random.new(seed), history: List<Int> = [0], held = List<Held>()
     var backups: List<(Backup, List<Int>)> = [(back_up(), copy history)]
     for step in 1..=12 {
@@ -1288,7 +1196,7 @@ test "marks last through restarts, and a restore stops just those whose history 
     backup = back_up()
     expect is_ack(ask("ann", push(2, roster("h2", ["bea"]))))
     expect is_welcomed("bo", a)
-    (b, c) = (mark_of(ask("bo", pull(1))), mark_of(ask("sue", conflicts)))
+    (b, c) = (mark_of(ask("bo", pull(1))), mark_of(ask("sue", list_conflicts())))
 
     scenarios.kill()
     start([])
@@ -1297,7 +1205,7 @@ test "marks last through restarts, and a restore stops just those whose history 
     restore(backup)
     expect not is_welcomed("bo", b)
     expect ask("cy", push(1, answer("person:al", 1, [("age", "41")]))).contains(`"version":2,`)
-    stale = frame(hello_with("bo", b)) + frame(push(1, answer("person:al", 2, [("age", "14")])))
+    stale = frame(hello("bo", b)) + frame(push(1, answer("person:al", 2, [("age", "14")])))
     replies = last_words("stale", stale)
     expect replies.size == 1 and is_error(replies[0], "history_changed")
     expect not is_welcomed("sue", c)
@@ -1307,8 +1215,8 @@ test "marks last through restarts, and a restore stops just those whose history 
 
     restart_after_power_loss()
     expect not is_welcomed("bo", b) and not is_welcomed("bo", "nonsense")
-    expect is_error(told_to_stranger(hello_with("eve", b)), "bad_token")
-    expect send("bo", hello_with("bo", a))
+    expect is_error(told_to_stranger(hello("eve", b)), "bad_token")
+    expect send("bo", hello("bo", a))
       == `{"type":"welcome","device":"bo","role":"enumerator","acked":0}`
     expect send("bo", push(1, answer("person:al", 0, [("age", "14")]))).contains(`"version":3,`)
     expect items(send("bo", read_form("person:al")), "questions") == [
@@ -1512,7 +1420,7 @@ fn upload(device: Str, change: Str) -> Text {
   outcome(ack)
 }
 
-fn history_of(form: Str) -> List<Int> { versions(ask("bo", pull(0, Text(form)))) }
+fn history_of(form: Str) -> List<Int> { versions(ask("bo", pull(0, form))) }
 
 // Each question on a form's first page, as in "age? ann=30 bo=31" if it's in conflict.
 fn answers_on(form: Str) -> List<Text> {
@@ -1613,7 +1521,7 @@ fn expect_one_gus() {
   }
 
   expect vacancy_totals() == (7, 2, 6)
-  listed = json.parse(ask("sue", conflicts))
+  listed = json.parse(ask("sue", list_conflicts()))
   expect listed.at("conflicts")
       .items()
       .map(item => "{item.at("form").text()} {item.at("question").text()}")
@@ -1682,10 +1590,9 @@ test "a form that's retired between two of its pages starts again, and skips no 
   with_server(() => {
     _ = upload("ann", roster("h1", ["al", "bea", "cy"]))
     fill_form("person:bea", 300)
-    cursor = json.parse(ask("bo", read_form("person:bea"))).at("next").json()
+    cursor = json.parse(ask("bo", read_form("person:bea"))).at("next").text()
     _ = upload("sue", merge("bea", each("al", "cy")))
-    expect ask("bo", `{"type":"form","form":"person:bea","cursor":` + cursor + "}")
-      == ask("bo", read_form("person:bea"))
+    expect ask("bo", read_form("person:bea", cursor)) == ask("bo", read_form("person:bea"))
   })
 }
 
@@ -1743,13 +1650,9 @@ test "whatever fails, a merge is whole or absent, and a resend finishes the job"
 
 // ## Areas
 
-fn pull_area(prefix: Str, since: Int) -> Text {
-  json.object().put("type", "pull").put("since", since).put("prefix", prefix).finish()
-}
-
 // Pulls the rest of an area, and returns its versions and the last page's `through`.
 fn area(prefix: Str, since: Int = 0) -> (List<Int>, Int) {
-  reply = ask("cy", pull_area(prefix, since))
+  reply = ask("cy", pull(since, prefix: prefix))
   page = json.parse(reply)
   through = page.at("through").int()
   if not page.at("more").bool() { return (versions(reply), through) }
@@ -1770,10 +1673,10 @@ test "an area has just its own changes, from those that an older server saved to
     expect upload("sue", merge("jo", "ivy")).starts_with(`{"type":"merged"`)
 
     expect area("s/") == (south, 41) and area("s/", 22) == ([23, 24, 25, 27], 41)
-    expect mark_of(ask("ann", pull_area("s/", 0))) == mark_of(ask("ann", pull(41)))
+    expect mark_of(ask("ann", pull(0, prefix: "s/"))) == mark_of(ask("ann", pull(41)))
     expect area("s/h2") == ([12, 13, 16, 18, 19], 41) and area("h") == ([1, 2, 3], 41)
     expect area("n/h2") == ([5, 8, 26, 27], 41) and area("w/", 38) == ([39, 41], 41)
-    expect unmarked(ask("ann", pull_area("x/", 0)))
+    expect unmarked(ask("ann", pull(0, prefix: "x/")))
       == `{"type":"deltas","deltas":[],"through":41,"more":false}`
   })
 }
@@ -1853,7 +1756,7 @@ test "an area's download carries on after a crash, with each change once and non
       }
     }
 
-    first = ask("cy", pull_area("e/1/", 31))
+    first = ask("cy", pull(31, prefix: "e/1/"))
     expect json.parse(first).at("more").bool()
     scenarios.kill()
     start([])
@@ -1866,10 +1769,10 @@ test "an area's download carries on after a crash, with each change once and non
 test "a prefix has to be one that totals would take, and can't come with a form" {
   with_two_areas(() => {
     for request in [
-      `{"type":"pull","since":0,"prefix":"e/","form":"household:e/1/a"}`,
-      pull_area("", 0),
-      pull_area("E/", 0),
-      pull_area("e".repeat(65), 0),
+      pull(0, "household:e/1/a", "e/"),
+      pull(0, prefix: ""),
+      pull(0, prefix: "E/"),
+      pull(0, prefix: "e".repeat(65)),
     ] {
       _ = connect("ann")
       replies = last_words("ann", frame(request))
@@ -1878,8 +1781,8 @@ test "a prefix has to be one that totals would take, and can't come with a form"
     }
 
     _ = connect("ann")
-    expect is_error(send("ann", pull_area("e/", 32)), "future_version")
-    expect versions(send("ann", pull_area("e".repeat(64), 0))).is_empty()
+    expect is_error(send("ann", pull(32, prefix: "e/")), "future_version")
+    expect versions(send("ann", pull(0, prefix: "e".repeat(64)))).is_empty()
   })
 }
 
@@ -1890,7 +1793,7 @@ test "an answer that races with a split is in the area where its person lived as
       () => tasks.all(
         () => send("ann", push(1, split("h1", "h2", ["al"]))),
         () => send("bo", push(1, answer("person:al", 1, [("age", "9")]))),
-        () => send("sue", pull_area("h2", 0)),
+        () => send("sue", pull(0, prefix: "h2")),
       ),
     )
     expect is_ack(moved) and is_ack(answered)
@@ -1905,7 +1808,7 @@ test "an answer that races with a split is in the area where its person lived as
 
 // ## Tablets that follow PROTOCOL.md
 
-fn latest_version() -> Int { json.parse(ask("sue", conflicts)).at("version").int() }
+fn latest_version() -> Int { json.parse(ask("sue", list_conflicts())).at("version").int() }
 
 fn home_of(person: Str) -> Text? {
   json.parse(ask("bo", read_form("person:{person}"))).at("household").opt_text()
@@ -2070,21 +1973,17 @@ test "an answer that has waited replaces no later one, whenever a merge brings t
 test "a new push is refused if its person has had a merge since `read_at`, but a resend isn't" {
   with_server(() => {
     _ = upload("ann", roster("h1", ["al", "al2", "bea"]))
-    form: Text = each("person:al", "person:al2")
-    ack = ask("bo", push_read_at(1, form, 1))
+    change = answer(each("person:al", "person:al2"), 0, [("age", "9")])
+    ack = ask("bo", push(1, change, read_at: 1))
     _ = upload("sue", merge("al2", "al"))
-    expect is_ack(ack) and ask("bo", push_read_at(1, form, 1)) == ack
+    expect is_ack(ack) and ask("bo", push(1, change, read_at: 1)) == ack
 
     _ = connect("bo")
-    expect is_error(last_words("bo", frame(push_read_at(2, form, 2)))[0], "merged_since")
+    expect is_error(last_words("bo", frame(push(2, change, read_at: 2)))[0], "merged_since")
     close("bo")
-    expect is_ack(ask("bo", push_read_at(2, "person:bea", 2)))
-    expect is_ack(ask("bo", push_read_at(3, form, 3)))
+    expect is_ack(ask("bo", push(2, answer("person:bea", 0, [("age", "9")]), read_at: 2)))
+    expect is_ack(ask("bo", push(3, change, read_at: 3)))
   })
-}
-
-fn push_read_at(seq: Int, form: Str, version: Int) -> Text {
-  push(seq, answer(form, 0, [("age", "9")]) + `,"read_at":` + "{version}")
 }
 
 test "an answer that has waited stays out of date once the later one has been corrected" {

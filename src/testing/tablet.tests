@@ -2,11 +2,10 @@
 // two together.
 import json
 import server/scenarios
-import ./changes { Change, Edit, Resolution }
-import ./ids { FormId, HouseholdId, QuestionId, Version }
-import ./protocol { Ack, Delta, Deltas, Form, Hello, Pull, ReadForm, Refusal, Reply, Request }
-
-pub const placeholder = `{"type":"split","from":"-","into":"-","people":[]}`
+import ../changes { Change, Edit, Resolution }
+import ../ids { FormId, HouseholdId, QuestionId, Version }
+import ../protocol { Ack, Delta, Deltas, Form, Refusal, Reply }
+import ./wire { placeholder }
 
 data Kept {
   change: Text,
@@ -112,15 +111,14 @@ fn Tablet.connect(edit self) -> Bool {
 
 // Returns the welcome's `acked`.
 fn Tablet.say_hello(edit self) -> Int {
-  hello = Hello { token: "{@name}-0123456789abcdef", mark: @mark?.text }
-  :welcome(welcome) = @ask(json.encode(Request.hello(hello))) else panic("hello is welcomed")
+  :welcome(welcome) = @ask(wire.hello(@name, @mark?.text)) else panic("hello is welcomed")
   if @log.any(kept => kept.ack is some(ack) and ack.seq > welcome.acked) { @start_afresh() }
   welcome.acked
 }
 
 // Returns false if the change is malformed.
 fn Tablet.push(edit self, at: Int) -> Bool {
-  request = push_of(at + 1, @log[at].change, @log[at].read_at)
+  request = wire.push(at + 1, @log[at].change, @log[at].read_at)
   reply = @ask(request) catch Refusal { code: :bad_request | :too_large, .. } {
     @refused.push(replace(edit @log[at].change, placeholder))
     if @log[at].original is some(original) { @log[original].is_given_up = true }
@@ -143,8 +141,7 @@ fn Tablet.pull(edit self, prefix: HouseholdId?) {
 }
 
 fn Tablet.pull_page(edit self, since: Version, prefix: HouseholdId?) -> Deltas {
-  :deltas(page) =
-    @ask(json.encode(Request.pull(Pull { since, prefix }))) else panic("a pull gets deltas")
+  :deltas(page) = @ask(wire.pull(since, prefix: prefix?.value)) else panic("a pull gets deltas")
   @keep_mark(page.through, page.mark)
   page
 }
@@ -193,7 +190,7 @@ fn Kept.matches(self, saved: Str) -> Bool {
 
 // A change as the server would read it, but with the base 0. It's none if it's malformed.
 pub fn without_base(sent: Str) -> Change? {
-  request = protocol.parse(push_of(1, sent)) catch _ { return none }
+  request = protocol.parse(wire.push(1, sent)) catch _ { return none }
   :push(push) = request else panic("it's a push")
   match push.without_repeats().change {
     :answer(answers) => :answer(Edit { ..answers, base: 0 })
@@ -269,7 +266,7 @@ fn Tablet.has_answered_since(
 
 // A form's first page, with the questions of every page. It's none if there's no such form.
 fn Tablet.read_form(edit self, form: FormId, cursor: Str = "") -> Form? {
-  request = json.encode(Request.form(ReadForm { form, cursor }))
+  request = wire.read_form(form, cursor)
   reply = @ask(request) catch Refusal { code: :unknown_form, .. } { return none }
   :form(page) = reply else panic("a form is shown")
   @keep_mark(page.version, page.mark)
@@ -280,15 +277,6 @@ fn Tablet.read_form(edit self, form: FormId, cursor: Str = "") -> Form? {
 
 // ## The connection
 
-fn push_of(seq: Int, change: Str, read_at: Version? = none) -> Text {
-  json.object()
-    .put("type", "push")
-    .put("seq", seq)
-    .raw("change", change)
-    .put("read_at", read_at)
-    .finish()
-}
-
 fn Tablet.connection(self) -> Text { "{@name}'s tablet" }
 
 fn Tablet.use_signal(edit self) {
@@ -298,7 +286,7 @@ fn Tablet.use_signal(edit self) {
 
 fn Tablet.ask(edit self, request: Str) -> Reply {
   @use_signal()
-  frame = scenarios.write_bytes(@connection(), protocol.frame(request), 10s).bytes()
+  frame = scenarios.write_bytes(@connection(), wire.frame(request), 10s).bytes()
   @use_signal()
   reply = json.try_decode<Reply>(frame[protocol.header_size..].utf8_lossy())
     else panic("a request gets one reply")
