@@ -11,54 +11,22 @@ import server/scenarios {
 import ./changes { Change }
 import ./ids
 import ./protocol
+import ./testing/backups { Backup, back_up, put_back, restore }
+import ./testing/client {
+  answers_on, area, ask, connect, fill_form, history_of, home_of, is_welcomed, last_words,
+  latest_version, send, told_to_stranger, totals, upload,
+}
+import ./testing/server {
+  arguments, device_list, restart_after_power_loss, with_conflict, with_household, with_server,
+}
 import ./testing/tablet { NeedsNewName, Tablet, without_base }
 import ./testing/wire {
-  answer, bodies, frame, hello, is_ack, is_error, is_welcome, items, list_conflicts, mark_of, merge,
-  outcome, placeholder, pull, push, read_form, read_totals, rejected, resolve, roster, split,
-  unmarked, versions,
+  answer, bodies, counts, frame, hello, is_ack, is_error, is_welcome, items, list_conflicts,
+  mark_of, merge, outcome, placeholder, pull, push, read_form, read_totals, rejected, resolve,
+  roster, split, unmarked, versions,
 }
 
 with scenarios
-
-const device_list = """
-  ann 1 ann-0123456789abcdef
-  bo 1 bo-0123456789abcdef
-  cy 1 cy-0123456789abcdef
-  sue 2 sue-0123456789abcdef
-
-  """
-
-const arguments: [Str] = ["--listen", "127.0.0.1:8090", "--devices", "devices.txt"]
-
-fn with_server(scenario: fn()) {
-  scenarios.run(main, settings: arguments, files: [("devices.txt", device_list)], scenario)
-}
-
-// Sends a request on the named connection, which stays open. The reply is empty if none came.
-fn send(connection: Str, request: Str) -> Text {
-  bodies(write_bytes(connection, frame(request), 10s).bytes()).join("\n")
-}
-
-// Sends bytes that should end the connection, and returns the replies that came first.
-fn last_words(connection: Str, bytes: [u8]) -> List<Text> {
-  reply = write_bytes_until(connection, bytes, 10s, _ => false)
-  expect reply.is_closed()
-  bodies(reply.bytes())
-}
-
-// Opens a new connection that's named after the device, and returns its last acknowledged change.
-fn connect(device: Str) -> Int { json.parse(send(device, hello(device))).at("acked").int() }
-
-// Returns the numbers of households and of people, as Sue is told them.
-fn totals(prefix: Text? = none) -> (Int, Int) {
-  reply = json.parse(send("sue", read_totals(prefix)))
-  (reply.at("households").int(), reply.at("people").int())
-}
-
-fn restart_after_power_loss() {
-  power_loss()
-  start([])
-}
 
 // ## Signing in
 
@@ -85,14 +53,6 @@ test "a stranger is told why, and nothing more that it sent is read" {
       close("stranger")
     }
   })
-}
-
-// Returns the one reply that a new connection gets before it's closed.
-fn told_to_stranger(request: Str) -> Text {
-  replies = last_words("stranger", frame(request))
-  close("stranger")
-  expect replies.size == 1
-  replies[0]
 }
 
 test "only a whole token signs in, and no token is ever sent, logged or saved" {
@@ -565,7 +525,7 @@ test "of two splits that take the same person at once, one happens and the other
     )
     expect [outcome(acks.0), outcome(acks.1)].sorted()
       == [`{"type":"moved"}`, rejected("not_an_occupant")]
-    expect [totals(), totals("h1")] == [(2, 3), (1, 1)]
+    expect [totals(), totals("h1")] == [(2, 0, 3), (1, 0, 1)]
   })
 }
 
@@ -600,7 +560,7 @@ test "repeated ids count once, and a split with nothing to move doesn't hold up 
     ack = ask("cy", listing)
     expect is_ack(ack) and outcome(ack) == `{"type":"listed","added":["wyn","vic"],"elsewhere":[]}`
     expect upload("cy", split("t/1", "t/2", ["wyn", "wyn"])) == `{"type":"moved"}`
-    expect vacancy_totals("t/") == (2, 0, 2)
+    expect totals("t/") == (2, 0, 2)
 
     frames = [
       push(3, split("t/1", "t/3", [])),
@@ -615,7 +575,7 @@ test "repeated ids count once, and a split with nothing to move doesn't hold up 
           + [`{"type":"listed","added":["xia"],"elsewhere":[]}`]
       close("cy")
 
-      expect ask("cy", listing) == ack and vacancy_totals("t/") == (3, 0, 3)
+      expect ask("cy", listing) == ack and totals("t/") == (3, 0, 3)
       expect items(ask("bo", pull(0)), "deltas")[0].contains(`"people":["wyn","vic"]`)
       expect history_of("household:t/1") == [1, 2, 3, 4, 5] and area("t/").0 == [1, 2, 3, 4, 5, 6]
       restart_after_power_loss()
@@ -648,15 +608,6 @@ test "any roster or split of good ids is acknowledged, as if each id came just o
 }
 
 // ## Answering
-
-// Connects all three devices, and has Sue list a household, which is version 1.
-fn with_household(scenario: fn()) {
-  with_server(() => {
-    for device in ["ann", "bo", "sue"] { _ = connect(device) }
-    expect is_ack(send("sue", push(1, roster("h1", ["al", "bea"]))))
-    scenario()
-  })
-}
 
 test "edits from one version merge, apart from a question that they answer differently" {
   with_household(() => {
@@ -766,15 +717,6 @@ test "a download that drops resumes from the last page that arrived" {
 }
 
 // ## Resolving
-
-// Ann and Bo give Al different ages, in versions 2 and 3.
-fn with_conflict(scenario: fn()) {
-  with_household(() => {
-    _ = send("ann", push(1, answer("person:al", 1, [("age", "41"), ("job", "cook")])))
-    _ = send("bo", push(1, answer("person:al", 1, [("age", "14")])))
-    scenario()
-  })
-}
 
 test "a conflict is listed, even after a restart, until a supervisor resolves it" {
   with_conflict(() => {
@@ -911,14 +853,8 @@ test "a stale roster counts nobody twice, in the census or in any area" {
       == `{"type":"listed","added":["dot"],"elsewhere":[{"person":"bea","household":"south/1"},`
         + `{"person":"cy","household":"south/1"}]}`
     expect [totals(), totals("north/"), totals("south/1"), totals("west/")]
-      == [(2, 4), (1, 2), (1, 2), (0, 0)]
+      == [(2, 0, 4), (1, 0, 2), (1, 0, 2), (0, 0, 0)]
   })
-}
-
-// Returns the numbers of households, of vacant ones and of people.
-fn vacancy_totals(prefix: Text? = none) -> (Int, Int, Int) {
-  reply = json.parse(ask("sue", read_totals(prefix)))
-  (reply.at("households").int(), reply.at("vacant").int(), reply.at("people").int())
 }
 
 test "a household is vacant while nobody lives in it, however that came about" {
@@ -930,15 +866,14 @@ test "a household is vacant while nobody lives in it, however that came about" {
     expect outcome(send("bo", push(1, split("n/h1", "n/h3", ["eli"]))))
       == rejected("not_an_occupant")
     _ = send("bo", push(2, roster("n/h3", ["eli"])))
-    expect [vacancy_totals("n/"), vacancy_totals(), vacancy_totals("x/")]
-      == [(3, 1, 2), (4, 1, 3), (0, 0, 0)]
+    expect [totals("n/"), totals(), totals("x/")] == [(3, 1, 2), (4, 1, 3), (0, 0, 0)]
 
     _ = send("cy", push(3, split("n/h2", "n/h1", ["eli"])))
-    expect vacancy_totals("n/") == (3, 2, 2)
+    expect totals("n/") == (3, 2, 2)
     _ = send("bo", push(3, roster("n/h3", ["fay"])))
-    expect vacancy_totals("n/") == (3, 1, 3)
+    expect totals("n/") == (3, 1, 3)
     restart_after_power_loss()
-    expect vacancy_totals("n/") == (3, 1, 3)
+    expect totals("n/") == (3, 1, 3)
   })
 }
 
@@ -955,9 +890,12 @@ test "totals that are read during a split count everyone once" {
   with_household(() => {
     (_, seen) = simulate(
       only: [],
-      () => tasks.all(() => send("ann", push(1, split("h1", "h2", ["al", "bea"]))), () => totals()),
+      () => tasks.all(
+        () => send("ann", push(1, split("h1", "h2", ["al", "bea"]))),
+        () => send("sue", read_totals()),
+      ),
     )
-    expect seen is (1, 2) | (2, 2)
+    expect counts(seen) is (1, 0, 2) | (2, 1, 2)
   })
 }
 
@@ -985,17 +923,15 @@ test "whatever fails, a split is whole, what's acknowledged is kept, and a resen
 
     restart_after_power_loss()
     acked = json.parse(send("again", hello("ann"))).at("acked").int()
-    close("sue")
-    _ = connect("sue")
     expect acks.size <= acked
     expect [totals("h1"), totals("h2")]
-      == if acked == 0 { [(1, 2), (0, 0)] } else { [(1, 0), (1, 2)] }
+      == if acked == 0 { [(1, 0, 2), (0, 0, 0)] } else { [(1, 1, 0), (1, 0, 2)] }
 
     resent = requests.map(request => send("again", request))
     expect resent[..acks.size] == acks
     expect resent.map(ack => outcome(ack))
       == [`{"type":"moved"}`, `{"type":"answered","replaced":{},"conflicts":[]}`]
-    expect versions(send("sue", pull(0))) == [1, 2, 3]
+    expect versions(ask("sue", pull(0))) == [1, 2, 3]
   })
 }
 
@@ -1098,39 +1034,6 @@ test "a shutdown waits for a change that has begun" {
 
 // ## Restoring a backup
 
-data Backup { files: Map<Text, List<u8>> }
-
-// Stops the server, copies its files and starts it again.
-fn back_up() -> Backup {
-  send_sigterm()
-  files = scenarios.main_host().edit_disk(disk => copy disk.files)
-  start([])
-  Backup { files }
-}
-
-fn restore(backup: Backup) {
-  put_back(backup)
-  start([])
-}
-
-// Stops the server, and replaces its files.
-fn put_back(backup: Backup) {
-  send_sigterm()
-  for path in scenarios.main_host().edit_disk(disk => disk.files.keys()) {
-    scenarios.remove_file(path)
-  }
-
-  for path, contents in backup.files { scenarios.write_file(path, contents) }
-}
-
-// Sends one request on a new connection.
-fn ask(device: Str, request: Str) -> Text {
-  _ = connect(device)
-  reply = send(device, request)
-  close(device)
-  reply
-}
-
 test "after a restore, a tablet that pulled what was lost can't overwrite an answer unseen" {
   with_server(() => {
     expect is_ack(ask("ann", push(1, roster("h1", ["al"]))))
@@ -1145,16 +1048,6 @@ test "after a restore, a tablet that pulled what was lost can't overwrite an ans
     expect ask("sue", read_form("person:al")).contains(`"value":"41"`)
     expect replies.size == 1 and is_error(replies[0], "history_changed")
   })
-}
-
-// Returns whether the device is welcomed. If it isn't, it has to be told why, and no more.
-fn is_welcomed(device: Str, mark: Str) -> Bool {
-  reply = write_bytes("marked", frame(hello(device, mark)) + frame(pull(0)), 10s)
-  replies = bodies(reply.bytes())
-  close("marked")
-  if is_welcome(replies[0]) { return true }
-  expect replies.size == 1 and is_error(replies[0], "history_changed") and reply.is_closed()
-  false
 }
 
 // A history is a list of the steps that made its changes, so no two changes are alike.
@@ -1347,10 +1240,9 @@ test "older data's vacant households are counted, whatever fails as it opens" {
     put_back(old_backup())
     simulate(() => start([]))
     restart_after_power_loss()
-    expect [vacancy_totals(), vacancy_totals("h1"), vacancy_totals("h2")]
-      == [(3, 2, 2), (1, 1, 0), (1, 0, 2)]
+    expect [totals(), totals("h1"), totals("h2")] == [(3, 2, 2), (1, 1, 0), (1, 0, 2)]
     expect is_ack(ask("ann", push(5, split("h2", "h3", ["al"]))))
-    expect vacancy_totals() == (3, 1, 2)
+    expect totals() == (3, 1, 2)
   })
 }
 
@@ -1361,7 +1253,7 @@ test "data that's up to date opens on a full disk" {
     send_sigterm()
     set_disk_fault(:full, optional: true)
     start([])
-    expect is_welcomed("bo", mark) and vacancy_totals() == (3, 2, 2)
+    expect is_welcomed("bo", mark) and totals() == (3, 2, 2)
   })
 }
 
@@ -1413,27 +1305,6 @@ test "marks, acknowledgments and pulls from before areas stay good" {
 
 // ## Merging
 
-// Pushes a device's next change on a new connection, and returns its outcome.
-fn upload(device: Str, change: Str) -> Text {
-  ack = send(device, push(connect(device) + 1, change))
-  close(device)
-  outcome(ack)
-}
-
-fn history_of(form: Str) -> List<Int> { versions(ask("bo", pull(0, form))) }
-
-// Each question on a form's first page, as in "age? ann=30 bo=31" if it's in conflict.
-fn answers_on(form: Str) -> List<Text> {
-  reply = json.parse(ask("bo", read_form(form)))
-  reply.at("questions").items().map(question => {
-    answers = question.at("answers")
-      .items()
-      .map(given => "{given.at("device").text()}={given.at("value").text()}")
-    sign = if question.at("is_conflict").bool() { "?" } else { ":" }
-    "{question.at("question").text()}{sign} {answers.join(" ")}"
-  })
-}
-
 // From version 9 of an older server's data, Ann lists Gus and answers for him in 10 and 11, and Bo
 // does the same as gus2 in 12 and 13. Two merges are rejected, in 14 and 15.
 fn with_duplicate(scenario: fn()) {
@@ -1449,7 +1320,7 @@ fn with_duplicate(scenario: fn()) {
     ]))
     expect upload("ann", merge("gus2", "gus")) == rejected("not_a_supervisor")
     expect upload("sue", merge("zed", "gus")) == rejected("unknown_form")
-    expect vacancy_totals("s/") == (2, 0, 3)
+    expect totals("s/") == (2, 0, 3)
     scenario()
   })
 }
@@ -1463,7 +1334,7 @@ test "merged ids stay one person, whatever tablets send under either, and throug
   with_duplicate(() => {
     ack = ask("sue", push(2, merge("gus2", "gus")))
     expect ack == `{"type":"ack","seq":2,"version":16,"outcome":` + gus_merged + "}"
-    expect vacancy_totals("s/") == (2, 1, 2)
+    expect totals("s/") == (2, 1, 2)
     expect answers_on("person:gus")
       == ["age? ann=30 bo=31", "born: bo=leeds", "job: ann=smith bo=smith"]
     expect ask("sue", push(2, merge("gus2", "gus"))) == ack
@@ -1477,7 +1348,7 @@ test "merged ids stay one person, whatever tablets send under either, and throug
     expect upload("cy", split("s/h1", "s/h3", ["gus", "gus2"]))
       == `{"type":"moved","aliases":{"gus2":"gus"}}`
     expect items(ask("bo", read_form("household:s/h3")), "occupants") == [`"gus"`]
-    expect vacancy_totals("s/") == (3, 1, 2)
+    expect totals("s/") == (3, 1, 2)
 
     // Versions 21 and 22
     expect upload("cy", answer("person:gus", 15, [("born", "york")]))
@@ -1520,7 +1391,7 @@ fn expect_one_gus() {
       == kept.replace(`"questions":`, `"merged_into":"gus3","questions":`)
   }
 
-  expect vacancy_totals() == (7, 2, 6)
+  expect totals() == (7, 2, 6)
   listed = json.parse(ask("sue", list_conflicts()))
   expect listed.at("conflicts")
       .items()
@@ -1533,22 +1404,15 @@ fn expect_one_gus() {
   expect history_of("household:s/h2") == [12, 16, 18, 19]
 }
 
-// Has Ann answer that many different questions.
-fn fill_form(form: Str, count: Size) {
-  for batch in List.filled_by<(Text, Text)>(count, i => ("q{i}", "x")).chunks(200) {
-    expect upload("ann", answer(form, 0, batch)).contains(`"answered"`)
-  }
-}
-
 test "the duplicate may have 1,000 answers, and the kept person any number" {
   with_server(() => {
     _ = upload("ann", roster("w/h1", ["ivy", "jo", "kit"]))
     fill_form("person:ivy", 1_001)
     fill_form("person:jo", 1_000)
     expect upload("sue", merge("ivy", "kit")) == rejected("form_too_large")
-    expect vacancy_totals("w/") == (1, 0, 3)
+    expect totals("w/") == (1, 0, 3)
     expect upload("sue", merge("jo", "ivy")).starts_with(`{"type":"merged"`)
-    expect vacancy_totals("w/") == (1, 0, 2)
+    expect totals("w/") == (1, 0, 2)
   })
 }
 
@@ -1609,7 +1473,7 @@ test "merges, an answer and a roster that arrive at once leave one person with e
     acks = simulate(only: [], () => tasks.map_index(sent.size, i => send("tablet-{i}", sent[i].1)))
     expect acks.all(ack => is_ack(ack) and not ack.contains("rejected")) and acks[0] == acks[1]
 
-    expect vacancy_totals("s/") == (2, 1, 2)
+    expect totals("s/") == (2, 1, 2)
     answers = answers_on("person:gus")
     expect answers[..2] == ["age? ann=30 bo=31", "born? bo=leeds cy=york"]
 
@@ -1628,17 +1492,15 @@ test "whatever fails, a merge is whole or absent, and a resend finishes the job"
     first = simulate(() => send("sue", request))
 
     restart_after_power_loss()
-    for device in ["bo", "sue"] { close(device) }
-    is_saved = connect("sue") == 2
     close("sue")
+    is_saved = connect("sue") == 2
     expect is_saved or not is_ack(first)
     for is_merged in [is_saved, true] {
       jobs = ["person:al", "person:al2"].map(form => answers_on(form).last() else "")
       if is_merged {
-        expect vacancy_totals() == (2, 1, 2)
-          and jobs == List.filled<Text>(2, "job? ann=cook ann=baker")
+        expect totals() == (2, 1, 2) and jobs == List.filled<Text>(2, "job? ann=cook ann=baker")
       } else {
-        expect vacancy_totals() == (2, 0, 3) and jobs == ["job: ann=cook", "job: ann=baker"]
+        expect totals() == (2, 0, 3) and jobs == ["job: ann=cook", "job: ann=baker"]
       }
 
       again = ask("sue", request)
@@ -1649,17 +1511,6 @@ test "whatever fails, a merge is whole or absent, and a resend finishes the job"
 }
 
 // ## Areas
-
-// Pulls the rest of an area, and returns its versions and the last page's `through`.
-fn area(prefix: Str, since: Int = 0) -> (List<Int>, Int) {
-  reply = ask("cy", pull(since, prefix: prefix))
-  page = json.parse(reply)
-  through = page.at("through").int()
-  if not page.at("more").bool() { return (versions(reply), through) }
-
-  (rest, last) = area(prefix, through)
-  (versions(reply) + rest, last)
-}
 
 const south: List<Int> = [10, 11, 12, 13, 16, 18, 19, 20, 21, 22, 23, 24, 25, 27]
 
@@ -1808,12 +1659,6 @@ test "an answer that races with a split is in the area where its person lived as
 
 // ## Tablets that follow PROTOCOL.md
 
-fn latest_version() -> Int { json.parse(ask("sue", list_conflicts())).at("version").int() }
-
-fn home_of(person: Str) -> Text? {
-  json.parse(ask("bo", read_form("person:{person}"))).at("household").opt_text()
-}
-
 // Ann makes four changes and syncs. She corrects Pam's age in version 5 but doesn't pull
 // it, and Sue undoes her split in 6. `scenario` gets backups from before and after all that.
 fn with_correction(scenario: fn(edit Tablet, Backup, Backup)) {
@@ -1924,7 +1769,7 @@ test "after a restore, an answer and a merge wait for the roster that they need"
     team.sue.sync()
     expect answers_on("person:uma") == ["age: bo=31", "job: bo=nurse"]
     expect ask("bo", read_form("person:pam2")).contains(`"merged_into":"pam"`)
-    expect vacancy_totals("r/") == (4, 1, 4)
+    expect totals("r/") == (4, 1, 4)
 
     latest = latest_version()
     team.ann.sync()

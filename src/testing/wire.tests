@@ -116,6 +116,12 @@ pub fn versions(deltas: Str) -> List<Int> {
   json.parse(deltas).at("deltas").items().map(delta => delta.at("version").int())
 }
 
+// The numbers of households, of vacant ones and of people.
+pub fn counts(totals: Str) -> (Int, Int, Int) {
+  reply = json.parse(totals)
+  (reply.at("households").int(), reply.at("vacant").int(), reply.at("people").int())
+}
+
 // The JSON of each item in one of a reply's lists.
 pub fn items(reply: Str, list: Str) -> List<Text> {
   json.parse(reply).at(list).items().map(item => item.json())
