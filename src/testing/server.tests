@@ -1,6 +1,6 @@
 // Runs the real main on a simulated network, disk and clock. Ann, Bo and Cy are enumerators, and
 // Sue is a supervisor.
-import server/scenarios { power_loss, start }
+import server/scenarios { checkpoint, power_loss, start }
 import ../main
 import ./client { connect, send }
 import ./wire { answer, is_ack, push, roster }
@@ -17,6 +17,16 @@ pub const arguments: [Str] = ["--listen", "127.0.0.1:8090", "--devices", "device
 
 pub fn with_server(scenario: fn()) {
   scenarios.run(main.main, settings: arguments, files: [("devices.txt", device_list)], scenario)
+}
+
+// Starts the server with that device file. `scenario` gets the point just before the start.
+pub fn with_devices(list: Str, scenario: fn(scenarios.Checkpoint)) {
+  files: [(Str, [u8])] = [("devices.txt", list)]
+  scenarios.run(main.main, autostart: false, settings: arguments, files: files, () => {
+    since = checkpoint()
+    start([])
+    scenario(since)
+  })
 }
 
 // Connects Ann, Bo and Sue, and has Sue list a household, which is version 1.
