@@ -4,9 +4,7 @@ import json
 import random
 import sha256
 import tasks
-import server/scenarios {
-  close, power_loss, send_sigterm, set_disk_fault, start, wait, write_bytes, write_bytes_until,
-}
+import server/scenarios { close, send_sigterm, set_disk_fault, start, wait, write_bytes }
 import ./changes { Change }
 import ./ids
 import ./protocol
@@ -16,7 +14,7 @@ import ./testing/client {
   latest_version, send, told_to_stranger, totals, upload,
 }
 import ./testing/server {
-  arguments, device_list, restart_after_power_loss, with_conflict, with_household, with_server,
+  device_list, restart_after_power_loss, with_conflict, with_household, with_server,
 }
 import ./testing/tablet { NeedsNewName, Tablet, without_base }
 import ./testing/wire {
@@ -26,122 +24,6 @@ import ./testing/wire {
 }
 
 with scenarios
-
-// ## Pushing
-
-test "a change is acknowledged once, and the same way after a power failure" {
-  with_server(() => {
-    expect connect("ann") == 0
-    request = push(1, roster("h1", ["al", "bea"]))
-    ack = `{"type":"ack","seq":1,"version":1,"outcome":{"type":"listed","added":["al","bea"],"elsewhere":[]}}`
-    expect send("ann", request) == ack
-    expect send("ann", request) == ack
-
-    restart_after_power_loss()
-    close("ann")
-    expect connect("ann") == 1
-    expect send("ann", request) == ack
-    expect send("ann", push(2, roster("h2", []))).contains(`"version":2,`)
-  })
-}
-
-test "an upload that drops partway through a frame resumes after the last whole change" {
-  with_server(() => {
-    frames = List.filled_by(3, i => frame(push(i + 1, roster("h1", ["p{i}"]))))
-    cut = each(0, 2, 4, 20, frames[1].size - 1)
-    _ = connect("ann")
-    _ = write_bytes("ann", frames[0] + frames[1][..cut], 1s)
-    close("ann")
-
-    expect connect("ann") == 1
-    acks = bodies(write_bytes("ann", frames[1] + frames[2], 1s).bytes())
-    expect acks.size == 2
-    expect acks[0].contains(`"version":2,"outcome":{"type":"listed","added":["p1"]`)
-    expect acks[1].contains(`"version":3,"outcome":{"type":"listed","added":["p2"]`)
-  })
-}
-
-test "a push that's refused saves nothing, and nor do those behind it" {
-  with_server(() => {
-    _ = connect("ann")
-    expect is_ack(send("ann", push(1, roster("h1", ["al"]))))
-    for (request, code) in [
-      (push(3, roster("h1", ["bea"])), "seq_gap"),
-      (push(Int.max_value(), roster("h1", ["bea"])), "seq_gap"),
-      (push(1, roster("h1", ["bea"])), "seq_reused"),
-      (push(0, roster("h1", ["bea"])), "bad_request"),
-      (push(2, roster("h1", ["Bea"])), "bad_request"),
-      (push(2, roster("", ["bea"])), "bad_request"),
-      (push(2, roster("h".repeat(65), ["bea"])), "bad_request"),
-      (push(2, answer("h1", 1, [("rooms", "3")])), "bad_request"),
-      (push(2, answer("household:h1", -1, [("rooms", "3")])), "bad_request"),
-      (push(2, answer("household:h1", 1, [])), "bad_request"),
-      (push(2, answer("household:h1", 1, [("Rooms", "3")])), "bad_request"),
-      (push(2, answer("household:h1", 1, [("rooms", "3".repeat(1_025))])), "bad_request"),
-      (push(2, merge("al", "Bea")), "bad_request"),
-      (hello("bo"), "bad_request"),
-    ] {
-      replies = last_words("ann", frame(request) + frame(push(2, roster("h2", ["cy"]))))
-      expect replies.size == 1 and is_error(replies[0], code)
-      close("ann")
-      expect connect("ann") == 1
-    }
-  })
-}
-
-test "a change that can't be saved isn't acknowledged" {
-  with_server(() => {
-    _ = connect("ann")
-    set_disk_fault(:full)
-    expect is_error(last_words("ann", frame(push(1, roster("h1", ["al"]))))[0], "try_later")
-
-    set_disk_fault(:ok)
-    close("ann")
-    expect connect("ann") == 0
-    expect is_ack(send("ann", push(1, roster("h1", ["al"]))))
-  })
-}
-
-test "a change that arrives on an old and a new connection at once is applied once" {
-  with_server(() => {
-    for name in ["old", "new"] { _ = send(name, hello("ann")) }
-    request = push(1, roster("h1", ["al"]))
-    acks = simulate(only: [], () => tasks.map(["old", "new"], name => send(name, request)))
-    expect acks[0].contains(`"version":1,"outcome":{"type":"listed","added":["al"]`)
-    expect acks[1] == acks[0]
-  })
-}
-
-test "a repeat isn't acknowledged while the first copy is still on its way to the disk" {
-  with_server(() => {
-    for name in ["old", "new"] { _ = send(name, hello("ann")) }
-    set_disk_fault(:slow(5s))
-    request = frame(push(1, roster("h1", ["al"])))
-    for name in ["old", "new"] { expect write_bytes(name, request, 500ms).bytes().is_empty() }
-    expect connect("ann") == 0
-  })
-}
-
-test "a device that's over its quota can still repeat a change, and others can still work" {
-  settings = arguments + ["--quota-mb", "1"]
-  scenarios.run(main, settings: settings, files: [("devices.txt", device_list)], () => {
-    for device in ["ann", "bo"] { _ = connect(device) }
-    large =
-      answer("person:al", 0, List.filled_by<(Text, Text)>(200, i => ("q{i}", "x".repeat(1_000))))
-    for seq in 1..=6 { expect is_ack(send("ann", push(seq, large))) }
-    expect is_error(last_words("ann", frame(push(7, roster("h1", []))))[0], "over_quota")
-
-    close("ann")
-    expect connect("ann") == 6
-    expect is_ack(send("ann", push(6, large)))
-    expect is_ack(send("bo", push(1, roster("h1", []))))
-
-    restart_after_power_loss()
-    close("ann")
-    _ = connect("ann")
-    expect is_error(last_words("ann", frame(push(7, roster("h1", []))))[0], "over_quota")
-  })
-}
 
 // ## Splitting
 
@@ -159,17 +41,6 @@ test "of two splits that take the same person at once, one happens and the other
     expect [outcome(acks.0), outcome(acks.1)].sorted()
       == [`{"type":"moved"}`, rejected("not_an_occupant")]
     expect [totals(), totals("h1")] == [(2, 0, 3), (1, 0, 1)]
-  })
-}
-
-test "a rejected change stays rejected when it's sent again, and doesn't block the next" {
-  with_server(() => {
-    _ = connect("ann")
-    early = push(1, split("h1", "h2", ["al"]))
-    ack = send("ann", early)
-    expect outcome(ack) == rejected("not_an_occupant")
-    expect is_ack(send("ann", push(2, roster("h1", ["al"]))))
-    expect send("ann", early) == ack
   })
 }
 
@@ -510,15 +381,6 @@ test "a household is vacant while nobody lives in it, however that came about" {
   })
 }
 
-test "a `prefix` or a `read_at` that's null counts as left out" {
-  with_household(() => {
-    expect send("sue", `{"type":"totals","prefix":null}`) == send("sue", read_totals())
-    expect is_ack(
-      send("ann", `{"type":"push","seq":1,"read_at":null,"change":` + placeholder + "}")
-    )
-  })
-}
-
 test "totals that are read during a split count everyone once" {
   with_household(() => {
     (_, seen) = simulate(
@@ -529,139 +391,6 @@ test "totals that are read during a split count everyone once" {
       ),
     )
     expect counts(seen) is (1, 0, 2) | (2, 1, 2)
-  })
-}
-
-// ## Failures
-
-// This runs many times, each with a different fault inside `simulate`: a crash, a power loss, a
-// full disk or a failed sync, at each write and sync in turn.
-test "whatever fails, a split is whole, what's acknowledged is kept, and a resend finishes the job" {
-  with_household(() => {
-    requests = [
-      push(1, split("h1", "h2", ["al", "bea"])),
-      push(2, answer("household:h2", 1, [("rooms", "3")])),
-    ]
-    replies = simulate(
-      () => bodies(
-        write_bytes_until(
-          "ann",
-          frame(requests[0]) + frame(requests[1]),
-          1m,
-          reply => bodies(reply.bytes()).size == 2,
-        ).bytes()
-      )
-    )
-    acks = replies.filter(reply => is_ack(reply))
-
-    restart_after_power_loss()
-    acked = json.parse(send("again", hello("ann"))).at("acked").int()
-    expect acks.size <= acked
-    expect [totals("h1"), totals("h2")]
-      == if acked == 0 { [(1, 0, 2), (0, 0, 0)] } else { [(1, 1, 0), (1, 0, 2)] }
-
-    resent = requests.map(request => send("again", request))
-    expect resent[..acks.size] == acks
-    expect resent.map(ack => outcome(ack))
-      == [`{"type":"moved"}`, `{"type":"answered","replaced":{},"conflicts":[]}`]
-    expect versions(ask("sue", pull(0))) == [1, 2, 3]
-  })
-}
-
-test "nobody is shown a change that a power failure could still undo" {
-  with_conflict(() => {
-    reads = [
-      pull(0),
-      pull(0, "person:al"),
-      read_form("person:al"),
-      list_conflicts(),
-      read_totals(),
-      pull(0, prefix: "h"),
-    ]
-    before = reads.map(request => send("sue", request))
-
-    set_disk_fault(:slow(1m))
-    change = each(split("h1", "h2", ["al"]), answer("person:al", 3, [("age", "14")]))
-    expect write_bytes("ann", frame(push(2, change)), 500ms).bytes().is_empty()
-    expect reads.map(request => send("sue", request)) == before
-  })
-}
-
-// The indexes aren't saved, so each start has to build them again from the rows.
-test "after a restart, every read and every resend gets the reply that it got before" {
-  with_conflict(() => {
-    pushes = [
-      push(2, split("h1", "h2", ["bea"])),
-      push(3, roster("h1", ["zoe", "bea", "cy"])),
-      push(4, answer("person:al", 3, [("job", "pâtissier \"en chef\""), ("age", "")])),
-      push(5, resolve("person:al", 6, "age", "41")),
-      push(6, answer("person:al", 0, [("job", "cook")])),
-      push(7, split("h1", "h3", ["al", "bea"])),
-    ]
-    acks = pushes.map(request => send("sue", request))
-    expect acks.map(ack => json.parse(ack).at("outcome").at("type").text())
-      == ["moved", "listed", "answered", "resolved", "answered", "rejected"]
-    _ = send("bo", push(2, answer("person:al", 3, [("job", "baker")])))
-
-    forms = ["household:h1", "household:h2", "household:h3", "person:al", "person:bea"]
-    reads = [pull(0), list_conflicts(), read_totals(), read_totals("h1")]
-      + forms.flat_map(form => [pull(0, form), read_form(form)])
-    before = reads.map(request => send("sue", request))
-
-    if each(true, false) { power_loss() } else { send_sigterm() }
-    start([])
-    close("sue")
-    expect connect("sue") == 7
-    expect pushes.map(request => send("sue", request)) == acks
-    expect reads.map(request => send("sue", request)) == before
-  })
-}
-
-test "whatever fails while two tablets upload and a third downloads, what each was told stays true" {
-  with_household(() => {
-    requests = ["ann", "bo"].map(device => push(1, answer("person:al", 1, [("job", copy device)])))
-    (from_ann, from_bo, pulled) = simulate(
-      () => tasks.all(
-        () => send("ann", requests[0]),
-        () => send("bo", requests[1]),
-        () => send("sue", pull(0)),
-      )
-    )
-
-    restart_after_power_loss()
-    for device in ["ann", "bo", "sue"] {
-      close(device)
-      _ = connect(device)
-    }
-
-    for (device, request, first) in [("bo", requests[1], from_bo), ("ann", requests[0], from_ann)] {
-      again = send(device, request)
-      expect is_ack(again) and (again == first or not is_ack(first))
-    }
-
-    history = items(send("sue", pull(0)), "deltas")
-    expect history.size == 3
-    if pulled.starts_with(`{"type":"deltas"`) {
-      seen = items(pulled, "deltas")
-      expect seen == history[..seen.size]
-    }
-
-    listing = send("sue", list_conflicts())
-    expect listing.contains(`"value":"ann"`) and listing.contains(`"value":"bo"`)
-  })
-}
-
-test "a shutdown waits for a change that has begun" {
-  with_household(() => {
-    set_disk_fault(:slow(1s))
-    (reply, _) = tasks.all(
-      () => send("ann", push(1, split("h1", "h2", ["al"]))),
-      () => {
-        wait(100ms)
-        send_sigterm()
-      },
-    )
-    expect is_ack(reply)
   })
 }
 

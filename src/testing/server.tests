@@ -13,10 +13,13 @@ pub const device_list = """
 
   """
 
-pub const arguments: [Str] = ["--listen", "127.0.0.1:8090", "--devices", "devices.txt"]
+const arguments: [Str] = ["--listen", "127.0.0.1:8090", "--devices", "devices.txt"]
 
-pub fn with_server(scenario: fn()) {
-  scenarios.run(main.main, settings: arguments, files: [("devices.txt", device_list)], scenario)
+pub fn with_server(scenario: fn()) { with_arguments([], scenario) }
+
+pub fn with_arguments(more: [Str], scenario: fn()) {
+  files: [(Str, [u8])] = [("devices.txt", device_list)]
+  scenarios.run(main.main, settings: arguments + more, files: files, scenario)
 }
 
 // Starts the server with that device file. `scenario` gets the point just before the start.
