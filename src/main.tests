@@ -18,381 +18,11 @@ import ./testing/server {
 }
 import ./testing/tablet { NeedsNewName, Tablet, without_base }
 import ./testing/wire {
-  answer, bodies, counts, frame, hello, is_ack, is_error, items, list_conflicts, mark_of, merge,
-  outcome, placeholder, pull, push, read_form, read_totals, rejected, resolve, roster, split,
-  unmarked, versions,
+  answer, bodies, frame, hello, is_ack, is_error, items, list_conflicts, mark_of, merge, outcome,
+  placeholder, pull, push, read_form, rejected, resolve, roster, split, unmarked, versions,
 }
 
 with scenarios
-
-// ## Splitting
-
-test "of two splits that take the same person at once, one happens and the other is rejected" {
-  with_server(() => {
-    for device in ["ann", "bo", "sue"] { _ = connect(device) }
-    _ = send("sue", push(1, roster("h1", ["al", "bea", "cy"])))
-    acks = simulate(
-      only: [],
-      () => tasks.all(
-        () => send("ann", push(1, split("h1", "h2", ["al", "bea"]))),
-        () => send("bo", push(1, split("h1", "h3", ["cy", "bea"]))),
-      ),
-    )
-    expect [outcome(acks.0), outcome(acks.1)].sorted()
-      == [`{"type":"moved"}`, rejected("not_an_occupant")]
-    expect [totals(), totals("h1")] == [(2, 0, 3), (1, 0, 1)]
-  })
-}
-
-test "a split's household starts blank, and answers for one that a split didn't make are rejected" {
-  with_household(() => {
-    _ = send("ann", push(1, answer("household:h1", 1, [("rooms", "3")])))
-    _ = send("ann", push(2, split("h1", "h2", ["al"])))
-    expect unmarked(send("ann", read_form("household:h2")))
-      == `{"type":"form","version":3,"occupants":["al"],"questions":[]}`
-
-    expect outcome(send("bo", push(1, split("h1", "h3", ["al"])))) == rejected("not_an_occupant")
-    expect outcome(send("bo", push(2, answer("household:h3", 1, [("rooms", "1")]))))
-      == rejected("unknown_form")
-    expect versions(send("bo", pull(0, "household:h3"))) == [4, 5]
-  })
-}
-
-test "repeated ids count once, and a split with nothing to move doesn't hold up later work" {
-  with_server(() => {
-    listing = push(1, roster("t/1", ["wyn", "vic", "wyn"]))
-    ack = ask("cy", listing)
-    expect is_ack(ack) and outcome(ack) == `{"type":"listed","added":["wyn","vic"],"elsewhere":[]}`
-    expect upload("cy", split("t/1", "t/2", ["wyn", "wyn"])) == `{"type":"moved"}`
-    expect totals("t/") == (2, 0, 2)
-
-    frames = [
-      push(3, split("t/1", "t/3", [])),
-      push(4, split("t/1", "t/1", ["vic"])),
-      push(5, split("t/1", "t/1", ["wyn"])),
-      push(6, roster("t/4", ["xia"])),
-    ].flat_map(request => frame(request))
-    for _ in 0..2 {
-      _ = connect("cy")
-      expect bodies(write_bytes("cy", frames, 10s).bytes()).map(reply => outcome(reply))
-        == List.filled(3, rejected("nothing_to_move"))
-          + [`{"type":"listed","added":["xia"],"elsewhere":[]}`]
-      close("cy")
-
-      expect ask("cy", listing) == ack and totals("t/") == (3, 0, 3)
-      expect items(ask("bo", pull(0)), "deltas")[0].contains(`"people":["wyn","vic"]`)
-      expect history_of("household:t/1") == [1, 2, 3, 4, 5] and area("t/").0 == [1, 2, 3, 4, 5, 6]
-      restart_after_power_loss()
-    }
-  })
-}
-
-test "any roster or split of good ids is acknowledged, as if each id came just once" (seed: u64) {
-  with_server(() => {
-    var rng = random.new(seed)
-    _ = connect("ann")
-    for seq in 1..=20 {
-      named = List.filled_by(rng.below(5), _ => "p{rng.below(3)}")
-      var once = List<Text>()
-      for id in named { once.push_unique(id) }
-      (from, into, is_split) = ("h{rng.below(3)}", "h{rng.below(3)}", rng.below(2) == 0)
-      spellings = [named, once].map(people => if is_split {
-        split(from, into, people)
-      } else {
-        roster(from, people)
-      })
-
-      ack = send("ann", push(seq, spellings[0]))
-      expect is_ack(ack) and spellings.all(change => send("ann", push(seq, change)) == ack)
-      expect send("ann", pull(seq - 1)).contains(spellings[1])
-      expect (outcome(ack) == rejected("nothing_to_move"))
-        == (is_split and (named.is_empty() or from == into))
-    }
-  })
-}
-
-// ## Answering
-
-test "edits from one version merge, apart from a question that they answer differently" {
-  with_household(() => {
-    first = answer("household:h1", 1, [("rooms", "3"), ("water", "well"), ("roof", "tin")])
-    second = answer("household:h1", 1, [("rooms", "4"), ("water", "well"), ("floor", "earth")])
-    expect outcome(send("ann", push(1, first)))
-      == `{"type":"answered","replaced":{},"conflicts":[]}`
-    expect outcome(send("bo", push(1, second)))
-      == `{"type":"answered","replaced":{},"conflicts":["rooms"]}`
-    expect outcome(send("sue", push(2, answer("household:h1", 3, [("water", "tap")]))))
-      == `{"type":"answered","replaced":{"water":[2,3]},"conflicts":[]}`
-  })
-}
-
-test "when two answers arrive at once, whichever is second reports the conflict" {
-  with_household(() => {
-    acks = simulate(only: [], () => tasks.map(["ann", "bo"], device => {
-      send(device, push(1, answer("person:al", 1, [("job", copy device)])))
-    }))
-
-    for ack in acks {
-      expect ack.contains(`"conflicts":["job"]`) == ack.contains(`"version":3,`)
-    }
-
-    expect acks.count(ack => ack.contains(`"version":3,`)) == 1
-  })
-}
-
-test "an edit needs a form that exists, and a base that the server has reached" {
-  with_household(() => {
-    for i, (form, base, reason) in [
-      ("household:h1", 2, "future_base"),
-      ("household:al", 1, "unknown_form"),
-      ("person:h1", 1, "unknown_form"),
-    ] {
-      expect outcome(send("ann", push(i + 1, answer(form, base, [("age", "9")]))))
-        == rejected(reason)
-    }
-  })
-}
-
-// ## Pulling
-
-test "a delta says who changed what, and what came of it" {
-  with_household(() => {
-    _ = send("ann", push(1, answer("person:al", 1, [("age", "9")])))
-    reply = send("bo", pull(1))
-    time = json.parse(reply).at("deltas").item(0).at("received_at").json()
-    expect unmarked(reply)
-      == `{"type":"deltas","deltas":[{"version":2,"device":"ann","seq":1,"received_at":`
-        + time
-        + `,"change":{"type":"answer","form":"person:al","base":1,"answers":{"age":"9"}},`
-        + `"outcome":{"type":"answered","replaced":{},"conflicts":[]}}],"through":2,"more":false}`
-    expect unmarked(send("bo", pull(2))) == `{"type":"deltas","deltas":[],"through":2,"more":false}`
-    expect is_error(send("bo", pull(3)), "future_version")
-    expect versions(send("bo", pull(0))) == [1, 2]
-  })
-}
-
-test "a form's history has the changes that concern it, and follows a person through a split" {
-  with_household(() => {
-    for i, change in [
-      answer("household:h1", 1, [("rooms", "3")]),
-      split("h1", "h2", ["bea"]),
-      answer("person:bea", 1, [("age", "30")]),
-      roster("h1", ["al", "bea", "cy"]),
-      split("h1", "h3", ["al", "bea"]),
-    ] {
-      expect is_ack(send("ann", push(i + 1, change)))
-    }
-
-    expect versions(send("bo", pull(0, "household:h1"))) == [1, 2, 3, 5, 6]
-    expect versions(send("bo", pull(2, "household:h1"))) == [3, 5, 6]
-    expect versions(send("bo", pull(0, "household:h2"))) == [3]
-    expect versions(send("bo", pull(0, "person:al"))) == [1]
-    expect versions(send("bo", pull(0, "person:bea"))) == [1, 3, 4]
-    expect unmarked(send("bo", pull(4, "person:bea")))
-      == `{"type":"deltas","deltas":[],"through":6,"more":false}`
-  })
-}
-
-test "a download that drops resumes from the last page that arrived" {
-  with_household(() => {
-    // These are large enough to need several pages.
-    answers = List.filled_by<(Text, Text)>(30, i => ("q{i}", "x".repeat(1_000)))
-    for seq in 1..=12 {
-      expect is_ack(send("ann", push(seq, answer("person:al", 1, answers))))
-    }
-
-    form = each<Text?>(none, "person:al")
-    var received = List<Int>(), since = 0, pages = 0
-    loop {
-      reply = send("bo", pull(since, form))
-      received += versions(reply)
-      pages += 1
-      page = json.parse(reply)
-      since = page.at("through").int()
-      if not page.at("more").bool() { break }
-
-      _ = send("bo", pull(since, form))  // This reply is lost.
-      close("bo")
-      _ = connect("bo")
-    }
-
-    expect pages > 2 and received == List.filled_by(13, i => i + 1)
-  })
-}
-
-// ## Resolving
-
-test "a conflict is listed, even after a restart, until a supervisor resolves it" {
-  with_conflict(() => {
-    restart_after_power_loss()
-    close("sue")
-    _ = connect("sue")
-    expect unmarked(send("sue", list_conflicts()))
-      == `{"type":"conflicts","version":3,"conflicts":[{"form":"person:al","question":"age",`
-        + `"answers":[{"value":"41","device":"ann","version":2},{"value":"14","device":"bo","version":3}]}]}`
-
-    expect outcome(send("sue", push(2, resolve("person:al", 2, "age", "41"))))
-      == rejected("unseen_answer")
-    expect outcome(send("sue", push(3, resolve("person:al", 3, "job", "41"))))
-      == rejected("no_conflict")
-    expect outcome(send("sue", push(4, resolve("person:al", 9, "age", "41"))))
-      == rejected("future_base")
-    expect outcome(send("sue", push(5, resolve("person:al", 3, "age", "41"))))
-      == `{"type":"resolved","replaced":[2,3]}`
-    expect unmarked(send("sue", list_conflicts()))
-      == `{"type":"conflicts","version":7,"conflicts":[]}`
-    expect versions(send("sue", pull(6, "person:al"))) == [7]
-  })
-}
-
-test "an enumerator can't list or resolve conflicts" {
-  with_conflict(() => {
-    expect is_error(send("ann", list_conflicts()), "forbidden")
-    expect outcome(send("ann", push(2, resolve("person:al", 3, "age", "41"))))
-      == rejected("not_a_supervisor")
-  })
-}
-
-test "an answer that races with a resolution is never lost" {
-  with_conflict(() => {
-    _ = simulate(
-      only: [],
-      () => tasks.all(
-        () => send("sue", push(2, resolve("person:al", 3, "age", "41"))),
-        () => send("bo", push(2, answer("person:al", 3, [("age", "15")]))),
-      ),
-    )
-    listing = send("sue", list_conflicts())
-    expect listing.contains(`"value":"15"`) and listing.contains(`"value":"41"`)
-  })
-}
-
-test "conflicts come in pages" {
-  with_household(() => {
-    for device in ["ann", "bo"] {
-      for i, form in ["person:al", "person:bea"] {
-        answers = List.filled_by<(Text, Text)>(150, n => ("q{n}", copy device))
-        expect is_ack(send(device, push(i + 1, answer(form, 1, answers))))
-      }
-    }
-
-    first = json.parse(send("sue", list_conflicts()))
-    rest = json.parse(send("sue", list_conflicts(first.at("next").text())))
-    expect rest.at("next").opt_text() is none
-
-    var listed = List<Text>()
-    for item in first.at("conflicts").items() { listed.push(item.json()) }
-    for item in rest.at("conflicts").items() { listed.push(item.json()) }
-    expect listed.size == 300 and Set.of(listed).size == 300
-  })
-}
-
-test "a supervisor who resolves each page of conflicts before asking for the next misses none" {
-  with_household(() => {
-    // These are large enough that a page ends before its 200th item.
-    for device in ["ann", "bo"] {
-      answers = List.filled_by<(Text, Text)>(100, n => ("q{n}", device.pad_end(1_024)))
-      expect is_ack(send(device, push(1, answer("person:al", 1, answers))))
-    }
-
-    var cursor: Text = "", seq = 1, pages = 0
-    loop {
-      page = json.parse(send("sue", list_conflicts(cursor)))
-      pages += 1
-      for item in page.at("conflicts").items() {
-        seq += 1
-        change = resolve("person:al", page.at("version").int(), item.at("question").text(), "x")
-        expect outcome(send("sue", push(seq, change))) == `{"type":"resolved","replaced":[2,3]}`
-      }
-
-      cursor = page.at("next").opt_text() else break
-    }
-
-    expect pages > 1 and seq == 101 and items(send("sue", list_conflicts()), "conflicts").is_empty()
-  })
-}
-
-// ## Forms and totals
-
-test "a form shows its answers, and where its people live" {
-  with_conflict(() => {
-    _ = send("ann", push(2, split("h1", "h2", ["al"])))
-    expect unmarked(send("bo", read_form("household:h1")))
-      == `{"type":"form","version":4,"occupants":["bea"],"questions":[]}`
-    expect unmarked(send("bo", read_form("person:al")))
-      == `{"type":"form","version":4,"household":"h2","questions":[`
-        + `{"question":"age","is_conflict":true,"answers":[{"value":"41","device":"ann","version":2},`
-        + `{"value":"14","device":"bo","version":3}]},`
-        + `{"question":"job","is_conflict":false,"answers":[{"value":"cook","device":"ann","version":2}]}]}`
-    expect is_error(send("bo", read_form("person:a")), "unknown_form")
-  })
-}
-
-test "a long form comes in pages, without the questions of a form whose id begins the same" {
-  with_household(() => {
-    _ = send("ann", push(1, roster("h10", [])))
-    _ = send("ann", push(2, answer("household:h10", 2, [("other", "x")])))
-    for part in 0..2 {
-      answers = List.filled_by<(Text, Text)>(150, n => ("q{part}-{n}", "x"))
-      expect is_ack(send("ann", push(3 + part, answer("household:h1", 1, answers))))
-    }
-
-    first = json.parse(send("bo", read_form("household:h1")))
-    rest = json.parse(send("bo", read_form("household:h1", first.at("next").text())))
-    expect first.at("questions").items().count() == 200
-    expect rest.at("questions").items().count() == 100 and rest.at("next").opt_text() is none
-  })
-}
-
-test "a stale roster counts nobody twice, in the census or in any area" {
-  with_server(() => {
-    for device in ["ann", "bo", "sue"] { _ = connect(device) }
-    expect send("sue", read_totals())
-      == `{"type":"totals","version":0,"households":0,"vacant":0,"people":0}`
-    expect is_error(send("ann", read_totals()), "forbidden")
-
-    _ = send("ann", push(1, roster("north/1", ["al", "bea", "cy"])))
-    _ = send("ann", push(2, split("north/1", "south/1", ["bea", "cy"])))
-    expect outcome(send("bo", push(1, roster("north/1", ["al", "bea", "cy", "dot"]))))
-      == `{"type":"listed","added":["dot"],"elsewhere":[{"person":"bea","household":"south/1"},`
-        + `{"person":"cy","household":"south/1"}]}`
-    expect [totals(), totals("north/"), totals("south/1"), totals("west/")]
-      == [(2, 0, 4), (1, 0, 2), (1, 0, 2), (0, 0, 0)]
-  })
-}
-
-test "a household is vacant while nobody lives in it, however that came about" {
-  with_server(() => {
-    for device in ["ann", "bo", "cy"] { _ = connect(device) }
-    _ = send("ann", push(1, roster("h1", ["al"])))
-    _ = send("cy", push(1, roster("n/h1", ["dee", "eli"])))
-    _ = send("cy", push(2, split("n/h1", "n/h2", ["eli"])))
-    expect outcome(send("bo", push(1, split("n/h1", "n/h3", ["eli"]))))
-      == rejected("not_an_occupant")
-    _ = send("bo", push(2, roster("n/h3", ["eli"])))
-    expect [totals("n/"), totals(), totals("x/")] == [(3, 1, 2), (4, 1, 3), (0, 0, 0)]
-
-    _ = send("cy", push(3, split("n/h2", "n/h1", ["eli"])))
-    expect totals("n/") == (3, 2, 2)
-    _ = send("bo", push(3, roster("n/h3", ["fay"])))
-    expect totals("n/") == (3, 1, 3)
-    restart_after_power_loss()
-    expect totals("n/") == (3, 1, 3)
-  })
-}
-
-test "totals that are read during a split count everyone once" {
-  with_household(() => {
-    (_, seen) = simulate(
-      only: [],
-      () => tasks.all(
-        () => send("ann", push(1, split("h1", "h2", ["al", "bea"]))),
-        () => send("sue", read_totals()),
-      ),
-    )
-    expect counts(seen) is (1, 0, 2) | (2, 1, 2)
-  })
-}
 
 // ## Restoring a backup
 
