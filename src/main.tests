@@ -1,299 +1,27 @@
 // These tests run the real main on a simulated network, disk and clock.
-import codec
 import json
 import random
-import sha256
 import tasks
-import server/scenarios { close, send_sigterm, set_disk_fault, start, wait, write_bytes }
+import server/scenarios { close, start, wait }
 import ./changes { Change }
 import ./ids
 import ./protocol
-import ./testing/backups { Backup, back_up, put_back, restore }
+import ./testing/backups { Backup, back_up, restore }
 import ./testing/client {
   answers_on, area, ask, connect, fill_form, history_of, home_of, is_welcomed, last_words,
-  latest_version, send, told_to_stranger, totals, upload,
+  latest_version, send, totals, upload,
 }
-import ./testing/server {
-  device_list, restart_after_power_loss, with_conflict, with_household, with_server,
+import ./testing/old_folders {
+  backup_of, data_before_areas, data_before_merges, expect_one_gus, gus_merged, south,
 }
+import ./testing/server { restart_after_power_loss, with_conflict, with_household, with_server }
 import ./testing/tablet { NeedsNewName, Tablet, without_base }
 import ./testing/wire {
-  answer, bodies, frame, hello, is_ack, is_error, items, list_conflicts, mark_of, merge, outcome,
-  placeholder, pull, push, read_form, rejected, resolve, roster, split, unmarked, versions,
+  answer, frame, hello, is_ack, is_error, items, mark_of, merge, placeholder, pull, push, read_form,
+  rejected, resolve, roster, split, unmarked, versions,
 }
 
 with scenarios
-
-// ## Restoring a backup
-
-test "after a restore, a tablet that pulled what was lost can't overwrite an answer unseen" {
-  with_server(() => {
-    expect is_ack(ask("ann", push(1, roster("h1", ["al"]))))
-    backup = back_up()
-    expect is_ack(ask("ann", push(2, roster("h2", ["bea"]))))
-    mark = mark_of(ask("bo", pull(0)))
-
-    restore(backup)
-    expect is_ack(ask("sue", push(1, answer("person:al", 1, [("age", "41")]))))
-    stale = frame(hello("bo", mark)) + frame(push(1, answer("person:al", 2, [("age", "14")])))
-    replies = bodies(write_bytes("stale", stale, 10s).bytes())
-    expect ask("sue", read_form("person:al")).contains(`"value":"41"`)
-    expect replies.size == 1 and is_error(replies[0], "history_changed")
-  })
-}
-
-// A history is a list of the steps that made its changes, so no two changes are alike.
-data Held { mark: Text, history: List<Int> }
-
-test "a tablet is welcomed just when the server has all of the history that it read" (seed: u64) {
-  with_server(() => {
-    expect is_ack(ask("ann", push(1, roster("h1", ["al"]))))
-    reads = [pull(0), pull(0, "person:al"), read_form("person:al"), list_conflicts()]
-    var rng = random.new(seed), history: List<Int> = [0], held = List<Held>()
-    var backups: List<(Backup, List<Int>)> = [(back_up(), copy history)]
-    for step in 1..=12 {
-      match rng.below(6) {
-        0 => backups.push((back_up(), copy history))
-        1 => {
-          (backup, saved) = backups[rng.below(backups.size)]
-          restore(backup)
-          history = saved
-        }
-        2 => restart_after_power_loss()
-        else => {
-          history.push(step)
-          expect is_ack(ask("ann", push(history.size, roster("h{step}", []))))
-        }
-      }
-
-      held.push(Held { mark: mark_of(ask("sue", reads[rng.below(reads.size)])), history })
-      for tablet in held {
-        expect is_welcomed("bo", tablet.mark) == history.starts_with(tablet.history)
-      }
-    }
-  })
-}
-
-test "marks last through restarts, and a restore stops just those whose history it lost" {
-  with_server(() => {
-    expect is_ack(ask("ann", push(1, roster("h1", ["al"]))))
-    a = mark_of(ask("bo", pull(0)))
-    backup = back_up()
-    expect is_ack(ask("ann", push(2, roster("h2", ["bea"]))))
-    expect is_welcomed("bo", a)
-    (b, c) = (mark_of(ask("bo", pull(1))), mark_of(ask("sue", list_conflicts())))
-
-    scenarios.kill()
-    start([])
-    expect is_welcomed("bo", a) and is_welcomed("bo", b) and is_welcomed("sue", c)
-
-    restore(backup)
-    expect not is_welcomed("bo", b)
-    expect ask("cy", push(1, answer("person:al", 1, [("age", "41")]))).contains(`"version":2,`)
-    stale = frame(hello("bo", b)) + frame(push(1, answer("person:al", 2, [("age", "14")])))
-    replies = last_words("stale", stale)
-    expect replies.size == 1 and is_error(replies[0], "history_changed")
-    expect not is_welcomed("sue", c)
-    expect unmarked(ask("sue", read_form("person:al")))
-      == `{"type":"form","version":2,"household":"h1","questions":[{"question":"age",`
-        + `"is_conflict":false,"answers":[{"value":"41","device":"cy","version":2}]}]}`
-
-    restart_after_power_loss()
-    expect not is_welcomed("bo", b) and not is_welcomed("bo", "nonsense")
-    expect is_error(told_to_stranger(hello("eve", b)), "bad_token")
-    expect send("bo", hello("bo", a))
-      == `{"type":"welcome","device":"bo","role":"enumerator","acked":0}`
-    expect send("bo", push(1, answer("person:al", 0, [("age", "14")]))).contains(`"version":3,`)
-    expect items(send("bo", read_form("person:al")), "questions") == [
-      `{"question":"age","is_conflict":true,"answers":[{"value":"41","device":"cy","version":2},`
-        + `{"value":"14","device":"bo","version":3}]}`,
-    ]
-  })
-}
-
-test "the mark of an empty census is always good, and a text that's nearly a mark never is" {
-  with_server(() => {
-    empty = mark_of(ask("bo", pull(0)))
-    expect is_ack(ask("ann", push(1, roster("h1", ["al"]))))
-    mark = mark_of(ask("bo", pull(0)))
-    expect is_welcomed("bo", empty) and is_welcomed("bo", mark)
-
-    rest = mark[1..]
-    for text in [
-      "",
-      "0",
-      "1",
-      "1-",
-      "é",
-      "1".repeat(900),
-      mark[..mark.size - 1],
-      mark.upper_ascii(),
-    ] {
-      expect not is_welcomed("bo", text)
-    }
-
-    for version in ["", "0", "2", "01", "+1", "-1", " 1", "{Int.max_value()}", "9".repeat(20)] {
-      expect not is_welcomed("bo", version + rest)
-    }
-
-    expect not is_welcomed("bo", mark + "0")
-  })
-}
-
-test "a page's mark stands for the history up to its `through`, and no further" {
-  with_server(() => {
-    large = List.filled_by<(Text, Text)>(200, i => ("q{i}", "x".repeat(1_000)))
-    expect is_ack(ask("ann", push(1, answer("person:al", 0, large))))
-    backup = back_up()
-    expect is_ack(ask("ann", push(2, answer("person:al", 0, [("age", "9")]))))
-    page = ask("bo", pull(0, each<Text?>(none, "person:al")))
-    expect page.contains(`"through":1,`) and page.contains(`"more":true`)
-
-    restore(backup)
-    expect is_welcomed("bo", mark_of(page))
-  })
-}
-
-test "a tablet that starts afresh as PROTOCOL.md says loses no work, and overwrites no answer" {
-  with_server(() => {
-    expect is_ack(ask("bo", push(1, roster("h1", ["al"]))))
-    backup = back_up()
-    expect is_ack(ask("bo", push(2, roster("h2", ["bea"]))))
-    mark = mark_of(ask("bo", pull(0)))
-
-    restore(backup)
-    expect is_ack(ask("ann", push(1, answer("person:al", 1, [("age", "41")]))))
-    expect not is_welcomed("bo", mark)
-
-    // Bo's second change was lost, and his third, an age with base 2, was never sent.
-    expect connect("bo") == 1
-    expect versions(send("bo", pull(0))) == [1, 2]
-    expect is_ack(send("bo", push(2, roster("h2", ["bea"]))))
-    expect outcome(send("bo", push(3, answer("person:al", 0, [("age", "14")]))))
-      == `{"type":"answered","replaced":{},"conflicts":["age"]}`
-    expect is_welcomed("bo", mark_of(send("bo", pull(2))))
-  })
-}
-
-// ## Older data
-
-// The files of a server that had no marks and no count of vacant households. Ann listed Bea and Al
-// in h1, moved them both to h2, answered two questions about Al, and listed him again in h3.
-const old_data = embed "../test/old-data/"
-
-// The files of a server that had both, but no merges. They hold nine changes, which leave four
-// people in four households, and Al's age in conflict.
-const data_before_merges = embed "../test/data-before-merges/"
-
-// The files of a server that had merges, but no areas. They hold those nine changes, and then
-// versions 10 to 27 of the test in which merged ids stay one person.
-const data_before_areas = embed "../test/data-before-areas/"
-
-fn old_backup() -> Backup { backup_of(old_data) }
-
-fn backup_of(folder: [(Str, [u8])]) -> Backup {
-  var files = Map.of(folder, ((name, contents)) => ("data/{name}", copy contents))
-  files["devices.txt"] = copy device_list.bytes
-  Backup { files }
-}
-
-test "data from an older server opens, and takes new changes" {
-  with_server(() => {
-    restore(old_backup())
-    expect ask("ann", push(5, roster("h1", ["cy"])))
-      .starts_with(`{"type":"ack","seq":5,"version":5,`)
-    restart_after_power_loss()
-    expect versions(ask("bo", pull(0))) == [1, 2, 3, 4, 5]
-  })
-}
-
-test "older data gives the same marks however often it's restored, and whatever fails as it opens" {
-  set_time_limit(120s)
-  with_server(() => {
-    restore(old_backup())
-    mark = mark_of(ask("bo", pull(0)))
-
-    // Tablets hold such marks, so the way that an entry is hashed must never change.
-    expect mark == "4-57ea64a943ea38353729f9f21892422e608f7986ec6c8ae7fe58f729702f3f37"
-    expect is_ack(ask("ann", push(5, roster("h1", ["cy"]))))
-    later = mark_of(ask("bo", pull(0)))
-    expect is_welcomed("bo", mark)
-
-    put_back(old_backup())
-    simulate(() => start([]))
-    restart_after_power_loss()
-    expect is_welcomed("bo", mark) and not is_welcomed("bo", later)
-  })
-}
-
-test "older data's vacant households are counted, whatever fails as it opens" {
-  set_time_limit(120s)
-  with_server(() => {
-    put_back(old_backup())
-    simulate(() => start([]))
-    restart_after_power_loss()
-    expect [totals(), totals("h1"), totals("h2")] == [(3, 2, 2), (1, 1, 0), (1, 0, 2)]
-    expect is_ack(ask("ann", push(5, split("h2", "h3", ["al"]))))
-    expect totals() == (3, 1, 2)
-  })
-}
-
-test "data that's up to date opens on a full disk" {
-  with_server(() => {
-    restore(old_backup())
-    mark = mark_of(ask("bo", pull(0)))
-    send_sigterm()
-    set_disk_fault(:full, optional: true)
-    start([])
-    expect is_welcomed("bo", mark) and totals() == (3, 2, 2)
-  })
-}
-
-test "marks and acknowledgments from before merges stay good" {
-  with_server(() => {
-    restore(backup_of(data_before_merges))
-    for _ in 0..2 {
-      expect is_welcomed("bo", "9-e0bc86ad37a4ffaceaa2465b61b5f746bb1bca4b3f775558cfd3e6d8262a1fac")
-      expect ask("cy", push(3, split("n/h1", "n/h2", ["eli"])))
-        == `{"type":"ack","seq":3,"version":5,"outcome":{"type":"moved"}}`
-      expect items(ask("bo", pull(0)), "deltas")[..9].map(delta => outcome(delta)) == [
-        `{"type":"listed","added":["al"],"elsewhere":[]}`,
-        `{"type":"answered","replaced":{},"conflicts":[]}`,
-        `{"type":"answered","replaced":{},"conflicts":["age"]}`,
-        `{"type":"listed","added":["dee","eli"],"elsewhere":[]}`,
-        `{"type":"moved"}`,
-        rejected("not_an_occupant"),
-        `{"type":"listed","added":[],"elsewhere":[{"person":"eli","household":"n/h2"}]}`,
-        `{"type":"moved"}`,
-        `{"type":"listed","added":["fay"],"elsewhere":[]}`,
-      ]
-      expect versions(ask("bo", pull(0, "person:eli"))) == [4, 5, 8]
-
-      expect is_ack(ask("ann", push(2, split("h1", "h2", ["al"]))))
-      restart_after_power_loss()
-    }
-  })
-}
-
-test "marks, acknowledgments and pulls from before areas stay good" {
-  with_server(() => {
-    restore(backup_of(data_before_areas))
-    for _ in 0..2 {
-      expect is_welcomed(
-        "bo",
-        "27-76d623c968fc3d12d9971ebba9224511c2f91872fe30540775bdd6c7c1799412",
-      )
-      expect ask("sue", push(2, merge("gus2", "gus")))
-        == `{"type":"ack","seq":2,"version":16,"outcome":` + gus_merged + "}"
-
-      // This is the hash of that server's own reply.
-      expect codec.hex(sha256.sha256(ask("bo", pull(0))))
-        == "14b3fc0b74b26f6bfb9196ab2002a8cdf279d960aaf9ad65ad6bf9bbabc40526"
-      expect_one_gus()
-      restart_after_power_loss()
-    }
-  })
-}
 
 // ## Merging
 
@@ -316,11 +44,6 @@ fn with_duplicate(scenario: fn()) {
     scenario()
   })
 }
-
-const gus_merged = `{"type":"merged","retired":"gus2","kept":"gus","left":"s/h2","answers":{`
-  + `"age":[{"value":"31","device":"bo","version":13}],`
-  + `"born":[{"value":"leeds","device":"bo","version":13}],`
-  + `"job":[{"value":"smith","device":"bo","version":13}]},"conflicts":["age"]}`
 
 test "merged ids stay one person, whatever tablets send under either, and through a second merge" {
   with_duplicate(() => {
@@ -371,29 +94,6 @@ test "merged ids stay one person, whatever tablets send under either, and throug
     start([])
     expect_one_gus()
   })
-}
-
-fn expect_one_gus() {
-  expect answers_on("person:gus3")
-    == ["age: cy=32", "born? bo=leeds cy=york", "job? ann=smith bo=baker"]
-  kept = ask("bo", read_form("person:gus3"))
-  expect kept.contains(`"household":"n/h2","questions":`)
-  for form in ["person:gus", "person:gus2"] {
-    expect ask("bo", read_form(form))
-      == kept.replace(`"questions":`, `"merged_into":"gus3","questions":`)
-  }
-
-  expect totals() == (7, 2, 6)
-  listed = json.parse(ask("sue", list_conflicts()))
-  expect listed.at("conflicts")
-      .items()
-      .map(item => "{item.at("form").text()} {item.at("question").text()}")
-    == ["person:al age", "person:gus3 born", "person:gus3 job"]
-
-  expect history_of("person:gus") == [10, 11, 16, 20, 21, 22, 23, 24, 25, 27]
-  expect history_of("person:gus2") == [12, 13, 16]
-  expect history_of("person:gus3") == [26, 27]
-  expect history_of("household:s/h2") == [12, 16, 18, 19]
 }
 
 test "the duplicate may have 1,000 answers, and the kept person any number" {
@@ -504,8 +204,6 @@ test "whatever fails, a merge is whole or absent, and a resend finishes the job"
 
 // ## Areas
 
-const south: List<Int> = [10, 11, 12, 13, 16, 18, 19, 20, 21, 22, 23, 24, 25, 27]
-
 test "an area has just its own changes, from those that an older server saved too" {
   with_server(() => {
     restore(backup_of(data_before_areas))
@@ -521,17 +219,6 @@ test "an area has just its own changes, from those that an older server saved to
     expect area("n/h2") == ([5, 8, 26, 27], 41) and area("w/", 38) == ([39, 41], 41)
     expect unmarked(ask("ann", pull(0, prefix: "x/")))
       == `{"type":"deltas","deltas":[],"through":41,"more":false}`
-  })
-}
-
-test "older data's areas are the same, whatever fails as it opens" {
-  set_time_limit(120s)
-  with_server(() => {
-    put_back(backup_of(data_before_areas))
-    simulate(() => start([]))
-    restart_after_power_loss()
-    _ = upload("bo", answer("person:hal", 0, [("age", "5")]))
-    expect area("s/") == (south + [28], 28)
   })
 }
 
