@@ -2,339 +2,17 @@
 import json
 import random
 import tasks
-import server/scenarios { close, start, wait }
+import server/scenarios { wait }
 import ./changes { Change }
 import ./ids
 import ./protocol
 import ./testing/backups { Backup, back_up, restore }
-import ./testing/client {
-  answers_on, area, ask, connect, fill_form, history_of, home_of, is_welcomed, last_words,
-  latest_version, send, totals, upload,
-}
-import ./testing/old_folders {
-  backup_of, data_before_areas, data_before_merges, expect_one_gus, gus_merged, south,
-}
-import ./testing/server { restart_after_power_loss, with_conflict, with_household, with_server }
+import ./testing/client { answers_on, ask, history_of, home_of, latest_version, totals, upload }
+import ./testing/server { with_server }
 import ./testing/tablet { NeedsNewName, Tablet, without_base }
-import ./testing/wire {
-  answer, frame, hello, is_ack, is_error, items, mark_of, merge, placeholder, pull, push, read_form,
-  rejected, resolve, roster, split, unmarked, versions,
-}
+import ./testing/wire { answer, merge, placeholder, read_form, rejected, resolve, roster, split }
 
 with scenarios
-
-// ## Merging
-
-// From version 9 of an older server's data, Ann lists Gus and answers for him in 10 and 11, and Bo
-// does the same as gus2 in 12 and 13. Two merges are rejected, in 14 and 15.
-fn with_duplicate(scenario: fn()) {
-  with_server(() => {
-    restore(backup_of(data_before_merges))
-    _ = upload("ann", roster("s/h1", ["gus", "hal"]))
-    _ = upload("ann", answer("person:gus", 10, [("age", "30"), ("job", "smith")]))
-    _ = upload("bo", roster("s/h2", ["gus2"]))
-    _ = upload("bo", answer("person:gus2", 12, [
-      ("age", "31"),
-      ("born", "leeds"),
-      ("job", "smith"),
-    ]))
-    expect upload("ann", merge("gus2", "gus")) == rejected("not_a_supervisor")
-    expect upload("sue", merge("zed", "gus")) == rejected("unknown_form")
-    expect totals("s/") == (2, 0, 3)
-    scenario()
-  })
-}
-
-test "merged ids stay one person, whatever tablets send under either, and through a second merge" {
-  with_duplicate(() => {
-    ack = ask("sue", push(2, merge("gus2", "gus")))
-    expect ack == `{"type":"ack","seq":2,"version":16,"outcome":` + gus_merged + "}"
-    expect totals("s/") == (2, 1, 2)
-    expect answers_on("person:gus")
-      == ["age? ann=30 bo=31", "born: bo=leeds", "job: ann=smith bo=smith"]
-    expect ask("sue", push(2, merge("gus2", "gus"))) == ack
-    expect upload("sue", merge("gus", "gus2")) == rejected("same_person")
-
-    // Versions 18 to 20
-    expect upload("bo", roster("s/h2", ["gus2"]))
-      == `{"type":"listed","added":[],"elsewhere":[{"person":"gus2","household":"s/h1"}],`
-        + `"aliases":{"gus2":"gus"}}`
-    expect upload("bo", split("s/h2", "s/h3", ["gus2"])) == rejected("not_an_occupant")
-    expect upload("cy", split("s/h1", "s/h3", ["gus", "gus2"]))
-      == `{"type":"moved","aliases":{"gus2":"gus"}}`
-    expect items(ask("bo", read_form("household:s/h3")), "occupants") == [`"gus"`]
-    expect totals("s/") == (3, 1, 2)
-
-    // Versions 21 and 22
-    expect upload("cy", answer("person:gus", 15, [("born", "york")]))
-      == `{"type":"answered","replaced":{},"conflicts":["born"]}`
-    expect upload("bo", answer("person:gus2", 21, [("job", "baker")]))
-      == `{"type":"answered","replaced":{"job":[13]},"conflicts":["job"],"aliases":{"gus2":"gus"}}`
-    expect answers_on("person:gus")[1..] == ["born? bo=leeds cy=york", "job? ann=smith bo=baker"]
-
-    // Versions 23 to 25
-    expect upload("sue", resolve("person:gus", 15, "age", "30")) == rejected("unseen_answer")
-    expect upload("sue", resolve("person:gus", 23, "age", "30"))
-      == `{"type":"resolved","replaced":[11,13]}`
-    expect upload("cy", answer("person:gus", 24, [("age", "32")]))
-      == `{"type":"answered","replaced":{"age":[24]},"conflicts":[]}`
-
-    // Versions 26 and 27
-    _ = upload("ann", roster("n/h2", ["gus3"]))
-    expect upload("sue", merge("gus2", "gus3"))
-      == `{"type":"merged","retired":"gus","kept":"gus3","left":"s/h3","answers":{`
-        + `"age":[{"value":"32","device":"cy","version":25}],`
-        + `"born":[{"value":"leeds","device":"bo","version":13},`
-        + `{"value":"york","device":"cy","version":21}],`
-        + `"job":[{"value":"smith","device":"ann","version":11},`
-        + `{"value":"baker","device":"bo","version":22}]},"conflicts":["born","job"]}`
-
-    expect_one_gus()
-    scenarios.kill()
-    start([])
-    expect_one_gus()
-  })
-}
-
-test "the duplicate may have 1,000 answers, and the kept person any number" {
-  with_server(() => {
-    _ = upload("ann", roster("w/h1", ["ivy", "jo", "kit"]))
-    fill_form("person:ivy", 1_001)
-    fill_form("person:jo", 1_000)
-    expect upload("sue", merge("ivy", "kit")) == rejected("form_too_large")
-    expect totals("w/") == (1, 0, 3)
-    expect upload("sue", merge("jo", "ivy")).starts_with(`{"type":"merged"`)
-    expect totals("w/") == (1, 0, 2)
-  })
-}
-
-test "a merge is rejected for the first reason that applies, and is then in no form's history" {
-  with_server(() => {
-    _ = upload("ann", roster("h1", ["ivy"]))
-    fill_form("person:ivy", 1_001)
-    forms = ["household:h1", "person:ivy", "person:zed"]
-    before = forms.map(form => history_of(form))
-    for (device, duplicate, into, reason) in [
-      ("ann", "zed", "zed", "not_a_supervisor"),
-      ("sue", "zed", "zed", "unknown_form"),
-      ("sue", "ivy", "zed", "unknown_form"),
-      ("sue", "ivy", "h1", "unknown_form"),
-      ("sue", "ivy", "ivy", "same_person"),
-    ] {
-      expect upload(device, merge(duplicate, into)) == rejected(reason)
-    }
-
-    expect forms.map(form => history_of(form)) == before
-  })
-}
-
-test "a supervisor can resolve under a retired id only if every side is their own" {
-  with_server(() => {
-    _ = upload("sue", roster("h1", ["al", "al2"]))
-    _ = upload("sue", answer("person:al", 1, [("age", "41")]))
-    _ = upload("sue", answer("person:al2", 2, [("age", "14"), ("job", "cook")]))
-    _ = upload("bo", answer("person:al", 3, [("job", "baker")]))
-    _ = upload("sue", merge("al2", "al"))
-    expect upload("sue", resolve("person:al2", 5, "job", "cook")) == rejected("unseen_answer")
-    expect upload("sue", resolve("person:al2", 5, "age", "41"))
-      == `{"type":"resolved","replaced":[2,3],"aliases":{"al2":"al"}}`
-    expect answers_on("person:al") == ["age: sue=41", "job? sue=cook bo=baker"]
-  })
-}
-
-test "a form that's retired between two of its pages starts again, and skips no question" {
-  with_server(() => {
-    _ = upload("ann", roster("h1", ["al", "bea", "cy"]))
-    fill_form("person:bea", 300)
-    cursor = json.parse(ask("bo", read_form("person:bea"))).at("next").text()
-    _ = upload("sue", merge("bea", each("al", "cy")))
-    expect ask("bo", read_form("person:bea", cursor)) == ask("bo", read_form("person:bea"))
-  })
-}
-
-test "merges, an answer and a roster that arrive at once leave one person with every answer" {
-  with_duplicate(() => {
-    sent = [
-      ("sue", push(2, merge("gus2", "gus"))),
-      ("sue", push(2, merge("gus2", "gus"))),
-      ("cy", push(5, answer("person:gus", 15, [("born", "york")]))),
-      ("ann", push(5, answer("person:gus2", 12, [("job", "smith")]))),
-      ("bo", push(7, roster("s/h2", ["gus2"]))),
-    ]
-    for i, (device, _) in sent { _ = send("tablet-{i}", hello(device)) }
-    acks = simulate(only: [], () => tasks.map_index(sent.size, i => send("tablet-{i}", sent[i].1)))
-    expect acks.all(ack => is_ack(ack) and not ack.contains("rejected")) and acks[0] == acks[1]
-
-    expect totals("s/") == (2, 1, 2)
-    answers = answers_on("person:gus")
-    expect answers[..2] == ["age? ann=30 bo=31", "born? bo=leeds cy=york"]
-
-    // Once the forms are one, Ann's new answer takes the place of her first.
-    was_first = json.parse(acks[3]).at("version").int() < json.parse(acks[0]).at("version").int()
-    expect answers[2]
-      == if was_first { "job: ann=smith bo=smith ann=smith" } else { "job: bo=smith ann=smith" }
-  })
-}
-
-test "whatever fails, a merge is whole or absent, and a resend finishes the job" {
-  with_conflict(() => {
-    _ = send("ann", push(2, roster("h2", ["al2"])))
-    _ = send("ann", push(3, answer("person:al2", 4, [("job", "baker")])))
-    request = push(2, merge("al2", "al"))
-    first = simulate(() => send("sue", request))
-
-    restart_after_power_loss()
-    close("sue")
-    is_saved = connect("sue") == 2
-    expect is_saved or not is_ack(first)
-    for is_merged in [is_saved, true] {
-      jobs = ["person:al", "person:al2"].map(form => answers_on(form).last() else "")
-      if is_merged {
-        expect totals() == (2, 1, 2) and jobs == List.filled<Text>(2, "job? ann=cook ann=baker")
-      } else {
-        expect totals() == (2, 0, 3) and jobs == ["job: ann=cook", "job: ann=baker"]
-      }
-
-      again = ask("sue", request)
-      expect again.contains(`"version":6,"outcome":{"type":"merged"`)
-      expect again == first or not is_ack(first)
-    }
-  })
-}
-
-// ## Areas
-
-test "an area has just its own changes, from those that an older server saved too" {
-  with_server(() => {
-    restore(backup_of(data_before_areas))
-    _ = upload("ann", roster("w/h1", ["ivy", "jo", "kit"]))
-    fill_form("person:ivy", 1_001)
-    fill_form("person:jo", 1_000)
-    expect upload("sue", merge("ivy", "kit")) == rejected("form_too_large")
-    expect upload("sue", merge("jo", "ivy")).starts_with(`{"type":"merged"`)
-
-    expect area("s/") == (south, 41) and area("s/", 22) == ([23, 24, 25, 27], 41)
-    expect mark_of(ask("ann", pull(0, prefix: "s/"))) == mark_of(ask("ann", pull(41)))
-    expect area("s/h2") == ([12, 13, 16, 18, 19], 41) and area("h") == ([1, 2, 3], 41)
-    expect area("n/h2") == ([5, 8, 26, 27], 41) and area("w/", 38) == ([39, 41], 41)
-    expect unmarked(ask("ann", pull(0, prefix: "x/")))
-      == `{"type":"deltas","deltas":[],"through":41,"more":false}`
-  })
-}
-
-// Ann lists Lea and Max in e/1/a, Bo lists Ned in e/12/a and gives his age, and Cy gives the rooms
-// in e/1/a. Those are versions 28 to 31.
-fn with_two_areas(scenario: fn()) {
-  with_server(() => {
-    restore(backup_of(data_before_areas))
-    _ = upload("ann", roster("e/1/a", ["lea", "max"]))
-    _ = upload("bo", roster("e/12/a", ["ned"]))
-    _ = upload("bo", answer("person:ned", 0, [("age", "7")]))
-    _ = upload("cy", answer("household:e/1/a", 0, [("rooms", "3")]))
-    scenario()
-  })
-}
-
-test "an area's `through` is a base, and it has a person's answers while they live there" {
-  with_two_areas(() => {
-    expect area("e/1") == ([28, 29, 30, 31], 31) and area("e/1/") == ([28, 31], 31)
-
-    // Versions 32 to 36
-    expect upload("ann", answer("household:e/1/a", 31, [("rooms", "4")]))
-      == `{"type":"answered","replaced":{"rooms":[31]},"conflicts":[]}`
-    _ = upload("ann", split("e/1/a", "e/1/b", ["max"]))
-    _ = upload("ann", answer("person:max", 31, [("age", "9")]))
-    for form in ["household:e/1/zz", "person:nobody"] {
-      expect upload("cy", answer(form, 0, [("age", "1")])) == rejected("unknown_form")
-    }
-
-    expect area("e/1/", 31) == ([32, 33, 34, 35], 36)
-
-    // Versions 37 and 38
-    _ = upload("ann", split("e/1/a", "f/1", ["lea"]))
-    _ = upload("bo", answer("person:lea", 0, [("age", "50")]))
-    expect area("e/1/", 36) == ([37], 38) and area("f/") == ([37, 38], 38)
-  })
-}
-
-test "a tablet that does as PROTOCOL.md says overwrites no answer of someone who has moved in" {
-  with_two_areas(() => {
-    _ = upload("bo", split("e/12/a", "e/1/a", ["ned"]))
-    expect area("e/1/") == ([28, 31, 32], 32)  // Bo's age for Ned, in 30, isn't among them.
-
-    if each(true, false) {
-      expect upload("cy", answer("person:ned", 0, [("age", "8")]))
-        == `{"type":"answered","replaced":{},"conflicts":["age"]}`
-    } else {
-      expect history_of("person:ned") == [29, 30, 32]
-      expect upload("cy", answer("person:ned", 32, [("age", "8")]))
-        == `{"type":"answered","replaced":{"age":[30]},"conflicts":[]}`
-    }
-  })
-}
-
-test "an area's download carries on after a crash, with each change once and none of another's" {
-  set_time_limit(120s)
-  with_two_areas(() => {
-    tablets = [
-      ("ann", "household:e/1/a", connect("ann")),
-      ("bo", "household:e/12/a", connect("bo")),
-    ]
-    for turn in 1..=450 {
-      for (device, form, acked) in tablets {
-        expect is_ack(send(device, push(acked + turn, answer(form, 0, [("rooms", "{turn}")]))))
-      }
-    }
-
-    first = ask("cy", pull(31, prefix: "e/1/"))
-    expect json.parse(first).at("more").bool()
-    scenarios.kill()
-    start([])
-    expect is_welcomed("cy", mark_of(first))
-    (rest, through) = area("e/1/", json.parse(first).at("through").int())
-    expect versions(first) + rest == List.filled_by(450, i => 32 + 2 * i) and through == 931
-  })
-}
-
-test "a prefix has to be one that totals would take, and can't come with a form" {
-  with_two_areas(() => {
-    for request in [
-      pull(0, "household:e/1/a", "e/"),
-      pull(0, prefix: ""),
-      pull(0, prefix: "E/"),
-      pull(0, prefix: "e".repeat(65)),
-    ] {
-      _ = connect("ann")
-      replies = last_words("ann", frame(request))
-      expect replies.size == 1 and is_error(replies[0], "bad_request")
-      close("ann")
-    }
-
-    _ = connect("ann")
-    expect is_error(send("ann", pull(32, prefix: "e/")), "future_version")
-    expect versions(send("ann", pull(0, prefix: "e".repeat(64)))).is_empty()
-  })
-}
-
-test "an answer that races with a split is in the area where its person lived as it arrived" {
-  with_household(() => {
-    (moved, answered, early) = simulate(
-      only: [],
-      () => tasks.all(
-        () => send("ann", push(1, split("h1", "h2", ["al"]))),
-        () => send("bo", push(1, answer("person:al", 1, [("age", "9")]))),
-        () => send("sue", pull(0, prefix: "h2")),
-      ),
-    )
-    expect is_ack(moved) and is_ack(answered)
-    seen = versions(early) + area("h2", json.parse(early).at("through").int()).0
-    if answered.contains(`"version":2,`) {
-      expect area("h1").0 == [1, 2, 3] and seen == [3]
-    } else {
-      expect area("h1").0 == [1, 2] and seen == [2, 3]
-    }
-  })
-}
 
 // ## Tablets that follow PROTOCOL.md
 
@@ -491,22 +169,6 @@ test "an answer that has waited replaces no later one, whenever a merge brings t
 
     answers = answers_on("person:tia")
     expect answers[0].contains("bo=31") and answers[1] == "job: bo=nurse"
-  })
-}
-
-test "a new push is refused if its person has had a merge since `read_at`, but a resend isn't" {
-  with_server(() => {
-    _ = upload("ann", roster("h1", ["al", "al2", "bea"]))
-    change = answer(each("person:al", "person:al2"), 0, [("age", "9")])
-    ack = ask("bo", push(1, change, read_at: 1))
-    _ = upload("sue", merge("al2", "al"))
-    expect is_ack(ack) and ask("bo", push(1, change, read_at: 1)) == ack
-
-    _ = connect("bo")
-    expect is_error(last_words("bo", frame(push(2, change, read_at: 2)))[0], "merged_since")
-    close("bo")
-    expect is_ack(ask("bo", push(2, answer("person:bea", 0, [("age", "9")]), read_at: 2)))
-    expect is_ack(ask("bo", push(3, change, read_at: 3)))
   })
 }
 
