@@ -98,7 +98,7 @@ Besides the parts that are named above:
 - That acknowledged changes survive a crash, a power failure or a disk fault, that reads show nothing that isn't on disk yet, and that replies are the same after a restart.
 - That marks stay good or bad through real restarts and restores, and that older data gets its marks, its count of vacant households and the right areas for its changes. test/old-data, test/data-before-merges and test/data-before-areas are folders that older servers wrote.
 - That a tablet which follows the outcomes, for the whole census, an area, a household or a person, ends up with what the server has, and that one which keeps to an area as PROTOCOL.md says overwrites nothing unseen. That a retired id's history ends with its merge, and that a rejected edit of one is in the kept id's.
-- That through restores and dropped signals, a tablet which follows PROTOCOL.md gets each of its well-formed changes into the history once, loses no answer or merge to the order of syncing, and overwrites nothing unseen. That's mostly the tablet's doing, and src/tablet.tests has the one that's tested.
+- That through restores and dropped signals, a tablet which follows PROTOCOL.md gets each of its well-formed changes into the history once, loses no answer or merge to the order of syncing, and overwrites nothing unseen. That's mostly the tablet's doing, and src/testing/tablet.tests has the one that's tested.
 - That the pages of a form or of the conflicts leave no question out.
 - That each read is answered by its own query, the size of a page, the codes of errors, and how much a change counts toward a quota.
 - Framing, JSON, that a repeated id counts once, timeouts, who gets into a full server, which device and role a token stands for, and that no token is sent, logged or saved.

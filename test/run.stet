@@ -1,5 +1,5 @@
 // Runs the built server on real sockets and a real disk. Tests of behavior, races and failures are
-// in src/main.tests.
+// in src/scenes/.
 //
 // This starts in an empty folder, with the program's path in PROGRAM and a free port in PORT.
 import exec

@@ -56,6 +56,13 @@ pub fn Tablet.base_for(self, person: Str) -> Version {
 // Plays a tablet that hasn't kept one of its acknowledged changes.
 pub fn Tablet.discard(edit self, seq: Int) { @log[seq - 1].change = placeholder }
 
+// Every delta that the server has, as a new tablet pulls them.
+pub fn whole_history() -> List<Delta> {
+  var reader = Tablet("cy")
+  reader.sync()
+  reader.deltas
+}
+
 // ## A sync
 
 // Returns whether the sync was finished before the signal dropped.
