@@ -9,7 +9,7 @@ import ../protocol
 import ../testing/backups { Backup, back_up, restore }
 import ../testing/client { ask }
 import ../testing/server { with_server }
-import ../testing/tablet { Tablet, whole_history, without_base }
+import ../testing/tablet { Tablet, steady_signal, whole_history, without_base }
 import ../testing/wire { answer, merge, placeholder, read_form, rejected, resolve, roster, split }
 
 with scenarios
@@ -145,9 +145,9 @@ fn work_through_restores(seed: u64) {
           restore(backups[rng.below(backups.size)])
         }
         1..=3 => workers[at].make_change("n{step}", edit rng)
-        4..=6 => workers[at].sync_within(rng.below(20))
+        4..=6 => workers[at].sync_within(rng.below(20))  // which often drops partway
         7 => workers[at].tablet.enter(slips[rng.below(slips.size)])
-        else => workers[at].sync_within(10_000)
+        else => workers[at].sync_within(steady_signal)
       }
     }
 
@@ -172,5 +172,9 @@ test "through any restores and drops, each change arrives once and overwrites no
 }
 
 test "an area's tablet that has started afresh overwrites nothing unseen outside its area" {
-  work_through_restores(16)
+  // A long search found this run. In it, Ann answers for someone outside her area, whom she had
+  // pulled while starting afresh, and would overwrite an answer if she gave her area's `through`.
+  // Any change to how a run draws its steps needs a new seed: have `Tablet.base_for` ignore the
+  // prefix, and take the one that then fails the test above.
+  work_through_restores(seed: 16)
 }

@@ -6,7 +6,7 @@ import ../protocol
 import ../testing/backups { Backup, back_up, restore }
 import ../testing/client { answers_on, ask, history_of, home_of, latest_version, totals, upload }
 import ../testing/server { with_server }
-import ../testing/tablet { NeedsNewName, Tablet, whole_history }
+import ../testing/tablet { NeedsNewName, Tablet, frames_to_first_ack, steady_signal, whole_history }
 import ../testing/wire { answer, merge, read_form, roster, split }
 
 with scenarios
@@ -25,7 +25,7 @@ fn with_correction(scenario: fn(edit Tablet, Backup, Backup)) {
     ann.enter(answer("person:pam", 0, [("age", "14")]))
     ann.sync()
     ann.enter(answer("person:pam", 4, [("age", "41")]))
-    expect not ann.sync_within(4)
+    expect not ann.sync_within(frames_to_first_ack)
     expect upload("sue", split("r/2", "r/1", ["rex"])) == `{"type":"moved"}`
     expect latest_version() == 6
     scenario(edit ann, older, back_up())
@@ -42,10 +42,11 @@ test "starting afresh brings back all of a tablet's changes, whatever it had pul
 }
 
 test "putting a wrong restore right repeats no change, wherever the signal dropped" {
-  frames = each(0..=30)
+  enough = 30  // frames for a whole sync, which is checked below
+  frames = each(0..=enough)
   with_correction((ann, older, newer) => {
     restore(older)
-    expect ann.sync_within(frames) or frames < 30
+    expect ann.sync_within(frames) or frames < enough
     restore(newer)
     if each(true, false) {
       ann.sync()
@@ -74,8 +75,10 @@ test "a tablet that hasn't kept a change brings back the rest, and repeats none"
 test "a wiped tablet that keeps its name doesn't take its new work for saved" {
   with_correction((_, _, _) => {
     var wiped = Tablet("ann")
+
+    // It makes fewer changes than the five that the server has from Ann, or more.
     for i in 0..each(1, 6) { wiped.enter(roster("s/{i}", [])) }
-    expect wiped.sync_within(100) fails NeedsNewName {}
+    expect wiped.sync_within(steady_signal) fails NeedsNewName {}
     expect latest_version() == 6
   })
 }
@@ -143,6 +146,7 @@ test "an answer that has waited replaces nobody else's, and doesn't go if it's a
 }
 
 test "an answer that has waited replaces no later one, whenever a merge brings the two together" {
+  // A request takes about 100 ms in a scene, so this lands the merge around each of Bo's.
   delay = 50ms * each(0..24)
   with_work_waiting(team => {
     team.ann.sync()
@@ -165,7 +169,9 @@ test "an answer that has waited stays out of date once the later one has been co
   with_work_waiting(team => {
     team.ann.sync()
     team.bo.enter(answer("person:uma", 0, [("age", "31")]))
-    expect not team.bo.sync_within(3)
+
+    // The server saves that answer, but its ack is lost, so the one that's waiting doesn't go yet.
+    expect not team.bo.sync_within(frames_to_first_ack - 1)
     _ = upload("cy", answer("person:uma", latest_version(), [("age", "32")]))
     team.bo.sync()
     expect answers_on("person:uma") == ["age: cy=32", "job: bo=nurse"]
@@ -174,7 +180,8 @@ test "an answer that has waited stays out of date once the later one has been co
 
 test "an answer that one folder accepted and another rejected goes once, wherever the signal drops" {
   set_time_limit(120s)
-  (frames, is_accepted_first) = (each(0..=24), each(true, false))
+  enough = 24  // frames for a whole sync, which is checked below
+  (frames, is_accepted_first) = (each(0..=enough), each(true, false))
   with_server(() => {
     var ann = Tablet("ann"), bo = Tablet("bo")
     empty = back_up()
@@ -192,7 +199,7 @@ test "an answer that one folder accepted and another rejected goes once, whereve
     if not is_accepted_first { ann.sync() }
     _ = bo.sync_within(frames)
     ann.sync()
-    if each(true, false) { expect bo.sync_within(frames) or frames < 24 }
+    if each(true, false) { expect bo.sync_within(frames) or frames < enough }
 
     restore(first)
     ann.sync()

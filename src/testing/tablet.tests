@@ -7,6 +7,10 @@ import ../ids { FormId, HouseholdId, QuestionId, Version }
 import ../protocol { Ack, Delta, Deltas, Form, Refusal, Reply }
 import ./wire { placeholder }
 
+// How much signal a sync has, in frames.
+pub const steady_signal = 10_000   // far more than any sync here takes
+pub const frames_to_first_ack = 4  // hello, welcome, push and ack
+
 data Kept {
   change: Text,
   ack: Ack? = none,
@@ -68,7 +72,10 @@ pub fn whole_history() -> List<Delta> {
 // Returns whether the sync was finished before the signal dropped.
 pub fn Tablet.sync_within(edit self, frames: Int) -> Bool {
   @signal = frames
-  for _ in 0..@log.size + 3 {  // Each malformed change costs a connection.
+
+  // Each malformed change costs a connection, and so may starting afresh, a `merged_since` and the
+  // sync itself.
+  for _ in 0..@log.size + 3 {
     if @signal == 0 { return false }
     is_done = @connect() catch SignalDropped(_) {
       scenarios.close(@connection())
@@ -82,7 +89,7 @@ pub fn Tablet.sync_within(edit self, frames: Int) -> Bool {
   panic("{@name}'s tablet is stuck")
 }
 
-pub fn Tablet.sync(edit self) { expect @sync_within(10_000) }
+pub fn Tablet.sync(edit self) { expect @sync_within(steady_signal) }
 
 // Returns false if it has to connect again.
 fn Tablet.connect(edit self) -> Bool {
