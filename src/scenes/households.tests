@@ -2,7 +2,7 @@
 import random
 import tasks
 import server/scenarios { close, write_bytes }
-import ../testing/client { area, ask, connect, history_of, send, totals, upload }
+import ../testing/client { area, ask, connect, history_of, home_of, send, totals, upload }
 import ../testing/server { restart_after_power_loss, with_household, with_server }
 import ../testing/wire {
   answer, bodies, counts, frame, is_ack, is_error, items, outcome, pull, push, read_form,
@@ -27,6 +27,21 @@ test "of two splits that take the same person at once, one happens and the other
     expect [outcome(acks.0), outcome(acks.1)].sorted()
       == [`{"type":"moved"}`, rejected("not_an_occupant")]
     expect [totals(), totals("h1")] == [(2, 0, 3), (1, 0, 1)]
+  })
+}
+
+test "a stale split reverses a supervisor's undoing, and still counts everyone once" {
+  with_server(() => {
+    _ = upload("ann", roster("u/1", ["abe", "bel", "cal"]))
+    for (device, from, into) in [
+      ("ann", "u/1", "u/2"),
+      ("sue", "u/2", "u/1"),
+      ("bo", "u/1", "u/3"),
+    ] {
+      expect upload(device, split(from, into, ["cal"])) == `{"type":"moved"}`
+    }
+
+    expect home_of("cal") == "u/3" and totals("u/") == (3, 1, 3)
   })
 }
 

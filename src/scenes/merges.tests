@@ -4,13 +4,13 @@ import tasks
 import server/scenarios { close, start }
 import ../testing/backups { restore }
 import ../testing/client {
-  answers_on, ask, connect, fill_form, history_of, last_words, send, totals, upload,
+  answers_on, ask, connect, fill_form, history_of, last_words, latest_version, send, totals, upload,
 }
 import ../testing/old_folders { backup_of, data_before_merges, expect_one_gus, gus_merged }
 import ../testing/server { restart_after_power_loss, with_conflict, with_server }
 import ../testing/wire {
-  answer, frame, hello, is_ack, is_error, items, merge, push, read_form, rejected, resolve, roster,
-  split,
+  answer, frame, hello, is_ack, is_error, items, merge, outcome, pull, push, read_form, rejected,
+  resolve, roster, split, versions,
 }
 
 with scenarios
@@ -95,6 +95,18 @@ test "the duplicate may have 1,000 answers, and the kept person any number" {
     expect totals("w/") == (1, 0, 3)
     expect upload("sue", merge("jo", "ivy")).starts_with(`{"type":"merged"`)
     expect totals("w/") == (1, 0, 2)
+  })
+}
+
+test "two ids that each have over 1,000 answers can't be merged either way" {
+  with_server(() => {
+    _ = upload("ann", roster("u/1", ["abe", "bel"]))
+    for form in ["person:abe", "person:bel"] { fill_form(form, 1_001) }
+    for pair in [merge("abe", "bel"), merge("bel", "abe")] {
+      expect upload("sue", pair) == rejected("form_too_large")
+    }
+
+    expect latest_version() == 15 and totals("u/") == (1, 0, 2)
   })
 }
 
@@ -205,5 +217,24 @@ test "a new push is refused if its person has had a merge since `read_at`, but a
     close("bo")
     expect is_ack(ask("bo", push(2, answer("person:bea", 0, [("age", "9")]), read_at: 2)))
     expect is_ack(ask("bo", push(3, change, read_at: 3)))
+  })
+}
+
+test "`read_at` isn't saved, is no bar to a household's form, and is checked for a resolution" {
+  with_server(() => {
+    _ = upload("ann", roster("r/1", ["pam", "pam2"]))
+    _ = upload("sue", merge("pam2", "pam"))
+    ack = ask("bo", push(1, answer("household:r/1", 0, [("rooms", "2")]), read_at: 0))
+    expect outcome(ack) == `{"type":"answered","replaced":{},"conflicts":[]}`
+    deltas = ask("bo", pull(2))
+    expect versions(deltas) == [3] and not deltas.contains("read_at")
+
+    ruling = resolve("person:pam", 0, "age", "41")
+    _ = connect("sue")
+    expect is_error(last_words("sue", frame(push(2, ruling, read_at: 0)))[0], "merged_since")
+    close("sue")
+    expect connect("sue") == 1
+    expect outcome(send("sue", push(2, ruling))) == rejected("no_conflict")
+      and latest_version() == 4
   })
 }

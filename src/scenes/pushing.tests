@@ -1,11 +1,11 @@
 // Each of a device's changes is taken once and in order, whatever kind it is.
 import tasks
 import server/scenarios { close, set_disk_fault, write_bytes }
-import ../testing/client { connect, last_words, send }
+import ../testing/client { ask, connect, last_words, latest_version, send, upload }
 import ../testing/server { restart_after_power_loss, with_arguments, with_household, with_server }
 import ../testing/wire {
-  answer, bodies, frame, hello, is_ack, is_error, merge, outcome, placeholder, push, read_totals,
-  rejected, roster, split,
+  answer, bodies, frame, hello, is_ack, is_error, items, merge, outcome, placeholder, pull, push,
+  read_form, read_totals, rejected, roster, split,
 }
 
 with scenarios
@@ -23,6 +23,15 @@ test "a change is acknowledged once, and the same way after a power failure" {
     expect connect("ann") == 1
     expect send("ann", request) == ack
     expect send("ann", push(2, roster("h2", []))).contains(`"version":2,`)
+  })
+}
+
+test "a resend may have its people in another order, and the delta keeps the first" {
+  with_server(() => {
+    ack = ask("ann", push(1, roster("u/1", ["abe", "bel", "cal"])))
+    expect is_ack(ack) and ask("ann", push(1, roster("u/1", ["cal", "abe", "bel"]))) == ack
+    deltas = items(ask("bo", pull(0)), "deltas")
+    expect deltas.size == 1 and deltas[0].contains(`"people":["abe","bel","cal"]`)
   })
 }
 
@@ -67,6 +76,26 @@ test "a push that's refused saves nothing, and nor do those behind it" {
       close("ann")
       expect connect("ann") == 1
     }
+  })
+}
+
+test "malformed JSON uses up no seq, and a placeholder in its place makes no household" {
+  with_server(() => {
+    _ = upload("ann", roster("u/1", ["abe"]))
+    for change in [
+      `{"type":"answer","form":"person:abe","base":0,"answers":{"age":"1","age":"2"}}`,
+      `{"type":"answer","form":"person:abe","base":0,"answers":{"age":1}}`,
+      `{"type":"roster","household":"u/4","people":[],"note":"x"}`,
+    ] {
+      expect connect("cy") == 0
+      replies = last_words("cy", frame(push(1, change)))
+      expect replies.size == 1 and is_error(replies[0], "bad_request")
+      close("cy")
+    }
+
+    expect connect("cy") == 0
+    expect upload("cy", placeholder) == rejected("nothing_to_move") and latest_version() == 2
+    expect is_error(ask("cy", read_form("household:-")), "unknown_form")
   })
 }
 
