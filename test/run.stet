@@ -8,15 +8,23 @@ import json
 import net
 import settings
 
+// PROTOCOL.md's limits
+const max_request_size = 1 << 20
+const max_occupants = 10_000
+const max_answers = 200
+const max_value_size = 1_024
+const max_merged_answers = 1_000
+
+const family: List<Text> = ["al", "bea", "cy"]
 const tablet_count = 100
 const supervisor_count = 100  // besides Sue
 
-type Client { socket: net.Conn, unread: List<u8> = [] }
+type Client { device: Text, socket: net.Conn, unread: List<u8> = [] }
 
 fn token(device: Str) -> Text { "{device}-0123456789abcdef" }
 
 fn Client.new(port: net.Port, device: Str) -> Client {
-  var client = Client { socket: net.connect("127.0.0.1", port) }
+  var client = Client { device, socket: net.connect("127.0.0.1", port) }
   client.ask(`{"type":"hello","token":"` + token(device) + `"}`, `"type":"welcome"`)
   client
 }
@@ -42,8 +50,9 @@ fn Client.ask(edit self, request: Str, expected: Str) {
   if not reply.contains(expected) { panic("expected {expected} in {reply.first_bytes(300)}") }
 }
 
-// Pulls the whole census or an area, and checks how many deltas arrive.
-fn Client.pull_all(edit self, expected: Int, prefix: Text? = none) {
+// Pulls the whole census or an area, and checks that it has as many deltas as were pushed.
+fn Client.pull_all(edit self, ledger: Ledger, prefix: Text? = none) {
+  expected = if prefix is some(area) { ledger.in_area.get(area) else 0 } else { ledger.total() }
   var since = 0, received = 0
   loop {
     @send(json.object().put("type", "pull").put("since", since).put("prefix", prefix).finish())
@@ -53,7 +62,7 @@ fn Client.pull_all(edit self, expected: Int, prefix: Text? = none) {
     if not page.at("more").bool() { break }
   }
 
-  if received != expected { panic("{received} deltas arrived") }
+  if received != expected { panic("{received} deltas arrived, and not {expected}") }
 }
 
 fn start_server(port: net.Port, limits: List<exec.ResourceLimit> = []) -> exec.Child {
@@ -65,8 +74,22 @@ fn start_server(port: net.Port, limits: List<exec.ResourceLimit> = []) -> exec.C
   server
 }
 
-fn push(seq: Int, change: Str) -> Text {
+// Numbers and counts the script's changes, so that no step depends on how many another has made.
+// `in_area` is only kept for the areas that are pulled.
+type Ledger { last_seqs: Map<Text, Int> = Map(), in_area: Map<Text, Int> = Map() }
+
+fn Ledger.total(self) -> Int { @last_seqs.values().sum() }
+
+// Returns the request that pushes a device's next change. To resend it, send that request again.
+fn Ledger.push(edit self, device: Str, change: Str, area: Str? = none) -> Text {
+  if area is some(prefix) { @in_area.increment(prefix) }
+  edit seq = @last_seqs.get_or_insert(device, 0)
+  seq += 1
   `{"type":"push","seq":` + "{seq}" + `,"change":` + change + "}"
+}
+
+fn Client.push(edit self, edit ledger: Ledger, change: Str, expected: Str, area: Str? = none) {
+  @ask(ledger.push(@device, change, area), expected)
 }
 
 fn roster(household: Str, people: List<Text>) -> Text {
@@ -95,116 +118,133 @@ fn merge(duplicate: Str, into: Str) -> Text {
   json.object().put("type", "merge").put("duplicate", duplicate).put("into", into).finish()
 }
 
-// Every tablet uploads the same old roster, the same split and an answer of its own, all at once.
-fn upload_together(port: net.Port, tablets: [Text]) -> List<Text> {
+fn pull(form: Str) -> Text {
+  json.object().put("type", "pull").put("since", 0).put("form", form).finish()
+}
+
+// How a reply to `totals` ends.
+fn head_count(people: Int) -> Text { `"people":` + "{people}" + "}" }
+
+// Every tablet has the same old roster, a split of the same people and an answer of its own.
+fn racing_pushes(edit ledger: Ledger, tablets: [Text]) -> Map<Text, List<Text>> {
+  var pushes = Map<Text, List<Text>>()
+  for i, name in tablets {
+    pushes[name] = [
+      ledger.push(name, roster("h1", family)),
+      ledger.push(name, split("h1", "h1/{i}", ["bea", "cy"])),
+      ledger.push(name, answer("person:al", Map.of_pairs<Text, Text>([("age", "{i}")]))),
+    ]
+  }
+
+  pushes
+}
+
+// Sends every tablet's pushes before it reads any reply.
+fn upload_together(port: net.Port, pushes: Map<Text, List<Text>>) -> List<Text> {
   var clients = List<Client>(), acks = List<Text>()
-  for name in tablets { clients.push(Client(port, name)) }
-  for i, client in clients {
-    client.send(push(1, roster("h1", ["al", "bea", "cy"])))
-    client.send(push(2, split("h1", "h1/{i}", ["bea", "cy"])))
-    client.send(push(3, answer("person:al", Map.of_pairs<Text, Text>([("age", "{i}")]))))
+  for name, _ in pushes { clients.push(Client(port, name)) }
+  for client in clients {
+    for request in pushes[client.device] { client.send(request) }
   }
 
   for edit client in clients {
-    for _ in 0..3 { acks.push(client.receive()) }
+    for _ in 0..pushes[client.device].size { acks.push(client.receive()) }
   }
 
   acks
 }
 
 // Sends the largest change of each kind, and reads it back in every way.
-fn try_largest(edit supervisor: Client, edit tablet: Client) {
-  crowd = List.filled_by(10_000, i => "{i}".pad_start(64, 'p'))
+fn try_largest(edit ledger: Ledger, edit supervisor: Client, edit tablet: Client) {
+  crowd = List.filled_by(max_occupants, i => "{i}".pad_start(64, 'p'))
   (first, second) = ("a".repeat(64), "b".repeat(64))
-  supervisor.ask(push(1, roster(first, crowd)), `"listed"`)
-  supervisor.ask(push(2, split(first, second, crowd)), `"moved"`)
-  supervisor.ask(push(3, roster(first, crowd)), `"added":[]`)
-  supervisor.ask(push(4, roster(second, ["one-more"])), "household_full")
+  supervisor.push(edit ledger, roster(first, crowd), `"listed"`)
+  supervisor.push(edit ledger, split(first, second, crowd), `"moved"`, area: second)
+  supervisor.push(edit ledger, roster(first, crowd), `"added":[]`)
+  supervisor.push(edit ledger, roster(second, ["one-more"]), "household_full", area: second)
 
   // Quotes double in size as JSON, and the spaces fill the frame.
   form = "household:{second}"
-  for_supervisor = Map.of(crowd[..200], id => (id, `"`.repeat(1_024)))
-  supervisor.ask(push(5, answer(form, for_supervisor)).pad_end(1 << 20), `"answered"`)
-  tablet.ask(push(4, answer(form, Map.of(crowd[..200], id => (id, "x".repeat(1_024))))), crowd[199])
+  questions = crowd[..max_answers]
+  quotes = answer(form, Map.of(questions, id => (id, `"`.repeat(max_value_size))))
+  request = ledger.push(supervisor.device, quotes, area: second)
+  supervisor.ask(request.pad_end(max_request_size), `"answered"`)
+  letters = answer(form, Map.of(questions, id => (id, "x".repeat(max_value_size))))
+  tablet.push(edit ledger, letters, questions[max_answers - 1], area: second)
 
-  supervisor.ask(json.object().put("type", "form").put("form", form).finish(), crowd[9_999])
+  read_form = json.object().put("type", "form").put("form", form).finish()
+  supervisor.ask(read_form, crowd[max_occupants - 1])
   supervisor.ask(`{"type":"conflicts"}`, `"next":`)
-  supervisor.pull_all(3 * tablet_count + 6)
-  tablet.pull_all(4, second)
+  supervisor.pull_all(ledger)
+  tablet.pull_all(ledger, second)
 }
 
-// Short ids fit the most people in a frame.
+// Short ids fit the most people in a frame. The family's are among them.
 fn short_ids() -> List<Text> { List.filled_by(150_000, i => i.to_radix(36, 1)) }
 
 // A roster's outcome could say where each one lives.
-fn try_longest_lists(edit tablet: Client) {
+fn try_longest_lists(edit ledger: Ledger, edit tablet: Client) {
   crowd = short_ids()
-  var seq = 3
-  for people in crowd.chunks(10_000) {
-    seq += 1
-    tablet.ask(push(seq, roster("{seq}".pad_start(64, 'h'), people)), `"listed"`)
+  for i, people in crowd.chunks(max_occupants).list() {
+    tablet.push(edit ledger, roster("{i}".pad_start(64, 'h'), people), `"listed"`)
   }
 
   for change in [roster("h1", crowd), split("h1", "h2", crowd), split("h1", "h1", crowd)] {
-    seq += 1
-    for _ in 0..2 { tablet.ask(push(seq, change), `"rejected"`) }
+    request = ledger.push(tablet.device, change)
+    for _ in 0..2 { tablet.ask(request, `"rejected"`) }
   }
 
-  // A household's limit counts people, and not how often they're named.
-  tablet.ask(push(seq + 1, roster("h1", List.filled<Text>(200_000, "al"))), `"listed"`)
+  // A household's limit counts people, and not how often they're named. This nearly fills a frame.
+  tablet.push(edit ledger, roster("h1", List.filled<Text>(200_000, "al")), `"listed"`)
 }
 
 // Control characters take six bytes each as JSON, which makes this the largest outcome of a merge.
-fn try_largest_merge(edit supervisor: Client, edit tablet: Client) {
+fn try_largest_merge(edit ledger: Ledger, edit supervisor: Client, edit tablet: Client) {
   (duplicate, kept) = ("d".repeat(64), "e".repeat(64))
-  tablet.ask(push(4, roster("h3", [duplicate, kept])), `"listed"`)
-  questions = List.filled_by(1_000, i => "{i}".pad_start(64, 'q'))
-  for i, batch in questions.chunks(100).list() {
-    answers = Map.of(batch, id => (id, "{Char(1)}".repeat(1_024)))
-    tablet.ask(push(5 + i, answer("person:{duplicate}", answers)), `"answered"`)
+  tablet.push(edit ledger, roster("h3", [duplicate, kept]), `"listed"`, area: "h3")
+  questions = List.filled_by(max_merged_answers, i => "{i}".pad_start(64, 'q'))
+  for batch in questions.chunks(100) {  // Twice as many wouldn't fit in a frame.
+    answers = Map.of(batch, id => (id, "{Char(1)}".repeat(max_value_size)))
+    tablet.push(edit ledger, answer("person:{duplicate}", answers), `"answered"`, area: "h3")
   }
 
-  for _ in 0..2 {
-    supervisor.ask(push(6, merge(duplicate, kept)), questions[999])
-  }
-
-  tablet.ask(pull("person:{kept}"), questions[999])
-}
-
-fn pull(form: Str) -> Text {
-  json.object().put("type", "pull").put("since", 0).put("form", form).finish()
+  last_question = questions[max_merged_answers - 1]
+  request = ledger.push(supervisor.device, merge(duplicate, kept), area: "h3")
+  for _ in 0..2 { supervisor.ask(request, last_question) }
+  tablet.ask(pull("person:{kept}"), last_question)
 }
 
 // Merges all of the short ids in a chain that ends at a long one, and then names them all at once.
-fn try_most_aliases(port: net.Port, supervisors: [Text], edit tablet: Client) {
+fn try_most_aliases(edit ledger: Ledger, port: net.Port, supervisors: [Text], edit tablet: Client) {
   kept = "k".repeat(64)
-  tablet.ask(push(4, roster("h4", [kept])), `"listed"`)
+  tablet.push(edit ledger, roster("h4", [kept]), `"listed"`, area: "h4")
   crowd = short_ids()
   chain = crowd + [kept]
-  var clients = List<Client>(), into_kept = 0
+  var clients = List<Client>()
   for name in supervisors { clients.push(Client(port, name)) }
   for round in 0..crowd.size / clients.size {
     for i, client in clients {
       at = round * clients.size + i
-      client.send(push(round + 1, merge(chain[at], chain[at + 1])))
+      client.send(ledger.push(client.device, merge(chain[at], chain[at + 1])))
     }
 
     for edit client in clients {
       ack = client.receive()
       if not ack.contains(`"merged"`) { panic("a merge was rejected") }
-      if ack.contains(kept) { into_kept += 1 }  // How many depends on the last round's order.
+
+      // How many are in that area depends on the last round's order.
+      if ack.contains(kept) { ledger.in_area.increment("h4") }
     }
   }
 
-  tablet.ask(push(5, roster("h5", copy crowd[..10_000])), `"added":[]`)
+  tablet.push(edit ledger, roster("h5", copy crowd[..max_occupants]), `"added":[]`)
   last_alias = `"` + crowd[crowd.size - 1] + `":"` + kept + `"}`
-  for _ in 0..2 { tablet.ask(push(6, split("h4", "h5", crowd)), last_alias) }
+  request = ledger.push(tablet.device, split("h4", "h5", crowd), area: "h4")
+  for _ in 0..2 { tablet.ask(request, last_alias) }
   tablet.ask(pull("household:h4"), last_alias)
 
   // The first has the largest merge, the second is spread over the journal, and the third is empty.
-  for (prefix, count) in [("h3", 12), ("h4", into_kept + 2), ("x/", 0)] {
-    tablet.pull_all(count, Text(prefix))
-  }
+  for prefix in ["h3", "h4", "x/"] { tablet.pull_all(ledger, Text(prefix)) }
 }
 
 // One tablet signs in more times than the server may have files open, and closes nothing.
@@ -233,29 +273,36 @@ fn main() {
     + (supervisors + ["sue"]).map(name => "{name} 2 {token(name)}\n")
   io.save("devices.txt", lines.join(""))
 
+  var ledger = Ledger {}
+  pushes = racing_pushes(edit ledger, tablets)
   first_run = start_server(port)
-  acks = upload_together(port, tablets)
+  acks = upload_together(port, pushes)
   if acks.count(ack => ack.contains(`"moved"`)) != 1 { panic("exactly one split should happen") }
   if exec.stop(first_run, :kill, 10s) is not :killed(_) { panic("the server wasn't killed") }
 
   server = start_server(port)
-  if upload_together(port, tablets) != acks { panic("a resend got another acknowledgment") }
+  if upload_together(port, pushes) != acks { panic("a resend got another acknowledgment") }
   var supervisor = Client(port, "sue"), tablet = Client(port, tablets[0])
-  supervisor.ask(`{"type":"totals"}`, `"households":2,"vacant":0,"people":3}`)
+  supervisor.ask(`{"type":"totals"}`, `"households":2,"vacant":0,` + head_count(family.size))
   supervisor.send(`{"type":"conflicts"}`)
   if supervisor.receive().count(`"value"`) != tablet_count { panic("an answer was lost") }
 
-  try_largest(edit supervisor, edit tablet)
-  supervisor.ask(`{"type":"totals"}`, `"households":4,"vacant":1,"people":10003}`)
+  try_largest(edit ledger, edit supervisor, edit tablet)
+  supervisor.ask(
+    `{"type":"totals"}`,
+    `"households":4,"vacant":1,` + head_count(family.size + max_occupants),
+  )
 
   var busy_tablet = Client(port, tablets[1])
-  try_longest_lists(edit busy_tablet)
-  supervisor.pull_all(3 * tablet_count + 6 + 19)
+  try_longest_lists(edit ledger, edit busy_tablet)
+  supervisor.pull_all(ledger)
 
   var third_tablet = Client(port, tablets[2]), fourth_tablet = Client(port, tablets[3])
-  try_largest_merge(edit supervisor, edit third_tablet)
-  try_most_aliases(port, supervisors, edit fourth_tablet)
-  supervisor.ask(`{"type":"totals"}`, `"people":10002}`)
+  try_largest_merge(edit ledger, edit supervisor, edit third_tablet)
+  try_most_aliases(edit ledger, port, supervisors, edit fourth_tablet)
+
+  // That leaves the full household, and the one person whom each of the last two steps kept.
+  supervisor.ask(`{"type":"totals"}`, head_count(max_occupants + 2))
   if exec.stop(server, :term, 10s) is not :exited(0) { panic("the server didn't stop cleanly") }
 
   for keeps_sending in [false, true] { try_holding_connections(port, keeps_sending) }
