@@ -136,6 +136,12 @@ test "a line that begins with its token stops the server, and the token isn't lo
   })
 }
 
+test "a device with two roles is refused, however its name is padded" {
+  with_devices("{each(" ", "\r", "\u{c}")}sue 1 new-0123456789abcdef\n" + device_list, since => {
+    expect since.exit_codes() == [2] and since.was_logged("the device sue has two roles")
+  })
+}
+
 test "a device may have several tokens with one role" {
   with_devices(device_list + "sue 2 new-0123456789abcdef\n", _ => {
     for token in ["sue", "new"] {
