@@ -1,4 +1,4 @@
-// The answers on every form. Each question is a row of its own, so edits to separate ones merge.
+// The answers on every form. Each question is a row of its own, so an edit disturbs no other.
 import server/store
 import ./changes { Answered, Edit, Reason, Rejection, Resolution, Resolved, max_merged_answers }
 import ./ids { FormId, QuestionId, Version }
@@ -92,7 +92,7 @@ pub spec fn Forms.differs_only_at(
   }
 }
 
-// Whether this is `before` with each of an edit's answers merged in and nothing else changed, and
+// Whether this is `before` with each of an edit's answers recorded and nothing else changed, and
 // `outcome` says just which answers that replaced, and which questions it left in conflict.
 pub spec fn Forms.has_answered(
   self,
@@ -105,7 +105,7 @@ pub spec fn Forms.has_answered(
   @differs_only_at(before, change.form, change.answers.keys()) and every id: QuestionId {
     question = @question(change.form, id)
     if change.answers.get(id) is some(value) {
-      question.has_merged(
+      question.has_recorded(
         before.question(change.form, id),
         Answer { value, device, version },
         change.base,
@@ -167,7 +167,7 @@ pub fn Forms.answer(edit self, change: Edit, device: Str, version: Version) -> A
       was = (old self).question(change.form, other)
       if change.answers.get(other) is some(given) and not _rest.has(other) {
         new = Answer { value: given, device, version }
-        now.has_merged(was, new, change.base, replaced.get(other) else [])
+        now.has_recorded(was, new, change.base, replaced.get(other) else [])
           and conflicts.has(other) == disagree(now.answers)
       } else {
         identical(now, was) and not replaced.has(other) and not conflicts.has(other)

@@ -12,7 +12,7 @@ fn split(from: ids.Id, into: ids.Id, names: [ids.Id]) -> Split {
 
 fn crowd(size: Size) -> List<ids.Id> { List.filled_by<ids.Id>(size, i => "p{i}") }
 
-test "rosters of one household merge, and leaving someone out doesn't remove them" {
+test "rosters of one household add up, and leaving someone out doesn't remove them" {
   var all = Households()
   expect all.list(roster("h1", ["al", "bea"])).added == people(["al", "bea"])
   expect all.list(roster("h1", ["bea", "cy"])) == Listed { added: people(["cy"]), elsewhere: [] }

@@ -394,8 +394,8 @@ spec fn agree_through(first: Journal, second: Journal, through: Int) -> Bool {
   }
 }
 
-// Whether two journals got the same digest for a version from different inputs. That takes a
-// collision in SHA-256, or two entries with the same JSON.
+// Whether two journals have the same digest for a version, though its entry or the digest before it
+// differs. This counts any cause, from a collision in SHA-256 to a `chain` that ignores its input.
 spec fn collide_at(first: Journal, second: Journal, version: Version) -> Bool {
   version > 0
     and first.digest(version) is not none
@@ -415,8 +415,10 @@ pub proof fn same_history_same_digest(first: Journal, second: Journal, through: 
   if through > 0 { same_history_same_digest(first, second, through - 1) }
 }
 
-// One that differs anywhere in that history doesn't, short of a collision.
-pub proof fn same_digest_same_history(first: Journal, second: Journal, through: Version) {
+// If different histories share a digest, then at some version `chain` gave one digest for different
+// inputs. That would hold of any `chain`, so it doesn't show that marks tell histories apart. Only
+// tests do.
+pub proof fn shared_digest_agrees_or_collides(first: Journal, second: Journal, through: Version) {
   require first.is_chained(), second.is_chained()
   require first.digest(through) is not none, first.digest(through) == second.digest(through)
 
@@ -424,7 +426,7 @@ pub proof fn same_digest_same_history(first: Journal, second: Journal, through: 
     or any version: Version { collide_at(first, second, version) }
 
   if through > 0 and not collide_at(first, second, through) {
-    same_digest_same_history(first, second, through - 1)
+    shared_digest_agrees_or_collides(first, second, through - 1)
   }
 }
 

@@ -1,4 +1,4 @@
-// One question on one form, and how answers to it merge.
+// One question on one form, and which of its answers a new one replaces.
 import server/store
 import ./ids { Version }
 
@@ -47,8 +47,8 @@ pub spec fn Question.gives_up(self, earlier: Answer, device: Str, base: Int) -> 
   earlier.device == device or (earlier.version <= base and not disagree(@answers))
 }
 
-// Whether this is `before` with `new` merged in, and `replaced` has the versions that it lost.
-pub spec fn Question.has_merged(
+// Whether this is `before` with `new` recorded, and `replaced` has the versions that it lost.
+pub spec fn Question.has_recorded(
   self,
   before: Question,
   new: Answer,
@@ -69,7 +69,7 @@ pub proof fn replaced_are_gone(
   base: Int,
   replaced: [Version],
 ) {
-  require after.has_merged(before, new, base, replaced), before.is_valid(new.version - 1)
+  require after.has_recorded(before, new, base, replaced), before.is_valid(new.version - 1)
 
   claim every earlier in before.answers {
     replaced.has(earlier.version) != after.answers.has(earlier)
@@ -79,7 +79,7 @@ pub proof fn replaced_are_gone(
 // Records an answer from a device that had pulled up to `base`, and returns the versions of those
 // that it replaces. In a conflict, a device can only replace its own.
 pub fn Question.answer(edit self, take new: Answer, base: Version) -> List<Version> {
-  claim @has_merged(old self, new, base, result)
+  claim @has_recorded(old self, new, base, result)
   claim @answers.has(new)
   claim every answer in @answers { answer == new or (old @answers).has(answer) }
   claim if (old self).is_valid(new.version - 1) { @is_valid(new.version) }

@@ -43,7 +43,7 @@ test "a conflict ends if a device comes to agree" {
   expect not after([("ann", 0, "3"), ("bo", 0, "4"), ("ann", 2, "4")]).is_conflict()
 }
 
-// NOTES.md asks the owner about this.
+// Agreeing ended the conflict, so this is an ordinary correction of answers that Ann has seen.
 test "once a device has agreed, its next answer replaces the other side too" {
   expect after([("ann", 0, "3"), ("bo", 0, "4"), ("ann", 2, "4"), ("ann", 2, "3")]).shown()
     == "ann=3"

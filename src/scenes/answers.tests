@@ -13,7 +13,7 @@ with scenarios
 
 // ## Answering
 
-test "edits from one version merge, apart from a question that they answer differently" {
+test "edits from one version combine, apart from a question that they answer differently" {
   with_household(() => {
     first = answer("household:h1", 1, [("rooms", "3"), ("water", "well"), ("roof", "tin")])
     second = answer("household:h1", 1, [("rooms", "4"), ("water", "well"), ("floor", "earth")])
