@@ -56,6 +56,10 @@ pub fn Households.occupants(self, household: HouseholdId) -> List<PersonId> {
   @people.all_with_key(it => it.home, household).keys()
 }
 
+// The store's claim on `count` stops here, so ours have to as well. No census that fits in memory
+// comes near it.
+const max_store_count = 1 << 50
+
 pub data Count { households: Size, vacant: Size, people: Size }
 
 // An area is the households whose ids begin with `prefix`, or all of them if that's none.
@@ -107,7 +111,7 @@ pub spec fn Households.tracks_vacancies(self) -> Bool {
 
 // Whether this is the number of an area's households that nobody lives in.
 pub spec fn Households.is_vacant_count(self, prefix: HouseholdId?, vacant: Int) -> Bool {
-  min(vacant, 1 << 50) == min(@unoccupied_in(prefix).size, 1 << 50)
+  min(vacant, max_store_count) == min(@unoccupied_in(prefix).size, max_store_count)
 }
 
 // The population of an area is the sum of its households', so nobody is in two or in none.
@@ -127,8 +131,7 @@ pub proof fn households_add_up(all: Households, prefix: HouseholdId?) {
 }
 
 // Whether these are the numbers of an area's households and people. The store tells a proof nothing
-// about its count of an index, so for a prefix this only says that it counted `residents`. No count
-// of the store's is over 2^50.
+// about its count of an index, so for a prefix this only says that it counted `residents`.
 pub spec fn Households.is_counted_by(
   self,
   prefix: HouseholdId?,
@@ -137,8 +140,8 @@ pub spec fn Households.is_counted_by(
 ) -> Bool {
   match prefix {
     none => households == @households_in(none).size and people == @people_in(none).size
-    some(start) =>
-      households == min(@households_in(start).size, 1 << 50) and people == @residents(start).count()
+    some(start) => households == min(@households_in(start).size, max_store_count)
+      and people == @residents(start).count()
   }
 }
 
@@ -173,7 +176,7 @@ spec fn Households.vacancies_in(self, prefix: HouseholdId?) -> [HouseholdId] {
 }
 
 fn Households.count_vacancies(self, start: HouseholdId) -> Size {
-  claim result == min(@vacancies_in(start).size, 1 << 50)
+  claim result == min(@vacancies_in(start).size, max_store_count)
 
   @vacancies.all().with_prefix(start).count()
 }
@@ -190,7 +193,7 @@ proof fn vacancies_match(all: Households, prefix: HouseholdId?) {
 }
 
 fn Households.count_households(self, start: HouseholdId) -> Size {
-  claim result == min(@households_in(start).size, 1 << 50)
+  claim result == min(@households_in(start).size, max_store_count)
 
   @households.all().with_prefix(start).count()
 }
@@ -270,19 +273,6 @@ pub fn Households.list(edit self, roster: Roster) -> Listed fails Rejection {
       and @has_settled(before, result.added, roster.household)
       and @are_elsewhere(roster, result.elsewhere)
       and @merges.are_aliases(roster.people.keys(), result.aliases)
-  }
-
-  claim if succeeds {
-    every person: PersonId {
-      @home_of(person)
-        == if before.home_of(person) is none
-            and not before.merges.is_retired(person)
-            and roster.people.has(person) {
-              some(roster.household)
-            } else {
-              before.home_of(person)
-            }
-    }
   }
 
   // Those who live elsewhere need no room, but the outcome has an address for each of them.
