@@ -6,6 +6,8 @@ import ./changes { Listed, Moved, Reason, Rejection, Residence, Roster, Split, m
 import ./ids { HouseholdId, PersonId, Version }
 import ./merges { Merges }
 
+part upgrade/older_households
+
 data Household {}
 data Vacancy {}
 data Person { home: HouseholdId }
@@ -406,11 +408,6 @@ pub fn Households.update_vacancy(edit self, household: HouseholdId) {
   } else {
     @vacancies.remove(household)
   }
-}
-
-// The households that are vacant but aren't in `vacancies`, because an older server saved them.
-pub fn Households.missing_vacancies(self) -> List<HouseholdId> {
-  @households.all().keys().filter(id => @is_vacant(id) and not @vacancies.has(id))
 }
 
 // Returns whether everyone who was counted before is still counted, in a household that exists, or

@@ -8,6 +8,8 @@ import ./changes { Answered, Change, Edit, Listed, Moved, Outcome, Rejection, Re
 import ./households { is_in_area }
 import ./ids { FormId, HouseholdId, PersonId, Seq, Version }
 
+part upgrade/older_entries
+
 // `merged_into` is the kept id, for an answer or a resolution that names a retired one. That's
 // whose history it's in, and the outcome doesn't say so if it was rejected.
 pub data Entry {
@@ -27,27 +29,6 @@ pub Entry is store.Row {
   fn upgrade(take old: EntryV1) -> Entry {
     EntryV1 { device, seq, received_at, change, outcome } = take old
     Entry { device, seq, received_at, change, outcome: outcome.upgrade() }
-  }
-}
-
-// An entry as it was saved before there were merges, when `moved` held nothing.
-data EntryV1 { device: Text, seq: Seq, received_at: Moment, change: Change, outcome: OutcomeV1 }
-pub EntryV1 is store.Row
-
-type OutcomeV1 =
-  | listed(Listed)
-  | moved
-  | answered(Answered)
-  | resolved(Resolved)
-  | rejected(Rejection)
-
-fn OutcomeV1.upgrade(take self) -> Outcome {
-  match take self {
-    :listed(listed) => :listed(listed)
-    :moved => :moved(Moved {})
-    :answered(answered) => :answered(answered)
-    :resolved(resolved) => :resolved(resolved)
-    :rejected(rejection) => :rejected(rejection)
   }
 }
 
@@ -290,7 +271,7 @@ pub fn Journal.append(edit self, take entry: Entry, take place: Place) -> Versio
   @progress.put(entry.device, Progress { last_seq: entry.seq, stored_bytes })
   @entries.insert(version, entry)
   @places.insert(version, place)
-  @add_digest()
+  @extend_chain()
   version
 }
 
@@ -345,27 +326,6 @@ pub fn Journal.area_after(self, since: Version, prefix: HouseholdId, limit: Size
 fn Place.is_in(self, prefix: HouseholdId) -> Bool {
   (@home is some(home) and home.value.starts_with(prefix.value))
     or (@left is some(left) and left.value.starts_with(prefix.value))
-}
-
-// How many entries have no place, because an older server saved them. They're the last ones.
-pub fn Journal.missing_places(self) -> Int { @version() - @places.size() }
-
-// Gives a place to the first entry that has none.
-pub fn Journal.add_place(edit self) {
-  claim @has_entries_of(old self)
-  claim if (old self).is_chained() { @is_chained() }
-
-  version = @places.size() + 1
-  entry = @get(version) else panic("an entry is missing its place")
-  @places.insert(version, entry.place(person => @home_before(version, person)))
-}
-
-// Until an id is retired, each change in its history has the `home` where that left the person.
-fn Journal.home_before(self, version: Version, person: PersonId) -> HouseholdId? {
-  history = @entries.all_with_key(it => it.form, person.form())
-  latest = try history.before(version).reversed().limit(1).keys().first()
-  place = @places.get(latest) else panic("places are added in order")
-  place.home
 }
 
 // ## Marks
@@ -453,16 +413,13 @@ pub fn Journal.includes(self, mark: Str) -> Bool {
     and @mark(version) == mark
 }
 
-// How many entries have no digest, because an older server saved them. They're the last ones.
-pub fn Journal.missing_digests(self) -> Int { @version() - @digests.size() }
-
 // Whether this differs from `before` only in its digests and places.
 pub spec fn Journal.has_entries_of(self, before: Journal) -> Bool {
   identical(@entries, before.entries) and identical(@progress, before.progress)
 }
 
-// Gives a digest to the first entry that has none.
-pub fn Journal.add_digest(edit self) {
+// Gives the next entry its digest, which follows from the last one's.
+fn Journal.extend_chain(edit self) {
   claim @has_entries_of(old self) and identical(@places, old @places)
   claim if (old self).is_chained() { @is_chained() }
 

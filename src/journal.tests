@@ -52,32 +52,10 @@ test "a digest depends on every part of every entry up to it, and on none after 
   expect journal_of([last, first]).digest(1) == journal_of([last, other]).digest(1)
 }
 
-test "entries that were saved with no digests get the ones that they would have had" {
-  journal = journal_of([entry(1), entry(2), entry(3)])
-  var upgraded = copy journal
-  upgraded.digests.clear()
-  while upgraded.missing_digests() > 0 { upgraded.add_digest() }
-  expect upgraded.digests.all().to_list() == journal.digests.all().to_list()
-}
-
-test "an outcome that was saved before merges is sent and hashed as it was" {
-  (saved, text) = each<(OutcomeV1, Text)>(
-    (:listed(Listed { added: [], elsewhere: [] }), `{"type":"listed","added":[],"elsewhere":[]}`),
-    (:moved, `{"type":"moved"}`),
-    (
-      :answered(Answered { replaced: Map(), conflicts: [] }),
-      `{"type":"answered","replaced":{},"conflicts":[]}`,
-    ),
-    (:resolved(Resolved { replaced: [2, 3] }), `{"type":"resolved","replaced":[2,3]}`),
-    (:rejected(Rejection { reason: :no_conflict }), `{"type":"rejected","reason":"no_conflict"}`),
-  )
-  expect json.encode(saved.upgrade()) == text
-}
-
 // A journal as it would be if an older server had saved it, and this one had then started.
 pub fn with_places_rebuilt(journal: Journal) -> Journal {
   var older = copy journal
   older.places.clear()
-  while older.missing_places() > 0 { older.add_place() }
+  while older.missing(:places) > 0 { older.backfill_next(:places) }
   older
 }

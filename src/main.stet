@@ -11,10 +11,9 @@ import ./devices
 import ./seats
 import ./state { database }
 import ./talk
-import ./upgrade
 
 // So the claims on `State.receive` cover every change to the census. An upgrade makes none.
-claim never uses saved_state.Database.change except [talk.save, upgrade.run]
+claim never uses saved_state.Database.change except [talk.save, state.upgrade]
 
 type Megabytes = Int where 1 <= it <= 1_000_000
 
@@ -43,7 +42,7 @@ fn main() {
   registry = devices.load(options.devices.path(), quota: options.quota_mb << 20)
   folder: Path = options.data?.path() else "data"
   with saved_state.Store = database.open_in(folder), seats.Seating = seats.Chart() {
-    upgrade.run()
+    state.upgrade()
     database.upkeep().run(() => serve(options.listen, registry))
   }
 }

@@ -13,6 +13,8 @@ import ./journal { Entry, Journal }
 import ./protocol { Ack, Push, Refusal }
 import ./question { Question }
 
+part upgrade/run
+
 pub type State {
   pub readonly households: Households = Households(),
   pub readonly forms: Forms = Forms(),
@@ -497,32 +499,6 @@ fn State.aim_resolution(self, change: Resolution) -> Resolution {
     form: merges.kept_form(change.form),
     base: merges.trusted_base(change.form, change.base),
   }
-}
-
-// This, `add_places` and `add_vacancies` are for data that an older server saved.
-pub fn State.add_digests(edit self, count: Int) {
-  claim identical(@households, old @households) and identical(@forms, old @forms)
-  claim @journal.has_entries_of(old @journal)
-  claim if (old self).is_valid() { @is_valid() }
-  claim if (old @journal).is_chained() { @journal.is_chained() }
-
-  for _ in 0..count { @journal.add_digest() }
-}
-
-pub fn State.add_places(edit self, count: Int) {
-  claim identical(@households, old @households) and identical(@forms, old @forms)
-  claim @journal.has_entries_of(old @journal)
-  claim if (old self).is_valid() { @is_valid() }
-  claim if (old @journal).is_chained() { @journal.is_chained() }
-
-  for _ in 0..count { @journal.add_place() }
-}
-
-pub fn State.add_vacancies(edit self, vacant: [HouseholdId]) {
-  claim identical(@forms, old @forms) and identical(@journal, old @journal)
-  claim @households.has_rows_of(old @households)
-
-  for household in vacant { @households.update_vacancy(household) }
 }
 
 pub fn State.has_form(self, form: FormId) -> Bool {
