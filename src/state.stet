@@ -13,7 +13,7 @@ import ./journal { Entry, Journal }
 import ./protocol { Ack, Push, Refusal }
 import ./question { Question }
 
-part upgrade/run
+part state/edits, state/merging, upgrade/run
 
 pub type State {
   pub readonly households: Households = Households(),
@@ -184,11 +184,12 @@ pub fn State.receive(edit self, device: Device, push: Push, now: Moment) -> Ack 
   // and leaves every other question alone, and its outcome says what was replaced and what
   // conflicts.
   claim if succeeds and push.seq > acked and push.change is :answer(answers) {
+    Aim { form, base } = before.aim(answers.form, answers.base)
     match before.bar_to_edit(answers.form, answers.base) {
       none => result.outcome is :answered(answered)
         and @forms.has_answered(
           before.forms,
-          before.aim_edit(answers),
+          Edit { ..answers, form, base },
           device.name,
           result.version,
           answered,
@@ -205,16 +206,21 @@ pub fn State.receive(edit self, device: Device, push: Push, now: Moment) -> Ack 
       and before.is_valid()
       and push.change is :answer(answers)
       and result.outcome is :answered(answered) {
-    @forms.has_lost_just(before.forms, before.aim_edit(answers).form, answered.replaced)
+    @forms.has_lost_just(
+      before.forms,
+      before.aim(answers.form, answers.base).form,
+      answered.replaced,
+    )
   }
 
   // A resolution happens unless something bars it, and then the supervisor's value is the only one.
   claim if succeeds and push.seq > acked and push.change is :resolve(resolution) {
+    Aim { form, base } = before.aim(resolution.form, resolution.base)
     match before.bar_to_resolve(device, resolution) {
       none => result.outcome is :resolved(resolved)
         and @forms.has_resolved(
           before.forms,
-          before.aim_resolution(resolution),
+          Resolution { ..resolution, form, base },
           device.name,
           result.version,
           resolved,
@@ -246,7 +252,8 @@ pub fn State.receive(edit self, device: Device, push: Push, now: Moment) -> Ack 
       and push.seq > acked
       and result.outcome is not :rejected(_)
       and push.change is :answer(answers) {
-    @forms.shows_disputes(before.forms, before.aim_edit(answers), device.name)
+    Aim { form, base } = before.aim(answers.form, answers.base)
+    @forms.shows_disputes(before.forms, Edit { ..answers, form, base }, device.name)
   }
 
   // Nothing but a resolution of that very question discards another device's side of a conflict.
@@ -255,7 +262,7 @@ pub fn State.receive(edit self, device: Device, push: Push, now: Moment) -> Ack 
   }
 
   claim if push.change is :resolve(resolution) {
-    @forms.differs_only_at(before.forms, before.aim_resolution(resolution).form, [
+    @forms.differs_only_at(before.forms, before.aim(resolution.form, resolution.base).form, [
       resolution.question,
     ])
   }
@@ -368,19 +375,6 @@ pub fn State.receive(edit self, device: Device, push: Push, now: Moment) -> Ack 
   Ack { seq: push.seq, version, outcome }
 }
 
-// A merge may have put a later answer from this device on the form, which the retry would replace.
-fn State.is_stale_retry(self, push: Push) -> Bool {
-  claim result
-    == (push.read_at is some(version) and any id: PersonId {
-      push.change.form() == id.form() and version < @households.merges.merged_at(id)
-    })
-
-  push.read_at is some(version)
-    and push.change.form() is some(form)
-    and ids.subject(form) is :person(id)
-    and version < @households.merges.merged_at(id)
-}
-
 fn State.repeat_ack(self, device: Device, push: Push) -> Ack fails Refusal {
   (version, entry) = @journal.find(device.name, push.seq)
     else panic("the journal has each change up to a device's last")
@@ -431,130 +425,10 @@ fn State.apply(edit self, device: Device, change: Change) -> Outcome fails Rejec
   match change {
     :roster(roster) => :listed(@households.list(roster))
     :split(split) => :moved(@households.split(split))
-    :answer(answers) => {
-      @check_form(answers.form, answers.base)
-      answered = @forms.answer(@aim_edit(answers), device.name, @journal.next_version())
-      :answered(Answered { ..answered, aliases: @households.merges.form_aliases(answers.form) })
-    }
-    :resolve(resolution) => {
-      if device.role is not :supervisor { fail Rejection { reason: :not_a_supervisor } }
-      @check_form(resolution.form, resolution.base)
-      resolved = @forms.resolve(@aim_resolution(resolution), device.name, @journal.next_version())
-      :resolved(Resolved { ..resolved, aliases: @households.merges.form_aliases(resolution.form) })
-    }
-    :merge(merge) => {
-      if device.role is not :supervisor { fail Rejection { reason: :not_a_supervisor } }
-      :merged(@merge(merge))
-    }
+    :answer(answers) => :answered(@answer(device, answers))
+    :resolve(resolution) => :resolved(@resolve(device, resolution))
+    :merge(merge) => :merged(@merge(device, merge))
   }
-}
-
-// Nothing can fail once the answers have moved, so a merge happens whole or not at all.
-fn State.merge(edit self, change: Merge) -> Merged fails Rejection {
-  spec before = old self
-
-  claim if succeeds { @has_merged(before, change, @journal.next_version(), result) }
-  claim if fails { identical(self, before) }
-  claim if before.households.is_valid() { @households.is_valid() }
-  claim if before.households.tracks_vacancies() { @households.tracks_vacancies() }
-  claim every latest: Int {
-    if before.forms.is_valid(latest) { @forms.is_valid(latest) }
-  }
-
-  retired = @households.merges.kept(change.duplicate)
-  kept = @households.merges.kept(change.into)
-  left = @households.home_of(retired) else fail Rejection { reason: :unknown_form }
-  if @households.home_of(kept) is none { fail Rejection { reason: :unknown_form } }
-  if retired == kept { fail Rejection { reason: :same_person } }
-
-  Transfer { answers, conflicts } = @forms.merge(retired.form(), kept.form())
-  @households.merge(retired, kept, @journal.next_version())
-  Merged { retired, kept, left, answers, conflicts }
-}
-
-fn State.merged_into(self, change: Change) -> PersonId? {
-  @households.merges.merged_into(try change.form())
-}
-
-// An edit as it's applied, which is to the kept form and with a base that can be trusted.
-fn State.aim_edit(self, change: Edit) -> Edit {
-  claim if not @misses_merge(change.form, change.base) { identical(result, change) }
-  claim if @misses_merge(change.form, change.base) { result.base == 0 }
-
-  merges = @households.merges
-  Edit {
-    ..change,
-    form: merges.kept_form(change.form),
-    base: merges.trusted_base(change.form, change.base),
-  }
-}
-
-fn State.aim_resolution(self, change: Resolution) -> Resolution {
-  claim if not @misses_merge(change.form, change.base) { identical(result, change) }
-  claim if @misses_merge(change.form, change.base) { result.base == 0 }
-
-  merges = @households.merges
-  Resolution {
-    ..change,
-    form: merges.kept_form(change.form),
-    base: merges.trusted_base(change.form, change.base),
-  }
-}
-
-pub fn State.has_form(self, form: FormId) -> Bool {
-  claim result
-    == ((any id: HouseholdId { form == id.form() and @households.has(id) })
-      or any id: PersonId { form == id.form() and @households.locate(id) is not none })
-
-  match ids.subject(form) {
-    :household(id) => @households.has(id)
-    :person(id) => @households.locate(id) is not none
-  }
-}
-
-// Why a form can't be edited from that base, or none if it can.
-spec fn State.bar_to_edit(self, form: FormId, base: Int) -> Reason? {
-  if not @has_form(form) { return :unknown_form }
-  if base > @journal.version() { return :future_base }
-  none
-}
-
-spec fn State.bar_to_resolve(self, device: Device, change: Resolution) -> Reason? {
-  if device.role is not :supervisor { return :not_a_supervisor }
-  @bar_to_edit(change.form, change.base)
-    else @forms.bar_to_resolve(@aim_resolution(change), device.name)
-}
-
-spec fn State.bar_to_merge(self, device: Device, change: Merge) -> Reason? {
-  if device.role is not :supervisor { return :not_a_supervisor }
-  if @households.locate(change.duplicate) is none or @households.locate(change.into) is none {
-    return :unknown_form
-  }
-
-  retired = @households.merges.kept(change.duplicate)
-  if retired == @households.merges.kept(change.into) { return :same_person }
-  if @forms.answer_count(retired.form()) > max_merged_answers { return :form_too_large }
-  none
-}
-
-// Whether this is `before` with the duplicate's ids and answers given to the kept person, and the
-// duplicate out of their household, as `outcome` says.
-spec fn State.has_merged(
-  self,
-  before: State,
-  change: Merge,
-  version: Version,
-  outcome: Merged,
-) -> Bool {
-  Merged { retired, kept, left, answers, conflicts } = outcome
-  retired == before.households.merges.kept(change.duplicate)
-    and kept == before.households.merges.kept(change.into)
-    and before.households.home_of(retired) == left
-    and @households.has_removed(before.households, retired)
-    and @forms.has_moved(before.forms, retired.form(), kept.form(), answers, conflicts)
-    and if before.households.is_valid() {
-      @households.merges.has_retired(before.households.merges, retired, kept, version)
-    }
 }
 
 // Whether someone is counted under this id in one of an area's households.
@@ -576,24 +450,4 @@ spec fn State.belongs(self, change: Change, outcome: Outcome, area: HouseholdId)
       and (@is_resident(merges.kept(merge.duplicate), area)
         or @is_resident(merges.kept(merge.into), area))
   }
-}
-
-// A question as it's shown under any of a person's ids.
-spec fn State.question_of(self, person: PersonId, id: QuestionId) -> Question {
-  @forms.question(@households.merges.kept(person).form(), id)
-}
-
-// Whether this is a retired id's form, or that of someone who has had a merge since `base`.
-spec fn State.misses_merge(self, form: FormId, base: Int) -> Bool {
-  merges = @households.merges
-  any id: PersonId {
-    form == id.form() and (merges.kept(id) != id or base < merges.merged_at(id))
-  }
-}
-
-fn State.check_form(self, form: FormId, base: Version) fails Rejection {
-  if not @has_form(form) { fail Rejection { reason: :unknown_form } }
-
-  // Such a base would count answers as seen that the device can't have pulled.
-  if base > @journal.version() { fail Rejection { reason: :future_base } }
 }
