@@ -13,7 +13,7 @@ import ./journal { Entry, Journal }
 import ./protocol { Ack, Push, Refusal }
 import ./question { Question }
 
-part state/edits, state/merging, upgrade/run
+part state/edits, state/following, state/merging, state/moves, upgrade/run
 
 pub type State {
   pub readonly households: Households = Households(),
@@ -54,6 +54,7 @@ pub proof fn new_state_is_valid() {
 pub fn State.receive(edit self, device: Device, push: Push, now: Moment) -> Ack fails Refusal {
   spec before = old self
   spec acked = before.journal.last_seq(device.name)
+  spec is_new = succeeds and push.seq > acked
 
   claim if before.is_valid() { @is_valid() }
   claim if before.journal.is_chained() { @journal.is_chained() }
@@ -72,7 +73,7 @@ pub fn State.receive(edit self, device: Device, push: Push, now: Moment) -> Ack 
   }
 
   // A new change is added to the journal, with the very version and outcome that are acknowledged.
-  claim if succeeds and push.seq > acked {
+  claim if is_new {
     @journal.has_appended(before.journal, result.version, Entry {
       device: device.name,
       seq: push.seq,
@@ -108,235 +109,35 @@ pub fn State.receive(edit self, device: Device, push: Push, now: Moment) -> Ack 
     identical(@households, before.households) and identical(@forms, before.forms)
   }
 
-  // A roster adds its newcomers if there's room, and its outcome says who they were.
-  claim if succeeds and push.seq > acked and push.change is :roster(roster) {
-    if before.households.can_list(roster) {
-      result.outcome is :listed(listed)
-        and listed.added == before.households.newcomers(roster)
-        and @households.has_settled(before.households, listed.added, roster.household)
-        and @households.are_elsewhere(roster, listed.elsewhere)
-        and before.households.merges.are_aliases(roster.people.keys(), listed.aliases)
-    } else {
-      result.outcome.is_rejected_as(:household_full)
-    }
+  // What's promised of each kind of change is in state/moves.stet, edits.stet and merging.stet.
+  claim if is_new and push.change is :roster(roster) {
+    @keeps_roster_promises(before, roster, result.outcome)
   }
 
-  // However many ids fit in a request, its outcome stays small enough to save, send and pull.
-  claim if succeeds and push.seq > acked and result.outcome is :listed(listed) {
-    listed.added.size <= max_occupants and listed.elsewhere.size <= max_occupants
+  claim if is_new and push.change is :split(split) {
+    @keeps_split_promises(before, split, result.outcome)
   }
 
-  // A split happens unless something bars it, and then moves all of its people and nobody else.
-  claim if succeeds and push.seq > acked and push.change is :split(split) {
-    match before.households.bar_to_split(split) {
-      none => result.outcome is :moved(moved)
-        and before.households.merges.are_aliases(split.people.keys(), moved.aliases)
-        and @households.has_settled(before.households, before.households.movers(split), split.into)
-      some(reason) => result.outcome.is_rejected_as(reason)
-    }
+  claim if is_new and push.change is :answer(answers) {
+    @keeps_answer_promises(before, device, answers, result)
   }
 
-  // A merge happens unless something bars it, and then changes those two people and nobody else.
-  claim if succeeds and push.seq > acked and push.change is :merge(merge) {
-    match before.bar_to_merge(device, merge) {
-      none =>
-        result.outcome is :merged(merged) and @has_merged(before, merge, result.version, merged)
-      some(reason) => result.outcome.is_rejected_as(reason)
-    }
+  claim if is_new and push.change is :resolve(resolution) {
+    @keeps_resolution_promises(before, device, resolution, result)
   }
 
-  // Nothing else changes whom an id stands for.
-  claim if push.change is not :merge(_) { identical(@households.merges, before.households.merges) }
-
-  // Ids that were merged stay one person, who is counted under one of them and in one household.
-  claim if before.is_valid() {
-    every first: PersonId, second: PersonId {
-      if first != second
-          and before.households.merges.kept(first) == before.households.merges.kept(second) {
-        @households.merges.kept(first) == @households.merges.kept(second)
-          and @households.locate(first) is not none
-          and (@households.home_of(first) is none or @households.home_of(second) is none)
-      }
-    }
+  claim if is_new and push.change is :merge(merge) {
+    @keeps_merge_promises(before, device, merge, result)
   }
 
-  // Whichever id an answer could be read under before a merge, it still can.
-  claim if before.is_valid() and push.change is :merge(_) {
-    every person: PersonId, id: QuestionId {
-      every answer in before.question_of(person, id).answers {
-        @question_of(person, id).answers.has(answer)
-      }
-    }
-  }
+  // Whatever its kind, it doesn't disturb who lives where, or who is one person.
+  claim if is_new { @evicts_only_as_named(before, push.change, result.outcome) }
+  claim @keeps_merged_ids_together(before, push.change)
 
-  // Nobody leaves a household, except by a split that names them or a merge that retires them.
-  claim every person: PersonId {
-    if before.households.home_of(person) is some(home) and @households.home_of(person) != home {
-      (push.change is :split(split)
-          and before.households.movers(split).has(person)
-          and split.from == home
-          and @households.home_of(person) == split.into)
-        or (succeeds and result.outcome is :merged(merged) and merged.retired == person)
-    }
-  }
-
-  // An edit is accepted if its form exists and its base is real. It then records all of its answers
-  // and leaves every other question alone, and its outcome says what was replaced and what
-  // conflicts.
-  claim if succeeds and push.seq > acked and push.change is :answer(answers) {
-    Aim { form, base } = before.aim(answers.form, answers.base)
-    match before.bar_to_edit(answers.form, answers.base) {
-      none => result.outcome is :answered(answered)
-        and @forms.has_answered(
-          before.forms,
-          Edit { ..answers, form, base },
-          device.name,
-          result.version,
-          answered,
-        )
-        and before.households.merges.are_form_aliases(answers.form, answered.aliases)
-      some(reason) => result.outcome.is_rejected_as(reason)
-    }
-  }
-
-  // So a tablet that drops the answers whose versions are in `replaced` drops just those that are
-  // gone.
-  claim if succeeds
-      and push.seq > acked
-      and before.is_valid()
-      and push.change is :answer(answers)
-      and result.outcome is :answered(answered) {
-    @forms.has_lost_just(
-      before.forms,
-      before.aim(answers.form, answers.base).form,
-      answered.replaced,
-    )
-  }
-
-  // A resolution happens unless something bars it, and then the supervisor's value is the only one.
-  claim if succeeds and push.seq > acked and push.change is :resolve(resolution) {
-    Aim { form, base } = before.aim(resolution.form, resolution.base)
-    match before.bar_to_resolve(device, resolution) {
-      none => result.outcome is :resolved(resolved)
-        and @forms.has_resolved(
-          before.forms,
-          Resolution { ..resolution, form, base },
-          device.name,
-          result.version,
-          resolved,
-        )
-        and before.households.merges.are_form_aliases(resolution.form, resolved.aliases)
-      some(reason) => result.outcome.is_rejected_as(reason)
-    }
-  }
-
-  // Answers and resolutions move nobody.
-  claim if push.change is :answer(_) | :resolve(_) { identical(@households, before.households) }
-
-  // No answer is overwritten by a device that hadn't seen it.
-  claim match push.change {
-    :answer(answers) => @forms.keeps_unseen(before.forms, device.name, answers.base)
-    :resolve(resolution) => @forms.keeps_unseen(before.forms, device.name, resolution.base)
-    :roster(_) | :split(_) => identical(@forms, before.forms)
-    :merge(_) => (succeeds and result.outcome is :merged(_)) or identical(@forms, before.forms)
-  }
-
-  // Nor by one that names a retired id or hasn't pulled the merge, whatever its base.
-  claim if push.change is :answer(Edit { form, base, .. }) | :resolve(Resolution { form, base, .. })
-      and before.misses_merge(form, base) {
-    @forms.keeps_unseen(before.forms, device.name, 0)
-  }
-
-  // If an answer differs from one that its device hadn't seen, the question is left in conflict.
-  claim if succeeds
-      and push.seq > acked
-      and result.outcome is not :rejected(_)
-      and push.change is :answer(answers) {
-    Aim { form, base } = before.aim(answers.form, answers.base)
-    @forms.shows_disputes(before.forms, Edit { ..answers, form, base }, device.name)
-  }
-
-  // Nothing but a resolution of that very question discards another device's side of a conflict.
-  claim if push.change is :roster(_) | :split(_) | :answer(_) {
-    @forms.keeps_sides(before.forms, device.name)
-  }
-
-  claim if push.change is :resolve(resolution) {
-    @forms.differs_only_at(before.forms, before.aim(resolution.form, resolution.base).form, [
-      resolution.question,
-    ])
-  }
-
-  // Only a supervisor can resolve a conflict, or merge.
-  claim if push.change is :resolve(_) | :merge(_) and device.role is not :supervisor {
-    identical(@forms, before.forms) and identical(@households, before.households)
-  }
-
-  // Whatever changes a form is in its history, so a tablet that pulls only that form misses
-  // nothing.
-  claim every form: FormId, id: QuestionId {
-    if @forms.question(form, id) != before.forms.question(form, id) {
-      @journal.has_in_history(form, @journal.version())
-    }
-  }
-
-  claim every person: PersonId {
-    if @households.home_of(person) is some(home) and before.households.home_of(person) != home {
-      @journal.has_in_history(person.form(), @journal.version())
-        and @journal.has_in_history(home.form(), @journal.version())
-        and if before.households.home_of(person) is some(left) {
-          @journal.has_in_history(left.form(), @journal.version())
-        }
-    }
-  }
-
-  // A merge is in just three histories, or in none if it's rejected.
-  claim if succeeds and push.seq > acked and push.change is :merge(_) {
-    every form: FormId {
-      @journal.has_in_history(form, result.version)
-        == (result.outcome is :merged(merged)
-          and (form == merged.retired.form()
-            or form == merged.kept.form()
-            or form == merged.left.form()))
-    }
-  }
-
-  // A new change belongs to just the areas that PROTOCOL.md says, and no earlier one changes areas.
-  claim if succeeds and push.seq > acked {
-    every area: HouseholdId {
-      @journal.has_in_area(area, result.version)
-        == before.belongs(push.change, result.outcome, area)
-    }
-  }
-
-  claim every area: HouseholdId, version: Version {
-    if version <= before.journal.version() {
-      @journal.has_in_area(area, version) == before.journal.has_in_area(area, version)
-    }
-  }
-
-  // So a tablet that pulls only an area is told of everyone who comes or goes, and of every change
-  // to the forms of its households and of those who stay in it.
-  claim every area: HouseholdId, person: PersonId {
-    if @households.home_of(person) != before.households.home_of(person)
-        and (before.is_resident(person, area) or @is_resident(person, area)) {
-      @journal.has_in_area(area, @journal.version())
-    }
-  }
-
-  claim every area: HouseholdId, person: PersonId, id: QuestionId {
-    if @forms.question(person.form(), id) != before.forms.question(person.form(), id)
-        and @is_resident(person, area) {
-      @journal.has_in_area(area, @journal.version())
-    }
-  }
-
-  claim every area: HouseholdId, household: HouseholdId, id: QuestionId {
-    if @forms.question(household.form(), id) != before.forms.question(household.form(), id)
-        and is_in_area(household, area) {
-      @journal.has_in_area(area, @journal.version())
-    }
-  }
+  // Nor does it get past a tablet that pulls just a form or an area (state/following.stet).
+  claim @tells_histories(before)
+  claim @tells_areas(before)
+  claim if is_new { @is_in_just_its_areas(before, push.change, result) }
 
   last_seq = @journal.last_seq(device.name)
   if push.seq <= last_seq { return @repeat_ack(device, push) }
@@ -428,26 +229,5 @@ fn State.apply(edit self, device: Device, change: Change) -> Outcome fails Rejec
     :answer(answers) => :answered(@answer(device, answers))
     :resolve(resolution) => :resolved(@resolve(device, resolution))
     :merge(merge) => :merged(@merge(device, merge))
-  }
-}
-
-// Whether someone is counted under this id in one of an area's households.
-spec fn State.is_resident(self, person: PersonId, area: HouseholdId) -> Bool {
-  @households.home_of(person) is some(home) and is_in_area(home, area)
-}
-
-// Whether a change that arrives now belongs to an area.
-spec fn State.belongs(self, change: Change, outcome: Outcome, area: HouseholdId) -> Bool {
-  merges = @households.merges
-  match change {
-    :roster(roster) => is_in_area(roster.household, area)
-    :split(split) => is_in_area(split.from, area) or is_in_area(split.into, area)
-    :answer(Edit { form, .. }) | :resolve(Resolution { form, .. }) => match ids.subject(form) {
-      :household(id) => is_in_area(id, area)
-      :person(id) => @is_resident(merges.kept(id), area)
-    }
-    :merge(merge) => outcome is not :rejected(_)
-      and (@is_resident(merges.kept(merge.duplicate), area)
-        or @is_resident(merges.kept(merge.into), area))
   }
 }
