@@ -30,10 +30,9 @@ None.
 - Neither time nor arrival order settles a conflict. A stale answer that differs from a resolution opens the conflict again. However a conflict ends, the history keeps every side.
 
 ### Merges
-- A merge is final. The duplicate's id is retired, and stands for the kept person in every later change and read, through any number of merges.
+- A merge can't be undone.
 - A device that answered differently on the two forms is in conflict with itself after the merge, and its next answer replaces both.
 - The kept form has no limit, but a merge saves again each kept question that it adds to, and the store saves at most 64 MB in one change. So if those questions would hold more, as after 63 merges of the largest forms into one person, the merge gets `try_later` each time, and holds up that supervisor's later changes until the tablet puts a placeholder under its seq.
-- A retired id's history ends with the merge that retired it. A later answer or resolution that names it is in the kept id's history, even if it's rejected.
 
 ### Areas
 - Any device may pull any area. Which areas a change belongs to is settled when it arrives, so a person's earlier answers don't follow them into another area, and an answer for someone who hadn't been listed is in none.
